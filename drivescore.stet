@@ -1,0 +1,3 @@
+// Compiles timed requirements about driving, and scores recorded runs against them.
+
+pub module
