@@ -1,0 +1,45 @@
+// A score says both whether something holds, and by what margin. Scores are ordered from the widest
+// miss to the widest pass, so "or" is `max` and "and" is `min`.
+//
+// A margin alone wouldn't do, since at a speed of 30, `speed <= 30` holds and `speed < 30` doesn't,
+// both by a margin of zero. So a score that holds is the bit pattern of its margin, which sorts as
+// the margin does, and one that doesn't hold is the mirror image of that, below zero.
+
+// Holds by an infinite margin. This is the bit pattern of infinity.
+pub const best = 0x7ff0_0000_0000_0000
+pub const worst = -1 - best
+
+pub type Score = Int where worst <= it <= best
+
+// Returns the score of something that holds or doesn't, and is `distance` away from changing.
+pub fn of(is_met: Bool, distance: F64) -> Score {
+  require distance >= 0.0
+  claim holds(result) == is_met
+  claim margin(result) == if is_met { distance } else { -distance }
+
+  bits = Score(distance.abs().bits())  // -0.0 would have its sign bit set.
+  if is_met { bits } else { opposite(bits) }
+}
+
+pub fn holds(score: Score) -> Bool { score >= 0 }
+
+// Returns the score of the negation.
+pub fn opposite(score: Score) -> Score {
+  claim holds(result) != holds(score)
+  claim margin(result) == -margin(score)
+
+  -1 - score
+}
+
+pub fn margin(score: Score) -> F64 {
+  claim if holds(score) { result >= 0.0 } else { result <= 0.0 }
+
+  // Subtracting from zero keeps a margin of zero from being printed as -0.
+  if holds(score) { F64.from_bits(u64(score)) } else { 0.0 - F64.from_bits(u64(-1 - score)) }
+}
+
+// Comparing two scores compares their margins.
+pub proof fn sorts_by_margin(low: Score, high: Score) {
+  require low <= high
+  claim margin(low) <= margin(high)
+}
