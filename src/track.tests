@@ -1,0 +1,25 @@
+import ./sketches { Sketch, draw, score_at, settled }
+
+test "a track stores only its changes" {
+  track = draw([(2, 1), (3, 1), (1, -2), (1, -2)])
+  expect track.steps == [Step { start: 0, score: 1 }, Step { start: 5, score: -2 }]
+}
+
+test "tracks are combined moment by moment" (a: Sketch, b: Sketch) {
+  (left, right) = (draw(a), draw(b))
+  for moment in 0..settled {
+    expect score_at(opposite(left), moment) == -1 - score_at(left, moment)
+    expect score_at(higher(left, right), moment)
+      == max(score_at(left, moment), score_at(right, moment))
+  }
+}
+
+test "replacing the end of a track keeps what came before" (sketch: Sketch) {
+  track = draw(sketch)
+  for start in 0..settled {
+    replaced = track.replaced_from(start, 9)
+    for moment in 0..settled {
+      expect score_at(replaced, moment) == if moment < start { score_at(track, moment) } else { 9 }
+    }
+  }
+}
