@@ -1,0 +1,169 @@
+// Compiles the text of a requirement. From the loosest to the tightest, the operators are
+// `implies`, `or`, `and`, `until` and `not`.
+
+import scan { Scanner }
+import ./condition { Condition, Operand, Relation }
+import ./formula { Formula }
+import ./window_syntax
+
+// A formula, and the lists that its positions refer to. A label is how a condition is written.
+pub data Compiled {
+  formula: Formula,
+  conditions: List<Condition>,
+  labels: List<Text>,
+  signals: List<Text>,
+}
+
+// Scoring recurses on the host's stack, so nesting has to have a limit.
+const max_nesting = 100
+
+const name_bytes = ascii_set_where(c => c is 'a'..='z' | 'A'..='Z' | '0'..='9' | '_' | '.')
+
+const number_bytes =
+  ascii_set_where(c => c is 'a'..='z' | 'A'..='Z' | '0'..='9' | '_' | '.' | '+' | '-')
+
+const keywords: List<Text> = ["always", "eventually", "until", "implies", "and", "or", "not"]
+
+// A symbol comes before any that it starts with.
+const relations: List<(Text, Relation)> = [
+  ("<=", :at_most),
+  (">=", :at_least),
+  ("==", :equal),
+  ("!=", :unequal),
+  ("<", :below),
+  (">", :above),
+]
+
+type Parser {
+  input: Scanner,
+  conditions: List<Condition> = [],
+  label_positions: Map<Text, Size> = Map(),
+  signal_positions: Map<Text, Size> = Map(),
+}
+
+pub fn parse(text: Str) -> Compiled fails scan.ParseError {
+  var parser = Parser { input: scan.new(text, scan.Comments { line: "#" }) }
+  root = parser.implication() catch TooDeep(_) {
+    fail parser.input.error("this is nested more than {max_nesting} deep")
+  }
+
+  parser.input.expect_end()
+  Compiled {
+    formula: root,
+    conditions: parser.conditions,
+    labels: parser.label_positions.keys(),
+    signals: parser.signal_positions.keys(),
+  }
+}
+
+// `a implies b implies c` is `not a or not b or c`.
+fn Parser.implication(edit self) -> Formula {
+  var terms = List<Formula>()
+  loop {
+    term = @disjunction()
+    if not @eat("implies") { return any_of(terms + [term]) }
+    terms.push(formula.negation(term))
+  }
+}
+
+fn Parser.disjunction(edit self) -> Formula {
+  var terms: List<Formula> = [@conjunction()]
+  while @eat("or") { terms.push(@conjunction()) }
+  any_of(terms)
+}
+
+fn Parser.conjunction(edit self) -> Formula {
+  var misses: List<Formula> = [formula.negation(@until())]
+  while @eat("and") { misses.push(formula.negation(@until())) }
+  formula.negation(any_of(misses))
+}
+
+// The tree is balanced, so that a long chain of terms doesn't make it deep.
+fn any_of(take terms: List<Formula>) -> Formula {
+  require terms.size > 0
+
+  if terms.size == 1 { return terms.remove(0) }
+  later = terms.split_off(terms.size / 2)
+  :either(any_of(terms), any_of(later))
+}
+
+fn Parser.until(edit self) -> Formula {
+  hold = @term()
+  if not @eat("until") { return hold }
+
+  window = window_syntax.parse(edit @input)
+  goal = @term()
+  if @eat("until") {
+    fail @input.error("use parentheses to say which `until` comes first")
+  }
+
+  :until(hold, window, goal)
+}
+
+// `always` and `eventually` need parentheses. Otherwise `always hazard implies braking` would
+// quietly mean `(always hazard) implies braking`, which nearly every run passes.
+fn Parser.term(edit self) -> Formula {
+  max_depth max_nesting
+
+  if @eat("not") { return formula.negation(@term()) }
+  if @eat("always") {
+    return formula.always(window_syntax.parse(edit @input), @group())
+  }
+
+  if @eat("eventually") {
+    return formula.eventually(window_syntax.parse(edit @input), @group())
+  }
+
+  if @input.skip_to_token() == '(' { @group() } else { @condition() }
+}
+
+fn Parser.group(edit self) -> Formula {
+  @input.expect_token("(")
+  inner = @implication()
+  @input.expect_token(")")
+  inner
+}
+
+fn Parser.condition(edit self) -> Formula {
+  (left, left_text) = @operand()
+  for (symbol, relation) in relations {
+    if not @input.eat_token(symbol) { continue }
+
+    (right, right_text) = @operand()
+    if left is :number(_) and right is :number(_) {
+      fail @input.error("one side of a comparison has to be a signal")
+    }
+
+    return @add_condition("{left_text} {symbol} {right_text}", :comparison(left, relation, right))
+  }
+
+  :signal(signal) = left else fail @input.error("expected a comparison after this number")
+  @add_condition(left_text, :flag(signal))
+}
+
+// A condition that's written twice is only scored once.
+fn Parser.add_condition(edit self, label: Str, condition: Condition) -> Formula {
+  position = @label_positions.get_or_insert(label, @conditions.size)
+  if position == @conditions.size { @conditions.push(condition) }
+  :condition(position)
+}
+
+// Returns the operand, and how it's written.
+fn Parser.operand(edit self) -> (Operand, Text) {
+  first = @input.skip_to_token()
+  start = @input.offset()
+  if first is some('0'..='9' | '.' | '+' | '-') {
+    word: Text = @input.eat_while(number_bytes)
+    if word.to_float() is some(number) and number.is_finite() { return (:number(number), word) }
+    fail @input.error_at(start, "expected a finite number, with no unit")
+  }
+
+  name: Text = @input.eat_while(name_bytes)
+  if name.is_empty() or keywords.has(name) {
+    fail @input.error_at(start, "expected a signal's name or a number")
+  }
+
+  (:signal(@signal_positions.get_or_insert(name, @signal_positions.size)), name)
+}
+
+fn Parser.eat(edit self, keyword: Str) -> Bool { @input.eat_keyword(keyword, name_bytes) }
