@@ -1,3 +1,51 @@
 // Compiles timed requirements about driving, and scores recorded runs against them.
 
 pub module
+
+import scan
+import ./src/formula { View }
+import ./src/parser
+import ./src/recording { Samples }
+import ./src/score
+
+pub type Signal = recording.Signal
+pub type Recording = recording.Recording
+pub type BadRecording = recording.BadRecording
+pub type ParseError = scan.ParseError
+
+// A compiled requirement, which can score any number of recordings.
+pub type Requirement { compiled: parser.Compiled }
+
+// How a run came to pass or fail.
+pub data Decision {
+  // How far the signals were from changing the verdict, in their own units. It's never negative for
+  // a pass, or positive for a failure. It's infinite if only flags could have changed the verdict.
+  margin: F64,
+}
+
+// A run is undecided if its verdict depends on time after the recording ends.
+pub type Outcome = passed(Decision) | failed(Decision) | undecided
+
+// Compiles a requirement such as `always[0, end] (hazard implies eventually[0, 2s] (brake > 0.5))`.
+export fn compile(text: Str) -> Requirement fails ParseError {
+  Requirement { compiled: parser.parse(text) }
+}
+
+// Scores a run, starting at its first sample. The recording is read in place, and isn't kept.
+export fn Requirement.evaluate(self, run: Recording) -> Outcome fails BadRecording {
+  // **Sign.** A positive margin always goes with a pass, and a negative one with a failure.
+  claim if succeeds and result is :passed(decision) { decision.margin >= 0.0 }
+  claim if succeeds and result is :failed(decision) { decision.margin <= 0.0 }
+
+  samples = Samples.of(run, @compiled.signals)
+  if samples.times.is_empty() { return :undecided }
+
+  tracks = @compiled.conditions.map(condition => samples.track(condition))
+  view = View { tracks, known: samples.end(), end: samples.end() }
+  final_score = formula.decide(@compiled.formula, view) else return :undecided
+  decision = Decision { margin: score.margin(final_score) }
+  if score.holds(final_score) { :passed(decision) } else { :failed(decision) }
+}
+
+// Says in a sentence why a recording was refused.
+export fn describe(problem: BadRecording) -> Text { "{problem}" }

@@ -20,10 +20,6 @@ pub fn negation(take formula: Formula) -> Formula {
   }
 }
 
-pub fn both(take left: Formula, take right: Formula) -> Formula {
-  :negation(:either(negation(left), negation(right)))
-}
-
 pub fn eventually(window: Window, take goal: Formula) -> Formula { :until(:truth, window, goal) }
 
 pub fn always(window: Window, take body: Formula) -> Formula {

@@ -7,6 +7,10 @@ fn decide_at(formula: Formula, end: Millis) -> Score? {
 
 fn first(millis: Millis) -> Window { Window { from: 0, to: millis } }
 
+fn both(left: Formula, right: Formula) -> Formula {
+  negation(:either(negation(left), negation(right)))
+}
+
 test "always passes once its window is over, and fails as soon as it's broken" {
   expect decide_at(always(first(5), :condition(0)), 4) is none
   expect decide_at(always(first(5), :condition(0)), 5) == 1

@@ -1,0 +1,80 @@
+const braking = "always[0, end] (hazard implies eventually[0, 2s] (brake > 0.5 and (speed <= 8 until not hazard)))"
+
+// Each row is a time, and then the hazard flag, the brake and the speed.
+fn drive(rows: [(Int, F64, F64, F64)]) -> Recording {
+  Recording {
+    times_ms: rows.map(row => row.0),
+    signals: [
+      Signal { name: "hazard", values: rows.map(row => row.1) },
+      Signal { name: "brake", values: rows.map(row => row.2) },
+      Signal { name: "speed", values: rows.map(row => row.3) },
+    ],
+  }
+}
+
+// A hazard appears at 1 s and clears at 6 s. The driver brakes and is slow from `reaction_ms` on.
+fn reacting_at(reaction_ms: Int) -> Recording {
+  drive([
+    (0, 0.0, 0.0, 20.0),
+    (1000, 1.0, 0.0, 20.0),
+    (reaction_ms, 1.0, 0.75, 7.0),
+    (6000, 0.0, 0.0, 20.0),
+    (9000, 0.0, 0.0, 20.0),
+  ])
+}
+
+fn verdict(text: Str, run: Recording) -> Text {
+  match compile(text).evaluate(run) {
+    :passed(decision) => "passed by {decision.margin}"
+    :failed(decision) => "failed by {decision.margin}"
+    :undecided => "undecided"
+  }
+}
+
+test "braking on the deadline passes, and a millisecond later fails" {
+  expect verdict(braking, reacting_at(3000)) == "passed by 0.25"
+  expect verdict(braking, reacting_at(3001)) == "failed by -12"
+}
+
+test "speeding up before the hazard clears fails" {
+  run = drive([(0, 1.0, 1.0, 7.0), (5999, 1.0, 1.0, 8.5), (6000, 0.0, 0.0, 20.0)])
+  expect verdict(braking, run) == "failed by -0.5"
+}
+
+test "a recording that stops before the deadline, or before the hazard clears, is undecided" {
+  expect verdict(braking, drive([(0, 1.0, 0.0, 20.0), (1999, 1.0, 0.0, 20.0)])) == "undecided"
+  expect verdict(braking, drive([(0, 1.0, 0.0, 20.0), (2000, 1.0, 0.0, 20.0)])) == "failed by -12"
+  expect verdict(braking, drive([(0, 1.0, 1.0, 7.0), (9000, 1.0, 1.0, 7.0)])) == "undecided"
+}
+
+test "at the limit, the margin is zero and the comparison decides" {
+  expect verdict("always[0, end] (speed <= 20)", reacting_at(2000)) == "passed by 0"
+  expect verdict("always[0, end] (speed < 20)", reacting_at(2000)) == "failed by 0"
+}
+
+test "with no window, always can only fail, and eventually can only pass" {
+  expect verdict("always (speed < 30)", reacting_at(2000)) == "undecided"
+  expect verdict("always (speed > 9)", reacting_at(2000)) == "failed by -2"
+  expect verdict("eventually (speed > 30)", reacting_at(2000)) == "undecided"
+  expect verdict("eventually (speed < 9)", reacting_at(2000)) == "passed by 2"
+}
+
+test "a window between two samples sees the earlier one" {
+  expect verdict("always[10, 20] (speed < 15)", reacting_at(2000)) == "failed by -5"
+  expect verdict("eventually[10, 20] (speed > 15)", reacting_at(2000)) == "passed by 5"
+}
+
+test "a window that opens after the recording ends is undecided" {
+  expect verdict("always[9001, end] (speed < 30)", reacting_at(2000)) == "undecided"
+  expect verdict("always[9000, end] (speed < 30)", reacting_at(2000)) == "passed by 10"
+}
+
+test "a recording with no samples is undecided" {
+  expect verdict(braking, drive([])) == "undecided"
+}
+
+test "what can't be read is refused" {
+  expect compile("always[0, 2s] (speed <)") fails ParseError { column: 23, .. }
+  expect compile("gap > 2").evaluate(drive([])) fails :missing_signal("gap")
+  expect describe(:missing_signal("gap")) == "the recording has no signal named gap"
+}
