@@ -1,0 +1,105 @@
+// What a requirement means, worked out a millisecond at a time. It shares no code with the library,
+// and keeps the verdict apart from the margin.
+
+import drivescore { Recording }
+import ./cases { Bounds, Check, Rule }
+
+pub const no = -1
+pub const maybe = 0
+pub const yes = 1
+
+// A verdict, with the lowest and the highest margin that the future could give.
+pub data Truth { verdict: Int, low: F64, high: F64 }
+
+const infinity = F64.infinity()
+const unknown = Truth { verdict: maybe, low: -infinity, high: infinity }
+const certain = Truth { verdict: yes, low: infinity, high: infinity }
+
+fn Truth.opposite(self) -> Truth { Truth { verdict: -@verdict, low: -@high, high: -@low } }
+
+fn both(a: Truth, b: Truth) -> Truth {
+  Truth { verdict: min(a.verdict, b.verdict), low: min(a.low, b.low), high: min(a.high, b.high) }
+}
+
+fn either(a: Truth, b: Truth) -> Truth {
+  Truth { verdict: max(a.verdict, b.verdict), low: max(a.low, b.low), high: max(a.high, b.high) }
+}
+
+pub fn check_sample(check: Check, run: Recording, sample: Size) -> Truth {
+  signal = run.signals.first_where(signal => signal.name == check.signal) else panic("no signal")
+  (value, limit) = (signal.values[sample], check.limit)
+  (is_met, margin) = match check.symbol {
+    "<" => (value < limit, limit - value)
+    "<=" => (value <= limit, limit - value)
+    "==" => (value == limit, -(value - limit).abs())
+    "!=" => (value != limit, (value - limit).abs())
+    ">=" => (value >= limit, value - limit)
+    ">" => (value > limit, value - limit)
+    else => (value != 0.0, if value != 0.0 { infinity } else { -infinity })
+  }
+
+  Truth { verdict: if is_met { yes } else { no }, low: margin, high: margin }
+}
+
+// Judges a run, given its signals up to and including the time `known_ms`.
+pub fn judge(rule: Rule, run: Recording, known_ms: Int) -> Truth {
+  truths(rule, run, known_ms - run.times_ms[0] + 1)[0]
+}
+
+// Returns the rule's truth at each of the run's first `count` milliseconds.
+fn truths(rule: Rule, run: Recording, count: Int) -> List<Truth> {
+  match rule {
+    :check(check) => List.filled_by(count, now => {
+      check_sample(check, run, run.times_ms.count(time => time <= run.times_ms[0] + now) - 1)
+    })
+    :opposite(inner) => truths(inner, run, count).map(truth => truth.opposite())
+    :both(left, right) | :either(left, right) | :implies(left, right) => {
+      (a, b) = (truths(left, run, count), truths(right, run, count))
+      List.filled_by(count, now => match rule {
+        :both(_, _) => both(a[now], b[now])
+        :either(_, _) => either(a[now], b[now])
+        else => either(a[now].opposite(), b[now])
+      })
+    }
+    :always(bounds, inner) | :eventually(bounds, inner) => {
+      inners = truths(inner, run, count)
+      List.filled_by(count, now => {
+        var truth = at(inners, now + bounds.from)
+        for moment in window(bounds, run, now) {
+          next = at(inners, moment)
+          truth = if rule is :always(_, _) { both(truth, next) } else { either(truth, next) }
+        }
+
+        truth
+      })
+    }
+    :until(hold, bounds, goal) => {
+      (holds, goals) = (truths(hold, run, count), truths(goal, run, count))
+      List.filled_by(count, now => {
+        var truth = certain.opposite()
+        for arrival in window(bounds, run, now) {
+          var attempt = at(goals, arrival)
+          for moment in now..arrival { attempt = both(attempt, at(holds, moment)) }
+          truth = either(truth, attempt)
+        }
+
+        truth
+      })
+    }
+  }
+}
+
+fn at(known: [Truth], moment: Int) -> Truth { known.get(moment) else unknown }
+
+// One moment past the end of the run stands for all the later ones.
+fn window(bounds: Bounds, run: Recording, now: Int) -> List<Int> {
+  end = run.times_ms[run.times_ms.size - 1] - run.times_ms[0]
+  first = now + bounds.from
+  last = match bounds.deadline {
+    :after(to) => now + to
+    :end => max(first, end)
+    :never_due => end + 1
+  }
+
+  List.filled_by(last - first + 1, offset => first + offset)
+}
