@@ -20,7 +20,10 @@ pub type Requirement { compiled: parser.Compiled }
 pub data Decision {
   // How far the signals were from changing the verdict, in their own units. It's never negative for
   // a pass, or positive for a failure. It's infinite if only flags could have changed the verdict.
+  // If time after the recording could widen it, this is the margin that's already certain.
   margin: F64,
+  // The first millisecond at which the verdict was certain, on the recording's own clock.
+  at_ms: Int,
 }
 
 // A run is undecided if its verdict depends on time after the recording ends.
@@ -43,8 +46,12 @@ export fn Requirement.evaluate(self, run: Recording) -> Outcome fails BadRecordi
   tracks = @compiled.conditions.map(condition => samples.track(condition))
   view = View { tracks, known: samples.end(), end: samples.end() }
   final_score = formula.decide(@compiled.formula, view) else return :undecided
-  decision = Decision { margin: score.margin(final_score) }
-  if score.holds(final_score) { :passed(decision) } else { :failed(decision) }
+  is_met = score.holds(final_score)
+
+  coarse_tracks = tracks.map(track => track.coarse())
+  moment = formula.first_certain(@compiled.formula, View { ..view, tracks: coarse_tracks }, is_met)
+  decision = Decision { margin: score.margin(final_score), at_ms: samples.times[0] + moment }
+  if is_met { :passed(decision) } else { :failed(decision) }
 }
 
 // Says in a sentence why a recording was refused.

@@ -69,6 +69,17 @@ test "a window that opens after the recording ends is undecided" {
   expect verdict("always[9000, end] (speed < 30)", reacting_at(2000)) == "passed by 10"
 }
 
+test "a missed deadline fails at the deadline, even between two samples" {
+  expect compile(braking).evaluate(reacting_at(4500)) is :failed(Decision { at_ms: 3000, .. })
+}
+
+test "the moment is that of the first violation, and the margin that of the worst" {
+  run = drive([(-70, 0.0, 0.0, 29.0), (-50, 0.0, 0.0, 31.0), (-30, 0.0, 0.0, 40.0)])
+  expect compile("always (speed <= 30)").evaluate(run) is :failed(decision)
+    and decision.at_ms == -50
+    and decision.margin == -10.0
+}
+
 test "a recording with no samples is undecided" {
   expect verdict(braking, drive([])) == "undecided"
 }

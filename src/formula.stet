@@ -34,6 +34,11 @@ pub data View { tracks: [Track], known: Millis, end: Millis } where known < trac
 // What to assume of the time that isn't known. The score of any real future lies between the two.
 pub type Outlook = gloomy | hopeful
 
+// Returns the outlook that's least likely to give this verdict. If it does, any future would.
+pub fn Outlook.against(is_met: Bool) -> Outlook {
+  if is_met { :gloomy } else { :hopeful }
+}
+
 pub fn Outlook.opposite(self) -> Outlook {
   match self {
     :gloomy => :hopeful
@@ -69,4 +74,17 @@ pub fn decide(formula: Formula, view: View) -> Score? {
 
   highest = evaluate(formula, view, :hopeful).steps[0].score
   if score.holds(highest) { none } else { highest }
+}
+
+// Returns the first moment at which a verdict was certain, given that it is at `view.known`.
+// Knowing more never unsettles a verdict, so this is a binary search.
+pub fn first_certain(formula: Formula, view: View, is_met: Bool) -> Millis {
+  var low: Millis = 0, high = view.known
+  while low < high {
+    middle = (low + high) / 2
+    earlier = evaluate(formula, View { ..view, known: middle }, Outlook.against(is_met))
+    if score.holds(earlier.steps[0].score) == is_met { high = middle } else { low = middle + 1 }
+  }
+
+  low
 }

@@ -41,6 +41,16 @@ pub fn Track.replaced_from(self, start: Millis, score: Score) -> Track {
   result
 }
 
+// Returns a copy that only says where the track holds, which usually takes far fewer steps.
+pub fn Track.coarse(self) -> Track {
+  var result = Track.constant(score.worst)
+  for step in @steps {
+    result.set_from(step.start, if score.holds(step.score) { score.best } else { score.worst })
+  }
+
+  result
+}
+
 pub fn opposite(take track: Track) -> Track {
   for edit step in track.steps { step.score = score.opposite(step.score) }
   track

@@ -23,3 +23,8 @@ test "replacing the end of a track keeps what came before" (sketch: Sketch) {
     }
   }
 }
+
+test "a coarse track changes only where its verdict does" {
+  expect draw([(1, 2), (1, 0), (1, -1), (1, -3)]).coarse().steps
+    == [Step { start: 0, score: score.best }, Step { start: 2, score: score.worst }]
+}

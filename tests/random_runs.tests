@@ -41,3 +41,16 @@ test "recording for longer never overturns a verdict, or narrows its margin" (se
     }
   }
 }
+
+test "a verdict is dated at the first moment at which the model reaches it" (seed: u64) {
+  var rng = random.new(seed)
+  for _ in 0..cases_per_seed {
+    (rule, run) = (random_rule(edit rng), random_run(edit rng))
+    :passed(decision) | :failed(decision) = evaluate(rule, run) else continue
+    expect run.times_ms[0] <= decision.at_ms <= last_time(run)
+    expect model.judge(rule, run, decision.at_ms).verdict != model.maybe
+    for earlier in run.times_ms[0]..decision.at_ms {
+      expect model.judge(rule, run, earlier).verdict == model.maybe
+    }
+  }
+}
