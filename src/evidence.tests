@@ -1,0 +1,43 @@
+import ./parser
+import ./track { Track }
+
+// A picture has a character for each millisecond, which is # where the condition is met.
+fn drawn(picture: Str) -> Track {
+  var result = Track.constant(score.worst)
+  for now, c in picture.bytes {
+    result.set_from(now, if c == '#' { score.best } else { score.worst })
+  }
+
+  result
+}
+
+// Explains the verdict on a requirement whose conditions are `a` and then `b`.
+fn why(text: Str, a: Str, b: Str) -> Text {
+  compiled = parser.parse(text)
+  tracks = [drawn(a), drawn(b)]
+  view = View { tracks, known: a.size - 1, end: a.size - 1 }
+  verdict = formula.decide(compiled.formula, view) else return "undecided"
+  facts(compiled.formula, score.holds(verdict), view)
+    .map(fact => {
+      sign = if fact.is_met { "" } else { "not " }
+      "{sign}{compiled.labels[fact.condition]} {fact.span.first}-{fact.span.last}"
+    })
+    .join(", ")
+}
+
+test why {
+  "eventually[2, 6] (a)", "#...##..", ""                                    => "a 4-4"
+  "eventually[1, 3] (a)", "#...##..", ""                                    => "not a 1-3"
+  "always[1, 3] (a)", "######..", ""                                        => "a 1-3"
+  "always[1, 7] (a)", "###..#..", ""                                        => "not a 3-3"
+  "always[0, 5] (a or b)", "##..#...", ".###.###"                           => "a 0-1, a 4-4, b 2-3, b 5-5"
+  "always[0, 4] (eventually[1, 3] (a))", "#..##.##", ""                     => "a 3-4, a 6-6"
+  "a until b", "######..", "...###.."                                       => "a 0-2, b 3-3"
+  "a until b", "##......", "...###.."                                       => "not a 2-2, not b 0-2"
+  "a until[1, 2] b", "######..", "#..###.."                                 => "not b 1-2"
+  "a until[3, 5] b", "#.######", "########"                                 => "not a 1-1"
+  "always[0, 4] (a until b)", "########", "..####.."                        => "a 0-1, b 2-4"
+  "always[0, 3] (a until[1, 4] b)", "########", "..####.."                  => "a 0-3, b 2-4"
+  "eventually[0, 3] (a until b)", "##....##", "......##"                    => "not a 2-3, not b 0-3"
+  "always[0, end] (a implies eventually[0, 2] (b))", ".#...#..", "...#...." => "a 5-5, not b 5-7"
+}
