@@ -3,14 +3,17 @@
 pub module
 
 import scan
+import ./src/evidence
 import ./src/formula { View }
 import ./src/parser
 import ./src/recording { Samples }
+import ./src/report
 import ./src/score
 
 pub type Signal = recording.Signal
 pub type Recording = recording.Recording
 pub type BadRecording = recording.BadRecording
+pub type Evidence = report.Evidence
 pub type ParseError = scan.ParseError
 
 // A compiled requirement, which can score any number of recordings.
@@ -24,6 +27,8 @@ pub data Decision {
   margin: F64,
   // The first millisecond at which the verdict was certain, on the recording's own clock.
   at_ms: Int,
+  // Samples that are enough to force the verdict, in order. None of them is later than `at_ms`.
+  samples: List<Evidence>,
 }
 
 // A run is undecided if its verdict depends on time after the recording ends.
@@ -50,7 +55,14 @@ export fn Requirement.evaluate(self, run: Recording) -> Outcome fails BadRecordi
 
   coarse_tracks = tracks.map(track => track.coarse())
   moment = formula.first_certain(@compiled.formula, View { ..view, tracks: coarse_tracks }, is_met)
-  decision = Decision { margin: score.margin(final_score), at_ms: samples.times[0] + moment }
+  known_then = View { ..view, tracks: coarse_tracks, known: moment }
+  facts = evidence.facts(@compiled.formula, is_met, known_then)
+  decision = Decision {
+    margin: score.margin(final_score),
+    at_ms: samples.times[0] + moment,
+    samples: report.deciding_samples(facts, @compiled, samples),
+  }
+
   if is_met { :passed(decision) } else { :failed(decision) }
 }
 

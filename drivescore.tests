@@ -80,6 +80,21 @@ test "the moment is that of the first violation, and the margin that of the wors
     and decision.margin == -10.0
 }
 
+test "a missed deadline is decided by the hazard, and by the samples in its window" {
+  :failed(decision) = compile(braking).evaluate(reacting_at(4500)) else panic("it should fail")
+  expect decision.samples == [
+    Evidence { condition: "hazard", is_met: true, first_sample: 1, last_sample: 1 },
+    Evidence { condition: "brake > 0.5", is_met: false, first_sample: 1, last_sample: 1 },
+  ]
+}
+
+test "samples that are needed for several reasons are listed once" {
+  requirement = compile("always[0, 2s] (speed > 1) and always[1s, 6s] (speed > 1)")
+  :passed(decision) = requirement.evaluate(reacting_at(2000)) else panic("it should pass")
+  expect decision.samples
+    == [Evidence { condition: "speed > 1", is_met: true, first_sample: 0, last_sample: 3 }]
+}
+
 test "a recording with no samples is undecided" {
   expect verdict(braking, drive([])) == "undecided"
 }

@@ -67,6 +67,11 @@ pub fn Samples.moment(self, sample: Size) -> Millis { @times[sample] - @times[0]
 
 pub fn Samples.end(self) -> Millis { @moment(@times.size - 1) }
 
+// Returns the sample whose values are in force at a moment of the run.
+pub fn Samples.sample_at(self, moment: Millis) -> Size {
+  @times.partition_point(time => time - @times[0] <= moment) - 1
+}
+
 pub fn Samples.track(self, wanted: Condition) -> Track {
   var result = Track.constant(score.worst)
   for sample in 0..@times.size { result.set_from(@moment(sample), @score(wanted, sample)) }

@@ -44,3 +44,9 @@ test "a signal that the requirement doesn't name isn't looked at" {
   recording.signals.push(Signal { name: "gap", values: [F64.nan()] })
   expect refusal(recording) == "accepted"
 }
+
+test "a sample is in force until the next one" {
+  recording = speeds([-20, -5, 40], [0.0, 0.0, 7.0])
+  samples = Samples.of(recording, ["speed"])
+  expect [0, 14, 15, 59, 60].map(moment => samples.sample_at(moment)) == [0, 0, 1, 1, 2]
+}

@@ -23,6 +23,13 @@ pub fn Check.label(self) -> Text {
   if @symbol == "" { @signal } else { "{@signal} {@symbol} {@limit}" }
 }
 
+pub fn Check.from_label(label: Str) -> Check {
+  [signal, symbol, limit] = label.words().list()
+    else return Check { signal: label, symbol: "", limit: 0.0 }
+
+  Check { signal, symbol, limit: limit.to_float() else panic("a label ends with its limit") }
+}
+
 pub fn Rule.source(self) -> Text {
   match self {
     :check(check) => check.label()

@@ -1,8 +1,8 @@
 // Tries the library's rules on random requirements and runs.
 
-import drivescore { Outcome, Recording, compile }
+import drivescore { Evidence, Outcome, Recording, compile }
 import random
-import ./cases { Rule, add_samples, random_rule, random_run }
+import ./cases { Check, Rule, add_samples, random_rule, random_run, random_value }
 import ./model
 
 const cases_per_seed = 20
@@ -51,6 +51,50 @@ test "a verdict is dated at the first moment at which the model reaches it" (see
     expect model.judge(rule, run, decision.at_ms).verdict != model.maybe
     for earlier in run.times_ms[0]..decision.at_ms {
       expect model.judge(rule, run, earlier).verdict == model.maybe
+    }
+  }
+}
+
+test "what's said of the deciding samples is true, and was known by then" (seed: u64) {
+  var rng = random.new(seed)
+  for _ in 0..cases_per_seed {
+    (rule, run) = (random_rule(edit rng), random_run(edit rng))
+    :passed(decision) | :failed(decision) = evaluate(rule, run) else continue
+    expect decision.samples.map(each => each.first_sample).is_sorted()
+    for each in decision.samples {
+      expect each.first_sample <= each.last_sample
+      expect run.times_ms[each.last_sample] <= decision.at_ms
+      for sample in each.first_sample..=each.last_sample {
+        truth = model.check_sample(Check.from_label(each.condition), run, sample)
+        expect (truth.verdict == model.yes) == each.is_met
+      }
+    }
+  }
+}
+
+fn is_reported(samples: [Evidence], signal: Str, sample: Size) -> Bool {
+  samples.any(each => {
+    Check.from_label(each.condition).signal == signal
+      and each.first_sample <= sample <= each.last_sample
+  })
+}
+
+test "changing all but the deciding samples leaves the verdict as it was" (seed: u64) {
+  var rng = random.new(seed)
+  for _ in 0..cases_per_seed {
+    (rule, run) = (random_rule(edit rng), random_run(edit rng))
+    :passed(decision) | :failed(decision) = evaluate(rule, run) else continue
+    verdict = model.judge(rule, run, last_time(run)).verdict
+    for _ in 0..5 {
+      var changed = copy run
+      for edit signal in changed.signals {
+        for sample in 0..run.times_ms.size {
+          if is_reported(decision.samples, signal.name, sample) { continue }
+          signal.values[sample] = random_value(edit rng, signal.name)
+        }
+      }
+
+      expect model.judge(rule, changed, decision.at_ms).verdict == verdict
     }
   }
 }
