@@ -3,7 +3,6 @@
 pub module
 
 import scan
-import ./src/evidence
 import ./src/formula { View }
 import ./src/parser
 import ./src/recording { Samples }
@@ -25,6 +24,9 @@ pub data Decision {
   // a pass, or positive for a failure. It's infinite if only flags could have changed the verdict.
   // If time after the recording could widen it, this is the margin that's already certain.
   margin: F64,
+  // The one sample that the margin was measured at, such as the closest call or the worst
+  // violation.
+  margin_sample: Evidence,
   // The first millisecond at which the verdict was certain, on the recording's own clock.
   at_ms: Int,
   // Samples that are enough to force the verdict, in order. None of them is later than `at_ms`.
@@ -53,14 +55,14 @@ export fn Requirement.evaluate(self, run: Recording) -> Outcome fails BadRecordi
   final_score = formula.decide(@compiled.formula, view) else return :undecided
   is_met = score.holds(final_score)
 
-  coarse_tracks = tracks.map(track => track.coarse())
-  moment = formula.first_certain(@compiled.formula, View { ..view, tracks: coarse_tracks }, is_met)
-  known_then = View { ..view, tracks: coarse_tracks, known: moment }
-  facts = evidence.facts(@compiled.formula, is_met, known_then)
+  coarse_tracks = tracks.map(track => track.coarse(0))
+  coarse = View { ..view, tracks: coarse_tracks }
+  moment = formula.first_certain(@compiled.formula, coarse, is_met)
   decision = Decision {
     margin: score.margin(final_score),
+    margin_sample: report.margin_sample(@compiled, samples, view, final_score),
     at_ms: samples.times[0] + moment,
-    samples: report.deciding_samples(facts, @compiled, samples),
+    samples: report.deciding_samples(@compiled, samples, View { ..coarse, known: moment }, is_met),
   }
 
   if is_met { :passed(decision) } else { :failed(decision) }

@@ -77,7 +77,9 @@ test "the moment is that of the first violation, and the margin that of the wors
   run = drive([(-70, 0.0, 0.0, 29.0), (-50, 0.0, 0.0, 31.0), (-30, 0.0, 0.0, 40.0)])
   expect compile("always (speed <= 30)").evaluate(run) is :failed(decision)
     and decision.at_ms == -50
+    and decision.samples.map(each => (each.first_sample, each.last_sample)) == [(1, 1)]
     and decision.margin == -10.0
+    and decision.margin_sample.first_sample == 2
 }
 
 test "a missed deadline is decided by the hazard, and by the samples in its window" {
@@ -93,6 +95,13 @@ test "samples that are needed for several reasons are listed once" {
   :passed(decision) = requirement.evaluate(reacting_at(2000)) else panic("it should pass")
   expect decision.samples
     == [Evidence { condition: "speed > 1", is_met: true, first_sample: 0, last_sample: 3 }]
+}
+
+test "the margin's sample is one that mattered, though an earlier one has the same value" {
+  run = drive([(0, 0.0, 0.0, 29.0), (10, 1.0, 0.0, 20.0), (20, 1.0, 0.0, 29.0)])
+  expect compile("always[0, end] (hazard implies speed < 30)").evaluate(run) is :passed(decision)
+    and decision.margin_sample
+      == Evidence { condition: "speed < 30", is_met: true, first_sample: 2, last_sample: 2 }
 }
 
 test "a recording with no samples is undecided" {

@@ -1,8 +1,10 @@
 // Puts the facts behind a verdict in terms of a recording's samples.
 
-import ./evidence { Fact }
+import ./evidence
+import ./formula { View }
 import ./parser { Compiled }
 import ./recording { Samples }
+import ./score { Score }
 
 // A condition was met, or wasn't, at each sample from the first to the last, including both.
 // Samples are counted from 0.
@@ -14,8 +16,15 @@ pub data Evidence {
   last_sample: Size,
 }
 
-// Joins the facts that overlap or touch, and returns them in order of their first samples.
-pub fn deciding_samples(facts: [Fact], compiled: Compiled, samples: Samples) -> List<Evidence> {
+// Returns the samples behind a verdict, in order, with the ranges that overlap or touch joined.
+// `coarse` has tracks that are rounded to level 0.
+pub fn deciding_samples(
+  compiled: Compiled,
+  samples: Samples,
+  coarse: View,
+  is_met: Bool,
+) -> List<Evidence> {
+  facts = evidence.facts(compiled.formula, is_met, coarse)
   var found = List<Evidence>()
   for fact in facts.sorted_by(fact => (fact.condition, fact.is_met, fact.span.first)) {
     condition = compiled.labels[fact.condition]
@@ -33,4 +42,29 @@ pub fn deciding_samples(facts: [Fact], compiled: Compiled, samples: Samples) -> 
 
   found.sort_by_int(each => each.first_sample)
   found
+}
+
+// Finds the sample that a run's score was measured at. If only the conditions that are at least
+// that far from changing are counted, they still force the verdict. And one of those that it then
+// takes is exactly that far, or the margin would have been wider.
+pub fn margin_sample(
+  compiled: Compiled,
+  samples: Samples,
+  view: View,
+  final_score: Score,
+) -> Evidence {
+  is_met = score.holds(final_score)
+  level = score.toward(is_met, final_score)
+  tracks = view.tracks.map(track => track.coarse(level))
+  for fact in evidence.facts(compiled.formula, is_met, View { ..view, tracks }) {
+    for sample in samples.sample_at(fact.span.first)..=samples.sample_at(fact.span.last) {
+      measured = samples.score(compiled.conditions[fact.condition], sample)
+      if score.toward(fact.is_met, measured) != level { continue }
+
+      condition = compiled.labels[fact.condition]
+      return Evidence { condition, is_met: fact.is_met, first_sample: sample, last_sample: sample }
+    }
+  }
+
+  panic("a margin is always that of some sample")
 }

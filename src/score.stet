@@ -31,6 +31,17 @@ pub fn opposite(score: Score) -> Score {
   -1 - score
 }
 
+// Returns the score in favor of a verdict.
+pub fn toward(is_met: Bool, score: Score) -> Score {
+  if is_met { score } else { opposite(score) }
+}
+
+// Rounds a score to the best or the worst if it's at least `level` in favor of that verdict, and
+// otherwise to neither. At level 0, it keeps just the verdict.
+pub fn coarse(score: Score, level: Score) -> Score {
+  if score >= level { best } else if opposite(score) >= level { worst } else { 0 }
+}
+
 pub fn margin(score: Score) -> F64 {
   claim if holds(score) { result >= 0.0 } else { result <= 0.0 }
 

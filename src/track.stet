@@ -41,13 +41,10 @@ pub fn Track.replaced_from(self, start: Millis, score: Score) -> Track {
   result
 }
 
-// Returns a copy that only says where the track holds, which usually takes far fewer steps.
-pub fn Track.coarse(self) -> Track {
+// Rounds each score as `score.coarse` does, which usually leaves far fewer steps.
+pub fn Track.coarse(self, level: Score) -> Track {
   var result = Track.constant(score.worst)
-  for step in @steps {
-    result.set_from(step.start, if score.holds(step.score) { score.best } else { score.worst })
-  }
-
+  for step in @steps { result.set_from(step.start, score.coarse(step.score, level)) }
   result
 }
 

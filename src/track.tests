@@ -25,6 +25,11 @@ test "replacing the end of a track keeps what came before" (sketch: Sketch) {
 }
 
 test "a coarse track changes only where its verdict does" {
-  expect draw([(1, 2), (1, 0), (1, -1), (1, -3)]).coarse().steps
+  expect draw([(1, 2), (1, 0), (1, -1), (1, -3)]).coarse(0).steps
     == [Step { start: 0, score: score.best }, Step { start: 2, score: score.worst }]
+}
+
+test "a coarse track treats the two verdicts alike" {
+  expect draw([(1, 2), (1, 1), (1, -2), (1, -3)]).coarse(2).steps.map(step => step.score)
+    == [score.best, 0, score.worst]
 }

@@ -98,3 +98,16 @@ test "changing all but the deciding samples leaves the verdict as it was" (seed:
     }
   }
 }
+
+test "the margin is that of the sample that's named for it" (seed: u64) {
+  var rng = random.new(seed)
+  for _ in 0..cases_per_seed {
+    (rule, run) = (random_rule(edit rng), random_run(edit rng))
+    :passed(decision) | :failed(decision) = evaluate(rule, run) else continue
+    named = decision.margin_sample
+    truth = model.check_sample(Check.from_label(named.condition), run, named.first_sample)
+    expect named.first_sample == named.last_sample
+    expect (truth.verdict == model.yes) == named.is_met
+    expect truth.low.abs() == decision.margin.abs()
+  }
+}
