@@ -15,3 +15,6 @@ dist/tests
 
 build demo
 dist/demo | diff hosts/cpp/demo.expected -
+
+build long_run
+dist/long_run
