@@ -69,10 +69,10 @@ pub fn evaluate(formula: Formula, view: View, outlook: Outlook) -> Track {
 // Scores a formula at the start of a run, or returns none if the verdict depends on what isn't
 // known. If only the margin does, it's the smallest that any future could give.
 pub fn decide(formula: Formula, view: View) -> Score? {
-  lowest = evaluate(formula, view, :gloomy).steps[0].score
+  lowest = evaluate(formula, view, :gloomy).first_score()
   if score.holds(lowest) { return lowest }
 
-  highest = evaluate(formula, view, :hopeful).steps[0].score
+  highest = evaluate(formula, view, :hopeful).first_score()
   if score.holds(highest) { none } else { highest }
 }
 
@@ -83,7 +83,7 @@ pub fn first_certain(formula: Formula, view: View, is_met: Bool) -> Millis {
   while low < high {
     middle = (low + high) / 2
     earlier = evaluate(formula, View { ..view, known: middle }, Outlook.against(is_met))
-    if score.holds(earlier.steps[0].score) == is_met { high = middle } else { low = middle + 1 }
+    if score.holds(earlier.first_score()) == is_met { high = middle } else { low = middle + 1 }
   }
 
   low

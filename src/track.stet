@@ -1,6 +1,8 @@
 // A track is a score at every millisecond from the start of a run onward. It stores only the
 // moments at which the score changes, so its size doesn't depend on how long the run took.
 
+part proofs/track
+
 import ./score { Score }
 
 // A number of milliseconds that's longer than any run, at some 30 million years. The limit keeps
@@ -14,12 +16,47 @@ pub type Millis = Int where 0 <= it <= forever
 pub data Step { start: Millis, score: Score }
 
 pub type Track { pub readonly steps: List<Step> } where steps.size > 0
+  claim @steps[0].start == 0
+  claim every j in 0..@steps.size {
+    every i in 0..j { @steps[i].start < @steps[j].start }
+  }
 
-pub fn Track.constant(score: Score) -> Track { Track { steps: [Step { start: 0, score }] } }
+// Any moment from the start of a run onward. Nested windows can look further ahead than an Int
+// goes.
+pub spec data Instant { ms: Int } where ms >= 0
+
+pub spec fn Track.at(self, now: Int) -> Int { score_in(@steps, now) }
+
+spec fn score_in(steps: [Step], now: Int) -> Int {
+  claim score.worst <= result <= score.best
+
+  last = steps.last() else return score.worst
+  if last.start <= now { last.score } else { score_in(steps[..steps.size - 1], now) }
+}
+
+pub spec fn Track.last_start(self) -> Int { @steps[@steps.size - 1].start }
+
+pub fn Track.constant(score: Score) -> Track {
+  claim result.last_start() == 0
+  claim every now: Instant { result.at(now.ms) == score }
+
+  Track { steps: [Step { start: 0, score }] }
+}
+
+pub fn Track.first_score(self) -> Score {
+  claim result == @at(0)
+
+  proof step_lasts(self, 0)
+  @steps[0].score
+}
 
 // Sets the score from `start` onward. Tracks are built from left to right.
 pub inline fn Track.set_from(edit self, start: Millis, score: Score) {
   require @steps[@steps.size - 1].start <= start
+  claim @last_start() <= start
+  claim every now: Instant {
+    @at(now.ms) == if now.ms < start { (old self).at(now.ms) } else { score }
+  }
 
   last = @steps.size - 1
   if @steps[last].start == start {
@@ -31,42 +68,126 @@ pub inline fn Track.set_from(edit self, start: Millis, score: Score) {
 
 // Returns a copy whose score is `score` from `start` onward.
 pub fn Track.replaced_from(self, start: Millis, score: Score) -> Track {
-  var result = Track.constant(score)
-  for step in @steps {
-    if step.start >= start { break }
-    result.set_from(step.start, step.score)
+  claim every now: Instant {
+    result.at(now.ms) == if now.ms < start { @at(now.ms) } else { score }
   }
 
-  result.set_from(start, score)
-  result
+  var out = Track.constant(score)
+  for i, step in @steps {
+    invariant out.last_start() <= start
+      and (i == @steps.size or out.last_start() <= @steps[i].start)
+    invariant every now: Instant {
+      if i == @steps.size or now.ms < @steps[i].start { out.at(now.ms) == @at(now.ms) }
+    }
+
+    if step.start >= start { break }
+    proof step_lasts(self, i)
+    out.set_from(step.start, step.score)
+  }
+
+  out.set_from(start, score)
+  out
 }
 
 // Rounds each score as `score.coarse` does, which usually leaves far fewer steps.
 pub fn Track.coarse(self, level: Score) -> Track {
-  var result = Track.constant(score.worst)
-  for step in @steps { result.set_from(step.start, score.coarse(step.score, level)) }
-  result
+  claim every now: Instant { result.at(now.ms) == score.coarse(Score(@at(now.ms)), level) }
+
+  var out = Track.constant(score.worst)
+  for i, step in @steps {
+    invariant i == @steps.size or out.last_start() <= @steps[i].start
+    invariant every now: Instant {
+      if i == @steps.size or now.ms < @steps[i].start {
+        out.at(now.ms) == score.coarse(Score(@at(now.ms)), level)
+      }
+    }
+
+    proof step_lasts(self, i)
+    out.set_from(step.start, score.coarse(step.score, level))
+  }
+
+  out
 }
 
 pub fn opposite(take track: Track) -> Track {
+  claim every now: Instant { result.at(now.ms) == -1 - (old track).at(now.ms) }
+
   for edit step in track.steps { step.score = score.opposite(step.score) }
+  prove every now: Instant { track.at(now.ms) == -1 - (old track).at(now.ms) } by {
+    mirrors(track.steps, (old track).steps, now.ms)
+  }
+
   track
 }
 
 // Returns the higher of two tracks at each moment.
 pub fn higher(left: Track, right: Track) -> Track {
-  var result = Track.constant(score.worst)
-  for pair in pair_up(left, right) { result.set_from(pair.start, max(pair.left, pair.right)) }
-  result
+  claim every now: Instant { result.at(now.ms) == max(left.at(now.ms), right.at(now.ms)) }
+
+  pairs = pair_up(left, right)
+  var out = Track.constant(score.worst)
+  for i, pair in pairs {
+    invariant i == pairs.size or out.last_start() <= pairs[i].start
+    invariant every now: Instant {
+      if i == pairs.size or now.ms < pairs[i].start {
+        out.at(now.ms) == max(left.at(now.ms), right.at(now.ms))
+      }
+    }
+
+    out.set_from(pair.start, max(pair.left, pair.right))
+  }
+
+  out
 }
 
 // A step of two tracks at once.
 pub data Pair { start: Millis, left: Score, right: Score }
 
+// Whether this is the pair that's in force at a moment.
+pub spec fn covers(pairs: [Pair], at: Int, now: Int) -> Bool {
+  0 <= at < pairs.size
+    and pairs[at].start <= now
+    and (at + 1 == pairs.size or now < pairs[at + 1].start)
+}
+
+pub spec fn are_pairs_of(pairs: [Pair], left: Track, right: Track) -> Bool {
+  pairs.size > 0
+    and pairs[0].start == 0
+    and (every j in 0..pairs.size {
+      every i in 0..j { pairs[i].start < pairs[j].start }
+    })
+    and every at in 0..pairs.size {
+      every now: Instant {
+        if covers(pairs, at, now.ms) {
+          pairs[at].left == left.at(now.ms) and pairs[at].right == right.at(now.ms)
+        }
+      }
+    }
+}
+
 // Returns a pair for each moment at which either track has a step.
 pub fn pair_up(left: Track, right: Track) -> List<Pair> {
+  claim are_pairs_of(result, left, right)
+
   var pairs = List<Pair>(), i = 0, j = 0, start: Millis = 0
   loop {
+    invariant 0 <= i < left.steps.size and left.steps[i].start <= start < left.next_start(i)
+    invariant 0 <= j < right.steps.size and right.steps[j].start <= start < right.next_start(j)
+    invariant if pairs.size == 0 { start == 0 } else { pairs[0].start == 0 }
+    invariant every b in 0..pairs.size {
+      pairs[b].start < start and every a in 0..b { pairs[a].start < pairs[b].start }
+    }
+
+    invariant every at in 0..pairs.size {
+      every now: Instant {
+        if now.ms < start and covers(pairs, at, now.ms) {
+          pairs[at].left == left.at(now.ms) and pairs[at].right == right.at(now.ms)
+        }
+      }
+    }
+
+    proof step_lasts(left, i)
+    proof step_lasts(right, j)
     pairs.push(Pair { start, left: left.steps[i].score, right: right.steps[j].score })
     (left_change, right_change) = (left.next_start(i), right.next_start(j))
     next = min(left_change, right_change)
