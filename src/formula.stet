@@ -1,8 +1,10 @@
 // A compiled requirement, and how it's scored from the tracks of its conditions.
 
+part proofs/formula
+
 import ./score { Score }
 import ./sliding { Window }
-import ./track { Millis, Track }
+import ./track { Instant, Millis, Track }
 
 // The other operators are written in terms of these. A condition is given by its position in the
 // requirement's list of conditions.
@@ -53,22 +55,109 @@ pub fn Outlook.assumed_score(self) -> Score {
   }
 }
 
+// What a formula means: its score at one moment, worked out a millisecond at a time.
+pub spec fn meaning(formula: Formula, view: View, outlook: Outlook, now: Int) -> Int {
+  decreases (height(formula), 0)
+  claim score.worst <= result <= score.best
+
+  match formula {
+    :truth => score.best
+    :condition(index) => if now <= view.known and index < view.tracks.size {
+      view.tracks[index].at(now)
+    } else if outlook is :gloomy {
+      score.worst
+    } else {
+      score.best
+    }
+    :negation(inner) =>
+      -1 - meaning(inner, view, if outlook is :gloomy { :hopeful } else { :gloomy }, now)
+    :either(left, right) =>
+      max(meaning(left, view, outlook, now), meaning(right, view, outlook, now))
+    :until(hold, window, goal) =>
+      until_meaning(hold, goal, view, outlook, now, now + window.from, window.closes(now, view.end))
+  }
+}
+
+// Either the goal is reached now, in the window from `first` to `last`, or the hold lasts for now
+// and the same is asked a millisecond later.
+spec fn until_meaning(
+  hold: Formula,
+  goal: Formula,
+  view: View,
+  outlook: Outlook,
+  now: Int,
+  first: Int,
+  last: Int,
+) -> Int {
+  decreases (max(height(hold), height(goal)), max(last + 1 - now, 0) + 1)
+  claim score.worst <= result <= score.best
+
+  if now > last { return score.worst }
+  later = min(
+    meaning(hold, view, outlook, now),
+    until_meaning(hold, goal, view, outlook, now + 1, first, last),
+  )
+  if now < first { later } else { max(meaning(goal, view, outlook, now), later) }
+}
+
+// Whether a formula has this verdict at the start of a run, whatever the unknown time holds.
+pub spec fn is_certain(formula: Formula, view: View, is_met: Bool) -> Bool {
+  if is_met {
+    meaning(formula, view, :gloomy, 0) >= 0
+  } else {
+    meaning(formula, view, :hopeful, 0) < 0
+  }
+}
+
 // Scores a formula at every moment.
 pub fn evaluate(formula: Formula, view: View, outlook: Outlook) -> Track {
+  claim every now: Instant { result.at(now.ms) == meaning(formula, view, outlook, now.ms) }
+
   match formula {
     :truth => Track.constant(score.best)
     :condition(index) => view.tracks[index].replaced_from(view.known + 1, outlook.assumed_score())
     :negation(inner) => track.opposite(evaluate(inner, view, outlook.opposite()))
     :either(left, right) =>
       track.higher(evaluate(left, view, outlook), evaluate(right, view, outlook))
-    :until(hold, window, goal) =>
-      sliding.until(evaluate(hold, view, outlook), window, evaluate(goal, view, outlook), view.end)
+    :until(hold, window, goal) => {
+      (holds, goals) = (evaluate(hold, view, outlook), evaluate(goal, view, outlook))
+      prove every now: Instant {
+        sliding.until_at(
+          holds,
+          goals,
+          now.ms,
+          now.ms + window.from,
+          window.closes(now.ms, view.end),
+        ) == meaning(formula, view, outlook, now.ms)
+      } by {
+        tracks_suffice(
+          hold,
+          goal,
+          view,
+          outlook,
+          holds,
+          goals,
+          now.ms,
+          now.ms + window.from,
+          window.closes(now.ms, view.end),
+        )
+      }
+
+      sliding.until(holds, window, goals, view.end)
+    }
   }
 }
 
 // Scores a formula at the start of a run, or returns none if the verdict depends on what isn't
 // known. If only the margin does, it's the smallest that any future could give.
 pub fn decide(formula: Formula, view: View) -> Score? {
+  claim (result is none)
+    == (not is_certain(formula, view, true) and not is_certain(formula, view, false))
+  claim if result is some(decided) {
+    is_certain(formula, view, score.holds(decided))
+      and decided == meaning(formula, view, Outlook.against(score.holds(decided)), 0)
+  }
+
   lowest = evaluate(formula, view, :gloomy).first_score()
   if score.holds(lowest) { return lowest }
 
