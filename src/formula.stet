@@ -109,6 +109,56 @@ pub spec fn is_certain(formula: Formula, view: View, is_met: Bool) -> Bool {
   }
 }
 
+// Whether `whole` knows all that `part` does, and perhaps more.
+pub spec fn View.is_part_of(self, whole: View) -> Bool {
+  @known <= whole.known and @tracks.size == whole.tracks.size and every i in 0..@tracks.size {
+    every now in 0..@known + 1 { @tracks[i].at(now) == whole.tracks[i].at(now) }
+  }
+}
+
+pub spec fn mentions_end(formula: Formula) -> Bool {
+  match formula {
+    :truth | :condition(_) => false
+    :negation(inner) => mentions_end(inner)
+    :either(left, right) => mentions_end(left) or mentions_end(right)
+    :until(hold, window, goal) => window.reaches_end or mentions_end(hold) or mentions_end(goal)
+  }
+}
+
+// **No guessing.** Whatever happens next, the score stays between the gloomy and the hopeful one.
+// So a verdict that's certain is never overturned.
+pub proof fn outlooks_bound_the_future(
+  formula: Formula,
+  part: View,
+  whole: View,
+  outlook: Outlook,
+  now: Int,
+) {
+  require part.is_part_of(whole), part.end == whole.end or not mentions_end(formula), now >= 0
+  decreases (height(formula), 0)
+  claim meaning(formula, part, :gloomy, now) <= meaning(formula, whole, outlook, now)
+  claim meaning(formula, whole, outlook, now) <= meaning(formula, part, :hopeful, now)
+
+  match formula {
+    :truth | :condition(_) => {}
+    :negation(inner) => outlooks_bound_the_future(inner, part, whole, outlook.opposite(), now)
+    :either(left, right) => {
+      outlooks_bound_the_future(left, part, whole, outlook, now)
+      outlooks_bound_the_future(right, part, whole, outlook, now)
+    }
+    :until(hold, window, goal) => outlooks_bound_until(
+      hold,
+      goal,
+      part,
+      whole,
+      outlook,
+      now,
+      now + window.from,
+      window.closes(now, part.end),
+    )
+  }
+}
+
 // Scores a formula at every moment.
 pub fn evaluate(formula: Formula, view: View, outlook: Outlook) -> Track {
   claim every now: Instant { result.at(now.ms) == meaning(formula, view, outlook, now.ms) }

@@ -38,3 +38,28 @@ proof fn tracks_suffice(
     tracks_suffice(hold, goal, view, outlook, holds, goals, now + 1, first, last)
   }
 }
+
+proof fn outlooks_bound_until(
+  hold: Formula,
+  goal: Formula,
+  part: View,
+  whole: View,
+  outlook: Outlook,
+  now: Int,
+  first: Int,
+  last: Int,
+) {
+  require part.is_part_of(whole), now >= 0
+  require part.end == whole.end or not (mentions_end(hold) or mentions_end(goal))
+  decreases (max(height(hold), height(goal)), max(last + 1 - now, 0) + 1)
+  claim until_meaning(hold, goal, part, :gloomy, now, first, last)
+    <= until_meaning(hold, goal, whole, outlook, now, first, last)
+  claim until_meaning(hold, goal, whole, outlook, now, first, last)
+    <= until_meaning(hold, goal, part, :hopeful, now, first, last)
+
+  if now <= last {
+    outlooks_bound_the_future(hold, part, whole, outlook, now)
+    outlooks_bound_the_future(goal, part, whole, outlook, now)
+    outlooks_bound_until(hold, goal, part, whole, outlook, now + 1, first, last)
+  }
+}
