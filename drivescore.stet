@@ -55,14 +55,12 @@ export fn Requirement.evaluate(self, run: Recording) -> Outcome fails BadRecordi
   final_score = formula.decide(@compiled.formula, view) else return :undecided
   is_met = score.holds(final_score)
 
-  coarse_tracks = tracks.map(track => track.coarse(0))
-  coarse = View { ..view, tracks: coarse_tracks }
-  moment = formula.first_certain(@compiled.formula, coarse, is_met)
+  moment = formula.first_certain(@compiled.formula, view, is_met)
   decision = Decision {
     margin: score.margin(final_score),
     margin_sample: report.margin_sample(@compiled, samples, view, final_score),
     at_ms: samples.times[0] + moment,
-    samples: report.deciding_samples(@compiled, samples, View { ..coarse, known: moment }, is_met),
+    samples: report.deciding_samples(@compiled, samples, view.up_to(moment), is_met),
   }
 
   if is_met { :passed(decision) } else { :failed(decision) }

@@ -1,8 +1,7 @@
 // Works back from a verdict to the conditions that forced it, and the moments at which they did.
-// It takes coarse tracks, on which only the best and the worst score count as a verdict.
 
 import ./formula { Formula, Outlook, View }
-import ./score
+import ./score { Score }
 import ./sliding { Window }
 import ./track
 
@@ -13,15 +12,18 @@ pub data Span { first: Int, last: Int }
 // A condition was met, or wasn't, all through a span.
 pub data Fact { condition: Size, is_met: Bool, span: Span }
 
-// Returns facts that are enough to force a formula's verdict at the start of the run. The view has
-// to make that verdict certain. Where there's a choice, it takes the left side of an `either`, and
-// the earliest moment in a window.
-pub fn facts(root: Formula, is_met: Bool, view: View) -> List<Fact> {
+// Returns facts that are enough to force a formula's verdict at the start of the run. It counts
+// only the conditions that score at least `level` for their own verdicts, and those have to make it
+// certain. Where there's a choice, it takes the left side of an `either`, and the earliest moment
+// in a window.
+pub fn facts(root: Formula, is_met: Bool, view: View, level: Score) -> List<Fact> {
+  tracks = view.coarse_tracks(level)
   var found = List<Fact>()
-  explain(root, is_met, [Span { first: 0, last: 0 }], view, edit found)
+  explain(root, is_met, [Span { first: 0, last: 0 }], View { ..view, tracks }, edit found)
   found
 }
 
+// The view's tracks are coarse, so only the best and the worst score count as a verdict.
 fn explain(part: Formula, is_met: Bool, spans: [Span], view: View, edit found: List<Fact>) {
   if spans.is_empty() { return }
 

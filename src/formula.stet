@@ -33,6 +33,24 @@ pub fn always(window: Window, take body: Formula) -> Formula {
 // some earlier moment.
 pub data View { tracks: [Track], known: Millis, end: Millis } where known < track.forever
 
+// Returns what was known at an earlier moment.
+pub fn View.up_to(self, moment: Millis) -> View {
+  require moment <= @known
+
+  View { ..self, known: moment }
+}
+
+pub fn View.coarse_tracks(self, level: Score) -> List<Track> {
+  claim result.size == @tracks.size
+  claim every i in 0..@tracks.size {
+    every now: Instant {
+      result[i].at(now.ms) == score.coarse(Score(@tracks[i].at(now.ms)), level)
+    }
+  }
+
+  @tracks.map(track => track.coarse(level))
+}
+
 // What to assume of the time that isn't known. The score of any real future lies between the two.
 pub type Outlook = gloomy | hopeful
 
@@ -215,14 +233,45 @@ pub fn decide(formula: Formula, view: View) -> Score? {
   if score.holds(highest) { none } else { highest }
 }
 
+// Whether a verdict is certain once a run is known up to this moment, and not any sooner.
+pub spec fn is_first_certain(formula: Formula, view: View, is_met: Bool, moment: Int) -> Bool {
+  0 <= moment <= view.known
+    and is_certain(formula, view.up_to(moment), is_met)
+    and every earlier in 0..moment { not is_certain(formula, view.up_to(earlier), is_met) }
+}
+
 // Returns the first moment at which a verdict was certain, given that it is at `view.known`.
-// Knowing more never unsettles a verdict, so this is a binary search.
+// Knowing more never unsettles a verdict, so this is a binary search. Margins play no part in it,
+// so it runs on coarse tracks.
 pub fn first_certain(formula: Formula, view: View, is_met: Bool) -> Millis {
+  proved require is_certain(formula, view, is_met)
+  claim is_first_certain(formula, view, is_met, result)
+
+  tracks = view.coarse_tracks(0)
   var low: Millis = 0, high = view.known
   while low < high {
+    invariant low <= high <= view.known and is_certain(formula, view.up_to(high), is_met)
+    invariant every earlier in 0..low { not is_certain(formula, view.up_to(earlier), is_met) }
+
     middle = (low + high) / 2
-    earlier = evaluate(formula, View { ..view, known: middle }, Outlook.against(is_met))
-    if score.holds(earlier.first_score()) == is_met { high = middle } else { low = middle + 1 }
+    known_then = View { tracks, known: middle, end: view.end }
+    score_then = evaluate(formula, known_then, Outlook.against(is_met)).first_score()
+    proof margins_play_no_part(formula, known_then, view.up_to(middle), Outlook.against(is_met), 0)
+    prove every earlier in 0..middle + 1 {
+      if is_certain(formula, view.up_to(earlier), is_met) {
+        is_certain(formula, view.up_to(middle), is_met)
+      }
+    } by {
+      outlooks_bound_the_future(
+        formula,
+        view.up_to(earlier),
+        view.up_to(middle),
+        Outlook.against(is_met),
+        0,
+      )
+    }
+
+    if score.holds(score_then) == is_met { high = middle } else { low = middle + 1 }
   }
 
   low

@@ -17,14 +17,13 @@ pub data Evidence {
 }
 
 // Returns the samples behind a verdict, in order, with the ranges that overlap or touch joined.
-// `coarse` has tracks that are rounded to level 0.
 pub fn deciding_samples(
   compiled: Compiled,
   samples: Samples,
-  coarse: View,
+  view: View,
   is_met: Bool,
 ) -> List<Evidence> {
-  facts = evidence.facts(compiled.formula, is_met, coarse)
+  facts = evidence.facts(compiled.formula, is_met, view, level: 0)
   var found = List<Evidence>()
   for fact in facts.sorted_by(fact => (fact.condition, fact.is_met, fact.span.first)) {
     condition = compiled.labels[fact.condition]
@@ -55,8 +54,7 @@ pub fn margin_sample(
 ) -> Evidence {
   is_met = score.holds(final_score)
   level = score.toward(is_met, final_score)
-  tracks = view.tracks.map(track => track.coarse(level))
-  for fact in evidence.facts(compiled.formula, is_met, View { ..view, tracks }) {
+  for fact in evidence.facts(compiled.formula, is_met, view, level) {
     for sample in samples.sample_at(fact.span.first)..=samples.sample_at(fact.span.last) {
       measured = samples.score(compiled.conditions[fact.condition], sample)
       if score.toward(fact.is_met, measured) != level { continue }

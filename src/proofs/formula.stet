@@ -63,3 +63,66 @@ proof fn outlooks_bound_until(
     outlooks_bound_until(hold, goal, part, whole, outlook, now + 1, first, last)
   }
 }
+
+spec fn View.has_verdicts_of(self, other: View) -> Bool {
+  @known == other.known
+    and @end == other.end
+    and @tracks.size == other.tracks.size
+    and every i in 0..@tracks.size {
+      every now: Instant {
+        (@tracks[i].at(now.ms) >= 0) == (other.tracks[i].at(now.ms) >= 0)
+      }
+    }
+}
+
+// A formula's verdict depends only on those of its conditions.
+proof fn margins_play_no_part(formula: Formula, a: View, b: View, outlook: Outlook, now: Int) {
+  require a.has_verdicts_of(b), now >= 0
+  decreases (height(formula), 0)
+  claim (meaning(formula, a, outlook, now) >= 0) == (meaning(formula, b, outlook, now) >= 0)
+
+  match formula {
+    :truth => {}
+    :condition(i) => if i < a.tracks.size {
+      spec instant = Instant { ms: now }
+      prove (a.tracks[i].at(instant.ms) >= 0) == (b.tracks[i].at(instant.ms) >= 0)
+    }
+    :negation(inner) => margins_play_no_part(inner, a, b, outlook.opposite(), now)
+    :either(left, right) => {
+      margins_play_no_part(left, a, b, outlook, now)
+      margins_play_no_part(right, a, b, outlook, now)
+    }
+    :until(hold, window, goal) => margins_play_no_part_in_until(
+      hold,
+      goal,
+      a,
+      b,
+      outlook,
+      now,
+      now + window.from,
+      window.closes(now, a.end),
+    )
+  }
+}
+
+proof fn margins_play_no_part_in_until(
+  hold: Formula,
+  goal: Formula,
+  a: View,
+  b: View,
+  outlook: Outlook,
+  now: Int,
+  first: Int,
+  last: Int,
+) {
+  require a.has_verdicts_of(b), now >= 0
+  decreases (max(height(hold), height(goal)), max(last + 1 - now, 0) + 1)
+  claim (until_meaning(hold, goal, a, outlook, now, first, last) >= 0)
+    == (until_meaning(hold, goal, b, outlook, now, first, last) >= 0)
+
+  if now <= last {
+    margins_play_no_part(hold, a, b, outlook, now)
+    margins_play_no_part(goal, a, b, outlook, now)
+    margins_play_no_part_in_until(hold, goal, a, b, outlook, now + 1, first, last)
+  }
+}
