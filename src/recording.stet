@@ -2,7 +2,7 @@
 
 import ./condition { Condition, Operand }
 import ./score { Score }
-import ./track { Millis, Track }
+import ./track { Instant, Millis, Track }
 
 // A signal has a value for each of the recording's times.
 pub data Signal { name: Text, values: List<F64> }
@@ -33,11 +33,43 @@ BadRecording is Shown {
   }
 }
 
+// Whether a recording can be scored against a requirement that names these signals.
+pub spec fn Recording.is_readable(self, names: [Text]) -> Bool {
+  are_in_order(@times_ms) and every name in names { @has_column(name) }
+}
+
+spec fn are_in_order(times: [Int]) -> Bool {
+  (every i in 1..times.size { times[i - 1] < times[i] })
+    and (times.size == 0 or times[times.size - 1] - times[0] < track.forever)
+}
+
+spec fn Recording.has_column(self, name: Str) -> Bool {
+  @signals.count(signal => signal.name == name) == 1 and every signal in @signals {
+    if signal.name == name {
+      signal.values.size == @times_ms.size and every value in signal.values { not value.is_nan() }
+    }
+  }
+}
+
+pub spec fn Recording.is_column(self, name: Str, values: [F64]) -> Bool {
+  any signal in @signals { signal.name == name and identical(signal.values, values) }
+}
+
 // The part of a recording that a requirement reads, once it has been checked.
 pub type Samples { pub readonly times: [Int], pub readonly columns: List<[F64]> }
+  claim are_in_order(@times)
 
 // Makes a column of each signal that's named. The other signals aren't looked at.
 pub fn Samples.of(recording: Recording, names: [Text]) -> Samples fails BadRecording {
+  claim succeeds == recording.is_readable(names)
+  claim if succeeds {
+    result.times == recording.times_ms and result.columns.size == names.size
+  }
+
+  claim if succeeds {
+    every i in 0..names.size { recording.is_column(names[i], result.columns[i]) }
+  }
+
   times = recording.times_ms[..]
   for sample in 1..times.size {
     if times[sample] <= times[sample - 1] { fail :out_of_order(sample) }
@@ -46,12 +78,22 @@ pub fn Samples.of(recording: Recording, names: [Text]) -> Samples fails BadRecor
   if times.size > 0 and i128(times[times.size - 1]) - times[0] >= track.forever { fail :too_long }
 
   var columns = List<[F64]>()
-  for name in names { columns.push(find_column(recording, name)) }
+  for at, name in names {
+    invariant columns.size == at
+    invariant every i in 0..at {
+      recording.has_column(names[i]) and recording.is_column(names[i], columns[i])
+    }
+
+    columns.push(find_column(recording, name))
+  }
+
   Samples { times, columns }
 }
 
 fn find_column(recording: Recording, name: Str) -> [F64] fails BadRecording {
   from recording
+  claim succeeds == recording.has_column(name)
+  claim if succeeds { recording.is_column(name, result) }
 
   at = recording.signals.find_where(signal => signal.name == name) else fail :missing_signal(name)
   if recording.signals[at + 1..].any(signal => signal.name == name) { fail :repeated_signal(name) }
@@ -73,9 +115,34 @@ pub fn Samples.sample_at(self, moment: Millis) -> Size {
 }
 
 pub fn Samples.track(self, wanted: Condition) -> Track {
-  var result = Track.constant(score.worst)
-  for sample in 0..@times.size { result.set_from(@moment(sample), @score(wanted, sample)) }
-  result
+  require @times.size > 0
+  claim every sample in 0..@times.size {
+    every now: Instant {
+      if @is_in_force(sample, now.ms) { result.at(now.ms) == @score(wanted, sample) }
+    }
+  }
+
+  var out = Track.constant(score.worst)
+  for sample in 0..@times.size {
+    invariant out.last_start() <= @times[max(sample - 1, 0)] - @times[0]
+    invariant every earlier in 0..sample {
+      every now: Instant {
+        if @is_in_force(earlier, now.ms) { out.at(now.ms) == @score(wanted, earlier) }
+      }
+    }
+
+    prove every earlier in 0..sample { @times[earlier + 1] <= @times[sample] }
+    out.set_from(@moment(sample), @score(wanted, sample))
+  }
+
+  out
+}
+
+// A sample is in force from its own time until just before the next one's.
+pub spec fn Samples.is_in_force(self, sample: Int, now: Int) -> Bool {
+  0 <= sample < @times.size
+    and @times[sample] <= @times[0] + now
+    and (sample + 1 == @times.size or @times[0] + now < @times[sample + 1])
 }
 
 pub inline fn Samples.score(self, wanted: Condition, sample: Size) -> Score {
