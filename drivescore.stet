@@ -3,11 +3,11 @@
 pub module
 
 import scan
-import ./src/formula { View }
+import ./src/formula { Formula, View }
 import ./src/parser
 import ./src/recording { Samples }
 import ./src/report
-import ./src/score
+import ./src/score { Score }
 
 pub type Signal = recording.Signal
 pub type Recording = recording.Recording
@@ -47,10 +47,27 @@ export fn Requirement.evaluate(self, run: Recording) -> Outcome fails BadRecordi
   claim if succeeds and result is :passed(decision) { decision.margin >= 0.0 }
   claim if succeeds and result is :failed(decision) { decision.margin <= 0.0 }
 
+  // **Refusal.** A recording is refused if it can't be read, and for no other reason.
+  claim succeeds == run.is_readable(@compiled.signals)
+
+  // **Meaning.** The verdict, the margin and the moment are those that the formula's meaning gives.
+  claim if succeeds and run.times_ms.is_empty() { result is :undecided }
+  claim if succeeds and not run.times_ms.is_empty() {
+    if Samples.of(run, @compiled.signals) returns checked
+        and checked.tracks(@compiled.conditions) returns tracks {
+      is_outcome(
+        result,
+        @compiled.formula,
+        View { tracks, known: checked.end(), end: checked.end() },
+        run.times_ms[0],
+      )
+    }
+  }
+
   samples = Samples.of(run, @compiled.signals)
   if samples.times.is_empty() { return :undecided }
 
-  tracks = @compiled.conditions.map(condition => samples.track(condition))
+  tracks = samples.tracks(@compiled.conditions)
   view = View { tracks, known: samples.end(), end: samples.end() }
   final_score = formula.decide(@compiled.formula, view) else return :undecided
   is_met = score.holds(final_score)
@@ -64,6 +81,19 @@ export fn Requirement.evaluate(self, run: Recording) -> Outcome fails BadRecordi
   }
 
   if is_met { :passed(decision) } else { :failed(decision) }
+}
+
+spec fn is_outcome(outcome: Outcome, root: Formula, view: View, start_ms: Int) -> Bool {
+  match outcome {
+    :passed(decision) => formula.is_certain(root, view, true)
+      and decision.margin == score.margin(Score(formula.meaning(root, view, :gloomy, 0)))
+      and formula.is_first_certain(root, view, true, decision.at_ms - start_ms)
+    :failed(decision) => formula.is_certain(root, view, false)
+      and decision.margin == score.margin(Score(formula.meaning(root, view, :hopeful, 0)))
+      and formula.is_first_certain(root, view, false, decision.at_ms - start_ms)
+    :undecided =>
+      not formula.is_certain(root, view, true) and not formula.is_certain(root, view, false)
+  }
 }
 
 // Says in a sentence why a recording was refused.

@@ -114,13 +114,17 @@ pub fn Samples.sample_at(self, moment: Millis) -> Size {
   @times.partition_point(time => time - @times[0] <= moment) - 1
 }
 
-pub fn Samples.track(self, wanted: Condition) -> Track {
+pub fn Samples.tracks(self, conditions: [Condition]) -> List<Track> {
   require @times.size > 0
-  claim every sample in 0..@times.size {
-    every now: Instant {
-      if @is_in_force(sample, now.ms) { result.at(now.ms) == @score(wanted, sample) }
-    }
-  }
+  claim result.size == conditions.size
+  claim every i in 0..conditions.size { @is_track_of(conditions[i], result[i]) }
+
+  conditions.map(each => @track(each))
+}
+
+fn Samples.track(self, wanted: Condition) -> Track {
+  require @times.size > 0
+  claim @is_track_of(wanted, result)
 
   var out = Track.constant(score.worst)
   for sample in 0..@times.size {
@@ -136,6 +140,14 @@ pub fn Samples.track(self, wanted: Condition) -> Track {
   }
 
   out
+}
+
+pub spec fn Samples.is_track_of(self, wanted: Condition, scores: Track) -> Bool {
+  every sample in 0..@times.size {
+    every now: Instant {
+      if @is_in_force(sample, now.ms) { scores.at(now.ms) == @score(wanted, sample) }
+    }
+  }
 }
 
 // A sample is in force from its own time until just before the next one's.

@@ -11,7 +11,7 @@ fn refusal(recording: Recording) -> Text {
 
 test "a track counts time from the first sample" {
   recording = speeds([-20, -5, 40], [0.0, 0.0, 7.0])
-  expect Samples.of(recording, ["speed"]).track(:flag(0)).steps
+  expect Samples.of(recording, ["speed"]).tracks([:flag(0)])[0].steps
     == [Step { start: 0, score: score.worst }, Step { start: 60, score: score.best }]
 }
 
