@@ -83,6 +83,9 @@ export fn Requirement.evaluate(self, run: Recording) -> Outcome fails BadRecordi
   if is_met { :passed(decision) } else { :failed(decision) }
 }
 
+// Says in a sentence why a recording was refused.
+export fn describe(problem: BadRecording) -> Text { "{problem}" }
+
 spec fn is_outcome(outcome: Outcome, root: Formula, view: View, start_ms: Int) -> Bool {
   match outcome {
     :passed(decision) => formula.is_certain(root, view, true)
@@ -96,5 +99,47 @@ spec fn is_outcome(outcome: Outcome, root: Formula, view: View, start_ms: Int) -
   }
 }
 
-// Says in a sentence why a recording was refused.
-export fn describe(problem: BadRecording) -> Text { "{problem}" }
+// **No guessing.** However a run goes on, a verdict stands, and its margin can only widen. A window
+// that's written with `end` is left out, since it grows with the recording.
+pub proof fn a_verdict_stands(requirement: Requirement, run: Recording, longer: Recording) {
+  require run.is_start_of(longer), not formula.mentions_end(requirement.compiled.formula)
+  claim if requirement.evaluate(run) returns early and requirement.evaluate(longer) returns late {
+    match early {
+      :passed(first) => late is :passed(second) and second.margin >= first.margin
+      :failed(first) => late is :failed(second) and second.margin <= first.margin
+      :undecided => true
+    }
+  }
+
+  compiled = requirement.compiled
+  if run.times_ms.size > 0
+      and Samples.of(run, compiled.signals) returns a
+      and Samples.of(longer, compiled.signals) returns b
+      and a.tracks(compiled.conditions) returns a_tracks
+      and b.tracks(compiled.conditions) returns b_tracks {
+    prove every i in 0..compiled.signals.size { recording.starts(a.columns[i], b.columns[i]) } by {
+      recording.columns_agree(run, longer, compiled.signals[i], a.columns[i], b.columns[i])
+    }
+
+    prove a.is_start_of(b)
+    part = View { tracks: a_tracks, known: a.end(), end: a.end() }
+    whole = View { tracks: b_tracks, known: b.end(), end: b.end() }
+    prove every i in 0..a_tracks.size {
+      every now in 0..a.end() + 1 { a_tracks[i].at(now) == b_tracks[i].at(now) }
+    } by {
+      recording.tracks_agree(a, b, compiled.conditions[i], a_tracks[i], b_tracks[i], now)
+    }
+
+    prove part.known <= whole.known
+    formula.outlooks_bound_the_future(compiled.formula, part, whole, :gloomy, 0)
+    formula.outlooks_bound_the_future(compiled.formula, part, whole, :hopeful, 0)
+    score.sorts_by_margin(
+      Score(formula.meaning(compiled.formula, part, :gloomy, 0)),
+      Score(formula.meaning(compiled.formula, whole, :gloomy, 0)),
+    )
+    score.sorts_by_margin(
+      Score(formula.meaning(compiled.formula, whole, :hopeful, 0)),
+      Score(formula.meaning(compiled.formula, part, :hopeful, 0)),
+    )
+  }
+}

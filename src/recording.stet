@@ -1,5 +1,7 @@
 // Checks a recorded run, and turns its samples into tracks.
 
+part proofs/recording
+
 import ./condition { Condition, Operand }
 import ./score { Score }
 import ./track { Instant, Millis, Track }
@@ -52,12 +54,29 @@ spec fn Recording.has_column(self, name: Str) -> Bool {
 }
 
 pub spec fn Recording.is_column(self, name: Str, values: [F64]) -> Bool {
-  any signal in @signals { signal.name == name and identical(signal.values, values) }
+  (any signal in @signals { signal.name == name }) and every signal in @signals {
+    if signal.name == name { identical(signal.values, values) }
+  }
+}
+
+// Whether `longer` is this recording with more samples after it.
+pub spec fn Recording.is_start_of(self, longer: Recording) -> Bool {
+  @times_ms.is_prefix_of(longer.times_ms)
+    and @signals.size == longer.signals.size
+    and every i in 0..@signals.size {
+      @signals[i].name == longer.signals[i].name
+        and starts(@signals[i].values, longer.signals[i].values)
+    }
+}
+
+pub spec fn starts(values: [F64], longer: [F64]) -> Bool {
+  values.size <= longer.size and every i in 0..values.size { identical(values[i], longer[i]) }
 }
 
 // The part of a recording that a requirement reads, once it has been checked.
 pub type Samples { pub readonly times: [Int], pub readonly columns: List<[F64]> }
   claim are_in_order(@times)
+  claim every column in @columns { column.size == @times.size }
 
 // Makes a column of each signal that's named. The other signals aren't looked at.
 pub fn Samples.of(recording: Recording, names: [Text]) -> Samples fails BadRecording {
@@ -129,11 +148,7 @@ fn Samples.track(self, wanted: Condition) -> Track {
   var out = Track.constant(score.worst)
   for sample in 0..@times.size {
     invariant out.last_start() <= @times[max(sample - 1, 0)] - @times[0]
-    invariant every earlier in 0..sample {
-      every now: Instant {
-        if @is_in_force(earlier, now.ms) { out.at(now.ms) == @score(wanted, earlier) }
-      }
-    }
+    invariant every earlier in 0..sample { @is_shown_by(out, wanted, earlier) }
 
     prove every earlier in 0..sample { @times[earlier + 1] <= @times[sample] }
     out.set_from(@moment(sample), @score(wanted, sample))
@@ -143,10 +158,12 @@ fn Samples.track(self, wanted: Condition) -> Track {
 }
 
 pub spec fn Samples.is_track_of(self, wanted: Condition, scores: Track) -> Bool {
-  every sample in 0..@times.size {
-    every now: Instant {
-      if @is_in_force(sample, now.ms) { scores.at(now.ms) == @score(wanted, sample) }
-    }
+  every sample in 0..@times.size { @is_shown_by(scores, wanted, sample) }
+}
+
+spec fn Samples.is_shown_by(self, scores: Track, wanted: Condition, sample: Size) -> Bool {
+  @score(wanted, sample) returns _ and every now: Instant {
+    if @is_in_force(sample, now.ms) { scores.at(now.ms) == @score(wanted, sample) }
   }
 }
 

@@ -1,0 +1,54 @@
+// Why a longer recording has the same tracks as a shorter one, for as long as both last.
+
+part of recording
+
+pub spec fn Samples.is_start_of(self, longer: Samples) -> Bool {
+  @times.is_prefix_of(longer.times)
+    and @columns.size == longer.columns.size
+    and every i in 0..@columns.size { starts(@columns[i], longer.columns[i]) }
+}
+
+pub proof fn columns_agree(
+  run: Recording,
+  longer: Recording,
+  name: Str,
+  early: [F64],
+  late: [F64],
+) {
+  require run.is_start_of(longer), run.is_column(name, early), longer.is_column(name, late)
+  claim starts(early, late)
+}
+
+// Returns the last of the first `count` samples that had been taken by a moment.
+spec fn latest(times: [Int], count: Int, now: Int) -> Int {
+  require 0 < count <= times.size, now >= 0
+  claim 0 <= result < count and times[result] <= times[0] + now
+  claim result + 1 == count or times[0] + now < times[result + 1]
+
+  if times[count - 1] <= times[0] + now { count - 1 } else { latest(times, count - 1, now) }
+}
+
+pub proof fn tracks_agree(
+  early: Samples,
+  late: Samples,
+  wanted: Condition,
+  a: Track,
+  b: Track,
+  now: Int,
+) {
+  require early.times.size > 0, early.is_start_of(late)
+  require early.is_track_of(wanted, a), late.is_track_of(wanted, b)
+  require 0 <= now <= early.times[early.times.size - 1] - early.times[0]
+  claim a.at(now) == b.at(now)
+
+  spec instant = Instant { ms: now }
+  spec sample = latest(early.times, early.times.size, now)
+  prove early.is_in_force(sample, instant.ms) and late.is_in_force(sample, instant.ms)
+  prove every i in 0..early.columns.size {
+    identical(early.columns[i][sample], late.columns[i][sample])
+  }
+
+  prove early.score(wanted, sample) returns _
+  prove late.score(wanted, sample) returns _
+  prove early.score(wanted, sample) == late.score(wanted, sample)
+}
