@@ -117,10 +117,7 @@ pub proof fn a_verdict_stands(requirement: Requirement, run: Recording, longer: 
       and Samples.of(longer, compiled.signals) returns b
       and a.tracks(compiled.conditions) returns a_tracks
       and b.tracks(compiled.conditions) returns b_tracks {
-    prove every i in 0..compiled.signals.size { recording.starts(a.columns[i], b.columns[i]) } by {
-      recording.columns_agree(run, longer, compiled.signals[i], a.columns[i], b.columns[i])
-    }
-
+    prove every i in 0..compiled.signals.size { recording.starts(a.columns[i], b.columns[i]) }
     prove a.is_start_of(b)
     part = View { tracks: a_tracks, known: a.end(), end: a.end() }
     whole = View { tracks: b_tracks, known: b.end(), end: b.end() }
@@ -130,7 +127,6 @@ pub proof fn a_verdict_stands(requirement: Requirement, run: Recording, longer: 
       recording.tracks_agree(a, b, compiled.conditions[i], a_tracks[i], b_tracks[i], now)
     }
 
-    prove part.known <= whole.known
     formula.outlooks_bound_the_future(compiled.formula, part, whole, :gloomy, 0)
     formula.outlooks_bound_the_future(compiled.formula, part, whole, :hopeful, 0)
     score.sorts_by_margin(

@@ -147,10 +147,8 @@ fn Samples.track(self, wanted: Condition) -> Track {
 
   var out = Track.constant(score.worst)
   for sample in 0..@times.size {
-    invariant out.last_start() <= @times[max(sample - 1, 0)] - @times[0]
     invariant every earlier in 0..sample { @is_shown_by(out, wanted, earlier) }
 
-    prove every earlier in 0..sample { @times[earlier + 1] <= @times[sample] }
     out.set_from(@moment(sample), @score(wanted, sample))
   }
 

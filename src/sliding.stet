@@ -151,9 +151,6 @@ fn restack(edit stack: List<Stretch>, pairs: [Pair], first: Size, next: Size) {
   stack.clear()
   var stretch = empty
   for at in reverse first..next {
-    invariant stack.size == next - at and is_stack(stack, pairs, next)
-    invariant stretch.sums_up(pairs, at, next)
-
     stretch = Stretch.of(pairs[at]).then(stretch)
     stack.push(stretch)
   }

@@ -46,7 +46,6 @@ pub fn Track.constant(score: Score) -> Track {
 pub fn Track.first_score(self) -> Score {
   claim result == @at(0)
 
-  proof step_lasts(self, 0)
   @steps[0].score
 }
 
@@ -95,7 +94,6 @@ pub fn Track.coarse(self, level: Score) -> Track {
 
   var out = Track.constant(score.worst)
   for i, step in @steps {
-    invariant i == @steps.size or out.last_start() <= @steps[i].start
     invariant every now: Instant {
       if i == @steps.size or now.ms < @steps[i].start {
         out.at(now.ms) == score.coarse(Score(@at(now.ms)), level)
@@ -127,7 +125,6 @@ pub fn higher(left: Track, right: Track) -> Track {
   pairs = pair_up(left, right)
   var out = Track.constant(score.worst)
   for i, pair in pairs {
-    invariant i == pairs.size or out.last_start() <= pairs[i].start
     invariant every now: Instant {
       if i == pairs.size or now.ms < pairs[i].start {
         out.at(now.ms) == max(left.at(now.ms), right.at(now.ms))
@@ -186,8 +183,6 @@ pub fn pair_up(left: Track, right: Track) -> List<Pair> {
       }
     }
 
-    proof step_lasts(left, i)
-    proof step_lasts(right, j)
     pairs.push(Pair { start, left: left.steps[i].score, right: right.steps[j].score })
     (left_change, right_change) = (left.next_start(i), right.next_start(j))
     next = min(left_change, right_change)

@@ -31,9 +31,6 @@ proof fn tracks_suffice(
   claim sliding.until_at(holds, goals, now, first, last)
     == until_meaning(hold, goal, view, outlook, now, first, last)
 
-  spec instant = Instant { ms: now }
-  prove holds.at(instant.ms) == meaning(hold, view, outlook, instant.ms)
-  prove goals.at(instant.ms) == meaning(goal, view, outlook, instant.ms)
   if now <= last {
     tracks_suffice(hold, goal, view, outlook, holds, goals, now + 1, first, last)
   }
@@ -121,6 +118,7 @@ proof fn margins_play_no_part_in_until(
     == (until_meaning(hold, goal, b, outlook, now, first, last) >= 0)
 
   if now <= last {
+    // It's true of both sides now, and of the rest of the window.
     margins_play_no_part(hold, a, b, outlook, now)
     margins_play_no_part(goal, a, b, outlook, now)
     margins_play_no_part_in_until(hold, goal, a, b, outlook, now + 1, first, last)

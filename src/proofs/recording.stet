@@ -8,17 +8,6 @@ pub spec fn Samples.is_start_of(self, longer: Samples) -> Bool {
     and every i in 0..@columns.size { starts(@columns[i], longer.columns[i]) }
 }
 
-pub proof fn columns_agree(
-  run: Recording,
-  longer: Recording,
-  name: Str,
-  early: [F64],
-  late: [F64],
-) {
-  require run.is_start_of(longer), run.is_column(name, early), longer.is_column(name, late)
-  claim starts(early, late)
-}
-
 // Returns the last of the first `count` samples that had been taken by a moment.
 spec fn latest(times: [Int], count: Int, now: Int) -> Int {
   require 0 < count <= times.size, now >= 0

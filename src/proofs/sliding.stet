@@ -62,14 +62,9 @@ proof fn pairs_suffice(
   decreases closes - now
   claim until_at(hold, goal, now, opens, closes) == reached_in(pairs, first, next)
 
-  spec instant = Instant { ms: now }
-  prove pairs[first].left == hold.at(instant.ms) and pairs[first].right == goal.at(instant.ms)
-  prove first < next
   if now < closes {
     following = if track.covers(pairs, first, now + 1) { first } else { first + 1 }
     pairs_suffice(pairs, hold, goal, following, next, now + 1, opens, closes)
-  } else {
-    prove next == first + 1
   }
 }
 
@@ -95,8 +90,6 @@ proof fn splits_at_opening(
     until_at(hold, goal, opens, opens, closes),
   )
 
-  spec instant = Instant { ms: now }
-  prove truth.at(instant.ms) == score.best and breaks.at(instant.ms) == -1 - hold.at(instant.ms)
   if now < opens {
     splits_at_opening(hold, goal, truth, breaks, start, now + 1, opens, closes)
   }

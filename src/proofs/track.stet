@@ -10,17 +10,7 @@ proof fn step_lasts(track: Track, at: Int) {
         and (at + 1 == track.steps.size or now.ms < track.steps[at + 1].start) {
       track.at(now.ms) == track.steps[at].score
     }
-  } by {
-    last_started(track.steps, at, now.ms)
   }
-}
-
-proof fn last_started(steps: [Step], at: Int, now: Int) {
-  require 0 <= at < steps.size, steps[at].start <= now
-  require every later in at + 1..steps.size { now < steps[later].start }
-  claim score_in(steps, now) == steps[at].score
-
-  if at + 1 < steps.size { last_started(steps[..steps.size - 1], at, now) }
 }
 
 proof fn mirrors(a: [Step], b: [Step], now: Int) {
