@@ -11,10 +11,10 @@ fn drawn(picture: Str) -> Track {
   result
 }
 
-// Explains the verdict on a requirement whose conditions are `a` and then `b`.
+// Explains the verdict on a requirement about the flags `a` and `b`.
 fn why(text: Str, a: Str, b: Str) -> Text {
   compiled = parser.parse(text)
-  tracks = [drawn(a), drawn(b)]
+  tracks = compiled.labels.map(label => drawn(if label == "a" { a } else { b }))
   view = View { tracks, known: a.size - 1, end: a.size - 1 }
   verdict = formula.decide(compiled.formula, view) else return "undecided"
   facts(compiled.formula, score.holds(verdict), view, level: 0)
@@ -26,6 +26,7 @@ fn why(text: Str, a: Str, b: Str) -> Text {
 }
 
 test why {
+  "a implies b implies c", "#", "."                                         => "not b 0-0"
   "eventually[2, 6] (a)", "#...##..", ""                                    => "a 4-4"
   "eventually[1, 3] (a)", "#...##..", ""                                    => "not a 1-3"
   "always[1, 3] (a)", "######..", ""                                        => "a 1-3"
