@@ -126,7 +126,12 @@ fn find_column(recording: Recording, name: Str) -> [F64] fails BadRecording {
 // Returns how long after the first sample this one was taken.
 pub fn Samples.moment(self, sample: Size) -> Millis { @times[sample] - @times[0] }
 
-pub fn Samples.end(self) -> Millis { @moment(@times.size - 1) }
+pub fn Samples.end(self) -> Millis {
+  require @times.size > 0
+  claim @times[0] + result == @times[@times.size - 1]
+
+  @moment(@times.size - 1)
+}
 
 // Returns the sample whose values are in force at a moment of the run.
 pub fn Samples.sample_at(self, moment: Millis) -> Size {
