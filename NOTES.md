@@ -21,3 +21,21 @@
 4. A failure is reported at the first moment at which it was certain.
 5. The samples that are reported are enough for the verdict. Changing any others wouldn't change it.
 6. A requirement or a recording that can't be read is refused with a reason, and never scored.
+
+## Other rules that a user would notice
+- A recording with no samples is undecided. Its signals are still checked.
+- Times may start anywhere, including below zero, and `at_ms` is on the same clock. Two samples
+  can't have the same time.
+- A value may be infinite, as a time to collision often is. A number in a requirement may not.
+- A signal that the requirement doesn't name isn't checked for its length or for NaN.
+- A name has ASCII letters, digits, `_` and `.`, starts with a letter or `_`, and isn't an operator.
+- `always` and `eventually` need parentheses around what they apply to, and so does one `until`
+  beside another. `a implies b implies c` is `a implies (b implies c)`.
+- `[a, end]` always includes its first moment. If that's after the recording, it's undecided.
+- If time after the recording could widen a margin, the margin that's already certain is reported.
+- For a failure, `samples` are those of the first violation to become certain, and `margin_sample`
+  is from the worst, which may be later. `samples` are enough for the verdict, but needn't be the
+  fewest that would be. An undecided run has no margin and no samples.
+- A requirement can be nested 100 deep, counting its innermost condition, since scoring uses the
+  caller's stack. A window can reach 10^18 ms ahead, so that sums of times can't overflow.
+- Text that isn't UTF-8, in a requirement or a signal's name, throws `std::runtime_error`.

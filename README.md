@@ -1,3 +1,106 @@
 # drivescore
 
-A library that compiles timed requirements about driving, and scores recorded runs against them.
+A library that compiles timed requirements about driving, and scores recorded runs against them
+from C++. For each run it gives a verdict, a margin, the moment that settled it and the samples that
+decided it. Your simulator keeps the recordings, which the library reads in place.
+
+```cpp
+#include <iostream>
+
+#include "drivescore.hpp"
+
+int main() {
+  drivescore::Requirement braking(
+      "always[0, end] (hazard implies eventually[0, 2s] (brake > 0.5))");
+
+  std::vector<std::int64_t> times_ms{0, 1000, 2500, 3500, 5000};
+  std::vector<double> hazard{0, 1, 1, 1, 0};
+  std::vector<double> brake{0, 0, 0.25, 0.9, 0};
+  auto outcome = braking.evaluate({times_ms, {{"hazard", hazard}, {"brake", brake}}});
+
+  if (outcome.verdict == drivescore::Verdict::failed) {
+    // failed at 3000 ms, margin -0.25
+    std::cout << "failed at " << outcome.decision->at_ms << " ms, margin "
+              << outcome.decision->margin << "\n";
+  }
+}
+```
+
+Save that as example.cpp, and build it with C++17 or later:
+
+```sh
+stet release drivescore.stet --lib c -o dist/c
+(cd dist/c && cc -O2 -c drivescore_rt.c drivescore_try.c && ar rs libdrivescore.a *.o)
+c++ -std=c++17 -O2 -I dist/c -I hosts/cpp example.cpp dist/c/libdrivescore.a -pthread -o dist/example
+dist/example
+```
+
+hosts/cpp/demo.cpp builds in the same way. It simulates three drives, and scores them on braking
+within two seconds of a hazard and staying slow until it clears. test/hosts.sh runs it, along with
+the tests in C++.
+
+## Requirements
+A requirement is judged from a run's first sample. Each signal keeps its value until its next
+sample, and the run ends at its last one.
+
+| Write | It holds if |
+|-|-|
+| `speed <= 30`, `gap > safe_gap` | the comparison does. There are `<`, `<=`, `==`, `!=`, `>=` and `>` |
+| `hazard` | the flag isn't zero |
+| `always[a, b] (p)` | p holds at every millisecond from a to b ahead, including both |
+| `eventually[a, b] (p)` | p holds at some such millisecond |
+| `p until[a, b] q` | q holds at some such millisecond, and p does from now until just before then |
+| `not p`, `p and q`, `p or q`, `p implies q` | as usual |
+
+- From the tightest to the loosest, the operators are `not`, `until`, `and`, `or` and `implies`.
+  `#` starts a comment.
+- A time is written `250ms`, `1.5s` or just `250`, and has to be a whole number of milliseconds.
+- `[a, end]` reaches to the end of the recording. **An operator with no window has no deadline,** so
+  `always (p)` can fail but never pass. For "throughout the run", write `always[0, end] (p)`.
+
+## Outcomes
+A run has `passed` or `failed`, or is `undecided` if that depends on time after the recording ends.
+The first two come with a decision:
+
+| Field | What it is |
+|-|-|
+| `margin` | How far the signals were from changing the verdict. Positive goes with a pass and negative with a failure. Zero can be either: at 30, `speed <= 30` passes and `speed < 30` fails |
+| `margin_sample` | The condition and the sample that the margin was measured at, such as the closest call or the worst violation |
+| `at_ms` | The first millisecond at which the verdict was certain. For a failure, that's the moment it failed |
+| `samples` | Ranges of samples, each with a condition that was or wasn't met there, that together force the verdict |
+
+A comparison's margin is the distance between its sides, in their own units. `and` and `always` take
+the lowest margin, and `or` and `eventually` the highest, so scale signals alike if you mix them. A
+flag's margin is infinite, which leaves the margin to the comparisons. So write `hazard`, and not
+`hazard == 1`, which holds by a margin of zero.
+
+Bad text throws `ParseError`, with a line and a column. `BadRecording` is thrown if the times don't
+increase, or if a signal that the requirement names is missing, repeated, of the wrong length or has
+a NaN.
+
+The work grows with the number of samples, and not with the width of a window. An hour at 1 kHz
+(3.6 million samples) took 0.3 to 1.3 s for a requirement. It took about 10 s and 700 MB when a
+condition flipped at every sample.
+
+## What's proved
+These are proved of `evaluate`, for every compiled requirement and recording, if the call returns:
+- A pass never has a negative margin, and a failure never has a positive one.
+- Given the score of each condition at each sample, the sliding windows give the same verdict and
+  margin as working through every millisecond, with both ends of each window included. A run is
+  undecided exactly when it fails if every condition goes against it after the recording ends, and
+  passes if every one goes its way.
+- Recording for longer never overturns a verdict, or narrows its margin. This leaves out
+  requirements that use `end`, whose windows grow with the recording.
+- A verdict was certain at `at_ms`, and at no earlier millisecond.
+- A recording is refused for the reasons above, or for lasting 10^18 ms or more, and for no others.
+
+These are only tested:
+- Compiling the text, which includes turning `always`, `eventually`, `and` and `implies` into `not`,
+  `or` and `until`, and that each comparison is the one that its symbol says. Random requirements
+  are checked from their text onward, against a separate model that tries every millisecond.
+- `samples` and `margin_sample`. Random runs check that what's said of each is true, and that
+  changing all the other samples leaves the verdict as it was.
+- The C++ wrapper, including calls from several threads at once.
+
+Indexes and arithmetic that aren't proved safe are checked as they run. If one of those checks
+fails, or memory or stack runs out, the wrapper throws.
