@@ -89,8 +89,10 @@ These are proved of `evaluate`, for every compiled requirement and recording, if
   margin as working through every millisecond, with both ends of each window included. A run is
   undecided exactly when it fails if every condition goes against it after the recording ends, and
   passes if every one goes its way.
-- Recording for longer never overturns a verdict, or narrows its margin. This leaves out
-  requirements that use `end`, whose windows grow with the recording.
+- Recording for longer never overturns a verdict, or narrows its margin. So a failure of
+  `always[0, end] (p)` stands, if p has no `end`. This leaves out a verdict that could rest on an
+  `always[a, end]` holding, or on an `eventually[a, end]` or `until[a, end]` not holding, since
+  those windows grow with the recording.
 - A verdict was certain at `at_ms`, and at no earlier millisecond.
 - A recording is refused for the reasons above, or for lasting 10^18 ms or more, and for no others.
 

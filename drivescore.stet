@@ -99,14 +99,16 @@ spec fn is_outcome(outcome: Outcome, root: Formula, view: View, start_ms: Int) -
   }
 }
 
-// **No guessing.** However a run goes on, a verdict stands, and its margin can only widen. A window
-// that's written with `end` is left out, since it grows with the recording.
+// **No guessing.** However a run goes on, a verdict stands, and its margin can only widen. The
+// exception is a verdict that something held, or never came, all the way to the `end`.
 pub proof fn a_verdict_stands(requirement: Requirement, run: Recording, longer: Recording) {
-  require run.is_start_of(longer), not formula.mentions_end(requirement.compiled.formula)
+  require run.is_start_of(longer)
   claim if requirement.evaluate(run) returns early and requirement.evaluate(longer) returns late {
     match early {
-      :passed(first) => late is :passed(second) and second.margin >= first.margin
-      :failed(first) => late is :failed(second) and second.margin <= first.margin
+      :passed(first) => formula.rests_on_end(requirement.compiled.formula, true)
+        or (late is :passed(second) and second.margin >= first.margin)
+      :failed(first) => formula.rests_on_end(requirement.compiled.formula, false)
+        or (late is :failed(second) and second.margin <= first.margin)
       :undecided => true
     }
   }
@@ -127,15 +129,21 @@ pub proof fn a_verdict_stands(requirement: Requirement, run: Recording, longer: 
       recording.tracks_agree(a, b, compiled.conditions[i], a_tracks[i], b_tracks[i], now)
     }
 
-    formula.outlooks_bound_the_future(compiled.formula, part, whole, :gloomy, 0)
-    formula.outlooks_bound_the_future(compiled.formula, part, whole, :hopeful, 0)
-    score.sorts_by_margin(
-      Score(formula.meaning(compiled.formula, part, :gloomy, 0)),
-      Score(formula.meaning(compiled.formula, whole, :gloomy, 0)),
-    )
-    score.sorts_by_margin(
-      Score(formula.meaning(compiled.formula, whole, :hopeful, 0)),
-      Score(formula.meaning(compiled.formula, part, :hopeful, 0)),
-    )
+    formula.outlooks_are_in_order(compiled.formula, whole, 0)
+    if not formula.rests_on_end(compiled.formula, true) {
+      formula.support_only_grows(compiled.formula, part, whole, true, 0)
+      score.sorts_by_margin(
+        Score(formula.meaning(compiled.formula, part, :gloomy, 0)),
+        Score(formula.meaning(compiled.formula, whole, :gloomy, 0)),
+      )
+    }
+
+    if not formula.rests_on_end(compiled.formula, false) {
+      formula.support_only_grows(compiled.formula, part, whole, false, 0)
+      score.sorts_by_margin(
+        Score(formula.meaning(compiled.formula, whole, :hopeful, 0)),
+        Score(formula.meaning(compiled.formula, part, :hopeful, 0)),
+      )
+    }
   }
 }

@@ -69,6 +69,18 @@ test "a window that opens after the recording ends is undecided" {
   expect verdict("always[9000, end] (speed < 30)", reacting_at(2000)) == "passed by 10"
 }
 
+test "a failure of always[0, end] stands however the run goes on, but a pass may not" {
+  slow = (0, 0.0, 0.0, 29.0)
+  fast = (10, 0.0, 0.0, 31.0)
+  (throughout, at_some_point) = ("always[0, end] (speed <= 30)", "eventually[0, end] (speed > 30)")
+  expect verdict(throughout, drive([slow])) == "passed by 1"
+  expect verdict(at_some_point, drive([slow])) == "failed by -1"
+  for run in [drive([slow, fast]), drive([slow, fast, (each(11, 1 << 59), 0.0, 0.0, 0.0)])] {
+    expect verdict(throughout, run) == "failed by -1"
+    expect verdict(at_some_point, run) == "passed by 1"
+  }
+}
+
 test "a missed deadline fails at the deadline, even between two samples" {
   expect compile(braking).evaluate(reacting_at(4500)) is :failed(Decision { at_ms: 3000, .. })
 }

@@ -129,50 +129,86 @@ pub spec fn is_certain(formula: Formula, view: View, is_met: Bool) -> Bool {
 
 // Whether `whole` knows all that `part` does, and perhaps more.
 pub spec fn View.is_part_of(self, whole: View) -> Bool {
-  @known <= whole.known and @tracks.size == whole.tracks.size and every i in 0..@tracks.size {
-    every now in 0..@known + 1 { @tracks[i].at(now) == whole.tracks[i].at(now) }
+  @known <= whole.known
+    and @end <= whole.end
+    and @tracks.size == whole.tracks.size
+    and every i in 0..@tracks.size {
+      every now in 0..@known + 1 { @tracks[i].at(now) == whole.tracks[i].at(now) }
+    }
+}
+
+// How firmly a formula has this verdict at a moment, whatever the unknown time holds. The verdict
+// is certain if this isn't negative.
+pub spec fn support(formula: Formula, view: View, is_met: Bool, now: Int) -> Int {
+  if is_met {
+    meaning(formula, view, :gloomy, now)
+  } else {
+    -1 - meaning(formula, view, :hopeful, now)
   }
 }
 
-pub spec fn mentions_end(formula: Formula) -> Bool {
+// Whether this verdict could rest on a goal's not having come by the `end` of the recording, which
+// a longer one might change. That's a pass of `always[0, end]`, or a failure of
+// `eventually[0, end]`.
+pub spec fn rests_on_end(formula: Formula, is_met: Bool) -> Bool {
   match formula {
     :truth | :condition(_) => false
-    :negation(inner) => mentions_end(inner)
-    :either(left, right) => mentions_end(left) or mentions_end(right)
-    :until(hold, window, goal) => window.reaches_end or mentions_end(hold) or mentions_end(goal)
+    :negation(inner) => rests_on_end(inner, not is_met)
+    :either(left, right) => rests_on_end(left, is_met) or rests_on_end(right, is_met)
+    :until(hold, window, goal) => (window.reaches_end and not is_met)
+      or rests_on_end(hold, is_met)
+      or rests_on_end(goal, is_met)
   }
 }
 
-// **No guessing.** Whatever happens next, the score stays between the gloomy and the hopeful one.
-// So a verdict that's certain is never overturned.
-pub proof fn outlooks_bound_the_future(
-  formula: Formula,
-  part: View,
-  whole: View,
-  outlook: Outlook,
-  now: Int,
-) {
-  require part.is_part_of(whole), part.end == whole.end or not mentions_end(formula), now >= 0
+// **No guessing.** Whatever happens next, the support for a verdict can only grow. So a verdict
+// that's certain is never overturned.
+pub proof fn support_only_grows(formula: Formula, part: View, whole: View, is_met: Bool, now: Int) {
+  require part.is_part_of(whole), now >= 0
+  require part.end == whole.end or not rests_on_end(formula, is_met)
   decreases (height(formula), 0)
-  claim meaning(formula, part, :gloomy, now) <= meaning(formula, whole, outlook, now)
-  claim meaning(formula, whole, outlook, now) <= meaning(formula, part, :hopeful, now)
+  claim support(formula, part, is_met, now) <= support(formula, whole, is_met, now)
 
   match formula {
     :truth | :condition(_) => {}
-    :negation(inner) => outlooks_bound_the_future(inner, part, whole, outlook.opposite(), now)
+    :negation(inner) => support_only_grows(inner, part, whole, not is_met, now)
     :either(left, right) => {
-      outlooks_bound_the_future(left, part, whole, outlook, now)
-      outlooks_bound_the_future(right, part, whole, outlook, now)
+      support_only_grows(left, part, whole, is_met, now)
+      support_only_grows(right, part, whole, is_met, now)
     }
-    :until(hold, window, goal) => outlooks_bound_until(
+    :until(hold, window, goal) => support_grows_in_until(
       hold,
       goal,
       part,
       whole,
-      outlook,
+      is_met,
       now,
       now + window.from,
       window.closes(now, part.end),
+      window.closes(now, whole.end),
+    )
+  }
+}
+
+// The gloomy score is never above the hopeful one, so a run can't be certain both to pass and fail.
+pub proof fn outlooks_are_in_order(formula: Formula, view: View, now: Int) {
+  decreases (height(formula), 0)
+  claim meaning(formula, view, :gloomy, now) <= meaning(formula, view, :hopeful, now)
+
+  match formula {
+    :truth | :condition(_) => {}
+    :negation(inner) => outlooks_are_in_order(inner, view, now)
+    :either(left, right) => {
+      outlooks_are_in_order(left, view, now)
+      outlooks_are_in_order(right, view, now)
+    }
+    :until(hold, window, goal) => outlooks_are_in_order_in_until(
+      hold,
+      goal,
+      view,
+      now,
+      now + window.from,
+      window.closes(now, view.end),
     )
   }
 }
@@ -262,13 +298,7 @@ pub fn first_certain(formula: Formula, view: View, is_met: Bool) -> Millis {
         is_certain(formula, view.up_to(middle), is_met)
       }
     } by {
-      outlooks_bound_the_future(
-        formula,
-        view.up_to(earlier),
-        view.up_to(middle),
-        Outlook.against(is_met),
-        0,
-      )
+      support_only_grows(formula, view.up_to(earlier), view.up_to(middle), is_met, 0)
     }
 
     if score.holds(score_then) == is_met { high = middle } else { low = middle + 1 }

@@ -51,6 +51,24 @@ fn Bounds.source(self) -> Text {
   }
 }
 
+// Whether this verdict could rest on an `always[a, end]` that passed, or on an `eventually[a, end]`
+// or an `until[a, end]` that failed. A longer recording may overturn those.
+pub fn Rule.rests_on_end(self, is_met: Bool) -> Bool {
+  match self {
+    :check(_) => false
+    :opposite(rule) => rule.rests_on_end(not is_met)
+    :both(left, right) | :either(left, right) =>
+      left.rests_on_end(is_met) or right.rests_on_end(is_met)
+    :implies(left, right) => left.rests_on_end(not is_met) or right.rests_on_end(is_met)
+    :always(bounds, rule) => (is_met and bounds.deadline is :end) or rule.rests_on_end(is_met)
+    :eventually(bounds, rule) =>
+      (not is_met and bounds.deadline is :end) or rule.rests_on_end(is_met)
+    :until(hold, bounds, goal) => (not is_met and bounds.deadline is :end)
+      or hold.rests_on_end(is_met)
+      or goal.rests_on_end(is_met)
+  }
+}
+
 pub fn random_rule(edit rng: Rng, depth: Int = 3) -> Rule {
   if depth == 0 or rng.below(8) == 0 { return :check(random_check(edit rng)) }
 

@@ -24,19 +24,23 @@ test "the verdict and the margin are the model's" (seed: u64) {
   }
 }
 
-test "recording for longer never overturns a verdict, or narrows its margin" (seed: u64) {
+test "recording for longer never overturns a verdict, moves it or narrows its margin" (seed: u64) {
   var rng = random.new(seed)
   for _ in 0..cases_per_seed {
     (rule, run) = (random_rule(edit rng), random_run(edit rng))
-    if rule.source().contains("end]") { continue }  // Such a window grows with the recording.
-
     var longer = copy run
     add_samples(edit rng, edit longer, 1 + rng.below(8))
     match evaluate(rule, run) {
-      :passed(early) =>
-        expect evaluate(rule, longer) is :passed(late) and late.margin >= early.margin
-      :failed(early) =>
-        expect evaluate(rule, longer) is :failed(late) and late.margin <= early.margin
+      :passed(early) => if not rule.rests_on_end(true) {
+        expect evaluate(rule, longer) is :passed(late)
+          and late.margin >= early.margin
+          and late.at_ms == early.at_ms
+      }
+      :failed(early) => if not rule.rests_on_end(false) {
+        expect evaluate(rule, longer) is :failed(late)
+          and late.margin <= early.margin
+          and late.at_ms == early.at_ms
+      }
       :undecided => {}
     }
   }

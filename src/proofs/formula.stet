@@ -36,28 +36,52 @@ proof fn tracks_suffice(
   }
 }
 
-proof fn outlooks_bound_until(
+// The window closes at `last` in the part, and at `later_last` in the whole.
+proof fn support_grows_in_until(
   hold: Formula,
   goal: Formula,
   part: View,
   whole: View,
-  outlook: Outlook,
+  is_met: Bool,
+  now: Int,
+  first: Int,
+  last: Int,
+  later_last: Int,
+) {
+  require part.is_part_of(whole), now >= 0, last == later_last or (is_met and last < later_last)
+  require part.end == whole.end or not (rests_on_end(hold, is_met) or rests_on_end(goal, is_met))
+  decreases (max(height(hold), height(goal)), max(last + 1 - now, 0) + 1)
+  claim if is_met {
+    until_meaning(hold, goal, part, :gloomy, now, first, last)
+      <= until_meaning(hold, goal, whole, :gloomy, now, first, later_last)
+  } else {
+    until_meaning(hold, goal, part, :hopeful, now, first, last)
+      >= until_meaning(hold, goal, whole, :hopeful, now, first, later_last)
+  }
+
+  if now <= last {
+    support_only_grows(hold, part, whole, is_met, now)
+    support_only_grows(goal, part, whole, is_met, now)
+    support_grows_in_until(hold, goal, part, whole, is_met, now + 1, first, last, later_last)
+  }
+}
+
+proof fn outlooks_are_in_order_in_until(
+  hold: Formula,
+  goal: Formula,
+  view: View,
   now: Int,
   first: Int,
   last: Int,
 ) {
-  require part.is_part_of(whole), now >= 0
-  require part.end == whole.end or not (mentions_end(hold) or mentions_end(goal))
   decreases (max(height(hold), height(goal)), max(last + 1 - now, 0) + 1)
-  claim until_meaning(hold, goal, part, :gloomy, now, first, last)
-    <= until_meaning(hold, goal, whole, outlook, now, first, last)
-  claim until_meaning(hold, goal, whole, outlook, now, first, last)
-    <= until_meaning(hold, goal, part, :hopeful, now, first, last)
+  claim until_meaning(hold, goal, view, :gloomy, now, first, last)
+    <= until_meaning(hold, goal, view, :hopeful, now, first, last)
 
   if now <= last {
-    outlooks_bound_the_future(hold, part, whole, outlook, now)
-    outlooks_bound_the_future(goal, part, whole, outlook, now)
-    outlooks_bound_until(hold, goal, part, whole, outlook, now + 1, first, last)
+    outlooks_are_in_order(hold, view, now)
+    outlooks_are_in_order(goal, view, now)
+    outlooks_are_in_order_in_until(hold, goal, view, now + 1, first, last)
   }
 }
 
