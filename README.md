@@ -96,10 +96,12 @@ These are proved of `evaluate`, for every compiled requirement and recording, if
 - A verdict was certain at `at_ms`, and at no earlier millisecond.
 - A recording is refused for the reasons above, or for lasting 10^18 ms or more, and for no others.
 
+It's also proved that the formula that's built for each operator means what the table above says.
+
 These are only tested:
-- Compiling the text, which includes turning `always`, `eventually`, `and` and `implies` into `not`,
-  `or` and `until`, and that each comparison is the one that its symbol says. Random requirements
-  are checked from their text onward, against a separate model that tries every millisecond.
+- Reading the text: which operator, window and comparison each word stands for, and how they group.
+  Random requirements are checked from their text onward, against a separate model that tries every
+  millisecond.
 - `samples` and `margin_sample`. Random runs check that what's said of each is true, and that
   changing all the other samples leaves the verdict as it was.
 - The C++ wrapper, including calls from several threads at once.

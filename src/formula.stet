@@ -15,19 +15,6 @@ pub type Formula =
   | either(Formula, Formula)
   | until(hold: Formula, window: Window, goal: Formula)
 
-pub fn negation(take formula: Formula) -> Formula {
-  match take formula {
-    :negation(inner) => inner
-    other => :negation(other)
-  }
-}
-
-pub fn eventually(window: Window, take goal: Formula) -> Formula { :until(:truth, window, goal) }
-
-pub fn always(window: Window, take body: Formula) -> Formula {
-  :negation(eventually(window, negation(body)))
-}
-
 // What's known of a run: a track for each condition, which can be relied on up to and including
 // the moment `known`. That's the `end` of the recording, unless we're asking what was certain at
 // some earlier moment.
@@ -116,6 +103,49 @@ spec fn until_meaning(
     until_meaning(hold, goal, view, outlook, now + 1, first, last),
   )
   if now < first { later } else { max(meaning(goal, view, outlook, now), later) }
+}
+
+// A question to ask of a formula: does it score at least `level` at this moment? At level 0, that's
+// whether it holds. Two formulas that give the same answers have the same verdicts and margins.
+pub spec data Question { view: View, outlook: Outlook, now: Int, level: Int }
+  where -score.best <= level <= score.best
+
+pub spec fn Question.holds(self, formula: Formula) -> Bool { @holds_at(formula, @now) }
+
+pub spec fn Question.holds_at(self, formula: Formula, moment: Int) -> Bool {
+  meaning(formula, @view, @outlook, moment) >= @level
+}
+
+// The question whose answer has to be no for a formula's negation to hold.
+pub spec fn Question.opposite(self) -> Question {
+  Question { ..self, outlook: @outlook.opposite(), level: -@level }
+}
+
+pub spec fn Question.opens(self, window: Window) -> Int { @now + window.from }
+
+pub spec fn Question.closes(self, window: Window) -> Int { window.closes(@now, @view.end) }
+
+// Whether the goal holds at some moment from `first` to `last`, and the hold from `start` until
+// just before then.
+pub spec fn Question.arrives(
+  self,
+  hold: Formula,
+  goal: Formula,
+  start: Int,
+  first: Int,
+  last: Int,
+) -> Bool {
+  any arrival in first..=last {
+    @holds_at(goal, arrival) and every moment in start..arrival { @holds_at(hold, moment) }
+  }
+}
+
+// `until` means what it says, though it's defined a millisecond at a time.
+pub proof fn until_means_arriving(asked: Question, hold: Formula, window: Window, goal: Formula) {
+  claim asked.holds(:until(hold, window, goal))
+    == asked.arrives(hold, goal, asked.now, asked.opens(window), asked.closes(window))
+
+  until_unrolls(asked, hold, goal, asked.now, asked.opens(window), asked.closes(window))
 }
 
 // Whether a formula has this verdict at the start of a run, whatever the unknown time holds.

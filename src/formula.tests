@@ -1,4 +1,5 @@
 import ./sketches { draw }
+import ./operators
 
 // Decides a formula whose one condition scores 2, then 1 from 3 ms, and then -2 from 6 ms.
 fn decide_at(formula: Formula, end: Millis) -> Score? {
@@ -8,25 +9,25 @@ fn decide_at(formula: Formula, end: Millis) -> Score? {
 fn first(millis: Millis) -> Window { Window { from: 0, to: millis } }
 
 fn both(left: Formula, right: Formula) -> Formula {
-  negation(:either(negation(left), negation(right)))
+  operators.negation(:either(operators.negation(left), operators.negation(right)))
 }
 
 test "always passes once its window is over, and fails as soon as it's broken" {
-  expect decide_at(always(first(5), :condition(0)), 4) is none
-  expect decide_at(always(first(5), :condition(0)), 5) == 1
-  expect decide_at(always(first(99), :condition(0)), 5) is none
-  expect decide_at(always(first(99), :condition(0)), 6) == -2
+  expect decide_at(operators.always(first(5), :condition(0)), 4) is none
+  expect decide_at(operators.always(first(5), :condition(0)), 5) == 1
+  expect decide_at(operators.always(first(99), :condition(0)), 5) is none
+  expect decide_at(operators.always(first(99), :condition(0)), 6) == -2
 }
 
 test "eventually passes as soon as it's met, and fails once its window is over" {
-  expect decide_at(eventually(first(99), :condition(0)), 0) == 2
-  expect decide_at(eventually(first(5), negation(:condition(0))), 4) is none
-  expect decide_at(eventually(first(5), negation(:condition(0))), 5) == -2
+  expect decide_at(operators.eventually(first(99), :condition(0)), 0) == 2
+  expect decide_at(operators.eventually(first(5), operators.negation(:condition(0))), 4) is none
+  expect decide_at(operators.eventually(first(5), operators.negation(:condition(0))), 5) == -2
 }
 
 test "one side can decide for a side that's undecided" {
-  undecided = always(first(99), :condition(0))
+  undecided = operators.always(first(99), :condition(0))
   expect decide_at(:either(undecided, :condition(0)), 4) == 2
-  expect decide_at(both(undecided, negation(:condition(0))), 4) == -3
+  expect decide_at(both(undecided, operators.negation(:condition(0))), 4) == -3
   expect decide_at(both(undecided, :condition(0)), 4) is none
 }

@@ -5,6 +5,7 @@ import scan { Scanner }
 import ./condition { Condition, Operand, Relation }
 import ./formula { Formula }
 import ./window_syntax
+import ./operators
 
 // A formula, and the lists that its positions refer to. A label is how a condition is written.
 pub data Compiled {
@@ -56,35 +57,25 @@ pub fn parse(text: Str) -> Compiled fails scan.ParseError {
   }
 }
 
-// `a implies b implies c` is `not a or not b or c`.
 fn Parser.implication(edit self) -> Formula {
-  var terms = List<Formula>()
+  var premises = List<Formula>()
   loop {
     term = @disjunction()
-    if not @eat("implies") { return any_of(terms + [term]) }
-    terms.push(formula.negation(term))
+    if not @eat("implies") { return operators.implication(premises, term) }
+    premises.push(term)
   }
 }
 
 fn Parser.disjunction(edit self) -> Formula {
   var terms: List<Formula> = [@conjunction()]
   while @eat("or") { terms.push(@conjunction()) }
-  any_of(terms)
+  operators.any_of(terms)
 }
 
 fn Parser.conjunction(edit self) -> Formula {
-  var misses: List<Formula> = [formula.negation(@until())]
-  while @eat("and") { misses.push(formula.negation(@until())) }
-  formula.negation(any_of(misses))
-}
-
-// The tree is balanced, so that a long chain of terms doesn't make it deep.
-fn any_of(take terms: List<Formula>) -> Formula {
-  require terms.size > 0
-
-  if terms.size == 1 { return terms.remove(0) }
-  later = terms.split_off(terms.size / 2)
-  :either(any_of(terms), any_of(later))
+  var terms: List<Formula> = [@until()]
+  while @eat("and") { terms.push(@until()) }
+  operators.all_of(terms)
 }
 
 fn Parser.until(edit self) -> Formula {
@@ -97,7 +88,7 @@ fn Parser.until(edit self) -> Formula {
     fail @input.error("use parentheses to say which `until` comes first")
   }
 
-  :until(hold, window, goal)
+  operators.until(hold, window, goal)
 }
 
 // `always` and `eventually` need parentheses. Otherwise `always hazard implies braking` would
@@ -105,13 +96,13 @@ fn Parser.until(edit self) -> Formula {
 fn Parser.term(edit self) -> Formula {
   max_depth max_nesting
 
-  if @eat("not") { return formula.negation(@term()) }
+  if @eat("not") { return operators.negation(@term()) }
   if @eat("always") {
-    return formula.always(window_syntax.parse(edit @input), @group())
+    return operators.always(window_syntax.parse(edit @input), @group())
   }
 
   if @eat("eventually") {
-    return formula.eventually(window_syntax.parse(edit @input), @group())
+    return operators.eventually(window_syntax.parse(edit @input), @group())
   }
 
   if @input.skip_to_token() == '(' { @group() } else { @condition() }

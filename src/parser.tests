@@ -1,4 +1,5 @@
 import ./sliding { Window }
+import ./operators
 
 fn is_same(text: Str, other: Str) -> Bool { parse(text) == parse(other) }
 
@@ -11,7 +12,7 @@ test "a requirement compiles to a formula, its conditions and their signals" {
   compiled = parse("always[0, 9s] (hazard implies car.speed<=-1.5e1 until[1,2] hazard) # Why.")
   staying_slow = Formula.until(:condition(1), Window { from: 1, to: 2 }, :condition(0))
   body = Formula.either(:negation(:condition(0)), staying_slow)
-  expect compiled.formula == formula.always(Window { from: 0, to: 9000 }, body)
+  expect compiled.formula == operators.always(Window { from: 0, to: 9000 }, body)
   expect compiled.conditions == [:flag(0), :comparison(:signal(1), :at_most, :number(-15.0))]
   expect compiled.labels == ["hazard", "car.speed <= -1.5e1"]
   expect compiled.signals == ["hazard", "car.speed"]

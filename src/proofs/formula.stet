@@ -36,6 +36,21 @@ proof fn tracks_suffice(
   }
 }
 
+proof fn until_unrolls(
+  asked: Question,
+  hold: Formula,
+  goal: Formula,
+  now: Int,
+  first: Int,
+  last: Int,
+) {
+  decreases max(last + 1 - now, 0)
+  claim (until_meaning(hold, goal, asked.view, asked.outlook, now, first, last) >= asked.level)
+    == asked.arrives(hold, goal, now, max(now, first), last)
+
+  if now <= last { until_unrolls(asked, hold, goal, now + 1, first, last) }
+}
+
 // The window closes at `last` in the part, and at `later_last` in the whole.
 proof fn support_grows_in_until(
   hold: Formula,
