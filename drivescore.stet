@@ -38,6 +38,9 @@ pub type Outcome = passed(Decision) | failed(Decision) | undecided
 
 // Compiles a requirement such as `always[0, end] (hazard implies eventually[0, 2s] (brake > 0.5))`.
 export fn compile(text: Str) -> Requirement fails ParseError {
+  claim never panics except ["deep recursion"]
+  claim terminates
+
   Requirement { compiled: parser.parse(text) }
 }
 

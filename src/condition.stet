@@ -9,6 +9,21 @@ pub type Operand = signal(Size) | number(F64)
 
 pub type Condition = flag(signal: Size) | comparison(Operand, Relation, Operand)
 
+// Whether a condition could have come from a requirement that names this many signals.
+pub spec fn Condition.is_well_formed(self, count: Int) -> Bool {
+  match self {
+    :flag(signal) => signal < count
+    :comparison(left, _, right) => left.is_well_formed(count) and right.is_well_formed(count)
+  }
+}
+
+pub spec fn Operand.is_well_formed(self, count: Int) -> Bool {
+  match self {
+    :signal(signal) => signal < count
+    :number(number) => not number.is_nan()
+  }
+}
+
 // A flag is set by any value but zero. It can't be nearly set, so its margin is infinite, which
 // leaves a requirement's margin to its comparisons.
 pub fn flag_score(value: F64) -> Score {

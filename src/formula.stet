@@ -15,6 +15,38 @@ pub type Formula =
   | either(Formula, Formula)
   | until(hold: Formula, window: Window, goal: Formula)
 
+// Whether a formula could have come from a requirement with this many conditions.
+pub spec fn is_well_formed(formula: Formula, count: Int) -> Bool {
+  is_grounded(formula) and conditions_needed(formula) <= count
+}
+
+pub spec fn are_well_formed(formulas: [Formula], count: Int) -> Bool {
+  every formula in formulas { is_well_formed(formula, count) }
+}
+
+// Whether `truth` is only ever the hold of an `until`, so that any verdict takes some condition.
+pub spec fn is_grounded(formula: Formula) -> Bool {
+  match formula {
+    :truth => false
+    :condition(_) => true
+    :negation(inner) => is_grounded(inner)
+    :either(left, right) => is_grounded(left) and is_grounded(right)
+    :until(hold, _, goal) => (hold is :truth or is_grounded(hold)) and is_grounded(goal)
+  }
+}
+
+pub spec fn conditions_needed(formula: Formula) -> Int {
+  claim result >= 0
+
+  match formula {
+    :truth => 0
+    :condition(index) => index + 1
+    :negation(inner) => conditions_needed(inner)
+    :either(left, right) | :until(left, _, right) =>
+      max(conditions_needed(left), conditions_needed(right))
+  }
+}
+
 // What's known of a run: a track for each condition, which can be relied on up to and including
 // the moment `known`. That's the `end` of the recording, unless we're asking what was certain at
 // some earlier moment.

@@ -1,10 +1,14 @@
 // Writes each operator of a requirement as a formula. The claims say what README.md does, for
 // every run, at every moment and by every margin.
 
-import ./formula { Formula, Question }
+import ./formula { Formula, Question, is_well_formed }
 import ./sliding { Window }
 
 pub fn negation(take part: Formula) -> Formula {
+  claim every count: Size {
+    if is_well_formed(old part, count) { is_well_formed(result, count) }
+  }
+
   claim every asked: Question { asked.holds(result) != asked.opposite().holds(old part) }
 
   match take part {
@@ -14,6 +18,12 @@ pub fn negation(take part: Formula) -> Formula {
 }
 
 pub fn until(take hold: Formula, window: Window, take goal: Formula) -> Formula {
+  claim every count: Size {
+    if (old hold is :truth or is_well_formed(old hold, count)) and is_well_formed(old goal, count) {
+      is_well_formed(result, count)
+    }
+  }
+
   claim every asked: Question {
     asked.holds(result) == any arrival in asked.opens(window)..=asked.closes(window) {
       asked.holds_at(old goal, arrival)
@@ -27,6 +37,10 @@ pub fn until(take hold: Formula, window: Window, take goal: Formula) -> Formula 
 }
 
 pub fn eventually(window: Window, take goal: Formula) -> Formula {
+  claim every count: Size {
+    if is_well_formed(old goal, count) { is_well_formed(result, count) }
+  }
+
   claim every asked: Question {
     asked.holds(result) == any moment in asked.opens(window)..=asked.closes(window) {
       asked.holds_at(old goal, moment)
@@ -37,6 +51,10 @@ pub fn eventually(window: Window, take goal: Formula) -> Formula {
 }
 
 pub fn always(window: Window, take body: Formula) -> Formula {
+  claim every count: Size {
+    if is_well_formed(old body, count) { is_well_formed(result, count) }
+  }
+
   claim every asked: Question {
     asked.holds(result) == every moment in asked.opens(window)..=asked.closes(window) {
       asked.holds_at(old body, moment)
@@ -49,6 +67,10 @@ pub fn always(window: Window, take body: Formula) -> Formula {
 // The tree is balanced, so that a long chain of terms doesn't make it deep.
 pub fn any_of(take terms: List<Formula>) -> Formula {
   require terms.size > 0
+  claim every count: Size {
+    if formula.are_well_formed(old terms, count) { is_well_formed(result, count) }
+  }
+
   claim every asked: Question {
     asked.holds(result) == any term in old terms { asked.holds(term) }
   }
@@ -60,6 +82,10 @@ pub fn any_of(take terms: List<Formula>) -> Formula {
 
 pub fn all_of(take terms: List<Formula>) -> Formula {
   require terms.size > 0
+  claim every count: Size {
+    if formula.are_well_formed(old terms, count) { is_well_formed(result, count) }
+  }
+
   claim every asked: Question {
     asked.holds(result) == every term in old terms { asked.holds(term) }
   }
@@ -69,6 +95,12 @@ pub fn all_of(take terms: List<Formula>) -> Formula {
 
 // `a implies b implies c` is `not a or not b or c`.
 pub fn implication(take premises: List<Formula>, take conclusion: Formula) -> Formula {
+  claim every count: Size {
+    if formula.are_well_formed(old premises, count) and is_well_formed(old conclusion, count) {
+      is_well_formed(result, count)
+    }
+  }
+
   claim every asked: Question {
     asked.holds(result)
       == (asked.holds(old conclusion)
@@ -80,6 +112,10 @@ pub fn implication(take premises: List<Formula>, take conclusion: Formula) -> Fo
 
 fn negations(take terms: List<Formula>) -> List<Formula> {
   claim result.size == (old terms).size
+  claim every count: Size {
+    if formula.are_well_formed(old terms, count) { formula.are_well_formed(result, count) }
+  }
+
   claim every i in 0..result.size {
     every asked: Question {
       asked.holds(result[i]) != asked.opposite().holds((old terms)[i])

@@ -8,12 +8,20 @@ import ./window_syntax
 import ./operators
 
 // A formula, and the lists that its positions refer to. A label is how a condition is written.
-pub data Compiled {
-  formula: Formula,
-  conditions: List<Condition>,
-  labels: List<Text>,
-  signals: List<Text>,
+pub type Compiled {
+  pub readonly formula: Formula,
+  pub readonly conditions: List<Condition>,
+  pub readonly labels: List<Text>,
+  pub readonly signals: List<Text>,
 }
+  claim formula.is_well_formed(@formula, @conditions.size)
+  claim every each in @conditions { each.is_well_formed(@signals.size) }
+
+  // A label says which condition is meant.
+  claim @labels.size == @conditions.size
+  claim every j in 0..@labels.size {
+    every i in 0..j { @labels[i] != @labels[j] }
+  }
 
 // Scoring recurses on the host's stack, so nesting has to have a limit.
 const max_nesting = 100
@@ -41,6 +49,15 @@ type Parser {
   label_positions: Map<Text, Size> = Map(),
   signal_positions: Map<Text, Size> = Map(),
 }
+  claim @label_positions.size == @conditions.size
+  claim every _, position in @label_positions { position < @conditions.size }
+  claim every _, position in @signal_positions { position < @signal_positions.size }
+  claim every each in @conditions { each.is_well_formed(@signal_positions.size) }
+
+// A parser never goes back in its text, or forgets a condition.
+spec fn Parser.follows(self, earlier: Parser) -> Bool {
+  @input.remaining() <= earlier.input.remaining() and @conditions.size >= earlier.conditions.size
+}
 
 pub fn parse(text: Str) -> Compiled fails scan.ParseError {
   var parser = Parser { input: scan.new(text, scan.Comments { line: "#" }) }
@@ -58,8 +75,13 @@ pub fn parse(text: Str) -> Compiled fails scan.ParseError {
 }
 
 fn Parser.implication(edit self) -> Formula {
+  claim if succeeds { formula.is_well_formed(result, @conditions.size) }
+  claim @follows(old self)
+
   var premises = List<Formula>()
   loop {
+    invariant formula.are_well_formed(premises, @conditions.size) and @follows(old self)
+
     term = @disjunction()
     if not @eat("implies") { return operators.implication(premises, term) }
     premises.push(term)
@@ -67,18 +89,37 @@ fn Parser.implication(edit self) -> Formula {
 }
 
 fn Parser.disjunction(edit self) -> Formula {
+  claim if succeeds { formula.is_well_formed(result, @conditions.size) }
+  claim @follows(old self)
+
   var terms: List<Formula> = [@conjunction()]
-  while @eat("or") { terms.push(@conjunction()) }
+  while @eat("or") {
+    invariant formula.are_well_formed(terms, @conditions.size) and @follows(old self)
+
+    terms.push(@conjunction())
+  }
+
   operators.any_of(terms)
 }
 
 fn Parser.conjunction(edit self) -> Formula {
+  claim if succeeds { formula.is_well_formed(result, @conditions.size) }
+  claim @follows(old self)
+
   var terms: List<Formula> = [@until()]
-  while @eat("and") { terms.push(@until()) }
+  while @eat("and") {
+    invariant formula.are_well_formed(terms, @conditions.size) and @follows(old self)
+
+    terms.push(@until())
+  }
+
   operators.all_of(terms)
 }
 
 fn Parser.until(edit self) -> Formula {
+  claim if succeeds { formula.is_well_formed(result, @conditions.size) }
+  claim @follows(old self)
+
   hold = @term()
   if not @eat("until") { return hold }
 
@@ -95,6 +136,8 @@ fn Parser.until(edit self) -> Formula {
 // quietly mean `(always hazard) implies braking`, which nearly every run passes.
 fn Parser.term(edit self) -> Formula {
   max_depth max_nesting
+  claim if succeeds { formula.is_well_formed(result, @conditions.size) }
+  claim @follows(old self)
 
   if @eat("not") { return operators.negation(@term()) }
   if @eat("always") {
@@ -109,6 +152,9 @@ fn Parser.term(edit self) -> Formula {
 }
 
 fn Parser.group(edit self) -> Formula {
+  claim if succeeds { formula.is_well_formed(result, @conditions.size) }
+  claim @follows(old self)
+
   @input.expect_token("(")
   inner = @implication()
   @input.expect_token(")")
@@ -116,6 +162,9 @@ fn Parser.group(edit self) -> Formula {
 }
 
 fn Parser.condition(edit self) -> Formula {
+  claim if succeeds { formula.is_well_formed(result, @conditions.size) }
+  claim @follows(old self)
+
   (left, left_text) = @operand()
   for (symbol, relation) in relations {
     if not @input.eat_token(symbol) { continue }
@@ -134,6 +183,8 @@ fn Parser.condition(edit self) -> Formula {
 
 // A condition that's written twice is only scored once.
 fn Parser.add_condition(edit self, label: Str, condition: Condition) -> Formula {
+  proved require condition.is_well_formed(@signal_positions.size)
+
   position = @label_positions.get_or_insert(label, @conditions.size)
   if position == @conditions.size { @conditions.push(condition) }
   :condition(position)
