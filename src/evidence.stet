@@ -1,13 +1,10 @@
 // Works back from a verdict to the conditions that forced it, and the moments at which they did.
 
 import ./formula { Formula, Outlook, View }
+import ./moments { Moments, Span }
 import ./score { Score }
 import ./sliding { Window }
 import ./track
-
-// The moments from `first` to `last`, including both. A list of spans is in order, with gaps
-// between them.
-pub data Span { first: Int, last: Int }
 
 // A condition was met, or wasn't, all through a span.
 pub data Fact { condition: Size, is_met: Bool, span: Span }
@@ -19,23 +16,27 @@ pub data Fact { condition: Size, is_met: Bool, span: Span }
 pub fn facts(root: Formula, is_met: Bool, view: View, level: Score) -> List<Fact> {
   tracks = view.coarse_tracks(level)
   var found = List<Fact>()
-  explain(root, is_met, [Span { first: 0, last: 0 }], View { ..view, tracks }, edit found)
+  var start = Moments.new()
+  start.add(0, 0)
+  explain(root, is_met, start, View { ..view, tracks }, edit found)
   found
 }
 
 // The view's tracks are coarse, so only the best and the worst score count as a verdict.
-fn explain(part: Formula, is_met: Bool, spans: [Span], view: View, edit found: List<Fact>) {
-  if spans.is_empty() { return }
+fn explain(part: Formula, is_met: Bool, moments: Moments, view: View, edit found: List<Fact>) {
+  if moments.spans.is_empty() { return }
 
   match part {
     :truth => {}
-    :condition(condition) => for span in spans { found.push(Fact { condition, is_met, span }) }
-    :negation(inner) => explain(inner, not is_met, spans, view, edit found)
+    :condition(condition) => for span in moments.spans {
+      found.push(Fact { condition, is_met, span })
+    }
+    :negation(inner) => explain(inner, not is_met, moments, view, edit found)
     :either(left, right) => {
       shares = if is_met {
-        split(spans, certain_spans(left, true, view))
+        split(moments, certain_moments(left, true, view))
       } else {
-        Shares.both(spans)
+        Shares.both(moments)
       }
 
       explain(left, is_met, shares.left, view, edit found)
@@ -43,9 +44,9 @@ fn explain(part: Formula, is_met: Bool, spans: [Span], view: View, edit found: L
     }
     :until(hold, window, goal) => {
       shares = if is_met {
-        why_reached(spans, window, certain_spans(goal, true, view))
+        why_reached(moments, window, certain_moments(goal, true, view))
       } else {
-        why_missed(spans, window, certain_spans(hold, false, view), view)
+        why_missed(moments, window, certain_moments(hold, false, view), view)
       }
 
       explain(hold, is_met, shares.left, view, edit found)
@@ -54,42 +55,55 @@ fn explain(part: Formula, is_met: Bool, spans: [Span], view: View, edit found: L
   }
 }
 
-// The spans that each side of an operator has to explain in its turn.
-data Shares { left: List<Span> = [], right: List<Span> = [] }
+// The moments that each side of an operator has to explain in its turn.
+data Shares { left: Moments = Moments.new(), right: Moments = Moments.new() }
 
-fn Shares.both(spans: [Span]) -> Shares { Shares { left: spans, right: spans } }
+fn Shares.both(moments: Moments) -> Shares { Shares { left: moments, right: moments } }
 
 // Gives the left side whatever it covers, and the right side the rest.
-fn split(spans: [Span], covered: [Span]) -> Shares {
+fn split(moments: Moments, covered: Moments) -> Shares {
   var shares = Shares {}
-  for span in spans {
+  for at, span in moments.spans {
+    invariant shares.left.last_start() <= moments.start_of(at)
+      and shares.right.last_start() <= moments.start_of(at)
+
     var now = span.first
-    while now <= span.last and next_span(covered, now) is some(next) and next.first <= span.last {
-      add(edit shares.right, now, next.first - 1)
-      add(edit shares.left, next.first, min(next.last, span.last))
+    while now <= span.last and covered.next_span(now) is some(next) and next.first <= span.last {
+      invariant span.first <= now
+      invariant max(shares.left.last_start(), shares.right.last_start()) <= min(now, span.last)
+
+      shares.right.add(now, next.first - 1)
+      shares.left.add(next.first, min(next.last, span.last))
       now = next.last + 1
     }
 
-    add(edit shares.right, now, span.last)
+    shares.right.add(now, span.last)
   }
 
   shares
 }
 
 // An `until` is met by the first goal in its window, and by what held on the way there.
-fn why_reached(spans: [Span], window: Window, goals: [Span]) -> Shares {
+fn why_reached(moments: Moments, window: Window, goals: Moments) -> Shares {
   var shares = Shares {}
-  for span in spans {
+  for at, span in moments.spans {
+    invariant shares.left.last_start() <= moments.start_of(at)
+      and shares.right.has_room_for(goals, moments.start_of(at) + window.from)
+
     var now = span.first
     while now <= span.last {
-      goal = next_span(goals, now + window.from) else panic("an until that's met has a goal")
+      invariant span.first <= now <= span.last + 1
+      invariant shares.left.last_start() <= now
+        and shares.right.has_room_for(goals, now + window.from)
+
+      goal = goals.next_span(now + window.from) else panic("an until that's met has a goal")
       last = min(span.last, goal.last - window.from)  // The last moment that this goal serves.
       last_arrival = max(goal.first, last + window.from)
 
       // If the window opens at once, then a moment inside the goal has no way to go.
       held_until = if window.from == 0 { goal.first } else { last_arrival }
-      add(edit shares.left, now, held_until - 1)
-      add(edit shares.right, goal.first, last_arrival)
+      shares.left.add(now, held_until - 1)
+      shares.right.add(goal.first, last_arrival)
       now = last + 1
     }
   }
@@ -98,57 +112,45 @@ fn why_reached(spans: [Span], window: Window, goals: [Span]) -> Shares {
 }
 
 // An `until` is missed because there was no goal before its window closed, or its hold was broken.
-fn why_missed(spans: [Span], window: Window, breaks: [Span], view: View) -> Shares {
+fn why_missed(moments: Moments, window: Window, breaks: Moments, view: View) -> Shares {
   var shares = Shares {}
-  for span in spans {
+  for at, span in moments.spans {
+    invariant shares.left.has_room_for(breaks, moments.start_of(at))
+      and shares.right.last_start() <= moments.start_of(at) + window.from
+
     var now = span.first
-    while now <= span.last and next_span(breaks, now) is some(broken) {
+    while now <= span.last and breaks.next_span(now) is some(broken) {
+      invariant span.first <= now <= span.last + 1
+      invariant shares.left.has_room_for(breaks, now)
+        and shares.right.last_start() <= now + window.from
+
       last = min(span.last, broken.last)  // The last moment that this break is the next one for.
       last_break = max(broken.first, last)
       closes = window.last(last, view.end)
 
       // A goal that comes at the very moment of a break is still in time.
       last_chance = if window.from == 0 { last_break } else { broken.first }
-      add(edit shares.left, broken.first, min(last_break, closes - 1))
-      add(edit shares.right, now + window.from, min(last_chance, closes))
+      shares.left.add(broken.first, min(last_break, closes - 1))
+      shares.right.add(now + window.from, min(last_chance, closes))
       now = last + 1
     }
 
     if now <= span.last {
-      add(edit shares.right, now + window.from, window.last(span.last, view.end))
+      shares.right.add(now + window.from, window.last(span.last, view.end))
     }
   }
 
   shares
 }
 
-// Returns the spans in which a formula has this verdict, whatever the unknown time holds.
-fn certain_spans(part: Formula, is_met: Bool, view: View) -> List<Span> {
+// Returns the moments at which a formula has this verdict, whatever the unknown time holds.
+fn certain_moments(part: Formula, is_met: Bool, view: View) -> Moments {
   steps = formula.evaluate(part, view, Outlook.against(is_met)).steps
-  var spans = List<Span>()
+  var moments = Moments.new()
   for at, step in steps {
     last = if at + 1 < steps.size { steps[at + 1].start - 1 } else { track.forever }
-    if step.score == if is_met { score.best } else { score.worst } {
-      add(edit spans, step.start, last)
-    }
+    if step.score == if is_met { score.best } else { score.worst } { moments.add(step.start, last) }
   }
 
-  spans
-}
-
-// Returns the first span that isn't over by `now`, without any part of it that is.
-fn next_span(spans: [Span], now: Int) -> Span? {
-  span = try spans.get(spans.partition_point(span => span.last < now))
-  Span { first: max(span.first, now), last: span.last }
-}
-
-// Adds a span, unless it's empty. It mustn't start before the last one does.
-fn add(edit spans: List<Span>, first: Int, last: Int) {
-  if last < first { return }
-
-  if edit spans.last() is some(previous) and first <= previous.last + 1 {
-    previous.last = max(previous.last, last)
-  } else {
-    spans.push(Span { first, last })
-  }
+  moments
 }
