@@ -1,6 +1,8 @@
 // Works back from a verdict to the conditions that forced it, and the moments at which they did.
 
-import ./formula { Formula, Outlook, View }
+part proofs/evidence
+
+import ./formula { Formula, Outlook, Question, View }
 import ./moments { Moments, Span }
 import ./score { Score }
 import ./sliding { Window }
@@ -9,21 +11,84 @@ import ./track
 // A condition was met, or wasn't, all through a span.
 pub data Fact { condition: Size, is_met: Bool, span: Span }
 
+// A standard of proof: a verdict counts if it's certain in this view, by at least this level.
+pub spec data Standard { view: View, level: Int } where 0 <= level <= score.best
+
+pub spec fn Standard.accepts(self, part: Formula, is_met: Bool, now: Int) -> Bool {
+  formula.support(part, @view, is_met, now) >= @level
+}
+
+spec fn Standard.accepts_span(self, part: Formula, is_met: Bool, first: Int, last: Int) -> Bool {
+  every now in first..=last { @accepts(part, is_met, now) }
+}
+
+spec fn Standard.accepts_all(self, part: Formula, is_met: Bool, moments: Moments) -> Bool {
+  every now: Int {
+    if moments.has(now) { @accepts(part, is_met, now) }
+  }
+}
+
+pub spec fn Standard.bears_out(self, found: [Fact]) -> Bool {
+  every fact in found {
+    @accepts_span(:condition(fact.condition), fact.is_met, fact.span.first, fact.span.last)
+  }
+}
+
+// Whether these facts force a verdict, by as wide a margin as they hold by, in any run that has
+// this end.
+pub spec fn are_enough(found: [Fact], root: Formula, is_met: Bool, end: Int) -> Bool {
+  every standard: Standard {
+    if standard.view.end == end and standard.bears_out(found) { standard.accepts(root, is_met, 0) }
+  }
+}
+
 // Returns facts that are enough to force a formula's verdict at the start of the run. It counts
 // only the conditions that score at least `level` for their own verdicts, and those have to make it
 // certain. Where there's a choice, it takes the left side of an `either`, and the earliest moment
 // in a window.
 pub fn facts(root: Formula, is_met: Bool, view: View, level: Score) -> List<Fact> {
+  proved require formula.is_grounded(root), 0 <= level <= formula.support(root, view, is_met, 0)
+  claim Standard { view, level }.bears_out(result)
+  claim are_enough(result, root, is_met, view.end)
+
   tracks = view.coarse_tracks(level)
   var found = List<Fact>()
   var start = Moments.new()
   start.add(0, 0)
-  explain(root, is_met, start, View { ..view, tracks }, edit found)
+  coarse = View { ..view, tracks }
+  proof formula.coarse_tracks_suffice(root, coarse, view, level, Outlook.against(is_met), 0)
+  explain(root, is_met, start, coarse, edit found)
+  prove every fact in found {
+    every now in fact.span.first..=fact.span.last {
+      Standard { view, level }.accepts(:condition(fact.condition), fact.is_met, now)
+    }
+  } by {
+    formula.coarse_tracks_suffice(
+      :condition(fact.condition),
+      coarse,
+      view,
+      level,
+      Outlook.against(fact.is_met),
+      now,
+    )
+  }
+
   found
 }
 
 // The view's tracks are coarse, so only the best and the worst score count as a verdict.
+spec fn outright(view: View) -> Standard { Standard { view, level: score.best } }
+
 fn explain(part: Formula, is_met: Bool, moments: Moments, view: View, edit found: List<Fact>) {
+  proved require part is :truth or formula.is_grounded(part)
+  proved require outright(view).accepts_all(part, is_met, moments), outright(view).bears_out(found)
+  claim outright(view).bears_out(found)
+  claim every standard: Standard {
+    if standard.view.end == view.end and standard.bears_out(found) {
+      standard.bears_out(old found) and standard.accepts_all(part, is_met, moments)
+    }
+  }
+
   if moments.spans.is_empty() { return }
 
   match part {
@@ -44,9 +109,9 @@ fn explain(part: Formula, is_met: Bool, moments: Moments, view: View, edit found
     }
     :until(hold, window, goal) => {
       shares = if is_met {
-        why_reached(moments, window, certain_moments(goal, true, view))
+        why_reached(moments, hold, window, goal, view)
       } else {
-        why_missed(moments, window, certain_moments(hold, false, view), view)
+        why_missed(moments, hold, window, goal, view)
       }
 
       explain(hold, is_met, shares.left, view, edit found)
@@ -62,15 +127,19 @@ fn Shares.both(moments: Moments) -> Shares { Shares { left: moments, right: mome
 
 // Gives the left side whatever it covers, and the right side the rest.
 fn split(moments: Moments, covered: Moments) -> Shares {
+  claim shares_split(result, moments, covered, track.forever + 1)
+
   var shares = Shares {}
   for at, span in moments.spans {
-    invariant shares.left.last_start() <= moments.start_of(at)
-      and shares.right.last_start() <= moments.start_of(at)
+    invariant max(shares.left.last_start(), shares.right.last_start()) <= moments.start_of(at)
+    invariant shares_split(shares, moments, covered, moments.start_of(at))
 
+    proof moments.has_span(at)
     var now = span.first
     while now <= span.last and covered.next_span(now) is some(next) and next.first <= span.last {
       invariant span.first <= now
       invariant max(shares.left.last_start(), shares.right.last_start()) <= min(now, span.last)
+      invariant shares_split(shares, moments, covered, min(now, span.last + 1))
 
       shares.right.add(now, next.first - 1)
       shares.left.add(next.first, min(next.last, span.last))
@@ -84,26 +153,42 @@ fn split(moments: Moments, covered: Moments) -> Shares {
 }
 
 // An `until` is met by the first goal in its window, and by what held on the way there.
-fn why_reached(moments: Moments, window: Window, goals: Moments) -> Shares {
+fn why_reached(
+  moments: Moments,
+  hold: Formula,
+  window: Window,
+  goal: Formula,
+  view: View,
+) -> Shares {
+  spec verdict = UntilVerdict { hold, window, goal, is_met: true, view }
+  proved require verdict.is_certain_at(moments)
+  claim verdict.is_explained(result, moments, track.forever + 1)
+
+  goals = certain_moments(goal, true, view)
   var shares = Shares {}
   for at, span in moments.spans {
     invariant shares.left.last_start() <= moments.start_of(at)
       and shares.right.has_room_for(goals, moments.start_of(at) + window.from)
+    invariant verdict.is_explained(shares, moments, moments.start_of(at))
 
+    proof moments.has_span(at)
     var now = span.first
     while now <= span.last {
       invariant span.first <= now <= span.last + 1
       invariant shares.left.last_start() <= now
         and shares.right.has_room_for(goals, now + window.from)
+      invariant verdict.is_explained(shares, moments, now)
 
-      goal = goals.next_span(now + window.from) else panic("an until that's met has a goal")
-      last = min(span.last, goal.last - window.from)  // The last moment that this goal serves.
-      last_arrival = max(goal.first, last + window.from)
+      proof is_reached(outright(view), hold, window, goal, now)
+      next = goals.next_span(now + window.from) else panic("an until that's met has a goal")
+      last = min(span.last, next.last - window.from)  // The last moment that this goal serves.
+      last_arrival = max(next.first, last + window.from)
 
       // If the window opens at once, then a moment inside the goal has no way to go.
-      held_until = if window.from == 0 { goal.first } else { last_arrival }
+      held_until = if window.from == 0 { next.first } else { last_arrival }
+      proof goal_serves(verdict, now, last, next.first, last_arrival, held_until)
       shares.left.add(now, held_until - 1)
-      shares.right.add(goal.first, last_arrival)
+      shares.right.add(next.first, last_arrival)
       now = last + 1
     }
   }
@@ -112,17 +197,31 @@ fn why_reached(moments: Moments, window: Window, goals: Moments) -> Shares {
 }
 
 // An `until` is missed because there was no goal before its window closed, or its hold was broken.
-fn why_missed(moments: Moments, window: Window, breaks: Moments, view: View) -> Shares {
+fn why_missed(
+  moments: Moments,
+  hold: Formula,
+  window: Window,
+  goal: Formula,
+  view: View,
+) -> Shares {
+  spec verdict = UntilVerdict { hold, window, goal, is_met: false, view }
+  proved require verdict.is_certain_at(moments)
+  claim verdict.is_explained(result, moments, track.forever + 1)
+
+  breaks = certain_moments(hold, false, view)
   var shares = Shares {}
   for at, span in moments.spans {
     invariant shares.left.has_room_for(breaks, moments.start_of(at))
       and shares.right.last_start() <= moments.start_of(at) + window.from
+    invariant verdict.is_explained(shares, moments, moments.start_of(at))
 
+    proof moments.has_span(at)
     var now = span.first
     while now <= span.last and breaks.next_span(now) is some(broken) {
       invariant span.first <= now <= span.last + 1
       invariant shares.left.has_room_for(breaks, now)
         and shares.right.last_start() <= now + window.from
+      invariant verdict.is_explained(shares, moments, now)
 
       last = min(span.last, broken.last)  // The last moment that this break is the next one for.
       last_break = max(broken.first, last)
@@ -130,13 +229,23 @@ fn why_missed(moments: Moments, window: Window, breaks: Moments, view: View) -> 
 
       // A goal that comes at the very moment of a break is still in time.
       last_chance = if window.from == 0 { last_break } else { broken.first }
+      proof break_serves(
+        verdict,
+        now,
+        last,
+        broken.first,
+        min(last_break, closes - 1),
+        min(last_chance, closes),
+      )
       shares.left.add(broken.first, min(last_break, closes - 1))
       shares.right.add(now + window.from, min(last_chance, closes))
       now = last + 1
     }
 
     if now <= span.last {
-      shares.right.add(now + window.from, window.last(span.last, view.end))
+      closes = window.last(span.last, view.end)
+      proof window_is_empty(verdict, now, span.last)
+      shares.right.add(now + window.from, closes)
     }
   }
 
@@ -145,12 +254,15 @@ fn why_missed(moments: Moments, window: Window, breaks: Moments, view: View) -> 
 
 // Returns the moments at which a formula has this verdict, whatever the unknown time holds.
 fn certain_moments(part: Formula, is_met: Bool, view: View) -> Moments {
-  steps = formula.evaluate(part, view, Outlook.against(is_met)).steps
-  var moments = Moments.new()
-  for at, step in steps {
-    last = if at + 1 < steps.size { steps[at + 1].start - 1 } else { track.forever }
-    if step.score == if is_met { score.best } else { score.worst } { moments.add(step.start, last) }
+  proved require formula.is_grounded(part) or (part is :truth and not is_met)
+  claim every now: Int {
+    result.has(now) == (now >= 0 and outright(view).accepts(part, is_met, now))
+  } by {
+    if now > view.known and part is not :truth {
+      formula.takes_knowledge(part, view, Outlook.against(is_met), now)
+    }
   }
 
-  moments
+  scores = formula.evaluate(part, view, Outlook.against(is_met))
+  Moments.scoring(scores, if is_met { score.best } else { score.worst })
 }

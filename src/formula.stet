@@ -354,7 +354,14 @@ pub fn first_certain(formula: Formula, view: View, is_met: Bool) -> Millis {
     middle = (low + high) / 2
     known_then = View { tracks, known: middle, end: view.end }
     score_then = evaluate(formula, known_then, Outlook.against(is_met)).first_score()
-    proof margins_play_no_part(formula, known_then, view.up_to(middle), Outlook.against(is_met), 0)
+    proof coarse_tracks_suffice(
+      formula,
+      known_then,
+      view.up_to(middle),
+      0,
+      Outlook.against(is_met),
+      0,
+    )
     prove every earlier in 0..middle + 1 {
       if is_certain(formula, view.up_to(earlier), is_met) {
         is_certain(formula, view.up_to(middle), is_met)

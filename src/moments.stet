@@ -1,6 +1,7 @@
 // A set of milliseconds, kept as a list of spans.
 
-import ./track { Millis }
+import ./score { Score }
+import ./track { Millis, Track }
 
 // The moments from `first` to `last`, including both.
 pub data Span { first: Millis, last: Millis } where first <= last
@@ -13,6 +14,8 @@ pub type Moments { pub readonly spans: List<Span> = [] }
 pub spec fn Moments.has(self, now: Int) -> Bool {
   opaque
 
+  claim if result { 0 <= @start_of(0) <= now <= track.forever }
+
   any span in @spans { span.first <= now <= span.last }
 }
 
@@ -23,6 +26,13 @@ pub spec fn Moments.last_start(self) -> Int {
 // When a span starts. The one after the last starts after them all.
 pub spec fn Moments.start_of(self, at: Int) -> Int {
   if 0 <= at < @spans.size { @spans[at].first } else { track.forever + 1 }
+}
+
+// From the start of one span to that of the next, the set has just the moments of the first.
+pub proof fn Moments.has_span(self, at: Int) {
+  require 0 <= at < @spans.size
+  claim @spans[at].last < @start_of(at + 1)
+  claim every now in @start_of(at)..@start_of(at + 1) { @has(now) == (now <= @spans[at].last) }
 }
 
 // Whether any moment of another set, from `now` on, could still be added to this one.
@@ -37,6 +47,28 @@ pub fn Moments.new() -> Moments {
   claim every now: Int { not result.has(now) }
 
   Moments {}
+}
+
+// Returns the moments at which a track has this score.
+pub fn Moments.scoring(scores: Track, wanted: Score) -> Moments {
+  claim every now in 0..=track.forever { result.has(now) == (scores.at(now) == wanted) }
+
+  steps = scores.steps
+  var moments = Moments.new()
+  for at, step in steps {
+    spec next = if at < steps.size { steps[at].start } else { track.forever + 1 }
+
+    invariant moments.last_start() <= next
+    invariant every now in 0..=track.forever {
+      moments.has(now) == (now < next and scores.at(now) == wanted)
+    }
+
+    proof track.step_lasts(scores, at)
+    last = if at + 1 < steps.size { steps[at + 1].start - 1 } else { track.forever }
+    if step.score == wanted { moments.add(step.start, last) }
+  }
+
+  moments
 }
 
 // Adds the moments from `first` to `last`, if there are any. A set is built from left to right.

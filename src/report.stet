@@ -1,7 +1,7 @@
 // Puts the facts behind a verdict in terms of a recording's samples.
 
 import ./evidence
-import ./formula { View }
+import ./formula { Outlook, View }
 import ./parser { Compiled }
 import ./recording { Samples }
 import ./score { Score }
@@ -23,6 +23,8 @@ pub fn deciding_samples(
   view: View,
   is_met: Bool,
 ) -> List<Evidence> {
+  proved require formula.is_certain(compiled.formula, view, is_met)
+
   facts = evidence.facts(compiled.formula, is_met, view, level: 0)
   var found = List<Evidence>()
   for fact in facts.sorted_by(fact => (fact.condition, fact.is_met, fact.span.first)) {
@@ -52,6 +54,9 @@ pub fn margin_sample(
   view: View,
   final_score: Score,
 ) -> Evidence {
+  proved require final_score
+    == formula.meaning(compiled.formula, view, Outlook.against(score.holds(final_score)), 0)
+
   is_met = score.holds(final_score)
   level = score.toward(is_met, final_score)
   for fact in evidence.facts(compiled.formula, is_met, view, level) {

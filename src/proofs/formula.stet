@@ -100,66 +100,135 @@ proof fn outlooks_are_in_order_in_until(
   }
 }
 
-spec fn View.has_verdicts_of(self, other: View) -> Bool {
-  @known == other.known
-    and @end == other.end
-    and @tracks.size == other.tracks.size
+// Whether this view's tracks are another's, rounded by `score.coarse`.
+pub spec fn View.is_coarse(self, fine: View, level: Score) -> Bool {
+  @known == fine.known
+    and @end == fine.end
+    and @tracks.size == fine.tracks.size
     and every i in 0..@tracks.size {
       every now: Instant {
-        (@tracks[i].at(now.ms) >= 0) == (other.tracks[i].at(now.ms) >= 0)
+        @tracks[i].at(now.ms) == score.coarse(Score(fine.tracks[i].at(now.ms)), level)
       }
     }
 }
 
-// A formula's verdict depends only on those of its conditions.
-proof fn margins_play_no_part(formula: Formula, a: View, b: View, outlook: Outlook, now: Int) {
-  require a.has_verdicts_of(b), now >= 0
+// Whether a coarse score is the best, or the worst, just when the fine one is `level` that way.
+pub spec fn stands_for(coarse: Int, fine: Int, level: Int) -> Bool {
+  (coarse == score.best) == (fine >= level) and (coarse == score.worst) == (-1 - fine >= level)
+}
+
+// Whether a formula reaches a level depends only on whether its conditions do. At level 0, that
+// says that margins play no part in a verdict.
+pub proof fn coarse_tracks_suffice(
+  formula: Formula,
+  coarse: View,
+  fine: View,
+  level: Score,
+  outlook: Outlook,
+  now: Int,
+) {
+  require coarse.is_coarse(fine, level), level >= 0, now >= 0
   decreases (height(formula), 0)
-  claim (meaning(formula, a, outlook, now) >= 0) == (meaning(formula, b, outlook, now) >= 0)
+  claim stands_for(
+    meaning(formula, coarse, outlook, now),
+    meaning(formula, fine, outlook, now),
+    level,
+  )
 
   match formula {
     :truth => {}
-    :condition(i) => if i < a.tracks.size {
+    :condition(i) => if i < coarse.tracks.size {
       spec instant = Instant { ms: now }
-      prove (a.tracks[i].at(instant.ms) >= 0) == (b.tracks[i].at(instant.ms) >= 0)
+      prove stands_for(coarse.tracks[i].at(instant.ms), fine.tracks[i].at(instant.ms), level)
     }
-    :negation(inner) => margins_play_no_part(inner, a, b, outlook.opposite(), now)
+    :negation(inner) => coarse_tracks_suffice(inner, coarse, fine, level, outlook.opposite(), now)
     :either(left, right) => {
-      margins_play_no_part(left, a, b, outlook, now)
-      margins_play_no_part(right, a, b, outlook, now)
+      coarse_tracks_suffice(left, coarse, fine, level, outlook, now)
+      coarse_tracks_suffice(right, coarse, fine, level, outlook, now)
     }
-    :until(hold, window, goal) => margins_play_no_part_in_until(
+    :until(hold, window, goal) => coarse_tracks_suffice_in_until(
       hold,
       goal,
-      a,
-      b,
+      coarse,
+      fine,
+      level,
       outlook,
       now,
       now + window.from,
-      window.closes(now, a.end),
+      window.closes(now, fine.end),
     )
   }
 }
 
-proof fn margins_play_no_part_in_until(
+proof fn coarse_tracks_suffice_in_until(
   hold: Formula,
   goal: Formula,
-  a: View,
-  b: View,
+  coarse: View,
+  fine: View,
+  level: Score,
   outlook: Outlook,
   now: Int,
   first: Int,
   last: Int,
 ) {
-  require a.has_verdicts_of(b), now >= 0
+  require coarse.is_coarse(fine, level), level >= 0, now >= 0
   decreases (max(height(hold), height(goal)), max(last + 1 - now, 0) + 1)
-  claim (until_meaning(hold, goal, a, outlook, now, first, last) >= 0)
-    == (until_meaning(hold, goal, b, outlook, now, first, last) >= 0)
+  claim stands_for(
+    until_meaning(hold, goal, coarse, outlook, now, first, last),
+    until_meaning(hold, goal, fine, outlook, now, first, last),
+    level,
+  )
 
   if now <= last {
     // It's true of both sides now, and of the rest of the window.
-    margins_play_no_part(hold, a, b, outlook, now)
-    margins_play_no_part(goal, a, b, outlook, now)
-    margins_play_no_part_in_until(hold, goal, a, b, outlook, now + 1, first, last)
+    coarse_tracks_suffice(hold, coarse, fine, level, outlook, now)
+    coarse_tracks_suffice(goal, coarse, fine, level, outlook, now)
+    coarse_tracks_suffice_in_until(hold, goal, coarse, fine, level, outlook, now + 1, first, last)
+  }
+}
+
+// Nothing is certain of a moment after what's known, or of any moment if no condition is.
+pub proof fn takes_knowledge(formula: Formula, view: View, outlook: Outlook, now: Int) {
+  require is_grounded(formula), now > view.known or view.tracks.size == 0
+  decreases (height(formula), 0)
+  claim meaning(formula, view, outlook, now) == outlook.assumed_score()
+
+  match formula {
+    :truth | :condition(_) => {}
+    :negation(inner) => takes_knowledge(inner, view, outlook.opposite(), now)
+    :either(left, right) => {
+      takes_knowledge(left, view, outlook, now)
+      takes_knowledge(right, view, outlook, now)
+    }
+    :until(hold, window, goal) => until_takes_knowledge(
+      hold,
+      goal,
+      view,
+      outlook,
+      now,
+      now + window.from,
+      window.closes(now, view.end),
+    )
+  }
+}
+
+proof fn until_takes_knowledge(
+  hold: Formula,
+  goal: Formula,
+  view: View,
+  outlook: Outlook,
+  now: Int,
+  first: Int,
+  last: Int,
+) {
+  require hold is :truth or is_grounded(hold), is_grounded(goal)
+  require now > view.known or view.tracks.size == 0, now <= last, first <= last
+  decreases (max(height(hold), height(goal)), max(last + 1 - now, 0) + 1)
+  claim until_meaning(hold, goal, view, outlook, now, first, last) == outlook.assumed_score()
+
+  if hold is not :truth { takes_knowledge(hold, view, outlook, now) }
+  takes_knowledge(goal, view, outlook, now)
+  if now < last {
+    until_takes_knowledge(hold, goal, view, outlook, now + 1, first, last)
   }
 }
