@@ -67,6 +67,15 @@ export fn Requirement.evaluate(self, run: Recording) -> Outcome fails BadRecordi
     }
   }
 
+  // **Evidence.** What's said of the samples is true, and it forces the verdict.
+  claim if succeeds and result is :passed(decision) | :failed(decision) {
+    if Samples.of(run, @compiled.signals) returns checked {
+      report.are_true(decision.samples, @compiled, checked, decision.at_ms)
+        and report.are_enough(decision.samples, @compiled, run.times_ms, result is :passed(_))
+        and report.are_sorted(decision.samples)
+    }
+  }
+
   samples = Samples.of(run, @compiled.signals)
   if samples.times.is_empty() { return :undecided }
 
@@ -148,5 +157,31 @@ pub proof fn a_verdict_stands(requirement: Requirement, run: Recording, longer: 
         Score(formula.meaning(compiled.formula, part, :hopeful, 0)),
       )
     }
+  }
+}
+
+// **The samples are enough.** Change any values of a run, so long as what its decision says of the
+// deciding samples stays true. The verdict is then the same.
+pub proof fn other_samples_dont_matter(
+  requirement: Requirement,
+  run: Recording,
+  changed: Recording,
+) {
+  require changed.times_ms == run.times_ms
+  claim if requirement.evaluate(run) returns before
+      and requirement.evaluate(changed) returns after
+      and Samples.of(changed, requirement.compiled.signals) returns checked
+      and before is :passed(decision) | :failed(decision)
+      and (every each in decision.samples { report.is_true(each, requirement.compiled, checked) }) {
+    if before is :passed(_) { after is :passed(_) } else { after is :failed(_) }
+  }
+
+  compiled = requirement.compiled
+  if run.times_ms.size > 0
+      and Samples.of(changed, compiled.signals) returns samples
+      and samples.tracks(compiled.conditions) returns tracks {
+    view = View { tracks, known: samples.end(), end: samples.end() }
+    prove report.Run { samples, view }.is_for(compiled)
+    formula.outlooks_are_in_order(compiled.formula, view, 0)
   }
 }

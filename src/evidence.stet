@@ -28,10 +28,12 @@ spec fn Standard.accepts_all(self, part: Formula, is_met: Bool, moments: Moments
   }
 }
 
+pub spec fn Standard.accepts_fact(self, fact: Fact) -> Bool {
+  @accepts_span(:condition(fact.condition), fact.is_met, fact.span.first, fact.span.last)
+}
+
 pub spec fn Standard.bears_out(self, found: [Fact]) -> Bool {
-  every fact in found {
-    @accepts_span(:condition(fact.condition), fact.is_met, fact.span.first, fact.span.last)
-  }
+  every fact in found { @accepts_fact(fact) }
 }
 
 // Whether these facts force a verdict, by as wide a margin as they hold by, in any run that has

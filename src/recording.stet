@@ -76,7 +76,13 @@ pub spec fn starts(values: [F64], longer: [F64]) -> Bool {
 // The part of a recording that a requirement reads, once it has been checked.
 pub type Samples { pub readonly times: [Int], pub readonly columns: List<[F64]> }
   claim are_in_order(@times)
+  claim every j in 0..@times.size {
+    every i in 0..j { @times[i] < @times[j] }
+  }
   claim every column in @columns { column.size == @times.size }
+  claim every column in @columns {
+    every value in column { not value.is_nan() }
+  }
 
 // Makes a column of each signal that's named. The other signals aren't looked at.
 pub fn Samples.of(recording: Recording, names: [Text]) -> Samples fails BadRecording {
@@ -135,6 +141,9 @@ pub fn Samples.end(self) -> Millis {
 
 // Returns the sample whose values are in force at a moment of the run.
 pub fn Samples.sample_at(self, moment: Millis) -> Size {
+  require @times.size > 0
+  claim @is_in_force(result, moment)
+
   @times.partition_point(time => time - @times[0] <= moment) - 1
 }
 
@@ -177,7 +186,33 @@ pub spec fn Samples.is_in_force(self, sample: Int, now: Int) -> Bool {
     and (sample + 1 == @times.size or @times[0] + now < @times[sample + 1])
 }
 
+// Whether a condition is met at a sample.
+pub spec fn Samples.meets(self, wanted: Condition, sample: Int) -> Bool {
+  match wanted {
+    :flag(signal) => @reading(:signal(signal), sample) != 0.0
+    :comparison(left, relation, right) => {
+      (a, b) = (@reading(left, sample), @reading(right, sample))
+      (a < b and relation is :below | :at_most | :unequal)
+        or (a == b and relation is :at_most | :equal | :at_least)
+        or (a > b and relation is :unequal | :at_least | :above)
+    }
+  }
+}
+
+spec fn Samples.reading(self, operand: Operand, sample: Int) -> F64 {
+  match operand {
+    :signal(signal) => if signal < @columns.size and 0 <= sample < @times.size {
+      @columns[signal][sample]
+    } else {
+      F64.nan()
+    }
+    :number(number) => number
+  }
+}
+
 pub inline fn Samples.score(self, wanted: Condition, sample: Size) -> Score {
+  claim score.holds(result) == @meets(wanted, sample)
+
   match wanted {
     :flag(signal) => condition.flag_score(@columns[signal][sample])
     :comparison(left, relation, right) =>

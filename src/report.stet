@@ -1,10 +1,13 @@
 // Puts the facts behind a verdict in terms of a recording's samples.
 
-import ./evidence
+part proofs/report
+
+import ./evidence { Fact, Standard }
 import ./formula { Outlook, View }
 import ./parser { Compiled }
 import ./recording { Samples }
 import ./score { Score }
+import ./track { Instant }
 
 // A condition was met, or wasn't, at each sample from the first to the last, including both.
 // Samples are counted from 0.
@@ -16,21 +19,104 @@ pub data Evidence {
   last_sample: Size,
 }
 
-// Returns the samples behind a verdict, in order, with the ranges that overlap or touch joined.
+// Whether what's said is true of a run. Its label has to be one of the requirement's.
+pub spec fn is_true(said: Evidence, compiled: Compiled, samples: Samples) -> Bool {
+  compiled.labels.has(said.condition)
+    and said.first_sample <= said.last_sample < samples.times.size
+    and every i in 0..compiled.conditions.size {
+      if compiled.labels[i] == said.condition {
+        every sample in said.first_sample..=said.last_sample {
+          samples.meets(compiled.conditions[i], sample) == said.is_met
+        }
+      }
+    }
+}
+
+// A run's samples, and the tracks that were made from them.
+pub spec data Run { samples: Samples, view: View }
+
+pub spec fn Run.is_for(self, compiled: Compiled) -> Bool {
+  @samples.times.size > 0
+    and @samples.columns.size == compiled.signals.size
+    and @view.known <= @view.end
+    and @samples.times[0] + @view.end == @samples.times[@samples.times.size - 1]
+    and @view.tracks.size == compiled.conditions.size
+    and every i in 0..compiled.conditions.size {
+      @samples.is_track_of(compiled.conditions[i], @view.tracks[i])
+    }
+}
+
+// Whether each of these is true of a run, and was by the time `known_ms`.
+pub spec fn are_true(
+  found: [Evidence],
+  compiled: Compiled,
+  samples: Samples,
+  known_ms: Int,
+) -> Bool {
+  every each in found {
+    is_true(each, compiled, samples) and samples.times[each.last_sample] <= known_ms
+  }
+}
+
+// Whether every run that has these times, and of which all this is true, has this verdict.
+pub spec fn are_enough(found: [Evidence], compiled: Compiled, times: [Int], is_met: Bool) -> Bool {
+  every other: Run {
+    if other.is_for(compiled)
+        and other.samples.times == times
+        and other.view.known == other.view.end
+        and (every each in found { is_true(each, compiled, other.samples) }) {
+      formula.is_certain(compiled.formula, other.view, is_met)
+    }
+  }
+}
+
+pub spec fn are_sorted(found: [Evidence]) -> Bool {
+  every i in 1..found.size { found[i - 1].first_sample <= found[i].first_sample }
+}
+
+// Returns the samples behind a verdict, in order.
 pub fn deciding_samples(
   compiled: Compiled,
   samples: Samples,
   view: View,
   is_met: Bool,
 ) -> List<Evidence> {
-  proved require formula.is_certain(compiled.formula, view, is_met)
+  proved require Run { samples, view }.is_for(compiled),
+    formula.is_certain(compiled.formula, view, is_met)
+  claim are_true(result, compiled, samples, samples.times[0] + view.known)
+  claim are_enough(result, compiled, samples.times, is_met)
+  claim are_sorted(result)
 
   facts = evidence.facts(compiled.formula, is_met, view, level: 0)
+    .sorted_by(fact => (fact.condition, fact.is_met, fact.span.first))
+  var found = joined(compiled, samples, view, facts)
+  found.sort_by_int(each => each.first_sample)
+  proof covering_is_enough(compiled, Run { samples, view }, facts, found, is_met)
+  found
+}
+
+// Puts facts in terms of samples, and joins the ranges that overlap or touch.
+fn joined(compiled: Compiled, samples: Samples, view: View, facts: [Fact]) -> List<Evidence> {
+  proved require Run { samples, view }.is_for(compiled),
+    Standard { view, level: 0 }.bears_out(facts)
+  proved require are_in_order(facts)
+  claim are_true(result, compiled, samples, samples.times[0] + view.known)
+  claim are_covered(facts, result, compiled, samples.times)
+
   var found = List<Evidence>()
-  for fact in facts.sorted_by(fact => (fact.condition, fact.is_met, fact.span.first)) {
+  for at, fact in facts {
+    invariant are_true(found, compiled, samples, samples.times[0] + view.known)
+    invariant are_covered(facts[..at], found, compiled, samples.times)
+    invariant if at == 0 {
+      found.size == 0
+    } else {
+      found.size > 0 and found[found.size - 1].covers(facts[at - 1], compiled, samples.times)
+    }
+
     condition = compiled.labels[fact.condition]
     first_sample = samples.sample_at(fact.span.first)
     last_sample = samples.sample_at(fact.span.last)
+    proof samples_agree(compiled, Run { samples, view }, fact, first_sample, last_sample)
     if edit found.last() is some(previous)
         and previous.condition == condition
         and previous.is_met == fact.is_met
@@ -41,7 +127,6 @@ pub fn deciding_samples(
     }
   }
 
-  found.sort_by_int(each => each.first_sample)
   found
 }
 

@@ -9,7 +9,7 @@ pub spec fn Samples.is_start_of(self, longer: Samples) -> Bool {
 }
 
 // Returns the last of the first `count` samples that had been taken by a moment.
-spec fn latest(times: [Int], count: Int, now: Int) -> Int {
+pub spec fn latest(times: [Int], count: Int, now: Int) -> Int {
   require 0 < count <= times.size, now >= 0
   claim 0 <= result < count and times[result] <= times[0] + now
   claim result + 1 == count or times[0] + now < times[result + 1]
