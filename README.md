@@ -96,6 +96,8 @@ These are proved of `evaluate`, for every compiled requirement and recording, if
 - A verdict was certain at `at_ms`, and at no earlier millisecond.
 - What `samples` says is true, they're in order, and none is later than `at_ms`. Any run with the
   same times, of which the same is true, has the same verdict.
+- `margin_sample` names one sample, what it says is true, and the condition's margin there is as
+  wide as the run's.
 - A recording is refused for the reasons above, or for lasting 10^18 ms or more, and for no others.
 
 It's also proved that the formula that's built for each operator means what the table above says.
@@ -104,7 +106,6 @@ These are only tested:
 - Reading the text: which operator, window and comparison each word stands for, and how they group.
   Random requirements are checked from their text onward, against a separate model that tries every
   millisecond.
-- `margin_sample`. Random runs check that what's said of it is true.
 - The C++ wrapper, including calls from several threads at once.
 
 Indexes and arithmetic that aren't proved safe are checked as they run. If one of those checks

@@ -73,6 +73,7 @@ export fn Requirement.evaluate(self, run: Recording) -> Outcome fails BadRecordi
       report.are_true(decision.samples, @compiled, checked, decision.at_ms)
         and report.are_enough(decision.samples, @compiled, run.times_ms, result is :passed(_))
         and report.are_sorted(decision.samples)
+        and report.is_measured_at(decision.margin_sample, @compiled, checked, decision.margin)
     }
   }
 

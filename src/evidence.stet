@@ -44,6 +44,38 @@ pub spec fn are_enough(found: [Fact], root: Formula, is_met: Bool, end: Int) -> 
   }
 }
 
+// Whether a fact holds by more than this level, all through its span.
+pub spec fn Fact.exceeds(self, view: View, level: Int) -> Bool {
+  every now in @span.first..=@span.last {
+    formula.support(:condition(@condition), view, @is_met, now) > level
+  }
+}
+
+// Facts that force a verdict can't all hold by a wider margin than it does.
+pub proof fn some_fact_is_tight(found: [Fact], root: Formula, is_met: Bool, view: View) {
+  spec level = formula.support(root, view, is_met, 0)
+
+  require formula.is_grounded(root), level >= 0, are_enough(found, root, is_met, view.end)
+
+  claim not every fact in found { fact.exceeds(view, level) }
+
+  if every fact in found { fact.exceeds(view, level) } {
+    if level < score.best {
+      // They'd force a wider one.
+      prove Standard { view, level: level + 1 }.bears_out(found)
+    } else {
+      // Nothing is wider, so there'd be no facts, and they'd force it with nothing known.
+      prove every fact in found {
+        formula.support(:condition(fact.condition), view, fact.is_met, fact.span.first) <= level
+      }
+
+      spec blank = View { ..view, tracks: view.tracks[..0] }
+      prove Standard { view: blank, level }.bears_out(found)
+      formula.takes_knowledge(root, blank, Outlook.against(is_met), 0)
+    }
+  }
+}
+
 // Returns facts that are enough to force a formula's verdict at the start of the run. It counts
 // only the conditions that score at least `level` for their own verdicts, and those have to make it
 // certain. Where there's a choice, it takes the left side of an `either`, and the earliest moment

@@ -130,6 +130,24 @@ fn joined(compiled: Compiled, samples: Samples, view: View, facts: [Fact]) -> Li
   found
 }
 
+// Whether this names one sample, at which its condition was this far from changing.
+pub spec fn is_measured_at(
+  said: Evidence,
+  compiled: Compiled,
+  samples: Samples,
+  margin: F64,
+) -> Bool {
+  is_true(said, compiled, samples)
+    and said.first_sample == said.last_sample
+    and every i in 0..compiled.conditions.size {
+      if compiled.labels[i] == said.condition {
+        samples.score(compiled.conditions[i], said.first_sample) returns _
+          and score.margin(samples.score(compiled.conditions[i], said.first_sample)).abs()
+            == margin.abs()
+      }
+    }
+}
+
 // Finds the sample that a run's score was measured at. If only the conditions that are at least
 // that far from changing are counted, they still force the verdict. And one of those that it then
 // takes is exactly that far, or the margin would have been wider.
@@ -139,20 +157,35 @@ pub fn margin_sample(
   view: View,
   final_score: Score,
 ) -> Evidence {
+  proved require Run { samples, view }.is_for(compiled)
   proved require final_score
     == formula.meaning(compiled.formula, view, Outlook.against(score.holds(final_score)), 0)
 
+  claim is_measured_at(result, compiled, samples, score.margin(final_score))
+
   is_met = score.holds(final_score)
   level = score.toward(is_met, final_score)
-  for fact in evidence.facts(compiled.formula, is_met, view, level) {
-    for sample in samples.sample_at(fact.span.first)..=samples.sample_at(fact.span.last) {
+  facts = evidence.facts(compiled.formula, is_met, view, level)
+  for at, fact in facts {
+    invariant every earlier in facts[..at] { earlier.exceeds(view, level) }
+
+    (first, last) = (samples.sample_at(fact.span.first), samples.sample_at(fact.span.last))
+    proof samples_agree(compiled, Run { samples, view }, fact, first, last)
+    for sample in first..last + 1 {
+      invariant every earlier in first..sample {
+        not is_tight(compiled, samples, fact, earlier, level)
+      }
+
       measured = samples.score(compiled.conditions[fact.condition], sample)
       if score.toward(fact.is_met, measured) != level { continue }
 
       condition = compiled.labels[fact.condition]
       return Evidence { condition, is_met: fact.is_met, first_sample: sample, last_sample: sample }
     }
+
+    proof exceeds_unless_tight(compiled, Run { samples, view }, fact, first, last, level)
   }
 
+  proof evidence.some_fact_is_tight(facts, compiled.formula, is_met, view)
   panic("a margin is always that of some sample")
 }
