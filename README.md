@@ -83,7 +83,10 @@ The work grows with the number of samples, and not with the width of a window. A
 condition flipped at every sample.
 
 ## What's proved
-These are proved of `evaluate`, for every compiled requirement and recording, if the call returns:
+`compile` and `evaluate` are proved to end, and never to panic, unless memory or stack runs out. If
+either does, the wrapper throws.
+
+These are proved of `evaluate`, for every compiled requirement and recording:
 - A pass never has a negative margin, and a failure never has a positive one.
 - Given the score of each condition at each sample, the sliding windows give the same verdict and
   margin as working through every millisecond, with both ends of each window included. A run is
@@ -107,6 +110,3 @@ These are only tested:
   Random requirements are checked from their text onward, against a separate model that tries every
   millisecond.
 - The C++ wrapper, including calls from several threads at once.
-
-Indexes and arithmetic that aren't proved safe are checked as they run. If one of those checks
-fails, or memory or stack runs out, the wrapper throws.

@@ -46,6 +46,9 @@ export fn compile(text: Str) -> Requirement fails ParseError {
 
 // Scores a run, starting at its first sample. The recording is read in place, and isn't kept.
 export fn Requirement.evaluate(self, run: Recording) -> Outcome fails BadRecording {
+  claim never panics except ["deep recursion"]
+  claim terminates
+
   // **Sign.** A positive margin always goes with a pass, and a negative one with a failure.
   claim if succeeds and result is :passed(decision) { decision.margin >= 0.0 }
   claim if succeeds and result is :failed(decision) { decision.margin <= 0.0 }

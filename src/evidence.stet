@@ -81,7 +81,8 @@ pub proof fn some_fact_is_tight(found: [Fact], root: Formula, is_met: Bool, view
 // certain. Where there's a choice, it takes the left side of an `either`, and the earliest moment
 // in a window.
 pub fn facts(root: Formula, is_met: Bool, view: View, level: Score) -> List<Fact> {
-  proved require formula.is_grounded(root), 0 <= level <= formula.support(root, view, is_met, 0)
+  proved require formula.is_well_formed(root, view.tracks.size)
+  proved require 0 <= level <= formula.support(root, view, is_met, 0)
   claim Standard { view, level }.bears_out(result)
   claim are_enough(result, root, is_met, view.end)
 
@@ -114,7 +115,7 @@ pub fn facts(root: Formula, is_met: Bool, view: View, level: Score) -> List<Fact
 spec fn outright(view: View) -> Standard { Standard { view, level: score.best } }
 
 fn explain(part: Formula, is_met: Bool, moments: Moments, view: View, edit found: List<Fact>) {
-  proved require part is :truth or formula.is_grounded(part)
+  proved require part is :truth or formula.is_well_formed(part, view.tracks.size)
   proved require outright(view).accepts_all(part, is_met, moments), outright(view).bears_out(found)
   claim outright(view).bears_out(found)
   claim every standard: Standard {
@@ -279,6 +280,10 @@ fn why_missed(
     if now <= span.last {
       closes = window.last(span.last, view.end)
       proof window_is_empty(verdict, now, span.last)
+      prove closes <= view.known by {
+        if closes > view.known { formula.takes_knowledge(goal, view, :hopeful, closes) }
+      }
+
       shares.right.add(now + window.from, closes)
     }
   }
@@ -288,7 +293,7 @@ fn why_missed(
 
 // Returns the moments at which a formula has this verdict, whatever the unknown time holds.
 fn certain_moments(part: Formula, is_met: Bool, view: View) -> Moments {
-  proved require formula.is_grounded(part) or (part is :truth and not is_met)
+  proved require formula.is_well_formed(part, view.tracks.size) or (part is :truth and not is_met)
   claim every now: Int {
     result.has(now) == (now >= 0 and outright(view).accepts(part, is_met, now))
   } by {

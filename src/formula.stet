@@ -277,6 +277,7 @@ pub proof fn outlooks_are_in_order(formula: Formula, view: View, now: Int) {
 
 // Scores a formula at every moment.
 pub fn evaluate(formula: Formula, view: View, outlook: Outlook) -> Track {
+  proved require conditions_needed(formula) <= view.tracks.size
   claim every now: Instant { result.at(now.ms) == meaning(formula, view, outlook, now.ms) }
 
   match formula {
@@ -317,6 +318,7 @@ pub fn evaluate(formula: Formula, view: View, outlook: Outlook) -> Track {
 // Scores a formula at the start of a run, or returns none if the verdict depends on what isn't
 // known. If only the margin does, it's the smallest that any future could give.
 pub fn decide(formula: Formula, view: View) -> Score? {
+  proved require conditions_needed(formula) <= view.tracks.size
   claim (result is none)
     == (not is_certain(formula, view, true) and not is_certain(formula, view, false))
   claim if result is some(decided) {
@@ -342,6 +344,7 @@ pub spec fn is_first_certain(formula: Formula, view: View, is_met: Bool, moment:
 // Knowing more never unsettles a verdict, so this is a binary search. Margins play no part in it,
 // so it runs on coarse tracks.
 pub fn first_certain(formula: Formula, view: View, is_met: Bool) -> Millis {
+  proved require conditions_needed(formula) <= view.tracks.size
   proved require is_certain(formula, view, is_met)
   claim is_first_certain(formula, view, is_met, result)
 

@@ -149,6 +149,7 @@ pub fn Samples.sample_at(self, moment: Millis) -> Size {
 
 pub fn Samples.tracks(self, conditions: [Condition]) -> List<Track> {
   require @times.size > 0
+  proved require every each in conditions { each.is_well_formed(@columns.size) }
   claim result.size == conditions.size
   claim every i in 0..conditions.size { @is_track_of(conditions[i], result[i]) }
 
@@ -157,6 +158,7 @@ pub fn Samples.tracks(self, conditions: [Condition]) -> List<Track> {
 
 fn Samples.track(self, wanted: Condition) -> Track {
   require @times.size > 0
+  proved require wanted.is_well_formed(@columns.size)
   claim @is_track_of(wanted, result)
 
   var out = Track.constant(score.worst)
@@ -211,6 +213,7 @@ spec fn Samples.reading(self, operand: Operand, sample: Int) -> F64 {
 }
 
 pub inline fn Samples.score(self, wanted: Condition, sample: Size) -> Score {
+  proved require wanted.is_well_formed(@columns.size), sample < @times.size
   claim score.holds(result) == @meets(wanted, sample)
 
   match wanted {

@@ -88,6 +88,7 @@ fn slide(hold: Track, window: Window, goal: Track, end: Millis) -> Track {
   var older = List<Stretch>()  // Item k covers the k + 1 pairs that come before `middle`.
   var newer = empty            // This covers middle..next.
   loop {
+    decreases track.forever - now
     invariant 0 <= first < pairs.size and 0 <= middle <= next <= pairs.size
     invariant pairs[first].start <= now + window.from
     invariant next == 0 or pairs[next - 1].start <= window.closes(now, end)

@@ -42,7 +42,8 @@ spec data UntilVerdict { hold: Formula, window: Window, goal: Formula, is_met: B
 spec fn UntilVerdict.whole(self) -> Formula { :until(@hold, @window, @goal) }
 
 spec fn UntilVerdict.is_certain_at(self, moments: Moments) -> Bool {
-  formula.is_grounded(@whole()) and outright(@view).accepts_all(@whole(), @is_met, moments)
+  formula.is_well_formed(@whole(), @view.tracks.size)
+    and outright(@view).accepts_all(@whole(), @is_met, moments)
 }
 
 spec fn UntilVerdict.accepts_shares(self, standard: Standard, shares: Shares) -> Bool {
