@@ -6,8 +6,37 @@ import random { Rng }
 pub type Deadline = after(Int) | end | never_due
 pub data Bounds { from: Int, deadline: Deadline }
 
-// The signal `x` or `y` compared with a limit, or with no symbol the flag `f`.
-pub data Check { signal: Text, symbol: Text, limit: F64 }
+// Two sides compared, or with no symbol a flag on the left. A side is a signal's name or a number.
+pub data Check { left: Text, symbol: Text = "", right: Text = "" }
+
+const signals: List<Text> = ["x", "y", "f"]
+
+// How each number is written, and what that means.
+pub const numbers: Map<Text, F64> = Map.of_pairs([
+  ("0", 0.0),
+  ("1", 1.0),
+  ("2", 2.0),
+  ("3", 3.0),
+  ("4", 4.0),
+  ("-0", -0.0),
+  ("-1", -1.0),
+  ("+1.5", 1.5),
+  ("-.5", -0.5),
+  ("0.1", 0.1),
+  ("-15e-1", -1.5),
+  ("1e308", 1e308),
+  ("-1E+308", -1e308),
+])
+
+const odd_values: List<F64> = [
+  F64.infinity(),
+  -F64.infinity(),
+  F64.max_value(),
+  -F64.max_value(),
+  -0.0,
+  5e-324,
+  0.1,
+]
 
 pub type Rule =
   | check(Check)
@@ -20,15 +49,15 @@ pub type Rule =
   | until(Rule, Bounds, Rule)
 
 pub fn Check.label(self) -> Text {
-  if @symbol == "" { @signal } else { "{@signal} {@symbol} {@limit}" }
+  if @symbol == "" { @left } else { "{@left} {@symbol} {@right}" }
 }
 
 pub fn Check.from_label(label: Str) -> Check {
-  [signal, symbol, limit] = label.words().list()
-    else return Check { signal: label, symbol: "", limit: 0.0 }
-
-  Check { signal, symbol, limit: limit.to_float() else panic("a label ends with its limit") }
+  [left, symbol, right] = label.words().list() else return Check { left: label }
+  Check { left, symbol, right }
 }
+
+pub fn Check.reads(self, signal: Str) -> Bool { @left == signal or @right == signal }
 
 pub fn Rule.source(self) -> Text {
   match self {
@@ -85,9 +114,16 @@ pub fn random_rule(edit rng: Rng, depth: Int = 3) -> Rule {
 }
 
 fn random_check(edit rng: Rng) -> Check {
-  signal = ["x", "y", "f"][rng.below(3)]
-  symbol = if signal == "f" { "" } else { ["<", "<=", "==", "!=", ">=", ">"][rng.below(6)] }
-  Check { signal, symbol, limit: F64(rng.below(5)) }
+  (signal, other) = (signals[rng.below(3)], signals[rng.below(3)])
+  number = numbers.keys()[rng.below(numbers.size)]
+  symbol = ["<", "<=", "==", "!=", ">=", ">"][rng.below(6)]
+  match rng.below(6) {
+    0 => Check { left: "f" }
+    1 => Check { left: signal }
+    2 => Check { left: signal, symbol, right: other }
+    3 => Check { left: number, symbol, right: signal }
+    else => Check { left: signal, symbol, right: number }
+  }
 }
 
 fn random_bounds(edit rng: Rng) -> Bounds {
@@ -100,8 +136,7 @@ fn random_bounds(edit rng: Rng) -> Bounds {
 }
 
 pub fn random_run(edit rng: Rng) -> Recording {
-  signals = ["x", "y", "f"].map(name => Signal { name, values: [] })
-  var run = Recording { times_ms: [], signals }
+  var run = Recording { times_ms: [], signals: signals.map(name => Signal { name, values: [] }) }
   add_samples(edit rng, edit run, 1 + rng.below(12))
   run
 }
@@ -114,5 +149,7 @@ pub fn add_samples(edit rng: Rng, edit run: Recording, count: Int) {
 }
 
 pub fn random_value(edit rng: Rng, signal: Str) -> F64 {
-  if signal == "f" { F64(rng.below(2)) } else { F64(rng.below(9)) / 2.0 }
+  if signal == "f" { return F64(rng.below(2)) }
+  if rng.below(4) == 0 { return odd_values[rng.below(odd_values.size)] }
+  F64(rng.below(13) - 4) / 2.0
 }

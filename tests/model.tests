@@ -2,7 +2,7 @@
 // and keeps the verdict apart from the margin.
 
 import drivescore { Recording }
-import ./cases { Bounds, Check, Rule }
+import ./cases { Bounds, Check, Rule, numbers }
 
 pub const no = -1
 pub const maybe = 0
@@ -25,17 +25,32 @@ fn either(a: Truth, b: Truth) -> Truth {
   Truth { verdict: max(a.verdict, b.verdict), low: max(a.low, b.low), high: max(a.high, b.high) }
 }
 
+fn value(side: Str, run: Recording, sample: Size) -> F64 {
+  if run.signals.first_where(signal => signal.name == side) is some(signal) {
+    return signal.values[sample]
+  }
+
+  numbers.get(side) else panic("a side is a signal or a number")
+}
+
 pub fn check_sample(check: Check, run: Recording, sample: Size) -> Truth {
-  signal = run.signals.first_where(signal => signal.name == check.signal) else panic("no signal")
-  (value, limit) = (signal.values[sample], check.limit)
+  left = value(check.left, run, sample)
+  if check.symbol == "" {
+    return if left != 0.0 { certain } else { certain.opposite() }
+  }
+
+  right = value(check.right, run, sample)
+
+  // Equal infinities are no distance apart.
+  excess = if left == right { 0.0 } else { left - right }
   (is_met, margin) = match check.symbol {
-    "<" => (value < limit, limit - value)
-    "<=" => (value <= limit, limit - value)
-    "==" => (value == limit, -(value - limit).abs())
-    "!=" => (value != limit, (value - limit).abs())
-    ">=" => (value >= limit, value - limit)
-    ">" => (value > limit, value - limit)
-    else => (value != 0.0, if value != 0.0 { infinity } else { -infinity })
+    "<" => (left < right, -excess)
+    "<=" => (left <= right, -excess)
+    "==" => (left == right, -excess.abs())
+    "!=" => (left != right, excess.abs())
+    ">=" => (left >= right, excess)
+    ">" => (left > right, excess)
+    else => panic("there are six symbols")
   }
 
   Truth { verdict: if is_met { yes } else { no }, low: margin, high: margin }

@@ -78,7 +78,7 @@ test "what's said of the deciding samples is true, and was known by then" (seed:
 
 fn is_reported(samples: [Evidence], signal: Str, sample: Size) -> Bool {
   samples.any(each => {
-    Check.from_label(each.condition).signal == signal
+    Check.from_label(each.condition).reads(signal)
       and each.first_sample <= sample <= each.last_sample
   })
 }
