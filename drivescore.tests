@@ -36,6 +36,29 @@ test "braking on the deadline passes, and a millisecond later fails" {
   expect verdict(braking, reacting_at(3001)) == "failed by -12"
 }
 
+type Deadline = Int where 1 <= it <= 999_999_999_999_999_997
+
+test "a deadline of any length is kept to the millisecond" (deadline: Deadline) {
+  requirement = compile("always[0, end] (hazard implies eventually[0, {deadline}] (brake > 0.5))")
+  hazard = (-7, 1.0, 0.0, 0.0)
+  due = deadline - 7
+  expect requirement.evaluate(drive([hazard, (due, 0.0, 1.0, 0.0)])) is :passed(_)
+  expect requirement.evaluate(drive([hazard, (due + 1, 0.0, 1.0, 0.0)])) is :failed(decision)
+    and decision.at_ms == due
+}
+
+test "the longest windows can be nested, on the longest run" {
+  run = drive([
+    (Int.min_value(), 1.0, 0.0, 0.0),
+    (Int.min_value() + 999_999_999_999_999_999, 0.0, 1.0, 0.0),
+  ])
+  longest = "[1000000000000000000, 1000000000000000000]"
+  expect verdict("always{longest} (".repeat(20) + "hazard" + ")".repeat(20), run) == "undecided"
+  expect verdict("hazard until{longest} (eventually{longest} (brake < 9))", run)
+    == "failed by -Infinity"
+  expect verdict("hazard until (brake > 0.5)", run) == "passed by 0.5"
+}
+
 test "speeding up before the hazard clears fails" {
   run = drive([(0, 1.0, 1.0, 7.0), (5999, 1.0, 1.0, 8.5), (6000, 0.0, 0.0, 20.0)])
   expect verdict(braking, run) == "failed by -0.5"

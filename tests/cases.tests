@@ -98,6 +98,10 @@ pub fn Rule.rests_on_end(self, is_met: Bool) -> Bool {
   }
 }
 
+// A random rule has three windows inside one another at most, and one that has a deadline reaches
+// 10 ms ahead at most. So nothing near one end of a gap this long can see anything near the other.
+pub const long_gap = 64
+
 pub fn random_rule(edit rng: Rng, depth: Int = 3) -> Rule {
   if depth == 0 or rng.below(8) == 0 { return :check(random_check(edit rng)) }
 
@@ -143,7 +147,8 @@ pub fn random_run(edit rng: Rng) -> Recording {
 
 pub fn add_samples(edit rng: Rng, edit run: Recording, count: Int) {
   for _ in 0..count {
-    run.times_ms.push((run.times_ms.last() else rng.below(20) - 10) + 1 + rng.below(3))
+    gap = if rng.below(16) == 0 { 1 + rng.below(long_gap) } else { 1 + rng.below(3) }
+    run.times_ms.push((run.times_ms.last() else rng.below(20) - 10) + gap)
     for edit signal in run.signals { signal.values.push(random_value(edit rng, signal.name)) }
   }
 }

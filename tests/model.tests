@@ -91,11 +91,11 @@ fn truths(rule: Rule, run: Recording, count: Int) -> List<Truth> {
     :until(hold, bounds, goal) => {
       (holds, goals) = (truths(hold, run, count), truths(goal, run, count))
       List.filled_by(count, now => {
-        var truth = certain.opposite()
+        var truth = certain.opposite(), held = certain
+        for moment in now..now + bounds.from { held = both(held, at(holds, moment)) }
         for arrival in window(bounds, run, now) {
-          var attempt = at(goals, arrival)
-          for moment in now..arrival { attempt = both(attempt, at(holds, moment)) }
-          truth = either(truth, attempt)
+          truth = either(truth, both(held, at(goals, arrival)))
+          held = both(held, at(holds, arrival))
         }
 
         truth

@@ -1,8 +1,8 @@
 // Tries the library's rules on random requirements and runs.
 
-import drivescore { Evidence, Outcome, Recording, compile }
+import drivescore { Decision, Evidence, Outcome, Recording, compile }
 import random
-import ./cases { Check, Rule, add_samples, random_rule, random_run, random_value }
+import ./cases { Check, Rule, add_samples, long_gap, random_rule, random_run, random_value }
 import ./model
 
 const cases_per_seed = 20
@@ -114,4 +114,46 @@ test "the margin is that of the sample that's named for it" (seed: u64) {
     expect (truth.verdict == model.yes) == named.is_met
     expect truth.low.abs() == decision.margin.abs()
   }
+}
+
+// Returns the run with its clock starting at `start_ms`, and a gap this long before some samples.
+fn with_gaps(run: Recording, start_ms: Int, is_after_gap: [Bool], gap: Int) -> Recording {
+  var times_ms: List<Int> = [start_ms]
+  for i in 1..run.times_ms.size {
+    step = if is_after_gap[i] { gap } else { run.times_ms[i] - run.times_ms[i - 1] }
+    times_ms.push(times_ms[i - 1] + step)
+  }
+
+  Recording { ..run, times_ms }
+}
+
+// The model can't go through years of milliseconds, so it judges the run with its gaps cut short.
+test "a gap of years gives the same outcome as one that's just too long to see across" (seed: u64) {
+  var rng = random.new(seed)
+  for _ in 0..cases_per_seed {
+    (rule, run) = (random_rule(edit rng), random_run(edit rng))
+    is_after_gap = run.times_ms.map(_ => rng.below(6) == 0)
+    start_ms = [Int.min_value(), -1, 8_000_000_000_000_000_000][rng.below(3)]
+    short = with_gaps(run, 0, is_after_gap, long_gap)
+    long = with_gaps(run, start_ms, is_after_gap, 1 << (32 + rng.below(25)))
+
+    truth = model.judge(rule, short, last_time(short))
+    match evaluate(rule, short) {
+      :passed(decision) => {
+        expect truth.verdict == model.yes and decision.margin == truth.low
+        expect evaluate(rule, long) == :passed(moved(decision, short, long))
+      }
+      :failed(decision) => {
+        expect truth.verdict == model.no and decision.margin == truth.high
+        expect evaluate(rule, long) == :failed(moved(decision, short, long))
+      }
+      :undecided => expect truth.verdict == model.maybe and evaluate(rule, long) is :undecided
+    }
+  }
+}
+
+// Moves a decision to another clock, on which it comes just as long after the same sample.
+fn moved(decision: Decision, from: Recording, to: Recording) -> Decision {
+  sample = from.times_ms.count(time => time <= decision.at_ms) - 1
+  Decision { ..decision, at_ms: to.times_ms[sample] + (decision.at_ms - from.times_ms[sample]) }
 }
