@@ -80,6 +80,43 @@ fn Bounds.source(self) -> Text {
   }
 }
 
+// How tightly each operator binds, as README.md lists them.
+fn Rule.tightness(self) -> Int {
+  match self {
+    :implies(_, _) => 0
+    :either(_, _) => 1
+    :both(_, _) => 2
+    :until(_, _, _) => 3
+    :opposite(_) | :always(_, _) | :eventually(_, _) | :check(_) => 4
+  }
+}
+
+// The same rule with no parentheses that it can do without, and with units on its times. It stands
+// where only an operator that's at least this tight can go bare.
+pub fn Rule.terse_source(self, tightness: Int = 0) -> Text {
+  text = match self {
+    :check(check) => "{check.left}{check.symbol}{check.right}"
+    :opposite(rule) => "not {rule.terse_source(4)}"
+    :both(left, right) => "{left.terse_source(2)} and {right.terse_source(2)}"
+    :either(left, right) => "{left.terse_source(1)} # or not\nor {right.terse_source(1)}"
+    :implies(left, right) => "{left.terse_source(1)} implies {right.terse_source(0)}"
+    :always(bounds, rule) => "always{bounds.terse_source()}({rule.terse_source()})"
+    :eventually(bounds, rule) => "eventually{bounds.terse_source()}({rule.terse_source()})"
+    :until(hold, bounds, goal) =>
+      "{hold.terse_source(4)} until{bounds.terse_source()} {goal.terse_source(4)}"
+  }
+
+  if @tightness() < tightness { "({text})" } else { text }
+}
+
+fn Bounds.terse_source(self) -> Text {
+  match @deadline {
+    :after(to) => "[{@from}ms,0.{to.zero_pad(3)}s]"
+    :end => "[0.{@from.zero_pad(3)}s,end]"
+    :never_due => ""
+  }
+}
+
 // Whether this verdict could rest on an `always[a, end]` that passed, or on an `eventually[a, end]`
 // or an `until[a, end]` that failed. A longer recording may overturn those.
 pub fn Rule.rests_on_end(self, is_met: Bool) -> Bool {

@@ -11,15 +11,17 @@ fn evaluate(rule: Rule, run: Recording) -> Outcome { compile(rule.source()).eval
 
 fn last_time(run: Recording) -> Int { run.times_ms[run.times_ms.size - 1] }
 
-test "the verdict and the margin are the model's" (seed: u64) {
+test "the verdict and the margin are the model's, however a rule is written" (seed: u64) {
   var rng = random.new(seed)
   for _ in 0..cases_per_seed {
     (rule, run) = (random_rule(edit rng), random_run(edit rng))
     truth = model.judge(rule, run, last_time(run))
-    match evaluate(rule, run) {
-      :passed(decision) => expect truth.verdict == model.yes and decision.margin == truth.low
-      :failed(decision) => expect truth.verdict == model.no and decision.margin == truth.high
-      :undecided => expect truth.verdict == model.maybe
+    for source in [rule.source(), rule.terse_source()] {
+      match compile(source).evaluate(run) {
+        :passed(decision) => expect truth.verdict == model.yes and decision.margin == truth.low
+        :failed(decision) => expect truth.verdict == model.no and decision.margin == truth.high
+        :undecided => expect truth.verdict == model.maybe
+      }
     }
   }
 }
