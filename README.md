@@ -83,8 +83,7 @@ The work grows with the number of samples, and not with the width of a window. A
 condition flipped at every sample.
 
 ## What's proved
-`compile` and `evaluate` are proved to end, and never to panic, unless memory or stack runs out. If
-either does, the wrapper throws.
+`compile` and `evaluate` are proved to end, and never to panic, unless memory or stack runs out.
 
 These are proved of `evaluate`, for every compiled requirement and recording:
 - A pass never has a negative margin, and a failure never has a positive one.
@@ -109,4 +108,6 @@ These are only tested:
 - Reading the text: which operator, window and comparison each word stands for, and how they group.
   Random requirements are checked from their text onward, against a separate model that tries every
   millisecond.
-- The C++ wrapper, including calls from several threads at once.
+- The C++ wrapper, including calls from several threads at once, and that it throws if memory or
+  stack runs out. hosts/cpp/memory.cpp checks that it frees every block after each kind of result
+  and refusal, and after each of their allocations fails in turn.

@@ -13,6 +13,9 @@ build() {
 build tests
 dist/tests
 
+build memory
+dist/memory
+
 build demo
 dist/demo | diff hosts/cpp/demo.expected -
 

@@ -70,11 +70,24 @@ struct BadRecording : std::runtime_error {
 
 namespace detail {
 
-// Frees a value that the library made, when the scope ends.
-template <class T>
-std::unique_ptr<T, void (*)(T *)> owning(T &value, void (*drop)(T *)) {
-  return {&value, drop};
-}
+// These hold C types, which have hidden visibility.
+#pragma GCC visibility push(hidden)
+
+// Owns all that the library allocates in the calls that are given it. Without a heap, a call that
+// ran out of memory would leak whatever it had allocated by then.
+struct Heap : drivescore_Heap {
+  Heap() : drivescore_Heap{} {}
+  Heap(const Heap &) = delete;
+  Heap &operator=(const Heap &) = delete;
+  ~Heap() { drivescore_free_heap(this); }
+};
+
+struct Compiled {
+  Heap heap;
+  drivescore_RequirementOrParseError result;
+};
+
+#pragma GCC visibility pop
 
 // A call stops if it runs out of memory or stack, or is given text that isn't UTF-8.
 inline void check(drivescore_TryStatus status) {
@@ -97,10 +110,9 @@ inline Decision copy(const drivescore_Decision &from) {
   return decision;
 }
 
-inline BadRecording refusal(const drivescore_BadRecording &problem) {
+inline BadRecording refusal(Heap &heap, const drivescore_BadRecording &problem) {
   drivescore_Text text;
-  check(drivescore_try_describe(nullptr, &problem, &text));
-  auto owner = owning(text, drivescore_drop_Text);
+  check(drivescore_try_describe(&heap, &problem, &text));
   return BadRecording(copy(text));
 }
 
@@ -117,19 +129,15 @@ class Requirement {
  public:
   // Throws ParseError if the text isn't a requirement.
   explicit Requirement(std::string_view text) {
-    auto compiled = std::make_unique<drivescore_Requirement>();
-    drivescore_RequirementOrParseError result;
-    detail::check(drivescore_try_compile(nullptr, {text.data(), text.size()}, &result));
+    auto compiled = std::make_shared<detail::Compiled>();
+    auto &result = compiled->result;
+    detail::check(drivescore_try_compile(&compiled->heap, {text.data(), text.size()}, &result));
     if (result.kind == drivescore_RequirementOrParseError_failed) {
-      auto owner = detail::owning(result.failed, drivescore_drop_ParseError);
-      throw ParseError(detail::copy(owner->message), owner->line, owner->column);
+      throw ParseError(detail::copy(result.failed.message), result.failed.line,
+                       result.failed.column);
     }
 
-    *compiled = result.ok;
-    compiled_.reset(compiled.release(), [](drivescore_Requirement *last_copy) {
-      drivescore_drop_Requirement(last_copy);
-      delete last_copy;
-    });
+    compiled_ = {compiled, &result.ok};
   }
 
   // Throws BadRecording if the run can't be scored.
@@ -142,17 +150,17 @@ class Requirement {
 
     drivescore_Recording lent{detail::lend<drivescore_IntList>(run.times_ms),
                               {signals.data(), signals.size(), 0}};
+    detail::Heap heap;
     drivescore_OutcomeOrBadRecording result;
     auto compiled = static_cast<const drivescore_Requirement *>(compiled_.get());
-    detail::check(drivescore_try_Requirement_evaluate(nullptr, compiled, &lent, &result));
+    detail::check(drivescore_try_Requirement_evaluate(&heap, compiled, &lent, &result));
     if (result.kind == drivescore_OutcomeOrBadRecording_failed) {
-      throw detail::refusal(*detail::owning(result.failed, drivescore_drop_BadRecording));
+      throw detail::refusal(heap, result.failed);
     }
 
-    auto outcome = detail::owning(result.ok, drivescore_drop_Outcome);
-    switch (outcome->kind) {
-      case drivescore_Outcome_passed: return {Verdict::passed, detail::copy(outcome->passed)};
-      case drivescore_Outcome_failed: return {Verdict::failed, detail::copy(outcome->failed)};
+    switch (result.ok.kind) {
+      case drivescore_Outcome_passed: return {Verdict::passed, detail::copy(result.ok.passed)};
+      case drivescore_Outcome_failed: return {Verdict::failed, detail::copy(result.ok.failed)};
       default: return {Verdict::undecided, std::nullopt};
     }
   }

@@ -102,6 +102,12 @@ static void threads_share_a_requirement() {
   for (std::thread &thread : threads) thread.join();
 }
 
+static void a_requirement_outlives_the_thread_that_compiled_it() {
+  std::optional<Requirement> requirement;
+  std::thread([&] { requirement.emplace(braking); }).join();
+  EXPECT(requirement->evaluate(drive(late)).decision->at_ms == 3000);
+}
+
 static void *score_the_deepest_requirement(void *) {
   std::string text;
   for (int i = 0; i < 99; i++) {
@@ -114,14 +120,26 @@ static void *score_the_deepest_requirement(void *) {
   return nullptr;
 }
 
-static void the_deepest_requirement_fits_a_small_stack() {
+static void run_with_stack(std::size_t bytes, void *(*task)(void *)) {
   pthread_attr_t attributes;
   pthread_t thread;
   pthread_attr_init(&attributes);
-  pthread_attr_setstacksize(&attributes, 512 << 10);
-  EXPECT(pthread_create(&thread, &attributes, score_the_deepest_requirement, nullptr) == 0);
+  pthread_attr_setstacksize(&attributes, bytes);
+  EXPECT(pthread_create(&thread, &attributes, task, nullptr) == 0);
   pthread_join(thread, nullptr);
   pthread_attr_destroy(&attributes);
+}
+
+static void the_deepest_requirement_fits_a_small_stack() {
+  run_with_stack(512 << 10, score_the_deepest_requirement);
+}
+
+static void running_out_of_stack_throws() {
+  run_with_stack(128 << 10, [](void *) -> void * {
+    thrown_by<std::runtime_error>([] { score_the_deepest_requirement(nullptr); });
+    EXPECT(Requirement(braking).evaluate(drive(late)).verdict == Verdict::failed);
+    return nullptr;
+  });
 }
 
 int main() {
@@ -130,5 +148,7 @@ int main() {
   a_short_or_empty_recording_is_undecided();
   bad_input_throws();
   threads_share_a_requirement();
+  a_requirement_outlives_the_thread_that_compiled_it();
+  running_out_of_stack_throws();  // If it came later, glibc would reuse the next one's stack.
   the_deepest_requirement_fits_a_small_stack();
 }

@@ -1,0 +1,144 @@
+// Checks that each way through the wrapper frees all that it allocated, even if memory runs out.
+// It counts the blocks of both the library and C++, and makes each allocation fail in turn.
+#include <cmath>
+#include <cstdio>
+#include <cstdlib>
+
+#include "drivescore.hpp"
+
+using namespace drivescore;
+
+static long live_blocks = 0, allocations = 0;
+static long failing_allocation = -1;
+
+static bool may_allocate() { return allocations++ != failing_allocation; }
+
+static void *counted(void *block) {
+  if (block) live_blocks++;
+  return block;
+}
+
+static void *allocate(std::size_t size) {
+  return may_allocate() ? counted(std::malloc(size)) : nullptr;
+}
+
+static void *allocate_zeros(std::size_t size) {
+  return may_allocate() ? counted(std::calloc(1, size)) : nullptr;
+}
+
+static void *resize(void *block, std::size_t size) {
+  if (!block) return allocate(size);
+  return may_allocate() ? std::realloc(block, size) : nullptr;
+}
+
+static void release(void *block) {
+  if (block) live_blocks--;
+  std::free(block);
+}
+
+void *operator new(std::size_t size) {
+  if (void *block = allocate(size)) return block;
+  throw std::bad_alloc();
+}
+
+void operator delete(void *block) noexcept { release(block); }
+void operator delete(void *block, std::size_t) noexcept { release(block); }
+
+static void require(bool holds, const char *name, const char *problem) {
+  if (holds) return;
+  std::fprintf(stderr, "memory.cpp: %s: %s (failing allocation %ld)\n", name, problem,
+               failing_allocation);
+  std::exit(1);
+}
+
+// The call returns whether it ended as it should.
+template <class Call>
+static void frees_everything(const char *name, Call call) {
+  const long blocks_before = live_blocks;
+  allocations = 0;
+  require(call(), name, "it ended in the wrong way");
+  require(live_blocks == blocks_before, name, "it leaked");
+
+  const long needed = allocations;
+  for (failing_allocation = 0; failing_allocation < needed; failing_allocation++) {
+    allocations = 0;
+    try {
+      call();
+      require(false, name, "it didn't throw bad_alloc");
+    } catch (const std::bad_alloc &) {
+    }
+    require(live_blocks == blocks_before, name, "it leaked");
+  }
+  failing_allocation = -1;
+}
+
+template <class Error, class Call>
+static void frees_a_refusal(const char *name, Call call) {
+  frees_everything(name, [&] {
+    try {
+      call();
+    } catch (const Error &) {
+      return true;
+    }
+    return false;
+  });
+}
+
+int main() {
+  static const drivescore_Allocator counting{allocate, allocate_zeros, resize, release};
+  drivescore_use_allocator(&counting);
+
+  // The names are too long to be kept inside a string, so each copy of one is a block.
+  const char *text =
+      "always[0, end] (hazard_in_the_lane_ahead implies "
+      "eventually[0, 2s] (brake_pedal_position > 0.5))";
+  const std::vector<std::int64_t> times{0, 1000, 3000, 3001}, stalled{0, 1000, 1000, 3001};
+  const std::vector<std::int64_t> endless{0, 1, 2, INT64_MAX}, brief{0, 1, 2, 3};
+  const std::vector<double> hazard{0, 1, 0, 0}, on_time{0, 0, 1, 0}, late{0, 0, 0, 1};
+  const std::vector<double> never{0, 0, 0, 0}, broken{0, NAN, 0, 0}, too_few{0};
+  auto drive = [&](View<std::int64_t> times_ms, View<double> brake) -> Recording {
+    return {times_ms, {{"hazard_in_the_lane_ahead", hazard}, {"brake_pedal_position", brake}}};
+  };
+
+  // This one outlives every failure below, and has to go on working.
+  const long blocks_before = live_blocks;
+  const Requirement shared(text);
+  require(live_blocks > blocks_before + 2, "compiling", "the library's blocks aren't counted");
+
+  auto gives = [&](const char *name, Verdict verdict, const Recording &run) {
+    frees_everything(name, [&] { return shared.evaluate(run).verdict == verdict; });
+  };
+  gives("a pass", Verdict::passed, drive(times, on_time));
+  gives("a failure", Verdict::failed, drive(times, late));
+  gives("an undecided run", Verdict::undecided, drive(brief, never));
+
+  auto refuses = [&](const char *name, const Recording &run) {
+    frees_a_refusal<BadRecording>(name, [&] { shared.evaluate(run); });
+  };
+  Recording repeated = drive(times, late);
+  repeated.signals.push_back(repeated.signals[0]);
+  refuses("times out of order", drive(stalled, late));
+  refuses("a run that's too long", drive(endless, late));
+  refuses("a missing signal", {times, {}});
+  refuses("a repeated signal", repeated);
+  refuses("a signal of the wrong length", drive(times, too_few));
+  refuses("a NaN", drive(times, broken));
+
+  const std::string unfinished = std::string(text) + " and", too_deep(101, '(');
+  const Recording misnamed{times, {{"caf\xe9", late}}};
+  frees_a_refusal<ParseError>("unfinished text", [&] { Requirement{unfinished}; });
+  frees_a_refusal<ParseError>("text that's too deep", [&] { Requirement{too_deep}; });
+  frees_a_refusal<std::runtime_error>("text that isn't UTF-8", [] { Requirement("caf\xe9"); });
+  frees_a_refusal<std::runtime_error>("a name that isn't", [&] { shared.evaluate(misnamed); });
+
+  const Recording run = drive(times, late);
+  frees_everything("a copy that outlives its requirement, and an outcome that outlives both", [&] {
+    std::optional<Requirement> first(text);
+    std::optional<Requirement> copy("hazard_in_the_lane_ahead");
+    copy = first;
+    first.reset();
+    Outcome outcome = copy->evaluate(run);
+    copy.reset();
+    return outcome.decision->samples.at(1).condition == "brake_pedal_position > 0.5";
+  });
+}
