@@ -135,8 +135,6 @@ pub proof fn a_verdict_stands(requirement: Requirement, run: Recording, longer: 
       and Samples.of(longer, compiled.signals) returns b
       and a.tracks(compiled.conditions) returns a_tracks
       and b.tracks(compiled.conditions) returns b_tracks {
-    prove every i in 0..compiled.signals.size { recording.starts(a.columns[i], b.columns[i]) }
-    prove a.is_start_of(b)
     part = View { tracks: a_tracks, known: a.end(), end: a.end() }
     whole = View { tracks: b_tracks, known: b.end(), end: b.end() }
     prove every i in 0..a_tracks.size {
@@ -185,7 +183,6 @@ pub proof fn other_samples_dont_matter(
       and Samples.of(changed, compiled.signals) returns samples
       and samples.tracks(compiled.conditions) returns tracks {
     view = View { tracks, known: samples.end(), end: samples.end() }
-    prove report.Run { samples, view }.is_for(compiled)
     formula.outlooks_are_in_order(compiled.formula, view, 0)
   }
 }

@@ -93,21 +93,6 @@ pub fn facts(root: Formula, is_met: Bool, view: View, level: Score) -> List<Fact
   coarse = View { ..view, tracks }
   proof formula.coarse_tracks_suffice(root, coarse, view, level, Outlook.against(is_met), 0)
   explain(root, is_met, start, coarse, edit found)
-  prove every fact in found {
-    every now in fact.span.first..=fact.span.last {
-      Standard { view, level }.accepts(:condition(fact.condition), fact.is_met, now)
-    }
-  } by {
-    formula.coarse_tracks_suffice(
-      :condition(fact.condition),
-      coarse,
-      view,
-      level,
-      Outlook.against(fact.is_met),
-      now,
-    )
-  }
-
   found
 }
 
@@ -172,7 +157,6 @@ fn split(moments: Moments, covered: Moments) -> Shares {
     proof moments.has_span(at)
     var now = span.first
     while now <= span.last and covered.next_span(now) is some(next) and next.first <= span.last {
-      invariant span.first <= now
       invariant max(shares.left.last_start(), shares.right.last_start()) <= min(now, span.last)
       invariant shares_split(shares, moments, covered, min(now, span.last + 1))
 
@@ -209,7 +193,6 @@ fn why_reached(
     proof moments.has_span(at)
     var now = span.first
     while now <= span.last {
-      invariant span.first <= now <= span.last + 1
       invariant shares.left.last_start() <= now
         and shares.right.has_room_for(goals, now + window.from)
       invariant verdict.is_explained(shares, moments, now)
@@ -250,10 +233,9 @@ fn why_missed(
       and shares.right.last_start() <= moments.start_of(at) + window.from
     invariant verdict.is_explained(shares, moments, moments.start_of(at))
 
-    proof moments.has_span(at)
+    proof moments.has_span(at)  // Finishing this span explains all that's before the next.
     var now = span.first
     while now <= span.last and breaks.next_span(now) is some(broken) {
-      invariant span.first <= now <= span.last + 1
       invariant shares.left.has_room_for(breaks, now)
         and shares.right.last_start() <= now + window.from
       invariant verdict.is_explained(shares, moments, now)

@@ -63,7 +63,6 @@ pub fn Moments.scoring(scores: Track, wanted: Score) -> Moments {
       moments.has(now) == (now < next and scores.at(now) == wanted)
     }
 
-    proof track.step_lasts(scores, at)
     last = if at + 1 < steps.size { steps[at + 1].start - 1 } else { track.forever }
     if step.score == wanted { moments.add(step.start, last) }
   }

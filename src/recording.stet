@@ -105,9 +105,6 @@ pub fn Samples.of(recording: Recording, names: [Text]) -> Samples fails BadRecor
   var columns = List<[F64]>()
   for at, name in names {
     invariant columns.size == at
-    invariant every i in 0..at {
-      recording.has_column(names[i]) and recording.is_column(names[i], columns[i])
-    }
 
     columns.push(find_column(recording, name))
   }
@@ -162,11 +159,7 @@ fn Samples.track(self, wanted: Condition) -> Track {
   claim @is_track_of(wanted, result)
 
   var out = Track.constant(score.worst)
-  for sample in 0..@times.size {
-    invariant every earlier in 0..sample { @is_shown_by(out, wanted, earlier) }
-
-    out.set_from(@moment(sample), @score(wanted, sample))
-  }
+  for sample in 0..@times.size { out.set_from(@moment(sample), @score(wanted, sample)) }
 
   out
 }

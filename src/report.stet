@@ -105,8 +105,9 @@ fn joined(compiled: Compiled, samples: Samples, view: View, facts: [Fact]) -> Li
 
   var found = List<Evidence>()
   for at, fact in facts {
-    invariant are_true(found, compiled, samples, samples.times[0] + view.known)
+    // Joining loses no fact, and takes in no sample that isn't part of one.
     invariant are_covered(facts[..at], found, compiled, samples.times)
+      and are_true(found, compiled, samples, samples.times[0] + view.known)
     invariant if at == 0 {
       found.size == 0
     } else {
@@ -172,10 +173,6 @@ pub fn margin_sample(
     (first, last) = (samples.sample_at(fact.span.first), samples.sample_at(fact.span.last))
     proof samples_agree(compiled, Run { samples, view }, fact, first, last)
     for sample in first..last + 1 {
-      invariant every earlier in first..sample {
-        not is_tight(compiled, samples, fact, earlier, level)
-      }
-
       measured = samples.score(compiled.conditions[fact.condition], sample)
       if score.toward(fact.is_met, measured) != level { continue }
 

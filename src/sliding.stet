@@ -91,17 +91,14 @@ fn slide(hold: Track, window: Window, goal: Track, end: Millis) -> Track {
     decreases track.forever - now
     invariant 0 <= first < pairs.size and 0 <= middle <= next <= pairs.size
     invariant pairs[first].start <= now + window.from
-    invariant next == 0 or pairs[next - 1].start <= window.closes(now, end)
     invariant newer.sums_up(pairs, middle, next)
     invariant middle - first <= older.size and is_stack(older, pairs, middle)
-    invariant out.last_start() <= now
     invariant every at: Instant {
       if at.ms < now { out.at(at.ms) == inside_at(hold, window, goal, end, at.ms) }
     }
 
     while first + 1 < pairs.size and pairs[first + 1].start <= now + window.from { first += 1 }
     while next < pairs.size and pairs[next].start <= window.last(now, end) {
-      invariant 0 <= middle <= next <= pairs.size and newer.sums_up(pairs, middle, next)
       invariant next == 0 or pairs[next - 1].start <= window.closes(now, end)
 
       proof stretches_join(pairs, middle, next, next + 1)
@@ -117,7 +114,6 @@ fn slide(hold: Track, window: Window, goal: Track, end: Millis) -> Track {
 
     proof stretches_join(pairs, first, middle, next)
     reached = older[middle - 1 - first].then(newer).reached
-    prove reached == reached_in(pairs, first, next)
     prove every at: Instant {
       if track.covers(pairs, first, at.ms + window.from)
           and track.covers(pairs, next - 1, window.closes(at.ms, end)) {

@@ -170,7 +170,6 @@ pub fn pair_up(left: Track, right: Track) -> List<Pair> {
   loop {
     invariant 0 <= i < left.steps.size and left.steps[i].start <= start < left.next_start(i)
     invariant 0 <= j < right.steps.size and right.steps[j].start <= start < right.next_start(j)
-    invariant if pairs.size == 0 { start == 0 } else { pairs[0].start == 0 }
     invariant every b in 0..pairs.size {
       pairs[b].start < start and every a in 0..b { pairs[a].start < pairs[b].start }
     }

@@ -122,9 +122,9 @@ proof fn goal_serves(
       }
     }
   } by {
+    // This is when the goal is reached, as seen from `now`.
     spec reached = max(arrival, now + window.from)
     prove standard.accepts(goal, true, reached)
-      and standard.accepts_span(hold, true, now, reached - 1)
     is_reached(standard, hold, window, goal, now)
   }
 }
@@ -154,8 +154,6 @@ proof fn break_serves(
   prove every now in first + window.from..=last_chance { own.accepts(goal, false, now) } by {
     spec start = min(now - window.from, last)
     prove own.accepts(verdict.whole(), false, start)
-    prove start + window.from <= now <= window.closes(start, own.view.end)
-    prove every moment in start..now { not own.accepts(hold, false, moment) }
     is_missed(own, hold, window, goal, start)
   }
 
@@ -168,7 +166,6 @@ proof fn break_serves(
       }
     }
   } by {
-    prove max(broken, now) > last_break or standard.accepts(hold, false, max(broken, now))
     is_missed(standard, hold, window, goal, now)
   }
 }
@@ -187,8 +184,6 @@ proof fn window_is_empty(verdict: UntilVerdict, first: Int, last: Int) {
   prove every now in first + window.from..=closes { own.accepts(goal, false, now) } by {
     spec start = min(now - window.from, last)
     prove own.accepts(verdict.whole(), false, start)
-    prove start + window.from <= now <= window.closes(start, own.view.end)
-    prove every moment in start..now { not own.accepts(hold, false, moment) }
     is_missed(own, hold, window, goal, start)
   }
 

@@ -94,6 +94,7 @@ proof fn outlooks_are_in_order_in_until(
     <= until_meaning(hold, goal, view, :hopeful, now, first, last)
 
   if now <= last {
+    // It's true of both sides now, and of the rest of the window.
     outlooks_are_in_order(hold, view, now)
     outlooks_are_in_order(goal, view, now)
     outlooks_are_in_order_in_until(hold, goal, view, now + 1, first, last)
@@ -226,8 +227,9 @@ proof fn until_takes_knowledge(
   decreases (max(height(hold), height(goal)), max(last + 1 - now, 0) + 1)
   claim until_meaning(hold, goal, view, outlook, now, first, last) == outlook.assumed_score()
 
-  if hold is not :truth { takes_knowledge(hold, view, outlook, now) }
+  // Neither side is certain now, or in the rest of the window.
   takes_knowledge(goal, view, outlook, now)
+  if hold is not :truth { takes_knowledge(hold, view, outlook, now) }
   if now < last {
     until_takes_knowledge(hold, goal, view, outlook, now + 1, first, last)
   }

@@ -33,11 +33,4 @@ pub proof fn tracks_agree(
   spec instant = Instant { ms: now }
   spec sample = latest(early.times, early.times.size, now)
   prove early.is_in_force(sample, instant.ms) and late.is_in_force(sample, instant.ms)
-  prove every i in 0..early.columns.size {
-    identical(early.columns[i][sample], late.columns[i][sample])
-  }
-
-  prove early.score(wanted, sample) returns _
-  prove late.score(wanted, sample) returns _
-  prove early.score(wanted, sample) == late.score(wanted, sample)
 }

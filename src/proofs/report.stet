@@ -45,9 +45,6 @@ proof fn sample_gives_support(
     == score.toward(is_met, run.samples.score(wanted, sample))
   claim (formula.support(:condition(condition), run.view, is_met, now) >= 0)
     == (run.samples.meets(wanted, sample) == is_met)
-
-  spec instant = Instant { ms: now }
-  prove run.samples.is_in_force(sample, instant.ms)
 }
 
 // What's true all through a span is true of each sample that's in force during it.
@@ -63,13 +60,11 @@ proof fn samples_agree(compiled: Compiled, run: Run, fact: Fact, first: Size, la
   }
 
   spec standard = Standard { view: run.view, level: 0 }
-  prove standard.accepts(:condition(fact.condition), fact.is_met, fact.span.last)
   prove every sample in first..=last {
     run.samples.meets(compiled.conditions[fact.condition], sample) == fact.is_met
   } by {
     spec now = max(fact.span.first, run.samples.times[sample] - run.samples.times[0])
     prove standard.accepts(:condition(fact.condition), fact.is_met, now)
-    sample_gives_support(compiled, run, fact.condition, fact.is_met, Size(sample), now)
   }
 }
 
@@ -100,13 +95,7 @@ proof fn covering_is_enough(
   require are_covered(facts, found, compiled, run.samples.times)
   claim are_enough(found, compiled, run.samples.times, is_met)
 
-  prove every fact in facts { fact.span.last <= run.view.end } by {
-    prove Standard { view: run.view, level: 0 }.accepts(
-      :condition(fact.condition),
-      fact.is_met,
-      fact.span.last,
-    )
-  }
+  prove every fact in facts { fact.span.last <= run.view.end }
 
   prove every other: Run {
     if other.is_for(compiled)
@@ -122,8 +111,6 @@ proof fn covering_is_enough(
         moments_agree(compiled, other, fact, each)
       }
     }
-
-    prove standard.bears_out(facts)
   }
 }
 
