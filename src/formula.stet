@@ -209,10 +209,21 @@ pub spec fn support(formula: Formula, view: View, is_met: Bool, now: Int) -> Int
   }
 }
 
+pub spec fn mentions_end(formula: Formula) -> Bool {
+  match formula {
+    :truth | :condition(_) => false
+    :negation(inner) => mentions_end(inner)
+    :either(left, right) => mentions_end(left) or mentions_end(right)
+    :until(hold, window, goal) => window.reaches_end or mentions_end(hold) or mentions_end(goal)
+  }
+}
+
 // Whether this verdict could rest on a goal's not having come by the `end` of the recording, which
 // a longer one might change. That's a pass of `always[0, end]`, or a failure of
 // `eventually[0, end]`.
 pub spec fn rests_on_end(formula: Formula, is_met: Bool) -> Bool {
+  claim if result { mentions_end(formula) }
+
   match formula {
     :truth | :condition(_) => false
     :negation(inner) => rests_on_end(inner, not is_met)

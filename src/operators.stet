@@ -47,6 +47,9 @@ pub fn eventually(window: Window, take goal: Formula) -> Formula {
     }
   }
 
+  // Whatever the window, a longer recording can't take back a goal that was reached.
+  claim if not formula.mentions_end(old goal) { not formula.rests_on_end(result, true) }
+
   until(:truth, window, goal)
 }
 
@@ -60,6 +63,9 @@ pub fn always(window: Window, take body: Formula) -> Formula {
       asked.holds_at(old body, moment)
     }
   }
+
+  // Whatever the window, a longer recording can't take back a violation.
+  claim if not formula.mentions_end(old body) { not formula.rests_on_end(result, false) }
 
   :negation(eventually(window, negation(body)))
 }

@@ -194,6 +194,13 @@ pub spec fn Samples.meets(self, wanted: Condition, sample: Int) -> Bool {
   }
 }
 
+// How far a condition is from changing at a sample.
+spec fn Samples.distance(self, wanted: Condition, sample: Int) -> F64 {
+  :comparison(left, _, right) = wanted else return F64.infinity()
+  (a, b) = (@reading(left, sample), @reading(right, sample))
+  if a == b { 0.0 } else { (a - b).abs() }
+}
+
 spec fn Samples.reading(self, operand: Operand, sample: Int) -> F64 {
   match operand {
     :signal(signal) => if signal < @columns.size and 0 <= sample < @times.size {
@@ -208,6 +215,7 @@ spec fn Samples.reading(self, operand: Operand, sample: Int) -> F64 {
 pub inline fn Samples.score(self, wanted: Condition, sample: Size) -> Score {
   proved require wanted.is_well_formed(@columns.size), sample < @times.size
   claim score.holds(result) == @meets(wanted, sample)
+  claim score.margin(result).abs() == @distance(wanted, sample)
 
   match wanted {
     :flag(signal) => condition.flag_score(@columns[signal][sample])
