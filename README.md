@@ -85,29 +85,36 @@ condition flipped at every sample.
 ## What's proved
 `compile` and `evaluate` are proved to end, and never to panic, unless memory or stack runs out.
 
+Once an operator and its window have been read, the formula that's built for it is proved to mean
+what the table above says, in both its verdict and its margin.
+
 These are proved of `evaluate`, for every compiled requirement and recording:
 - A pass never has a negative margin, and a failure never has a positive one.
-- Given the score of each condition at each sample, the sliding windows give the same verdict and
-  margin as working through every millisecond, with both ends of each window included. A run is
-  undecided exactly when it fails if every condition goes against it after the recording ends, and
-  passes if every one goes its way.
+- Each comparison and flag has the verdict and the margin that are described above, at each sample.
+- The sliding windows give the same verdict and margin as working through every millisecond, with
+  both ends of each window included. A run is undecided exactly when it fails if every condition
+  goes against it after the recording ends, and passes if every one goes its way.
 - Recording for longer never overturns a verdict, or narrows its margin. So a failure of
-  `always[0, end] (p)` stands, if p has no `end`. This leaves out a verdict that could rest on an
-  `always[a, end]` holding, or on an `eventually[a, end]` or `until[a, end]` not holding, since
-  those windows grow with the recording.
-- A verdict was certain at `at_ms`, and at no earlier millisecond.
+  `always[0, end] (p)` stands, as does a pass of `eventually[0, end] (p)`, if p has no `end`. This
+  leaves out a verdict that could rest on an `always[a, end]` holding, or on an `eventually[a, end]`
+  or `until[a, end]` not holding, since those windows grow with the recording.
+- A verdict was certain at `at_ms`, and at no earlier millisecond, given where the recording ends.
 - What `samples` says is true, they're in order, and none is later than `at_ms`. Any run with the
   same times, of which the same is true, has the same verdict.
 - `margin_sample` names one sample, what it says is true, and the condition's margin there is as
   wide as the run's.
 - A recording is refused for the reasons above, or for lasting 10^18 ms or more, and for no others.
 
-It's also proved that the formula that's built for each operator means what the table above says.
-
 These are only tested:
-- Reading the text: which operator, window and comparison each word stands for, and how they group.
-  Random requirements are checked from their text onward, against a separate model that tries every
-  millisecond.
+- Reading the text: which operator, window, number and signal each word stands for, how they group,
+  how a condition is labeled, and which texts are refused. Random requirements are checked from
+  their text onward, against a separate model that tries every millisecond. Their runs have negative
+  and infinite values, and a run with gaps of years is compared with one whose gaps are cut short.
+- That `samples` doesn't list far more than it needs, and that `margin_sample` is one that mattered
+  when several have the same margin. Both are tested only on examples.
+- That `at_ms` doesn't move when a verdict stands in a longer recording.
+- Which reason a refusal gives.
+- That the deepest nesting fits in a stack of 512 KB.
 - The C++ wrapper, including calls from several threads at once, and that it throws if memory or
   stack runs out. hosts/cpp/memory.cpp checks that it frees every block after each kind of result
   and refusal, and after each of their allocations fails in turn.
