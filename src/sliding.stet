@@ -91,14 +91,20 @@ fn slide(hold: Track, window: Window, goal: Track, end: Millis) -> Track {
     decreases track.forever - now
     invariant 0 <= first < pairs.size and 0 <= middle <= next <= pairs.size
     invariant pairs[first].start <= now + window.from
+
+    // No pair has come in before the window reached it.
+    invariant next == 0 or pairs[next - 1].start <= window.closes(now, end)
     invariant newer.sums_up(pairs, middle, next)
     invariant middle - first <= older.size and is_stack(older, pairs, middle)
+    invariant out.last_start() <= now  // The track is built from left to right.
     invariant every at: Instant {
       if at.ms < now { out.at(at.ms) == inside_at(hold, window, goal, end, at.ms) }
     }
 
     while first + 1 < pairs.size and pairs[first + 1].start <= now + window.from { first += 1 }
     while next < pairs.size and pairs[next].start <= window.last(now, end) {
+      // `newer` keeps up with the pairs that come in.
+      invariant 0 <= middle <= next <= pairs.size and newer.sums_up(pairs, middle, next)
       invariant next == 0 or pairs[next - 1].start <= window.closes(now, end)
 
       proof stretches_join(pairs, middle, next, next + 1)
@@ -114,6 +120,7 @@ fn slide(hold: Track, window: Window, goal: Track, end: Millis) -> Track {
 
     proof stretches_join(pairs, first, middle, next)
     reached = older[middle - 1 - first].then(newer).reached
+    prove reached == reached_in(pairs, first, next)  // The two stacks cover the window.
     prove every at: Instant {
       if track.covers(pairs, first, at.ms + window.from)
           and track.covers(pairs, next - 1, window.closes(at.ms, end)) {
