@@ -139,6 +139,32 @@ test "the margin's sample is one that mattered, though an earlier one has the sa
       == Evidence { condition: "speed < 30", is_met: true, first_sample: 2, last_sample: 2 }
 }
 
+test "the closest call is the weak stop, though a firm one passed through the same value" {
+  run = drive([
+    (0, 1.0, 0.0, 0.0),
+    (500, 0.0, 0.75, 0.0),
+    (1000, 0.0, 1.0, 0.0),
+    (5000, 1.0, 0.0, 0.0),
+    (5500, 0.0, 0.75, 0.0),
+    (9000, 0.0, 0.0, 0.0),
+  ])
+  requirement = compile("always[0, end] (hazard implies eventually[0, 2s] (brake > 0.5))")
+  expect requirement.evaluate(run) is :passed(decision)
+    and decision.margin == 0.25
+    and decision.margin_sample.first_sample == 4
+}
+
+test "the margin's sample isn't one at which another condition left more room" {
+  run = drive([(0, 0.0, 100.0, 29.0), (10, 0.0, 0.0, 29.0)])
+  text = each(
+    "always[0, end] (speed <= 30 or brake > 50)",
+    "always[0, end] (brake > 50 or speed <= 30)",
+    "eventually[0, end] (speed > 30 and brake < 50)",
+  )
+  expect compile(text).evaluate(run) is :passed(decision) | :failed(decision)
+    and decision.margin_sample.first_sample == 1
+}
+
 test "a recording with no samples is undecided" {
   expect verdict(braking, drive([])) == "undecided"
 }
