@@ -80,6 +80,22 @@ export fn Requirement.evaluate(self, run: Recording) -> Outcome fails BadRecordi
     }
   }
 
+  // **Closest call.** The margin came from the sample that's named for it.
+  claim if succeeds and result is :passed(decision) | :failed(decision) {
+    if Samples.of(run, @compiled.signals) returns checked
+        and checked.tracks(@compiled.conditions) returns tracks {
+      report.is_origin(
+        decision.margin_sample,
+        @compiled,
+        report.Run {
+          samples: checked,
+          view: View { tracks, known: checked.end(), end: checked.end() },
+        },
+        result is :passed(_),
+      )
+    }
+  }
+
   samples = Samples.of(run, @compiled.signals)
   if samples.times.is_empty() { return :undecided }
 

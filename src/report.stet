@@ -4,6 +4,7 @@ part proofs/report
 
 import ./evidence { Fact, Standard }
 import ./formula { Outlook, View }
+import ./origin { Origin }
 import ./parser { Compiled }
 import ./recording { Samples }
 import ./score { Score }
@@ -149,6 +150,16 @@ pub spec fn is_measured_at(
     }
 }
 
+// Whether a run's score came from this condition, at a moment when this sample was in force.
+pub spec fn is_origin(said: Evidence, compiled: Compiled, run: Run, is_met: Bool) -> Bool {
+  any found: Origin {
+    found.gives(compiled.formula, run.view, Outlook.against(is_met), 0)
+      and found.condition < compiled.labels.size
+      and compiled.labels[found.condition] == said.condition
+      and run.samples.is_in_force(said.first_sample, found.moment)
+  }
+}
+
 // Finds the sample that a run's score was measured at. If only the conditions that are at least
 // that far from changing are counted, they still force the verdict. And one of those that it then
 // takes is exactly that far, or the margin would have been wider.
@@ -163,6 +174,7 @@ pub fn margin_sample(
     == formula.meaning(compiled.formula, view, Outlook.against(score.holds(final_score)), 0)
 
   claim is_measured_at(result, compiled, samples, score.margin(final_score))
+  claim is_origin(result, compiled, Run { samples, view }, score.holds(final_score))
 
   is_met = score.holds(final_score)
   level = score.toward(is_met, final_score)

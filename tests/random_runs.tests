@@ -1,6 +1,6 @@
 // Tries the library's rules on random requirements and runs.
 
-import drivescore { Decision, Evidence, Outcome, Recording, compile }
+import drivescore { Decision, Evidence, Outcome, Recording, Signal, compile }
 import random
 import ./cases { Check, Rule, add_samples, long_gap, random_rule, random_run, random_value }
 import ./model
@@ -115,6 +115,32 @@ test "the margin is that of the sample that's named for it" (seed: u64) {
     expect named.first_sample == named.last_sample
     expect (truth.verdict == model.yes) == named.is_met
     expect truth.low.abs() == decision.margin.abs()
+  }
+}
+
+// The pedal has five positions, so most runs have ties, and some pass while others fail.
+test "the margin's sample is the hardest braking of the weakest stop" (seed: u64) {
+  var rng = random.new(seed)
+  requirement = compile("always[0, 20] (hazard implies eventually[0, 3] (brake > 0.5))")
+  for _ in 0..cases_per_seed {
+    hazard = List.filled_by(24, now => if now == 20 or rng.below(4) == 0 { 1.0 } else { 0.0 })
+    brake = List.filled_by(24, _ => F64(rng.below(5)))
+    times_ms = List.filled_by(24, now => now)
+    signals: List<Signal> = [
+      Signal { name: "hazard", values: hazard },
+      Signal { name: "brake", values: brake },
+    ]
+    :passed(decision) | :failed(decision) = requirement.evaluate(Recording { times_ms, signals })
+      else panic("the run outlasts every window")
+
+    starts = times_ms.filter(now => now <= 20 and hazard[now] != 0.0)
+    hardest = List.filled_by(21, now => brake[now..now + 4].max() else panic("it has four samples"))
+    named = decision.margin_sample.first_sample
+    expect starts.any(start => {
+      start <= named <= start + 3
+        and brake[named] == hardest[start]
+        and starts.all(other => hardest[start] <= hardest[other])
+    })
   }
 }
 
