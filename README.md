@@ -101,8 +101,8 @@ These are proved of `evaluate`, for every compiled requirement and recording:
 - A verdict was certain at `at_ms`, and at no earlier millisecond, given where the recording ends.
 - What `samples` says is true, they're in order, and none is later than `at_ms`. Any run with the
   same times, of which the same is true, has the same verdict.
-- `margin_sample` names one sample, what it says is true, and the condition's margin there is as
-  wide as the run's.
+- `margin_sample` names one sample, what it says is true, and the run's margin came from there.
+  Having the same value by chance isn't enough. Of two calls that are equally close, it may be either.
 - A recording is refused for the reasons above, or for lasting 10^18 ms or more, and for no others.
 
 These are only tested:
@@ -110,8 +110,7 @@ These are only tested:
   how a condition is labeled, and which texts are refused. Random requirements are checked from
   their text onward, against a separate model that tries every millisecond. Their runs have negative
   and infinite values, and a run with gaps of years is compared with one whose gaps are cut short.
-- That `samples` doesn't list far more than it needs, and that `margin_sample` is one that mattered
-  when several have the same margin. Both are tested only on examples.
+- That `samples` doesn't list far more than it needs. This is tested only on examples.
 - That `at_ms` doesn't move when a verdict stands in a longer recording.
 - Which reason a refusal gives.
 - That the deepest nesting fits in a stack of 512 KB.

@@ -4,7 +4,7 @@ part proofs/evidence
 
 import ./formula { Formula, Outlook, Question, View }
 import ./moments { Moments, Span }
-import ./score { Score }
+import ./score
 import ./sliding { Window }
 import ./track
 
@@ -44,54 +44,27 @@ pub spec fn are_enough(found: [Fact], root: Formula, is_met: Bool, end: Int) -> 
   }
 }
 
-// Whether a fact holds by more than this level, all through its span.
-pub spec fn Fact.exceeds(self, view: View, level: Int) -> Bool {
-  every now in @span.first..=@span.last {
-    formula.support(:condition(@condition), view, @is_met, now) > level
-  }
-}
-
-// Facts that force a verdict can't all hold by a wider margin than it does.
-pub proof fn some_fact_is_tight(found: [Fact], root: Formula, is_met: Bool, view: View) {
-  spec level = formula.support(root, view, is_met, 0)
-
-  require formula.is_grounded(root), level >= 0, are_enough(found, root, is_met, view.end)
-
-  claim not every fact in found { fact.exceeds(view, level) }
-
-  if every fact in found { fact.exceeds(view, level) } {
-    if level < score.best {
-      // They'd force a wider one.
-      prove Standard { view, level: level + 1 }.bears_out(found)
-    } else {
-      // Nothing is wider, so there'd be no facts, and they'd force it with nothing known.
-      prove every fact in found {
-        formula.support(:condition(fact.condition), view, fact.is_met, fact.span.first) <= level
-      }
-
-      spec blank = View { ..view, tracks: view.tracks[..0] }
-      prove Standard { view: blank, level }.bears_out(found)
-      formula.takes_knowledge(root, blank, Outlook.against(is_met), 0)
-    }
-  }
-}
-
-// Returns facts that are enough to force a formula's verdict at the start of the run. It counts
-// only the conditions that score at least `level` for their own verdicts, and those have to make it
-// certain. Where there's a choice, it takes the left side of an `either`, and the earliest moment
-// in a window.
-pub fn facts(root: Formula, is_met: Bool, view: View, level: Score) -> List<Fact> {
+// Returns facts that are enough to force a formula's verdict at the start of the run. Where there's
+// a choice, it takes the left side of an `either`, and the earliest moment in a window.
+pub fn facts(root: Formula, is_met: Bool, view: View) -> List<Fact> {
   proved require formula.is_well_formed(root, view.tracks.size)
-  proved require 0 <= level <= formula.support(root, view, is_met, 0)
-  claim Standard { view, level }.bears_out(result)
+  proved require formula.is_certain(root, view, is_met)
+  claim Standard { view, level: 0 }.bears_out(result)
   claim are_enough(result, root, is_met, view.end)
 
-  tracks = view.coarse_tracks(level)
+  tracks = view.coarse_tracks(score.verdict_only)
   var found = List<Fact>()
   var start = Moments.new()
   start.add(0, 0)
   coarse = View { ..view, tracks }
-  proof formula.coarse_tracks_suffice(root, coarse, view, level, Outlook.against(is_met), 0)
+  proof formula.coarse_tracks_suffice(
+    root,
+    coarse,
+    view,
+    score.verdict_only,
+    Outlook.against(is_met),
+    0,
+  )
   explain(root, is_met, start, coarse, edit found)
   found
 }

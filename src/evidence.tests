@@ -17,7 +17,7 @@ fn why(text: Str, a: Str, b: Str) -> Text {
   tracks = compiled.labels.map(label => drawn(if label == "a" { a } else { b }))
   view = View { tracks, known: a.size - 1, end: a.size - 1 }
   verdict = formula.decide(compiled.formula, view) else return "undecided"
-  facts(compiled.formula, score.holds(verdict), view, level: 0)
+  facts(compiled.formula, score.holds(verdict), view)
     .map(fact => {
       sign = if fact.is_met { "" } else { "not " }
       "{sign}{compiled.labels[fact.condition]} {fact.span.first}-{fact.span.last}"

@@ -359,7 +359,7 @@ pub fn first_certain(formula: Formula, view: View, is_met: Bool) -> Millis {
   proved require is_certain(formula, view, is_met)
   claim is_first_certain(formula, view, is_met, result)
 
-  tracks = view.coarse_tracks(0)
+  tracks = view.coarse_tracks(score.verdict_only)
   var low: Millis = 0, high = view.known
   while low < high {
     invariant low <= high <= view.known and is_certain(formula, view.up_to(high), is_met)
@@ -372,7 +372,7 @@ pub fn first_certain(formula: Formula, view: View, is_met: Bool) -> Millis {
       formula,
       known_then,
       view.up_to(middle),
-      0,
+      score.verdict_only,
       Outlook.against(is_met),
       0,
     )

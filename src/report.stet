@@ -88,7 +88,7 @@ pub fn deciding_samples(
   claim are_enough(result, compiled, samples.times, is_met)
   claim are_sorted(result)
 
-  facts = evidence.facts(compiled.formula, is_met, view, level: 0)
+  facts = evidence.facts(compiled.formula, is_met, view)
     .sorted_by(fact => (fact.condition, fact.is_met, fact.span.first))
   var found = joined(compiled, samples, view, facts)
   found.sort_by_int(each => each.first_sample)
@@ -160,9 +160,7 @@ pub spec fn is_origin(said: Evidence, compiled: Compiled, run: Run, is_met: Bool
   }
 }
 
-// Finds the sample that a run's score was measured at. If only the conditions that are at least
-// that far from changing are counted, they still force the verdict. And one of those that it then
-// takes is exactly that far, or the margin would have been wider.
+// Finds the sample that a run's score was measured at.
 pub fn margin_sample(
   compiled: Compiled,
   samples: Samples,
@@ -176,25 +174,17 @@ pub fn margin_sample(
   claim is_measured_at(result, compiled, samples, score.margin(final_score))
   claim is_origin(result, compiled, Run { samples, view }, score.holds(final_score))
 
-  is_met = score.holds(final_score)
-  level = score.toward(is_met, final_score)
-  facts = evidence.facts(compiled.formula, is_met, view, level)
-  for at, fact in facts {
-    invariant every earlier in facts[..at] { earlier.exceeds(view, level) }
-
-    (first, last) = (samples.sample_at(fact.span.first), samples.sample_at(fact.span.last))
-    proof samples_agree(compiled, Run { samples, view }, fact, first, last)
-    for sample in first..last + 1 {
-      measured = samples.score(compiled.conditions[fact.condition], sample)
-      if score.toward(fact.is_met, measured) != level { continue }
-
-      condition = compiled.labels[fact.condition]
-      return Evidence { condition, is_met: fact.is_met, first_sample: sample, last_sample: sample }
-    }
-
-    proof exceeds_unless_tight(compiled, Run { samples, view }, fact, first, last, level)
-  }
-
-  proof evidence.some_fact_is_tight(facts, compiled.formula, is_met, view)
-  panic("a margin is always that of some sample")
+  found = origin.find(compiled.formula, view, final_score)
+  sample = samples.sample_at(found.moment)
+  is_met = score.holds(samples.score(compiled.conditions[found.condition], sample))
+  proof sample_gives_support(
+    compiled,
+    Run { samples, view },
+    found.condition,
+    is_met,
+    sample,
+    found.moment,
+  )
+  condition = compiled.labels[found.condition]
+  Evidence { condition, is_met, first_sample: sample, last_sample: sample }
 }

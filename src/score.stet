@@ -36,10 +36,13 @@ pub fn toward(is_met: Bool, score: Score) -> Score {
   if is_met { score } else { opposite(score) }
 }
 
-// Rounds a score to the best or the worst if it's at least `level` in favor of that verdict, and
-// otherwise to neither. At level 0, it keeps just the verdict.
+// Every score is wider than this level, so `coarse` keeps just its verdict.
+pub const verdict_only = -1
+
+// Keeps a score's verdict, and whether it's more, less or exactly `level` in favor of that.
 pub fn coarse(score: Score, level: Score) -> Score {
-  if score >= level { best } else if opposite(score) >= level { worst } else { 0 }
+  width = toward(holds(score), score)
+  toward(holds(score), if width > level { best } else if width == level { level } else { 0 })
 }
 
 pub fn margin(score: Score) -> F64 {

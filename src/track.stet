@@ -49,6 +49,36 @@ pub fn Track.first_score(self) -> Score {
   @steps[0].score
 }
 
+// Returns the first moment from `start` onward at which the score is at least `level`.
+pub fn Track.first_reaching(self, level: Score, start: Int) -> Int? {
+  proved require start >= 0
+  claim if result is some(first) { start <= first and @at(first) >= level }
+  claim every now: Instant {
+    if start <= now.ms and @at(now.ms) >= level { result is some(first) and first <= now.ms }
+  }
+
+  for i, step in @steps {
+    invariant every now: Instant {
+      if start <= now.ms and (i == @steps.size or now.ms < @steps[i].start) { @at(now.ms) < level }
+    }
+
+    proof step_lasts(self, i)
+    is_over = i + 1 < @steps.size and @steps[i + 1].start <= start
+    if step.score >= level and not is_over { return max(step.start, start) }
+  }
+
+  none
+}
+
+// Returns the score at a moment.
+pub fn Track.score_at(self, now: Millis) -> Score {
+  claim result == @at(now)
+
+  step = @steps.partition_point(step => step.start <= now) - 1
+  proof step_lasts(self, step)
+  @steps[step].score
+}
+
 // Sets the score from `start` onward. Tracks are built from left to right.
 pub inline fn Track.set_from(edit self, start: Millis, score: Score) {
   require @steps[@steps.size - 1].start <= start

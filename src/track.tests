@@ -25,11 +25,19 @@ test "replacing the end of a track keeps what came before" (sketch: Sketch) {
 }
 
 test "a coarse track changes only where its verdict does" {
-  expect draw([(1, 2), (1, 0), (1, -1), (1, -3)]).coarse(0).steps
+  expect draw([(1, 2), (1, 0), (1, -1), (1, -3)]).coarse(score.verdict_only).steps
     == [Step { start: 0, score: score.best }, Step { start: 2, score: score.worst }]
 }
 
-test "a coarse track treats the two verdicts alike" {
-  expect draw([(1, 2), (1, 1), (1, -2), (1, -3)]).coarse(2).steps.map(step => step.score)
-    == [score.best, 0, score.worst]
+test "a coarse track keeps one margin exactly, and treats the two verdicts alike" {
+  expect draw([(1, 2), (1, 1), (1, 0), (1, -1), (1, -2), (1, -3)])
+      .coarse(1).steps
+      .map(step => step.score)
+    == [score.best, 1, 0, -1, -2, score.worst]
+}
+
+test "a search starts partway through a step, and the last step never ends" {
+  track = draw([(3, 2), (3, 0), (1, 1)])
+  expect [1, 3, 99].map(start => track.first_reaching(1, start)) == [1, 6, 99]
+  expect track.first_reaching(2, 3) is none
 }

@@ -113,13 +113,7 @@ pub spec fn View.is_coarse(self, fine: View, level: Score) -> Bool {
     }
 }
 
-// Whether a coarse score is the best, or the worst, just when the fine one is `level` that way.
-pub spec fn stands_for(coarse: Int, fine: Int, level: Int) -> Bool {
-  (coarse == score.best) == (fine >= level) and (coarse == score.worst) == (-1 - fine >= level)
-}
-
-// Whether a formula reaches a level depends only on whether its conditions do. At level 0, that
-// says that margins play no part in a verdict.
+// Rounding each condition's score just rounds the formula's. So margins play no part in a verdict.
 pub proof fn coarse_tracks_suffice(
   formula: Formula,
   coarse: View,
@@ -128,19 +122,17 @@ pub proof fn coarse_tracks_suffice(
   outlook: Outlook,
   now: Int,
 ) {
-  require coarse.is_coarse(fine, level), level >= 0, now >= 0
+  require coarse.is_coarse(fine, level), now >= 0
   decreases (height(formula), 0)
-  claim stands_for(
-    meaning(formula, coarse, outlook, now),
-    meaning(formula, fine, outlook, now),
-    level,
-  )
+  claim meaning(formula, coarse, outlook, now)
+    == score.coarse(Score(meaning(formula, fine, outlook, now)), level)
 
   match formula {
     :truth => {}
     :condition(i) => if i < coarse.tracks.size {
       spec instant = Instant { ms: now }
-      prove stands_for(coarse.tracks[i].at(instant.ms), fine.tracks[i].at(instant.ms), level)
+      prove coarse.tracks[i].at(instant.ms)
+        == score.coarse(Score(fine.tracks[i].at(instant.ms)), level)
     }
     :negation(inner) => coarse_tracks_suffice(inner, coarse, fine, level, outlook.opposite(), now)
     :either(left, right) => {
@@ -172,13 +164,10 @@ proof fn coarse_tracks_suffice_in_until(
   first: Int,
   last: Int,
 ) {
-  require coarse.is_coarse(fine, level), level >= 0, now >= 0
+  require coarse.is_coarse(fine, level), now >= 0
   decreases (max(height(hold), height(goal)), max(last + 1 - now, 0) + 1)
-  claim stands_for(
-    until_meaning(hold, goal, coarse, outlook, now, first, last),
-    until_meaning(hold, goal, fine, outlook, now, first, last),
-    level,
-  )
+  claim until_meaning(hold, goal, coarse, outlook, now, first, last)
+    == score.coarse(Score(until_meaning(hold, goal, fine, outlook, now, first, last)), level)
 
   if now <= last {
     // It's true of both sides now, and of the rest of the window.
@@ -188,9 +177,9 @@ proof fn coarse_tracks_suffice_in_until(
   }
 }
 
-// Nothing is certain of a moment after what's known, or of any moment if no condition is.
+// Nothing is certain of a moment after what's known.
 pub proof fn takes_knowledge(formula: Formula, view: View, outlook: Outlook, now: Int) {
-  require is_grounded(formula), now > view.known or view.tracks.size == 0
+  require is_grounded(formula), now > view.known
   decreases (height(formula), 0)
   claim meaning(formula, view, outlook, now) == outlook.assumed_score()
 
@@ -223,7 +212,7 @@ proof fn until_takes_knowledge(
   last: Int,
 ) {
   require hold is :truth or is_grounded(hold), is_grounded(goal)
-  require now > view.known or view.tracks.size == 0, now <= last, first <= last
+  require now > view.known, now <= last, first <= last
   decreases (max(height(hold), height(goal)), max(last + 1 - now, 0) + 1)
   claim until_meaning(hold, goal, view, outlook, now, first, last) == outlook.assumed_score()
 

@@ -113,43 +113,3 @@ proof fn covering_is_enough(
     }
   }
 }
-
-// Whether a fact holds at a sample by exactly this level.
-spec fn is_tight(
-  compiled: Compiled,
-  samples: Samples,
-  fact: Fact,
-  sample: Int,
-  level: Int,
-) -> Bool {
-  fact.condition < compiled.conditions.size
-    and 0 <= sample < samples.times.size
-    and samples.score(compiled.conditions[fact.condition], Size(sample)) returns _
-    and score.toward(fact.is_met, samples.score(compiled.conditions[fact.condition], Size(sample)))
-      == level
-}
-
-proof fn exceeds_unless_tight(
-  compiled: Compiled,
-  run: Run,
-  fact: Fact,
-  first: Size,
-  last: Size,
-  level: Score,
-) {
-  require run.is_for(compiled), level >= 0, Standard { view: run.view, level }.accepts_fact(fact)
-  require fact.condition < compiled.conditions.size, fact.span.last <= run.view.known
-  require run.samples.is_in_force(first, fact.span.first),
-    run.samples.is_in_force(last, fact.span.last)
-  require every sample in first..=last { not is_tight(compiled, run.samples, fact, sample, level) }
-  claim fact.exceeds(run.view, level)
-
-  prove every now in fact.span.first..=fact.span.last {
-    formula.support(:condition(fact.condition), run.view, fact.is_met, now) > level
-  } by {
-    spec sample = Size(recording.latest(run.samples.times, run.samples.times.size, now))
-    prove Standard { view: run.view, level }.accepts(:condition(fact.condition), fact.is_met, now)
-    prove not is_tight(compiled, run.samples, fact, sample, level)
-    sample_gives_support(compiled, run, fact.condition, fact.is_met, sample, now)
-  }
-}
