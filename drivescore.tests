@@ -169,6 +169,11 @@ test "a recording with no samples is undecided" {
   expect verdict(braking, drive([])) == "undecided"
 }
 
+test "a comment doesn't hide the next line, if lines end with a carriage return" {
+  text = "always[0, end] (speed < 30)  # The limit.\rand always[0, end] (not hazard)"
+  expect verdict(text, reacting_at(2000)) == "failed by -Infinity"
+}
+
 test "what can't be read is refused" {
   expect compile("always[0, 2s] (speed <)") fails ParseError { column: 23, .. }
   expect compile("gap > 2").evaluate(drive([])) fails :missing_signal("gap")
