@@ -1,6 +1,6 @@
 // Tries the library's rules on random requirements and runs.
 
-import drivescore { Decision, Evidence, Outcome, Recording, Signal, compile }
+import drivescore { Decision, Evidence, Outcome, ParseError, Recording, Signal, compile }
 import random
 import ./cases { Check, Rule, add_samples, long_gap, random_rule, random_run, random_value }
 import ./model
@@ -23,6 +23,29 @@ test "the verdict and the margin are the model's, however a rule is written" (se
         :undecided => expect truth.verdict == model.maybe
       }
     }
+  }
+}
+
+// These are all the line breaks in Unicode.
+const line_ends: List<Text> = [
+  "\n",
+  "\r\n",
+  "\r",
+  "\u{b}",
+  "\u{c}",
+  "\u{85}",
+  "\u{2028}",
+  "\u{2029}",
+]
+
+test "every line of a requirement counts, however its lines end" (seed: u64) {
+  var rng = random.new(seed)
+  for line_end in line_ends {
+    (first, second, run) = (random_rule(edit rng), random_rule(edit rng), random_run(edit rng))
+    text = "({first.source()})  # One.{line_end}and ({second.source()})  # Two.{line_end}"
+    expect compile(text).evaluate(run) == evaluate(:both(first, second), run)
+    expect compile("{text} ?") fails ParseError(error)
+      and (error.line, error.column, error.offset) == (3, 2, text.size + 1)
   }
 }
 
