@@ -29,6 +29,7 @@
 - A value may be infinite, as a time to collision often is. A number in a requirement may not.
 - A signal that the requirement doesn't name isn't checked for its length or for NaN.
 - A name has ASCII letters, digits, `_` and `.`, starts with a letter or `_`, and isn't an operator.
+- A line, and so a comment, ends at any of Unicode's line breaks, including a lone carriage return.
 - `always` and `eventually` need parentheses around what they apply to, and so does one `until`
   beside another. `a implies b implies c` is `a implies (b implies c)`.
 - `[a, end]` always includes its first moment. If that's after the recording, it's undecided.

@@ -60,7 +60,8 @@ spec fn Parser.follows(self, earlier: Parser) -> Bool {
 }
 
 pub fn parse(text: Str) -> Compiled fails scan.ParseError {
-  var parser = Parser { input: scan.new(text, scan.Comments { line: "#" }) }
+  lines = with_line_feeds(text)
+  var parser = Parser { input: scan.new(lines, scan.Comments { line: "#" }) }
   root = parser.implication() catch TooDeep(_) {
     fail parser.input.error("this is nested more than {max_nesting} deep")
   }
@@ -72,6 +73,19 @@ pub fn parse(text: Str) -> Compiled fails scan.ParseError {
     labels: parser.label_positions.keys(),
     signals: parser.signal_positions.keys(),
   }
+}
+
+// The scanner only knows line feeds, so a comment would run past any other line break, and hide
+// what came next. Spaces make up the size of each, so that an error's offset is still right.
+fn with_line_feeds(text: Str) -> Text {
+  text
+    .replace("\r\n", " \n")
+    .replace("\r", "\n")
+    .replace("\u{b}", "\n")
+    .replace("\u{c}", "\n")
+    .replace("\u{85}", " \n")
+    .replace("\u{2028}", "  \n")
+    .replace("\u{2029}", "  \n")
 }
 
 fn Parser.implication(edit self) -> Formula {
