@@ -5,6 +5,7 @@
 #include <cstdio>
 #include <cstdlib>
 #include <thread>
+#include <type_traits>
 
 #include "drivescore.hpp"
 
@@ -88,6 +89,22 @@ static void bad_input_throws() {
   thrown_by<BadRecording>([] { Requirement(braking).evaluate({times, {}}); });
 }
 
+template <class T>
+void take_view(View<T>);
+
+template <class T, class Call>
+static bool compiles(Call) {
+  return std::is_invocable_v<Call, T>;
+}
+
+// Whether this can be written where a View of T is expected.
+#define IS_A_VIEW(T, ...) \
+  compiles<T>([](auto item) -> decltype(take_view<decltype(item)>(__VA_ARGS__)) {})
+
+static void numbers_in_braces_arent_taken_for_an_address() {
+  EXPECT(!IS_A_VIEW(std::int64_t, {0, 1000}));
+}
+
 static void threads_share_a_requirement() {
   const Requirement requirement(braking);
   std::vector<std::thread> threads;
@@ -147,6 +164,7 @@ int main() {
   a_failure_has_its_moment_and_its_samples();
   a_short_or_empty_recording_is_undecided();
   bad_input_throws();
+  numbers_in_braces_arent_taken_for_an_address();
   threads_share_a_requirement();
   a_requirement_outlives_the_thread_that_compiled_it();
   running_out_of_stack_throws();  // If it came later, glibc would reuse the next one's stack.
