@@ -105,6 +105,25 @@ static void numbers_in_braces_arent_taken_for_an_address() {
   EXPECT(!IS_A_VIEW(std::int64_t, {0, 1000}));
 }
 
+template <class T>
+static void a_view_is_only_of_an_array_that_the_caller_keeps() {
+  static std::vector<T> kept{0, 1};
+  EXPECT(IS_A_VIEW(T, kept));
+  EXPECT(IS_A_VIEW(T, {kept.data(), kept.size()}));
+  EXPECT(IS_A_VIEW(T, {kept.data(), 0}));
+  EXPECT(IS_A_VIEW(T, {nullptr, 0}));
+
+  EXPECT(!IS_A_VIEW(T, std::vector<T>{0, 1}));
+  EXPECT(!IS_A_VIEW(T, {}));
+  EXPECT(!IS_A_VIEW(T, {0}));
+  EXPECT(!IS_A_VIEW(T, {0, 0}));
+  EXPECT(!IS_A_VIEW(T, {0L, 1L}));
+  EXPECT(!IS_A_VIEW(T, {0, kept.size()}));
+  EXPECT(!IS_A_VIEW(T, {0, kept[1]}));
+  EXPECT(!IS_A_VIEW(T, {1, 0}));
+  EXPECT(!IS_A_VIEW(T, {0, 1, 2}));
+}
+
 static void threads_share_a_requirement() {
   const Requirement requirement(braking);
   std::vector<std::thread> threads;
@@ -164,6 +183,8 @@ int main() {
   a_failure_has_its_moment_and_its_samples();
   a_short_or_empty_recording_is_undecided();
   bad_input_throws();
+  a_view_is_only_of_an_array_that_the_caller_keeps<double>();
+  a_view_is_only_of_an_array_that_the_caller_keeps<std::int64_t>();
   numbers_in_braces_arent_taken_for_an_address();
   threads_share_a_requirement();
   a_requirement_outlives_the_thread_that_compiled_it();
