@@ -4,6 +4,7 @@
 
 #include <cstddef>
 #include <cstdint>
+#include <initializer_list>
 #include <memory>
 #include <new>
 #include <optional>
@@ -21,7 +22,8 @@ template <class T>
 struct View {
   View(const T *items, std::size_t count) : data(items), size(count) {}
   View(const std::vector<T> &items) : View(items.data(), items.size()) {}
-  View(const std::vector<T> &&) = delete;  // It would be gone before it was read.
+  View(const std::vector<T> &&) = delete;   // It would be gone before it was read.
+  View(std::initializer_list<T>) = delete;  // Or {0, 1000} would be a null pointer and a size.
 
   const T *data;
   std::size_t size;

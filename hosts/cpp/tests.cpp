@@ -101,10 +101,6 @@ static bool compiles(Call) {
 #define IS_A_VIEW(T, ...) \
   compiles<T>([](auto item) -> decltype(take_view<decltype(item)>(__VA_ARGS__)) {})
 
-static void numbers_in_braces_arent_taken_for_an_address() {
-  EXPECT(!IS_A_VIEW(std::int64_t, {0, 1000}));
-}
-
 template <class T>
 static void a_view_is_only_of_an_array_that_the_caller_keeps() {
   static std::vector<T> kept{0, 1};
@@ -117,6 +113,7 @@ static void a_view_is_only_of_an_array_that_the_caller_keeps() {
   EXPECT(!IS_A_VIEW(T, {}));
   EXPECT(!IS_A_VIEW(T, {0}));
   EXPECT(!IS_A_VIEW(T, {0, 0}));
+  EXPECT(!IS_A_VIEW(T, {0, 1000}));
   EXPECT(!IS_A_VIEW(T, {0L, 1L}));
   EXPECT(!IS_A_VIEW(T, {0, kept.size()}));
   EXPECT(!IS_A_VIEW(T, {0, kept[1]}));
@@ -185,7 +182,6 @@ int main() {
   bad_input_throws();
   a_view_is_only_of_an_array_that_the_caller_keeps<double>();
   a_view_is_only_of_an_array_that_the_caller_keeps<std::int64_t>();
-  numbers_in_braces_arent_taken_for_an_address();
   threads_share_a_requirement();
   a_requirement_outlives_the_thread_that_compiled_it();
   running_out_of_stack_throws();  // If it came later, glibc would reuse the next one's stack.
