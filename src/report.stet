@@ -177,14 +177,6 @@ pub fn margin_sample(
   found = origin.find(compiled.formula, view, final_score)
   sample = samples.sample_at(found.moment)
   is_met = score.holds(samples.score(compiled.conditions[found.condition], sample))
-  proof sample_gives_support(
-    compiled,
-    Run { samples, view },
-    found.condition,
-    is_met,
-    sample,
-    found.moment,
-  )
   condition = compiled.labels[found.condition]
   Evidence { condition, is_met, first_sample: sample, last_sample: sample }
 }

@@ -62,7 +62,6 @@ pub fn Track.first_reaching(self, level: Score, start: Int) -> Int? {
       if start <= now.ms and (i == @steps.size or now.ms < @steps[i].start) { @at(now.ms) < level }
     }
 
-    proof step_lasts(self, i)
     is_over = i + 1 < @steps.size and @steps[i + 1].start <= start
     if step.score >= level and not is_over { return max(step.start, start) }
   }
@@ -75,7 +74,6 @@ pub fn Track.score_at(self, now: Millis) -> Score {
   claim result == @at(now)
 
   step = @steps.partition_point(step => step.start <= now) - 1
-  proof step_lasts(self, step)
   @steps[step].score
 }
 

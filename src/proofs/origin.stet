@@ -31,8 +31,6 @@ proof fn is_best_arrival(
       window,
       goal,
     )
-  } else {
-    prove meaning(goal, view, outlook, opens) >= whole
   }
 
   if whole < score.best {
