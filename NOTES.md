@@ -12,6 +12,16 @@
 - **What about an outcome that only algebra could settle?** Each condition is taken as unknown after
   the recording ends, independently of the others. So `always (x > 0 or x <= 0)` is undecided,
   although no future could break it.
+- **Should a deadline of `end` be able to fail?** Here it can. So if a recording stops while a
+  hazard is on, `speed <= 8 until[0, end] not hazard` fails, although the driver did nothing wrong.
+  With no window it's undecided.
+- **How short does `samples` have to be?** Here the left side of an `or` is used wherever it holds.
+  So for an hour of noisy speed near 30, `always[0, end] (speed <= 30 or exempt)` lists 1.8 million
+  ranges even if `exempt` is set throughout. With the sides swapped it lists one.
+- **Should a time need a unit?** Here it doesn't, so `[0, 2]` and even `[0, 2.0]` are 2 ms, which is
+  unlikely to be what their writer meant. The alternative is to refuse any bare time but 0.
+- **May a requirement start with a byte-order mark?** Here it's refused, at line 1, column 1. Some
+  Windows editors write one, so a caller that reads such files has to remove it.
 
 ## Rules that must always hold
 1. A positive margin always goes with a pass, and a negative one with a failure.

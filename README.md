@@ -1,8 +1,9 @@
 # drivescore
 
-A library that compiles timed requirements about driving, and scores recorded runs against them
-from C++. For each run it gives a verdict, a margin, the moment that settled it and the samples that
-decided it. Your simulator keeps the recordings, which the library reads in place.
+A library that compiles timed requirements about driving, and scores recorded runs against them from
+C++. For each run it gives a verdict, a margin, the moment that settled it and the samples that
+decided it. Your simulator keeps the recordings, which the library reads in place. A `Recording`
+points into your vectors as they were when it was made, so make a new one after they've grown.
 
 ```cpp
 #include <iostream>
@@ -78,9 +79,10 @@ Bad text throws `ParseError`, with a line and a column. `BadRecording` is thrown
 increase, or if a signal that the requirement names is missing, repeated, of the wrong length or has
 a NaN.
 
-The work grows with the number of samples, and not with the width of a window. An hour at 1 kHz
-(3.6 million samples) took 0.3 to 1.3 s for a requirement. It took about 10 s and 700 MB when a
-condition flipped at every sample.
+The work grows with the number of samples and the size of the requirement, and not with the width
+of a window. For an hour at 1 kHz (3.6 million samples), a requirement with a few conditions took
+0.3 to 1.3 s. It took 10 to 20 s and up to 1 GB when they flipped at most samples, as a noisy signal
+does at its limit. Each comparison of a noisy signal needs about 70 MB, so 40 of them took 2.9 GB.
 
 ## What's proved
 `compile` and `evaluate` are proved to end, and never to panic, unless memory or stack runs out.
@@ -102,7 +104,7 @@ These are proved of `evaluate`, for every compiled requirement and recording:
 - What `samples` says is true, they're in order, and none is later than `at_ms`. Any run with the
   same times, of which the same is true, has the same verdict.
 - `margin_sample` names one sample, what it says is true, and the run's margin came from there.
-  Having the same value by chance isn't enough. Of two calls that are equally close, it may be either.
+  Having the same value by chance isn't enough. If two calls are equally close, either is named.
 - A recording is refused for the reasons above, or for lasting 10^18 ms or more, and for no others.
 
 These are only tested:
@@ -110,10 +112,12 @@ These are only tested:
   how a condition is labeled, and which texts are refused. Random requirements are checked from
   their text onward, against a separate model that tries every millisecond. Their runs have negative
   and infinite values, and a run with gaps of years is compared with one whose gaps are cut short.
-- That `samples` doesn't list far more than it needs. This is tested only on examples.
+- Which samples are picked for `samples`, on examples. The list can be far longer than it needs to
+  be, as NOTES.md explains.
 - That `at_ms` doesn't move when a verdict stands in a longer recording.
 - Which reason a refusal gives.
-- That the deepest nesting fits in a stack of 512 KB.
+- That the deepest nesting fits in a stack of 512 KB, with a few terms at each level. Long chains of
+  `and`, `or` and `implies` at every level need more, and the call throws if there isn't enough.
 - The C++ wrapper, including calls from several threads at once, and that it throws if memory or
   stack runs out. hosts/cpp/memory.cpp checks that it frees every block after each kind of result
   and refusal, and after each of their allocations fails in turn.
