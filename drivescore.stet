@@ -74,7 +74,7 @@ export fn Requirement.evaluate(self, run: Recording) -> Outcome fails BadRecordi
   claim if succeeds and result is :passed(decision) | :failed(decision) {
     if Samples.of(run, @compiled.signals) returns checked {
       report.are_true(decision.samples, @compiled, checked, decision.at_ms)
-        and report.are_enough(decision.samples, @compiled, run.times_ms, result is :passed(_))
+        and report.are_enough(decision.samples, @compiled, run.times_ms, 0, result is :passed(_))
         and report.are_sorted(decision.samples)
         and report.is_measured_at(decision.margin_sample, @compiled, checked, decision.margin)
     }
@@ -104,12 +104,14 @@ export fn Requirement.evaluate(self, run: Recording) -> Outcome fails BadRecordi
   final_score = formula.decide(@compiled.formula, view) else return :undecided
   is_met = score.holds(final_score)
 
-  moment = formula.first_certain(@compiled.formula, view, is_met)
+  margin_sample = report.margin_sample(@compiled, samples, view, final_score)
+  verdicts = view.coarse_tracks(score.verdict_only)
+  moment = formula.first_certain(@compiled.formula, view, verdicts, is_met)
   decision = Decision {
     margin: score.margin(final_score),
-    margin_sample: report.margin_sample(@compiled, samples, view, final_score),
+    margin_sample,
     at_ms: samples.times[0] + moment,
-    samples: report.deciding_samples(@compiled, samples, view.up_to(moment), is_met),
+    samples: report.deciding_samples(@compiled, samples, view.up_to(moment), verdicts, is_met),
   }
 
   if is_met { :passed(decision) } else { :failed(decision) }

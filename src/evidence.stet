@@ -6,7 +6,7 @@ import ./formula { Formula, Outlook, Question, View }
 import ./moments { Moments, Span }
 import ./score
 import ./sliding { Window }
-import ./track
+import ./track { Track }
 
 // A condition was met, or wasn't, all through a span.
 pub data Fact { condition: Size, is_met: Bool, span: Span }
@@ -36,34 +36,35 @@ pub spec fn Standard.bears_out(self, found: [Fact]) -> Bool {
   every fact in found { @accepts_fact(fact) }
 }
 
-// Whether these facts force a verdict, by as wide a margin as they hold by, in any run that has
-// this end.
-pub spec fn are_enough(found: [Fact], root: Formula, is_met: Bool, end: Int) -> Bool {
+// Whether these facts force a verdict at `start`, by as wide a margin as they hold by, in any run
+// that has this end.
+pub spec fn are_enough(found: [Fact], root: Formula, is_met: Bool, start: Int, end: Int) -> Bool {
   every standard: Standard {
-    if standard.view.end == end and standard.bears_out(found) { standard.accepts(root, is_met, 0) }
+    if standard.view.end == end and standard.bears_out(found) {
+      standard.accepts(root, is_met, start)
+    }
   }
 }
 
 // Returns facts that are enough to force a formula's verdict at the start of the run. Where there's
 // a choice, it takes the left side of an `either`, and the earliest moment in a window.
-pub fn facts(root: Formula, is_met: Bool, view: View) -> List<Fact> {
-  proved require formula.is_well_formed(root, view.tracks.size)
+pub fn facts(root: Formula, is_met: Bool, view: View, verdicts: [Track]) -> List<Fact> {
+  proved require formula.is_well_formed(root, view.tracks.size), view.has_verdicts(verdicts)
   proved require formula.is_certain(root, view, is_met)
   claim Standard { view, level: 0 }.bears_out(result)
-  claim are_enough(result, root, is_met, view.end)
+  claim are_enough(result, root, is_met, view.start, view.end)
 
-  tracks = view.coarse_tracks(score.verdict_only)
   var found = List<Fact>()
   var start = Moments.new()
-  start.add(0, 0)
-  coarse = View { ..view, tracks }
+  start.add(view.start, view.start)
+  coarse = View { ..view, tracks: verdicts }
   proof formula.coarse_tracks_suffice(
     root,
     coarse,
     view,
     score.verdict_only,
     Outlook.against(is_met),
-    0,
+    view.start,
   )
   explain(root, is_met, start, coarse, edit found)
   found

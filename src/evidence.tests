@@ -12,12 +12,14 @@ fn drawn(picture: Str) -> Track {
 }
 
 // Explains the verdict on a requirement about the flags `a` and `b`.
-fn why(text: Str, a: Str, b: Str) -> Text {
+fn why(text: Str, a: Str, b: Str) -> Text { why_from(0, text, a, b) }
+
+fn why_from(start: Size, text: Str, a: Str, b: Str) -> Text {
   compiled = parser.parse(text)
   tracks = compiled.labels.map(label => drawn(if label == "a" { a } else { b }))
-  view = View { tracks, known: a.size - 1, end: a.size - 1 }
+  view = View { tracks, start, known: a.size - 1, end: a.size - 1 }
   verdict = formula.decide(compiled.formula, view) else return "undecided"
-  facts(compiled.formula, score.holds(verdict), view)
+  facts(compiled.formula, score.holds(verdict), view, view.coarse_tracks(score.verdict_only))
     .map(fact => {
       sign = if fact.is_met { "" } else { "not " }
       "{sign}{compiled.labels[fact.condition]} {fact.span.first}-{fact.span.last}"
@@ -41,4 +43,10 @@ test why {
   "always[0, 3] (a until[1, 4] b)", "########", "..####.."                  => "a 0-3, b 2-4"
   "eventually[0, 3] (a until b)", "##....##", "......##"                    => "not a 2-3, not b 0-3"
   "always[0, end] (a implies eventually[0, 2] (b))", ".#...#..", "...#...." => "a 5-5, not b 5-7"
+}
+
+test "a run that's judged from a later moment has no facts before it" {
+  expect why_from(4, "a until b", "########", "..#...#.") == "a 4-5, b 6-6"
+  expect why_from(2, "always[0, end] (a)", "..######", "") == "a 2-7"
+  expect why_from(7, "eventually[0, 1] (a)", "#######.", "") == "undecided"
 }

@@ -47,14 +47,22 @@ pub spec fn conditions_needed(formula: Formula) -> Int {
   }
 }
 
-// What's known of a run: a track for each condition, which can be relied on up to and including
-// the moment `known`. That's the `end` of the recording, unless we're asking what was certain at
-// some earlier moment.
-pub data View { tracks: [Track], known: Millis, end: Millis } where known < track.forever
+// What's known of a run: a track for each condition, which can be relied on from `start` to
+// `known`, including both. The run is judged from `start`. `known` is the `end` of the recording,
+// unless we're asking what was certain at some earlier moment.
+pub data View { tracks: [Track], start: Millis = 0, known: Millis, end: Millis }
+  where start <= known < track.forever
+
+// Returns the run as if it began at a later moment.
+pub fn View.starting_at(self, moment: Millis) -> View {
+  require @start <= moment <= @known
+
+  View { ..self, start: moment }
+}
 
 // Returns what was known at an earlier moment.
 pub fn View.up_to(self, moment: Millis) -> View {
-  require moment <= @known
+  require @start <= moment <= @known
 
   View { ..self, known: moment }
 }
@@ -68,6 +76,11 @@ pub fn View.coarse_tracks(self, level: Score) -> List<Track> {
   }
 
   @tracks.map(track => track.coarse(level))
+}
+
+// Whether these are the view's tracks, without their margins.
+pub spec fn View.has_verdicts(self, verdicts: [Track]) -> Bool {
+  View { ..self, tracks: verdicts }.is_coarse(self, score.verdict_only)
 }
 
 // What to assume of the time that isn't known. The score of any real future lies between the two.
@@ -99,7 +112,7 @@ pub spec fn meaning(formula: Formula, view: View, outlook: Outlook, now: Int) ->
 
   match formula {
     :truth => score.best
-    :condition(index) => if now <= view.known and index < view.tracks.size {
+    :condition(index) => if view.start <= now <= view.known and index < view.tracks.size {
       view.tracks[index].at(now)
     } else if outlook is :gloomy {
       score.worst
@@ -183,15 +196,16 @@ pub proof fn until_means_arriving(asked: Question, hold: Formula, window: Window
 // Whether a formula has this verdict at the start of a run, whatever the unknown time holds.
 pub spec fn is_certain(formula: Formula, view: View, is_met: Bool) -> Bool {
   if is_met {
-    meaning(formula, view, :gloomy, 0) >= 0
+    meaning(formula, view, :gloomy, view.start) >= 0
   } else {
-    meaning(formula, view, :hopeful, 0) < 0
+    meaning(formula, view, :hopeful, view.start) < 0
   }
 }
 
 // Whether `whole` knows all that `part` does, and perhaps more.
 pub spec fn View.is_part_of(self, whole: View) -> Bool {
-  @known <= whole.known
+  @start == whole.start
+    and @known <= whole.known
     and @end <= whole.end
     and @tracks.size == whole.tracks.size
     and every i in 0..@tracks.size {
@@ -293,7 +307,7 @@ pub fn evaluate(formula: Formula, view: View, outlook: Outlook) -> Track {
 
   match formula {
     :truth => Track.constant(score.best)
-    :condition(index) => view.tracks[index].replaced_from(view.known + 1, outlook.assumed_score())
+    :condition(index) => view.tracks[index].between(view.start, view.known, outlook.assumed_score())
     :negation(inner) => track.opposite(evaluate(inner, view, outlook.opposite()))
     :either(left, right) =>
       track.higher(evaluate(left, view, outlook), evaluate(right, view, outlook))
@@ -334,54 +348,57 @@ pub fn decide(formula: Formula, view: View) -> Score? {
     == (not is_certain(formula, view, true) and not is_certain(formula, view, false))
   claim if result is some(decided) {
     is_certain(formula, view, score.holds(decided))
-      and decided == meaning(formula, view, Outlook.against(score.holds(decided)), 0)
+      and decided == meaning(formula, view, Outlook.against(score.holds(decided)), view.start)
   }
 
-  lowest = evaluate(formula, view, :gloomy).first_score()
+  lowest = evaluate(formula, view, :gloomy).score_at(view.start)
   if score.holds(lowest) { return lowest }
 
-  highest = evaluate(formula, view, :hopeful).first_score()
+  highest = evaluate(formula, view, :hopeful).score_at(view.start)
   if score.holds(highest) { none } else { highest }
 }
 
 // Whether a verdict is certain once a run is known up to this moment, and not any sooner.
 pub spec fn is_first_certain(formula: Formula, view: View, is_met: Bool, moment: Int) -> Bool {
-  0 <= moment <= view.known
+  view.start <= moment <= view.known
     and is_certain(formula, view.up_to(moment), is_met)
-    and every earlier in 0..moment { not is_certain(formula, view.up_to(earlier), is_met) }
+    and every earlier in view.start..moment { not is_certain(formula, view.up_to(earlier), is_met) }
 }
 
 // Returns the first moment at which a verdict was certain, given that it is at `view.known`.
 // Knowing more never unsettles a verdict, so this is a binary search. Margins play no part in it,
-// so it runs on coarse tracks.
-pub fn first_certain(formula: Formula, view: View, is_met: Bool) -> Millis {
-  proved require conditions_needed(formula) <= view.tracks.size
+// so it runs on `verdicts`, which are the view's tracks without them.
+pub fn first_certain(formula: Formula, view: View, verdicts: [Track], is_met: Bool) -> Millis {
+  proved require conditions_needed(formula) <= view.tracks.size, view.has_verdicts(verdicts)
   proved require is_certain(formula, view, is_met)
   claim is_first_certain(formula, view, is_met, result)
 
-  tracks = view.coarse_tracks(score.verdict_only)
-  var low: Millis = 0, high = view.known
+  var low = view.start, high = view.known
   while low < high {
-    invariant low <= high <= view.known and is_certain(formula, view.up_to(high), is_met)
-    invariant every earlier in 0..low { not is_certain(formula, view.up_to(earlier), is_met) }
+    invariant view.start <= low <= high <= view.known
+      and is_certain(formula, view.up_to(high), is_met)
+    invariant every earlier in view.start..low {
+      not is_certain(formula, view.up_to(earlier), is_met)
+    }
 
-    middle = (low + high) / 2
-    known_then = View { tracks, known: middle, end: view.end }
-    score_then = evaluate(formula, known_then, Outlook.against(is_met)).first_score()
+    // It looks at most twice as far as it has ruled out, so an early verdict is cheap to find.
+    middle = min((low + high) / 2, low + (low - view.start))
+    known_then = View { ..view, tracks: verdicts, known: middle }
+    score_then = evaluate(formula, known_then, Outlook.against(is_met)).score_at(view.start)
     proof coarse_tracks_suffice(
       formula,
       known_then,
       view.up_to(middle),
       score.verdict_only,
       Outlook.against(is_met),
-      0,
+      view.start,
     )
-    prove every earlier in 0..middle + 1 {
+    prove every earlier in view.start..middle + 1 {
       if is_certain(formula, view.up_to(earlier), is_met) {
         is_certain(formula, view.up_to(middle), is_met)
       }
     } by {
-      support_only_grows(formula, view.up_to(earlier), view.up_to(middle), is_met, 0)
+      support_only_grows(formula, view.up_to(earlier), view.up_to(middle), is_met, view.start)
     }
 
     if score.holds(score_then) == is_met { high = middle } else { low = middle + 1 }

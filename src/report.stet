@@ -8,7 +8,7 @@ import ./origin { Origin }
 import ./parser { Compiled }
 import ./recording { Samples }
 import ./score { Score }
-import ./track { Instant }
+import ./track { Instant, Track }
 
 // A condition was met, or wasn't, at each sample from the first to the last, including both.
 // Samples are counted from 0.
@@ -59,11 +59,19 @@ pub spec fn are_true(
   }
 }
 
-// Whether every run that has these times, and of which all this is true, has this verdict.
-pub spec fn are_enough(found: [Evidence], compiled: Compiled, times: [Int], is_met: Bool) -> Bool {
+// Whether every run that has these times, and of which all this is true, has this verdict when it's
+// judged from `start`.
+pub spec fn are_enough(
+  found: [Evidence],
+  compiled: Compiled,
+  times: [Int],
+  start: Int,
+  is_met: Bool,
+) -> Bool {
   every other: Run {
     if other.is_for(compiled)
         and other.samples.times == times
+        and other.view.start == start
         and other.view.known == other.view.end
         and (every each in found { is_true(each, compiled, other.samples) }) {
       formula.is_certain(compiled.formula, other.view, is_met)
@@ -80,15 +88,17 @@ pub fn deciding_samples(
   compiled: Compiled,
   samples: Samples,
   view: View,
+  verdicts: [Track],
   is_met: Bool,
 ) -> List<Evidence> {
+  proved require view.has_verdicts(verdicts)
   proved require Run { samples, view }.is_for(compiled),
     formula.is_certain(compiled.formula, view, is_met)
   claim are_true(result, compiled, samples, samples.times[0] + view.known)
-  claim are_enough(result, compiled, samples.times, is_met)
+  claim are_enough(result, compiled, samples.times, view.start, is_met)
   claim are_sorted(result)
 
-  facts = evidence.facts(compiled.formula, is_met, view)
+  facts = evidence.facts(compiled.formula, is_met, view, verdicts)
     .sorted_by(fact => (fact.condition, fact.is_met, fact.span.first))
   var found = joined(compiled, samples, view, facts)
   found.sort_by_int(each => each.first_sample)

@@ -43,12 +43,6 @@ pub fn Track.constant(score: Score) -> Track {
   Track { steps: [Step { start: 0, score }] }
 }
 
-pub fn Track.first_score(self) -> Score {
-  claim result == @at(0)
-
-  @steps[0].score
-}
-
 // Returns the first moment from `start` onward at which the score is at least `level`.
 pub fn Track.first_reaching(self, level: Score, start: Int) -> Int? {
   proved require start >= 0
@@ -73,8 +67,16 @@ pub fn Track.first_reaching(self, level: Score, start: Int) -> Int? {
 pub fn Track.score_at(self, now: Millis) -> Score {
   claim result == @at(now)
 
-  step = @steps.partition_point(step => step.start <= now) - 1
-  @steps[step].score
+  @steps[@step_at(now)].score
+}
+
+// Returns the position of the step that's in force at a moment.
+fn Track.step_at(self, now: Int) -> Size {
+  require now >= 0
+  claim result < @steps.size and @steps[result].start <= now
+  claim result + 1 == @steps.size or now < @steps[result + 1].start
+
+  @steps.partition_point(step => step.start <= now) - 1
 }
 
 // Sets the score from `start` onward. Tracks are built from left to right.
@@ -93,26 +95,31 @@ pub inline fn Track.set_from(edit self, start: Millis, score: Score) {
   }
 }
 
-// Returns a copy whose score is `score` from `start` onward.
-pub fn Track.replaced_from(self, start: Millis, score: Score) -> Track {
+// Returns a copy of the moments from `first` to `last`, whose score is `outside` at any other. The
+// work depends only on how many steps it keeps.
+pub fn Track.between(self, first: Millis, last: Millis, outside: Score) -> Track {
+  require first <= last < forever
   claim every now: Instant {
-    result.at(now.ms) == if now.ms < start { @at(now.ms) } else { score }
+    result.at(now.ms) == if first <= now.ms <= last { @at(now.ms) } else { outside }
   }
 
-  var out = Track.constant(score)
-  for i, step in @steps {
-    invariant out.last_start() <= start
-      and (i == @steps.size or out.last_start() <= @steps[i].start)
+  var out = Track.constant(outside)
+  for i in @step_at(first)..@steps.size {
+    invariant out.last_start() <= last
+      and (i == @steps.size or out.last_start() <= max(@steps[i].start, first))
     invariant every now: Instant {
-      if i == @steps.size or now.ms < @steps[i].start { out.at(now.ms) == @at(now.ms) }
+      if now.ms < first or i == @steps.size or now.ms < @steps[i].start {
+        out.at(now.ms) == if now.ms < first { outside } else { @at(now.ms) }
+      }
     }
 
-    if step.start >= start { break }
+    step = @steps[i]
+    if step.start > last { break }
     proof step_lasts(self, i)
-    out.set_from(step.start, step.score)
+    out.set_from(max(step.start, first), step.score)
   }
 
-  out.set_from(start, score)
+  out.set_from(last + 1, outside)
   out
 }
 

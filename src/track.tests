@@ -14,12 +14,15 @@ test "tracks are combined moment by moment" (a: Sketch, b: Sketch) {
   }
 }
 
-test "replacing the end of a track keeps what came before" (sketch: Sketch) {
+test "replacing the ends of a track keeps what's between them" (sketch: Sketch) {
   track = draw(sketch)
-  for start in 0..settled {
-    replaced = track.replaced_from(start, 9)
-    for moment in 0..settled {
-      expect score_at(replaced, moment) == if moment < start { score_at(track, moment) } else { 9 }
+  for last in 0..settled {
+    for first in 0..=last {
+      kept = track.between(first, last, 9)
+      for moment in 0..=settled {
+        expect score_at(kept, moment)
+          == if first <= moment <= last { score_at(track, moment) } else { 9 }
+      }
     }
   }
 }

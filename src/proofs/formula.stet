@@ -103,7 +103,8 @@ proof fn outlooks_are_in_order_in_until(
 
 // Whether this view's tracks are another's, rounded by `score.coarse`.
 pub spec fn View.is_coarse(self, fine: View, level: Score) -> Bool {
-  @known == fine.known
+  @start == fine.start
+    and @known == fine.known
     and @end == fine.end
     and @tracks.size == fine.tracks.size
     and every i in 0..@tracks.size {

@@ -37,7 +37,7 @@ proof fn sample_gives_support(
   now: Int,
 ) {
   require run.is_for(compiled), condition < compiled.conditions.size
-  require 0 <= now <= run.view.known, run.samples.is_in_force(sample, now)
+  require run.view.start <= now <= run.view.known, run.samples.is_in_force(sample, now)
 
   spec wanted = compiled.conditions[condition]
   claim run.samples.score(wanted, sample) returns _
@@ -70,7 +70,7 @@ proof fn samples_agree(compiled: Compiled, run: Run, fact: Fact, first: Size, la
 
 // And what's true of those samples is true all through the span.
 proof fn moments_agree(compiled: Compiled, run: Run, fact: Fact, each: Evidence) {
-  require run.is_for(compiled), fact.span.last <= run.view.known
+  require run.is_for(compiled), run.view.start <= fact.span.first, fact.span.last <= run.view.known
   require each.covers(fact, compiled, run.samples.times), is_true(each, compiled, run.samples)
   claim Standard { view: run.view, level: 0 }.accepts_fact(fact)
 
@@ -91,15 +91,18 @@ proof fn covering_is_enough(
   is_met: Bool,
 ) {
   require run.is_for(compiled), Standard { view: run.view, level: 0 }.bears_out(facts)
-  require evidence.are_enough(facts, compiled.formula, is_met, run.view.end)
+  require evidence.are_enough(facts, compiled.formula, is_met, run.view.start, run.view.end)
   require are_covered(facts, found, compiled, run.samples.times)
-  claim are_enough(found, compiled, run.samples.times, is_met)
+  claim are_enough(found, compiled, run.samples.times, run.view.start, is_met)
 
-  prove every fact in facts { fact.span.last <= run.view.end }
+  prove every fact in facts {
+    run.view.start <= fact.span.first and fact.span.last <= run.view.end
+  }
 
   prove every other: Run {
     if other.is_for(compiled)
         and other.samples.times == run.samples.times
+        and other.view.start == run.view.start
         and other.view.known == other.view.end
         and (every each in found { is_true(each, compiled, other.samples) }) {
       formula.is_certain(compiled.formula, other.view, is_met)
