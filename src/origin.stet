@@ -3,6 +3,7 @@
 part proofs/origin
 
 import ./formula { Formula, Outlook, View, meaning }
+import ./peaks { Peaks }
 import ./score { Score }
 import ./sliding { Window }
 import ./track { Instant, Millis, Track }
@@ -116,10 +117,10 @@ fn Search.weakest_link(
   }
 
   proof is_best_arrival(hold, window, goal, @view, outlook, now)
-  arrival = @scores(goal, whole).first_reaching(whole, now + window.from)
+  arrival = Peaks.of(@scores(goal, whole)).first_reaching(whole, now + window.from)
     else panic("an until is no better than its best goal")
   if hold is not :truth
-      and track.opposite(@scores(hold, whole)).first_reaching(score.opposite(whole), now)
+      and Peaks.of(track.opposite(@scores(hold, whole))).first_reaching(score.opposite(whole), now)
         is some(weak)
       and weak < arrival {
     proof if weak > @view.known { formula.takes_knowledge(hold, @view, outlook, weak) }

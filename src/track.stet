@@ -43,26 +43,6 @@ pub fn Track.constant(score: Score) -> Track {
   Track { steps: [Step { start: 0, score }] }
 }
 
-// Returns the first moment from `start` onward at which the score is at least `level`.
-pub fn Track.first_reaching(self, level: Score, start: Int) -> Int? {
-  proved require start >= 0
-  claim if result is some(first) { start <= first and @at(first) >= level }
-  claim every now: Instant {
-    if start <= now.ms and @at(now.ms) >= level { result is some(first) and first <= now.ms }
-  }
-
-  for i, step in @steps {
-    invariant every now: Instant {
-      if start <= now.ms and (i == @steps.size or now.ms < @steps[i].start) { @at(now.ms) < level }
-    }
-
-    is_over = i + 1 < @steps.size and @steps[i + 1].start <= start
-    if step.score >= level and not is_over { return max(step.start, start) }
-  }
-
-  none
-}
-
 // Returns the score at a moment.
 pub fn Track.score_at(self, now: Millis) -> Score {
   claim result == @at(now)
@@ -71,7 +51,7 @@ pub fn Track.score_at(self, now: Millis) -> Score {
 }
 
 // Returns the position of the step that's in force at a moment.
-fn Track.step_at(self, now: Int) -> Size {
+pub fn Track.step_at(self, now: Int) -> Size {
   require now >= 0
   claim result < @steps.size and @steps[result].start <= now
   claim result + 1 == @steps.size or now < @steps[result + 1].start

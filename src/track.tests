@@ -38,9 +38,3 @@ test "a coarse track keeps one margin exactly, and treats the two verdicts alike
       .map(step => step.score)
     == [score.best, 1, 0, -1, -2, score.worst]
 }
-
-test "a search starts partway through a step, and the last step never ends" {
-  track = draw([(3, 2), (3, 0), (1, 1)])
-  expect [1, 3, 99].map(start => track.first_reaching(1, start)) == [1, 6, 99]
-  expect track.first_reaching(2, 3) is none
-}
