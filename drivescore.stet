@@ -3,7 +3,8 @@
 pub module
 
 import scan
-import ./src/formula { Formula, View }
+import ./src/formula { View }
+import ./src/outcome
 import ./src/parser
 import ./src/recording { Samples }
 import ./src/report
@@ -13,28 +14,12 @@ pub type Signal = recording.Signal
 pub type Recording = recording.Recording
 pub type BadRecording = recording.BadRecording
 pub type Evidence = report.Evidence
+pub type Decision = outcome.Decision
+pub type Outcome = outcome.Outcome
 pub type ParseError = scan.ParseError
 
 // A compiled requirement, which can score any number of recordings.
 pub type Requirement { compiled: parser.Compiled }
-
-// How a run came to pass or fail.
-pub data Decision {
-  // How far the signals were from changing the verdict, in their own units. It's never negative for
-  // a pass, or positive for a failure. It's infinite if only flags could have changed the verdict.
-  // If time after the recording could widen it, this is the margin that's already certain.
-  margin: F64,
-  // The one sample that the margin was measured at, such as the closest call or the worst
-  // violation.
-  margin_sample: Evidence,
-  // The first millisecond at which the verdict was certain, on the recording's own clock.
-  at_ms: Int,
-  // Samples that are enough to force the verdict, in order. None of them is later than `at_ms`.
-  samples: List<Evidence>,
-}
-
-// A run is undecided if its verdict depends on time after the recording ends.
-pub type Outcome = passed(Decision) | failed(Decision) | undecided
 
 // Compiles a requirement such as `always[0, end] (hazard implies eventually[0, 2s] (brake > 0.5))`.
 export fn compile(text: Str) -> Requirement fails ParseError {
@@ -61,7 +46,7 @@ export fn Requirement.evaluate(self, run: Recording) -> Outcome fails BadRecordi
   claim if succeeds and not run.times_ms.is_empty() {
     if Samples.of(run, @compiled.signals) returns checked
         and checked.tracks(@compiled.conditions) returns tracks {
-      is_outcome(
+      outcome.is_meant(
         result,
         @compiled.formula,
         View { tracks, known: checked.end(), end: checked.end() },
@@ -91,6 +76,7 @@ export fn Requirement.evaluate(self, run: Recording) -> Outcome fails BadRecordi
           samples: checked,
           view: View { tracks, known: checked.end(), end: checked.end() },
         },
+        0,
         result is :passed(_),
       )
     }
@@ -99,39 +85,12 @@ export fn Requirement.evaluate(self, run: Recording) -> Outcome fails BadRecordi
   samples = Samples.of(run, @compiled.signals)
   if samples.times.is_empty() { return :undecided }
 
-  tracks = samples.tracks(@compiled.conditions)
-  view = View { tracks, known: samples.end(), end: samples.end() }
-  final_score = formula.decide(@compiled.formula, view) else return :undecided
-  is_met = score.holds(final_score)
-
-  margin_sample = report.margin_sample(@compiled, samples, view, final_score)
-  verdicts = view.coarse_tracks(score.verdict_only)
-  moment = formula.first_certain(@compiled.formula, view, verdicts, is_met)
-  decision = Decision {
-    margin: score.margin(final_score),
-    margin_sample,
-    at_ms: samples.times[0] + moment,
-    samples: report.deciding_samples(@compiled, samples, view.up_to(moment), verdicts, is_met),
-  }
-
-  if is_met { :passed(decision) } else { :failed(decision) }
+  var outcomes = outcome.judge(@compiled, samples, [0])
+  outcomes.remove(0)
 }
 
 // Says in a sentence why a recording was refused.
 export fn describe(problem: BadRecording) -> Text { "{problem}" }
-
-spec fn is_outcome(outcome: Outcome, root: Formula, view: View, start_ms: Int) -> Bool {
-  match outcome {
-    :passed(decision) => formula.is_certain(root, view, true)
-      and decision.margin == score.margin(Score(formula.meaning(root, view, :gloomy, 0)))
-      and formula.is_first_certain(root, view, true, decision.at_ms - start_ms)
-    :failed(decision) => formula.is_certain(root, view, false)
-      and decision.margin == score.margin(Score(formula.meaning(root, view, :hopeful, 0)))
-      and formula.is_first_certain(root, view, false, decision.at_ms - start_ms)
-    :undecided =>
-      not formula.is_certain(root, view, true) and not formula.is_certain(root, view, false)
-  }
-}
 
 // **No guessing.** However a run goes on, a verdict stands, and its margin can only widen. The
 // exception is a verdict that something held, or never came, all the way to the `end`.

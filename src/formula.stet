@@ -340,22 +340,45 @@ pub fn evaluate(formula: Formula, view: View, outlook: Outlook) -> Track {
   }
 }
 
-// Scores a formula at the start of a run, or returns none if the verdict depends on what isn't
+// Whether this is a formula's score at a moment, or none if the verdict depends on what isn't
 // known. If only the margin does, it's the smallest that any future could give.
-pub fn decide(formula: Formula, view: View) -> Score? {
+pub spec fn is_decided(formula: Formula, view: View, now: Int, decided: Score?) -> Bool {
+  (lowest, highest) = (meaning(formula, view, :gloomy, now), meaning(formula, view, :hopeful, now))
+  whole = decided else return lowest < 0 <= highest
+  whole == if score.holds(whole) { lowest } else { highest }
+}
+
+// Scores a formula at each of these moments.
+pub fn decide(formula: Formula, view: View, starts: [Millis]) -> List<Score?> {
   proved require conditions_needed(formula) <= view.tracks.size
-  claim (result is none)
-    == (not is_certain(formula, view, true) and not is_certain(formula, view, false))
-  claim if result is some(decided) {
-    is_certain(formula, view, score.holds(decided))
-      and decided == meaning(formula, view, Outlook.against(score.holds(decided)), view.start)
+  claim result.size == starts.size
+  claim every i in 0..starts.size { is_decided(formula, view, starts[i], result[i]) }
+
+  passes = certain_scores(formula, view, starts, true)
+  if passes.all(each => each is not none) { return passes }
+
+  failures = certain_scores(formula, view, starts, false)
+  List.filled_by(starts.size, i => passes[i] else failures[i])
+}
+
+// Returns the score at each moment at which this verdict is certain, and none at the others.
+fn certain_scores(formula: Formula, view: View, starts: [Millis], is_met: Bool) -> List<Score?> {
+  proved require conditions_needed(formula) <= view.tracks.size
+  claim result.size == starts.size
+  claim every i in 0..starts.size {
+    if support(formula, view, is_met, starts[i]) >= 0 {
+      result[i] is some(whole)
+        and whole == meaning(formula, view, Outlook.against(is_met), starts[i])
+    } else {
+      result[i] is none
+    }
   }
 
-  lowest = evaluate(formula, view, :gloomy).score_at(view.start)
-  if score.holds(lowest) { return lowest }
-
-  highest = evaluate(formula, view, :hopeful).score_at(view.start)
-  if score.holds(highest) { none } else { highest }
+  scores = evaluate(formula, view, Outlook.against(is_met))
+  starts.map(start => {
+    whole = scores.score_at(start)
+    if score.holds(whole) == is_met { whole } else { none }
+  })
 }
 
 // Whether a verdict is certain once a run is known up to this moment, and not any sooner.

@@ -3,7 +3,7 @@ import ./operators
 
 // Decides a formula whose one condition scores 2, then 1 from 3 ms, and then -2 from 6 ms.
 fn decide_at(formula: Formula, end: Millis) -> Score? {
-  decide(formula, View { tracks: [draw([(3, 2), (3, 1), (1, -2)])], known: end, end })
+  decide(formula, View { tracks: [draw([(3, 2), (3, 1), (1, -2)])], known: end, end }, [0])[0]
 }
 
 fn first(millis: Millis) -> Window { Window { from: 0, to: millis } }

@@ -44,111 +44,214 @@ pub spec fn Origin.is_as_wide_as(self, view: View, whole: Int) -> Bool {
       or view.tracks[@condition].at(@moment) == -1 - whole)
 }
 
-// Returns where a formula's score at the start of a run came from.
-pub fn find(root: Formula, view: View, whole: Score) -> Origin {
-  spec outlook = Outlook.against(score.holds(whole))
-
-  proved require formula.is_well_formed(root, view.tracks.size)
-  proved require whole == meaning(root, view, outlook, 0)
-  claim result.gives(root, view, outlook, 0) and result.is_as_wide_as(view, whole)
-
-  // All that matters is whether a score is above this one, below it or the same.
-  level = score.toward(score.holds(whole), whole)
-  tracks = view.coarse_tracks(level)
-  Search { view, tracks, level }.follow(root, whole, 0)
+// Whether the score that a formula is certain of at `now` came from here.
+pub spec fn Origin.explains(self, part: Formula, view: View, now: Int, whole: Score) -> Bool {
+  @gives(part, view, Outlook.against(score.holds(whole)), now)
+    and @is_as_wide_as(view, whole)
+    and now <= @moment
 }
 
-// The tracks are the view's, but coarse.
-data Search { view: View, tracks: [Track], level: Score }
+// Returns where a formula's score at each of these moments came from, if it has one.
+pub fn find(root: Formula, view: View, starts: [Millis], scores: [Score?]) -> List<Origin?> {
+  proved require formula.is_well_formed(root, view.tracks.size), view.start == 0
+  proved require scores.size == starts.size
+  proved require every i in 0..starts.size { formula.is_decided(root, view, starts[i], scores[i]) }
+  claim result.size == starts.size
+  claim every i in 0..starts.size {
+    if scores[i] is some(whole) {
+      result[i] is some(found) and found.explains(root, view, starts[i], whole)
+    }
+  }
 
-spec fn Search.is_for(self, part: Formula, whole: Score) -> Bool {
-  View { ..@view, tracks: @tracks }.is_coarse(@view, @level)
-    and formula.is_well_formed(part, @view.tracks.size)
-    and @level == score.toward(score.holds(whole), whole)
+  // With one score to follow, all that matters is whether another is above it, below it or the
+  // same.
+  if scores is [some(whole)] {
+    level = score.toward(score.holds(whole), whole)
+    tracks = view.coarse_tracks(level)
+    return Search { view, tracks, level }.follow(root, score.holds(whole), [
+      Trail { whole, now: starts[0] },
+    ])
+  }
+
+  search = Search { view, tracks: view.tracks, level: none }
+  merged(
+    search.follow(root, true, trails_of(starts, scores, true)),
+    search.follow(root, false, trails_of(starts, scores, false)),
+  )
 }
 
-// Follows the score that a part has at `now`.
-fn Search.follow(self, part: Formula, whole: Score, now: Millis) -> Origin {
-  spec outlook = Outlook.against(score.holds(whole))
+// A score that's being followed, and the moment at which a part has it. Trails go down a formula
+// together, so that its parts aren't scored again for each. A trail keeps its place in their list,
+// which has none for one that went another way.
+data Trail { whole: Score, now: Millis }
 
-  proved require @is_for(part, whole), whole == meaning(part, @view, outlook, now)
-  claim result.gives(part, @view, outlook, now) and result.is_as_wide_as(@view, whole)
+fn trails_of(starts: [Millis], scores: [Score?], is_met: Bool) -> List<Trail?> {
+  proved require scores.size == starts.size
+
+  List.filled_by(starts.size, i => {
+    if scores[i] is some(whole) and score.holds(whole) == is_met {
+      Trail { whole, now: starts[i] }
+    } else {
+      none
+    }
+  })
+}
+
+fn merged(left: [Origin?], right: [Origin?]) -> List<Origin?> {
+  proved require left.size == right.size
+
+  List.filled_by(left.size, i => left[i] else right[i])
+}
+
+// The tracks are the view's. If there's a level, they've been made coarse at it.
+data Search { view: View, tracks: [Track], level: Score? }
+
+spec fn Search.is_for(self, part: Formula) -> Bool {
+  formula.is_well_formed(part, @view.tracks.size)
+    and @view.start == 0
+    and if @level is some(level) {
+      View { ..@view, tracks: @tracks }.is_coarse(@view, level)
+    } else {
+      identical(@tracks, @view.tracks)
+    }
+}
+
+// Whether the tracks are fine enough to tell this score from any other.
+spec fn Search.can_see(self, whole: Score) -> Bool {
+  @level is none or @level == score.toward(score.holds(whole), whole)
+}
+
+// Whether a trail has the score that a part has, and with this verdict.
+spec fn Search.is_on(self, part: Formula, is_met: Bool, trail: Trail) -> Bool {
+  @can_see(trail.whole)
+    and score.holds(trail.whole) == is_met
+    and trail.whole == meaning(part, @view, Outlook.against(is_met), trail.now)
+}
+
+spec fn Search.are_on(self, part: Formula, is_met: Bool, trails: [Trail?]) -> Bool {
+  every each in trails {
+    if each is some(trail) { @is_on(part, is_met, trail) }
+  }
+}
+
+// Follows scores of a part that all have the same verdict.
+fn Search.follow(self, part: Formula, is_met: Bool, trails: [Trail?]) -> List<Origin?> {
+  proved require trails.all(each => each is none) or @is_for(part), @are_on(part, is_met, trails)
+  claim result.size == trails.size
+  claim every i in 0..trails.size {
+    if trails[i] is some(trail) {
+      result[i] is some(found) and found.explains(part, @view, trail.now, trail.whole)
+    } else {
+      result[i] is none
+    }
+  }
+
+  if trails.all(each => each is none) { return trails.map(_ => none) }
 
   match part {
     :truth => panic("no score comes from truth alone")
-    :condition(condition) => Origin { condition, moment: now }
-    :negation(inner) => @follow(inner, score.opposite(whole), now)
-    :either(left, right) => if @scores(left, whole).score_at(now) == whole {
-      @follow(left, whole, now)
-    } else {
-      @follow(right, whole, now)
+    :condition(condition) =>
+      trails.map(each => each.map(trail => Origin { condition, moment: trail.now }))
+    :negation(inner) => @follow(inner, not is_met, opposites(trails))
+    :either(left, right) => {
+      fork = @better_sides(left, right, is_met, trails)
+      merged(@follow(left, is_met, fork.left), @follow(right, is_met, fork.right))
     }
-    :until(hold, window, goal) => match @weakest_link(hold, window, goal, whole, now) {
-      :hold(moment) => @follow(hold, whole, moment)
-      :goal(moment) => @follow(goal, whole, moment)
+    :until(hold, window, goal) => {
+      fork = @weakest_links(hold, window, goal, is_met, trails)
+      merged(@follow(hold, is_met, fork.left), @follow(goal, is_met, fork.right))
     }
   }
 }
 
-type Link = hold(Millis) | goal(Millis)
+fn opposites(trails: [Trail?]) -> List<Trail?> {
+  trails.map(each => each.map(trail => Trail { ..trail, whole: score.opposite(trail.whole) }))
+}
 
-// The first goal that's as good as an `until`'s score is a best way to arrive. So that score is the
-// goal's own, unless the hold was no better on the way there.
-fn Search.weakest_link(
+// The side of an operator that a score came from, and the moment at which that side had it.
+type Link = left(Millis) | right(Millis)
+
+// The trails that go on into each side of an operator.
+data Fork { left: List<Trail?>, right: List<Trail?> }
+
+fn Fork.of(trails: [Trail?], links: [Link?]) -> Fork {
+  proved require links.size == trails.size
+
+  Fork {
+    left: List.filled_by(trails.size, i => {
+      if trails[i] is some(trail) and links[i] is some(:left(now)) {
+        Trail { ..trail, now }
+      } else {
+        none
+      }
+    }),
+    right: List.filled_by(trails.size, i => {
+      if trails[i] is some(trail) and links[i] is some(:right(now)) {
+        Trail { ..trail, now }
+      } else {
+        none
+      }
+    }),
+  }
+}
+
+fn Search.better_sides(
+  self,
+  left: Formula,
+  right: Formula,
+  is_met: Bool,
+  trails: [Trail?],
+) -> Fork {
+  proved require @is_for(:either(left, right)), @are_on(:either(left, right), is_met, trails)
+
+  scores = @scores(left, is_met)
+  links = trails.map(each => each.map(trail => {
+    if scores.score_at(trail.now) == trail.whole {
+      Link.left(trail.now)
+    } else {
+      Link.right(trail.now)
+    }
+  }))
+
+  Fork.of(trails, links)
+}
+
+fn Search.weakest_links(
   self,
   hold: Formula,
   window: Window,
   goal: Formula,
-  whole: Score,
-  now: Millis,
-) -> Link {
-  spec outlook = Outlook.against(score.holds(whole))
+  is_met: Bool,
+  trails: [Trail?],
+) -> Fork {
+  proved require @is_for(:until(hold, window, goal)),
+    @are_on(:until(hold, window, goal), is_met, trails)
 
-  proved require @is_for(:until(hold, window, goal), whole)
-  proved require whole == meaning(:until(hold, window, goal), @view, outlook, now)
-  claim result is not :hold(_) or hold is not :truth
-  claim any arrival in now + window.from..=window.closes(now, @view.end) {
-    meaning(goal, @view, outlook, arrival) >= whole
-      and (every moment in now..arrival { meaning(hold, @view, outlook, moment) >= whole })
-      and match result {
-        :hold(moment) => now <= moment < arrival and meaning(hold, @view, outlook, moment) == whole
-        :goal(moment) => moment == arrival and meaning(goal, @view, outlook, moment) == whole
-      }
-  }
-
-  proof is_best_arrival(hold, window, goal, @view, outlook, now)
-  arrival = Peaks.of(@scores(goal, whole)).first_reaching(whole, now + window.from)
-    else panic("an until is no better than its best goal")
-  if hold is not :truth
-      and Peaks.of(track.opposite(@scores(hold, whole))).first_reaching(score.opposite(whole), now)
-        is some(weak)
-      and weak < arrival {
-    proof if weak > @view.known { formula.takes_knowledge(hold, @view, outlook, weak) }
-    return :hold(weak)
-  }
-
-  proof if arrival > @view.known { formula.takes_knowledge(goal, @view, outlook, arrival) }
-  :goal(arrival)
+  goals = Peaks.of(@scores(goal, is_met))
+  breaks = Peaks.of(track.opposite(@scores(hold, is_met)))
+  Fork.of(
+    trails,
+    trails.map(each => each.map(trail => weakest_link(hold, window, goals, breaks, trail))),
+  )
 }
 
-// Scores a part just finely enough to compare it with the score that's being followed.
-fn Search.scores(self, part: Formula, whole: Score) -> Track {
-  spec outlook = Outlook.against(score.holds(whole))
-
-  proved require @is_for(part, whole)
-  claim every now: Instant {
-    (result.at(now.ms) >= whole) == (meaning(part, @view, outlook, now.ms) >= whole)
-      and (result.at(now.ms) <= whole) == (meaning(part, @view, outlook, now.ms) <= whole)
-  } by {
-    formula.coarse_tracks_suffice(
-      part,
-      View { ..@view, tracks: @tracks },
-      @view,
-      @level,
-      outlook,
-      now.ms,
-    )
+// The first goal that's as good as an `until`'s score is a best way to arrive. So that score is the
+// goal's own, unless the hold was no better on the way there.
+fn weakest_link(hold: Formula, window: Window, goals: Peaks, breaks: Peaks, trail: Trail) -> Link {
+  arrival = goals.first_reaching(trail.whole, trail.now + window.from)
+    else panic("an until is no better than its best goal")
+  if hold is not :truth
+      and breaks.first_reaching(score.opposite(trail.whole), trail.now) is some(weak)
+      and weak < arrival {
+    return :left(weak)
   }
 
-  formula.evaluate(part, View { ..@view, tracks: @tracks }, Outlook.against(score.holds(whole)))
+  :right(arrival)
+}
+
+// Scores a part finely enough to compare it with the scores that are being followed.
+fn Search.scores(self, part: Formula, is_met: Bool) -> Track {
+  proved require part is :truth or @is_for(part)
+
+  formula.evaluate(part, View { ..@view, tracks: @tracks }, Outlook.against(is_met))
 }

@@ -47,6 +47,11 @@ pub spec fn Run.is_for(self, compiled: Compiled) -> Bool {
     }
 }
 
+// Whether the view is of all of the run, too.
+pub spec fn Run.is_whole_for(self, compiled: Compiled) -> Bool {
+  @is_for(compiled) and @view.start == 0 and @view.known == @view.end
+}
+
 // Whether each of these is true of a run, and was by the time `known_ms`.
 pub spec fn are_true(
   found: [Evidence],
@@ -160,31 +165,28 @@ pub spec fn is_measured_at(
     }
 }
 
-// Whether a run's score came from this condition, at a moment when this sample was in force.
-pub spec fn is_origin(said: Evidence, compiled: Compiled, run: Run, is_met: Bool) -> Bool {
+// Whether a run's score at `start` came from this condition, at a moment when this sample was in
+// force.
+pub spec fn is_origin(
+  said: Evidence,
+  compiled: Compiled,
+  run: Run,
+  start: Int,
+  is_met: Bool,
+) -> Bool {
   any found: Origin {
-    found.gives(compiled.formula, run.view, Outlook.against(is_met), 0)
+    found.gives(compiled.formula, run.view, Outlook.against(is_met), start)
       and found.condition < compiled.labels.size
       and compiled.labels[found.condition] == said.condition
       and run.samples.is_in_force(said.first_sample, found.moment)
   }
 }
 
-// Finds the sample that a run's score was measured at.
-pub fn margin_sample(
-  compiled: Compiled,
-  samples: Samples,
-  view: View,
-  final_score: Score,
-) -> Evidence {
-  proved require Run { samples, view }.is_for(compiled)
-  proved require final_score
-    == formula.meaning(compiled.formula, view, Outlook.against(score.holds(final_score)), 0)
+// Names the sample that a score was measured at.
+pub fn margin_sample(compiled: Compiled, samples: Samples, found: Origin) -> Evidence {
+  proved require samples.columns.size == compiled.signals.size, samples.times.size > 0
+  proved require found.condition < compiled.conditions.size
 
-  claim is_measured_at(result, compiled, samples, score.margin(final_score))
-  claim is_origin(result, compiled, Run { samples, view }, score.holds(final_score))
-
-  found = origin.find(compiled.formula, view, final_score)
   sample = samples.sample_at(found.moment)
   is_met = score.holds(samples.score(compiled.conditions[found.condition], sample))
   condition = compiled.labels[found.condition]

@@ -1,0 +1,136 @@
+// Judges a run from any number of its samples. The requirement is scored once for all of them,
+// since a margin can come from anywhere in the rest of the run.
+
+import ./formula { Formula, Outlook, View }
+import ./origin { Origin }
+import ./parser { Compiled }
+import ./recording { Samples }
+import ./report { Evidence, Run }
+import ./score { Score }
+import ./track { Millis, Track }
+
+// How a run came to pass or fail.
+pub data Decision {
+  // How far the signals were from changing the verdict, in their own units. It's never negative for
+  // a pass, or positive for a failure. It's infinite if only flags could have changed the verdict.
+  // If time after the recording could widen it, this is the margin that's already certain.
+  margin: F64,
+  // The one sample that the margin was measured at, such as the closest call or the worst
+  // violation.
+  margin_sample: Evidence,
+  // The first millisecond at which the verdict was certain, on the recording's own clock.
+  at_ms: Int,
+  // Samples that are enough to force the verdict, in order. None of them is later than `at_ms`.
+  samples: List<Evidence>,
+}
+
+// A run is undecided if its verdict depends on time after the recording ends.
+pub type Outcome = passed(Decision) | failed(Decision) | undecided
+
+// Whether the verdict, the margin and the moment are those that the formula's meaning gives. The
+// view's moments count from `start_ms`.
+pub spec fn is_meant(outcome: Outcome, root: Formula, view: View, start_ms: Int) -> Bool {
+  match outcome {
+    :passed(decision) => formula.is_certain(root, view, true)
+      and decision.margin == score.margin(Score(formula.meaning(root, view, :gloomy, view.start)))
+      and formula.is_first_certain(root, view, true, decision.at_ms - start_ms)
+    :failed(decision) => formula.is_certain(root, view, false)
+      and decision.margin == score.margin(Score(formula.meaning(root, view, :hopeful, view.start)))
+      and formula.is_first_certain(root, view, false, decision.at_ms - start_ms)
+    :undecided =>
+      not formula.is_certain(root, view, true) and not formula.is_certain(root, view, false)
+  }
+}
+
+// Whether this is a run's outcome, when it's judged from the sample `first`.
+pub spec fn is_from(outcome: Outcome, compiled: Compiled, run: Run, first: Size) -> Bool {
+  if not (run.is_whole_for(compiled) and first < run.samples.times.size) { return false }
+
+  (samples, start) = (run.samples, run.samples.moment(first))
+  if not is_meant(outcome, compiled.formula, run.view.starting_at(start), samples.times[0]) {
+    return false
+  }
+
+  :passed(decision) | :failed(decision) = outcome else return true
+  report.are_true(decision.samples, compiled, samples, decision.at_ms)
+    and report.are_enough(decision.samples, compiled, samples.times, start, outcome is :passed(_))
+    and report.are_sorted(decision.samples)
+    and (every each in decision.samples { first <= each.first_sample })
+    and report.is_measured_at(decision.margin_sample, compiled, samples, decision.margin)
+    and report.is_origin(decision.margin_sample, compiled, run, start, outcome is :passed(_))
+    and first <= decision.margin_sample.first_sample
+}
+
+// Returns an outcome for each of these samples, as if the recording began there.
+pub fn judge(compiled: Compiled, samples: Samples, firsts: [Size]) -> List<Outcome> {
+  proved require samples.columns.size == compiled.signals.size
+  proved require every first in firsts { first < samples.times.size }
+  claim result.size == firsts.size
+  claim if firsts.size > 0 and samples.tracks(compiled.conditions) returns tracks {
+    every i in 0..firsts.size {
+      is_from(
+        result[i],
+        compiled,
+        Run { samples, view: View { tracks, known: samples.end(), end: samples.end() } },
+        firsts[i],
+      )
+    }
+  }
+
+  if firsts.is_empty() { return [] }
+
+  tracks = samples.tracks(compiled.conditions)
+  view = View { tracks, known: samples.end(), end: samples.end() }
+  starts = firsts.map(first => samples.moment(first))
+  scores = formula.decide(compiled.formula, view, starts)
+  if scores.all(each => each is none) { return List.filled(firsts.size, Outcome.undecided) }
+
+  origins = origin.find(compiled.formula, view, starts, scores)
+  verdicts = view.coarse_tracks(score.verdict_only)
+  var outcomes = List<Outcome>()
+  for i, first in firsts {
+    invariant outcomes.size == i
+    invariant every j in 0..i {
+      is_from(outcomes[j], compiled, Run { samples, view }, firsts[j])
+    }
+
+    outcomes.push(
+      if scores[i] is some(final_score) and origins[i] is some(source) {
+        decided(compiled, samples, view, verdicts, first, final_score, source)
+      } else {
+        :undecided
+      }
+    )
+  }
+
+  outcomes
+}
+
+// Dates a verdict and explains it, which only takes the samples up to that moment.
+fn decided(
+  compiled: Compiled,
+  samples: Samples,
+  view: View,
+  verdicts: [Track],
+  first: Size,
+  final_score: Score,
+  source: Origin,
+) -> Outcome {
+  proved require Run { samples, view }.is_whole_for(compiled), view.has_verdicts(verdicts)
+  proved require first < samples.times.size
+  proved require formula.is_decided(compiled.formula, view, samples.moment(first), final_score)
+  proved require source.explains(compiled.formula, view, samples.moment(first), final_score)
+  claim is_from(result, compiled, Run { samples, view }, first)
+
+  is_met = score.holds(final_score)
+  rest = view.starting_at(samples.moment(first))
+  moment = formula.first_certain(compiled.formula, rest, verdicts, is_met)
+  decision = Decision {
+    margin: score.margin(final_score),
+    margin_sample: report.margin_sample(compiled, samples, source),
+    at_ms: samples.times[0] + moment,
+    samples: report.deciding_samples(compiled, samples, rest.up_to(moment), verdicts, is_met),
+  }
+
+  if is_met { :passed(decision) } else { :failed(decision) }
+}
