@@ -35,6 +35,20 @@ pub spec fn is_grounded(formula: Formula) -> Bool {
   }
 }
 
+// Whether a formula speaks only of the present moment.
+pub spec fn is_timeless(formula: Formula) -> Bool {
+  match formula {
+    :truth | :condition(_) => true
+    :negation(inner) => is_timeless(inner)
+    :either(left, right) => is_timeless(left) and is_timeless(right)
+    :until(_, _, _) => false
+  }
+}
+
+pub spec fn are_timeless(formulas: [Formula]) -> Bool {
+  every formula in formulas { is_timeless(formula) }
+}
+
 pub spec fn conditions_needed(formula: Formula) -> Int {
   claim result >= 0
 

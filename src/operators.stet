@@ -1,7 +1,7 @@
 // Writes each operator of a requirement as a formula. The claims say what README.md does, for
 // every run, at every moment and by every margin.
 
-import ./formula { Formula, Question, is_well_formed }
+import ./formula { Formula, Question, are_timeless, is_timeless, is_well_formed }
 import ./sliding { Window }
 
 pub fn negation(take part: Formula) -> Formula {
@@ -9,6 +9,7 @@ pub fn negation(take part: Formula) -> Formula {
     if is_well_formed(old part, count) { is_well_formed(result, count) }
   }
 
+  claim is_timeless(result) == is_timeless(old part)
   claim every asked: Question { asked.holds(result) != asked.opposite().holds(old part) }
 
   match take part {
@@ -77,6 +78,7 @@ pub fn any_of(take terms: List<Formula>) -> Formula {
     if formula.are_well_formed(old terms, count) { is_well_formed(result, count) }
   }
 
+  claim if are_timeless(old terms) { is_timeless(result) }
   claim every asked: Question {
     asked.holds(result) == any term in old terms { asked.holds(term) }
   }
@@ -92,6 +94,7 @@ pub fn all_of(take terms: List<Formula>) -> Formula {
     if formula.are_well_formed(old terms, count) { is_well_formed(result, count) }
   }
 
+  claim if are_timeless(old terms) { is_timeless(result) }
   claim every asked: Question {
     asked.holds(result) == every term in old terms { asked.holds(term) }
   }
@@ -107,6 +110,7 @@ pub fn implication(take premises: List<Formula>, take conclusion: Formula) -> Fo
     }
   }
 
+  claim if are_timeless(old premises) and is_timeless(old conclusion) { is_timeless(result) }
   claim every asked: Question {
     asked.holds(result)
       == (asked.holds(old conclusion)
@@ -122,6 +126,7 @@ fn negations(take terms: List<Formula>) -> List<Formula> {
     if formula.are_well_formed(old terms, count) { formula.are_well_formed(result, count) }
   }
 
+  claim if are_timeless(old terms) { are_timeless(result) }
   claim every i in 0..result.size {
     every asked: Question {
       asked.holds(result[i]) != asked.opposite().holds((old terms)[i])

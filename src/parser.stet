@@ -45,6 +45,7 @@ const relations: List<(Text, Relation)> = [
 
 type Parser {
   input: Scanner,
+  is_timeless: Bool,
   conditions: List<Condition> = [],
   label_positions: Map<Text, Size> = Map(),
   signal_positions: Map<Text, Size> = Map(),
@@ -54,14 +55,28 @@ type Parser {
   claim every _, position in @signal_positions { position < @signal_positions.size }
   claim every each in @conditions { each.is_well_formed(@signal_positions.size) }
 
-// A parser never goes back in its text, or forgets a condition.
-spec fn Parser.follows(self, earlier: Parser) -> Bool {
-  @input.remaining() <= earlier.input.remaining() and @conditions.size >= earlier.conditions.size
+spec fn Parser.allows(self, part: Formula) -> Bool {
+  formula.is_well_formed(part, @conditions.size) and (not @is_timeless or formula.is_timeless(part))
 }
 
-pub fn parse(text: Str) -> Compiled fails scan.ParseError {
+spec fn Parser.allows_all(self, parts: [Formula]) -> Bool {
+  formula.are_well_formed(parts, @conditions.size)
+    and (not @is_timeless or formula.are_timeless(parts))
+}
+
+// A parser never goes back in its text, forgets a condition or changes what it allows.
+spec fn Parser.follows(self, earlier: Parser) -> Bool {
+  @input.remaining() <= earlier.input.remaining()
+    and @conditions.size >= earlier.conditions.size
+    and @is_timeless == earlier.is_timeless
+}
+
+// A timeless text can't use `always`, `eventually` or `until`.
+pub fn parse(text: Str, is_timeless: Bool = false) -> Compiled fails scan.ParseError {
+  claim if succeeds and is_timeless { formula.is_timeless(result.formula) }
+
   lines = with_line_feeds(text)
-  var parser = Parser { input: scan.new(lines, scan.Comments { line: "#" }) }
+  var parser = Parser { input: scan.new(lines, scan.Comments { line: "#" }), is_timeless }
   root = parser.implication() catch TooDeep(_) {
     fail parser.input.error("this is nested more than {max_nesting} deep")
   }
@@ -89,12 +104,12 @@ fn with_line_feeds(text: Str) -> Text {
 }
 
 fn Parser.implication(edit self) -> Formula {
-  claim if succeeds { formula.is_well_formed(result, @conditions.size) }
+  claim if succeeds { @allows(result) }
   claim @follows(old self)
 
   var premises = List<Formula>()
   loop {
-    invariant formula.are_well_formed(premises, @conditions.size) and @follows(old self)
+    invariant @allows_all(premises) and @follows(old self)
 
     term = @disjunction()
     if not @eat("implies") { return operators.implication(premises, term) }
@@ -103,12 +118,12 @@ fn Parser.implication(edit self) -> Formula {
 }
 
 fn Parser.disjunction(edit self) -> Formula {
-  claim if succeeds { formula.is_well_formed(result, @conditions.size) }
+  claim if succeeds { @allows(result) }
   claim @follows(old self)
 
   var terms: List<Formula> = [@conjunction()]
   while @eat("or") {
-    invariant formula.are_well_formed(terms, @conditions.size) and @follows(old self)
+    invariant @allows_all(terms) and @follows(old self)
 
     terms.push(@conjunction())
   }
@@ -117,12 +132,12 @@ fn Parser.disjunction(edit self) -> Formula {
 }
 
 fn Parser.conjunction(edit self) -> Formula {
-  claim if succeeds { formula.is_well_formed(result, @conditions.size) }
+  claim if succeeds { @allows(result) }
   claim @follows(old self)
 
   var terms: List<Formula> = [@until()]
   while @eat("and") {
-    invariant formula.are_well_formed(terms, @conditions.size) and @follows(old self)
+    invariant @allows_all(terms) and @follows(old self)
 
     terms.push(@until())
   }
@@ -131,11 +146,11 @@ fn Parser.conjunction(edit self) -> Formula {
 }
 
 fn Parser.until(edit self) -> Formula {
-  claim if succeeds { formula.is_well_formed(result, @conditions.size) }
+  claim if succeeds { @allows(result) }
   claim @follows(old self)
 
   hold = @term()
-  if not @eat("until") { return hold }
+  if not @eat_timed("until") { return hold }
 
   window = window_syntax.parse(edit @input)
   goal = @term()
@@ -150,15 +165,15 @@ fn Parser.until(edit self) -> Formula {
 // quietly mean `(always hazard) implies braking`, which nearly every run passes.
 fn Parser.term(edit self) -> Formula {
   max_depth max_nesting
-  claim if succeeds { formula.is_well_formed(result, @conditions.size) }
+  claim if succeeds { @allows(result) }
   claim @follows(old self)
 
   if @eat("not") { return operators.negation(@term()) }
-  if @eat("always") {
+  if @eat_timed("always") {
     return operators.always(window_syntax.parse(edit @input), @group())
   }
 
-  if @eat("eventually") {
+  if @eat_timed("eventually") {
     return operators.eventually(window_syntax.parse(edit @input), @group())
   }
 
@@ -166,7 +181,7 @@ fn Parser.term(edit self) -> Formula {
 }
 
 fn Parser.group(edit self) -> Formula {
-  claim if succeeds { formula.is_well_formed(result, @conditions.size) }
+  claim if succeeds { @allows(result) }
   claim @follows(old self)
 
   @input.expect_token("(")
@@ -176,7 +191,7 @@ fn Parser.group(edit self) -> Formula {
 }
 
 fn Parser.condition(edit self) -> Formula {
-  claim if succeeds { formula.is_well_formed(result, @conditions.size) }
+  claim if succeeds { @allows(result) }
   claim @follows(old self)
 
   (left, left_text) = @operand()
@@ -223,3 +238,15 @@ fn Parser.operand(edit self) -> (Operand, Text) {
 }
 
 fn Parser.eat(edit self, keyword: Str) -> Bool { @input.eat_keyword(keyword, name_bytes) }
+
+// Eats an operator that looks ahead.
+fn Parser.eat_timed(edit self, keyword: Str) -> Bool {
+  _ = @input.skip_to_token()
+  start = @input.offset()
+  if not @eat(keyword) { return false }
+  if @is_timeless {
+    fail @input.error_at(start, "a trigger or a response can't use `{keyword}`")
+  }
+
+  true
+}

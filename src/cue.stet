@@ -1,0 +1,53 @@
+// A cue is a study's trigger or its response. It's written like a requirement, but can't look
+// ahead, so it holds or doesn't at each sample.
+
+import scan
+import ./formula { Formula }
+import ./parser { Compiled }
+import ./recording { BadRecording, Recording, Samples }
+import ./score
+
+pub type Cue { pub readonly compiled: Compiled }
+  claim formula.is_timeless(@compiled.formula)
+
+pub fn Cue.parse(text: Str) -> Cue fails scan.ParseError {
+  Cue { compiled: parser.parse(text, is_timeless: true) }
+}
+
+// Returns whether the cue holds at each sample.
+pub fn Cue.states(self, run: Recording) -> List<Bool> fails BadRecording {
+  claim succeeds == run.is_readable(@compiled.signals)
+  claim if succeeds { result.size == run.times_ms.size }
+  claim if succeeds and Samples.of(run, @compiled.signals) returns checked {
+    every i in 0..result.size {
+      result[i] == is_met(@compiled.formula, @compiled, checked, i)
+    }
+  }
+
+  samples = Samples.of(run, @compiled.signals)
+  List.filled_by(samples.times.size, sample => holds(@compiled.formula, @compiled, samples, sample))
+}
+
+spec fn is_met(part: Formula, compiled: Compiled, samples: Samples, sample: Int) -> Bool {
+  match part {
+    :condition(i) => i < compiled.conditions.size and samples.meets(compiled.conditions[i], sample)
+    :negation(inner) => not is_met(inner, compiled, samples, sample)
+    :either(left, right) =>
+      is_met(left, compiled, samples, sample) or is_met(right, compiled, samples, sample)
+    :truth | :until(_, _, _) => false
+  }
+}
+
+fn holds(part: Formula, compiled: Compiled, samples: Samples, sample: Size) -> Bool {
+  proved require formula.is_timeless(part), formula.is_well_formed(part, compiled.conditions.size)
+  proved require samples.columns.size == compiled.signals.size, sample < samples.times.size
+  claim result == is_met(part, compiled, samples, sample)
+
+  match part {
+    :condition(i) => score.holds(samples.score(compiled.conditions[i], sample))
+    :negation(inner) => not holds(inner, compiled, samples, sample)
+    :either(left, right) =>
+      holds(left, compiled, samples, sample) or holds(right, compiled, samples, sample)
+    :truth | :until(_, _, _) => panic("a cue doesn't look ahead")
+  }
+}

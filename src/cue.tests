@@ -1,0 +1,28 @@
+import ./recording { Signal }
+
+fn refusal(text: Str) -> Text {
+  _ = Cue.parse(text) catch e { return "{e.line}:{e.column} {e.message}" }
+  "accepted"
+}
+
+test refusal {
+  "hazard and eventually[0, 1s] (near)" => "1:12 a trigger or a response can't use `eventually`"
+  "not (a or # Why.\n  always (b))"     => "2:3 a trigger or a response can't use `always`"
+  "a until[0, 0] b"                     => "1:3 a trigger or a response can't use `until`"
+  "brake >"                             => "1:8 expected a signal's name or a number"
+  "always_on implies until_then"        => "accepted"
+}
+
+test "a cue holds or doesn't at each sample" {
+  run = Recording {
+    times_ms: [0, 1, 2, 3],
+    signals: [
+      Signal { name: "ttc", values: [3.0, 2.0, 2.0, F64.infinity()] },
+      Signal { name: "parked", values: [0.0, 0.0, 1.0, 1.0] },
+    ],
+  }
+
+  expect Cue.parse("ttc < 3 and not parked").states(run) == [false, true, false, false]
+  expect Cue.parse("parked implies ttc < 3").states(run) == [true, true, true, false]
+  expect Cue.parse("steer > 0.1").states(run) fails :missing_signal("steer")
+}
