@@ -9,6 +9,8 @@ import ./src/parser
 import ./src/recording { Samples }
 import ./src/report
 import ./src/score { Score }
+import ./src/scorecard
+import ./src/study
 
 pub type Signal = recording.Signal
 pub type Recording = recording.Recording
@@ -17,6 +19,9 @@ pub type Evidence = report.Evidence
 pub type Decision = outcome.Decision
 pub type Outcome = outcome.Outcome
 pub type ParseError = scan.ParseError
+pub type BadStudy = study.BadStudy
+pub type Event = scorecard.Event
+pub type Scorecard = scorecard.Scorecard
 
 // A compiled requirement, which can score any number of recordings.
 pub type Requirement { compiled: parser.Compiled }
@@ -91,6 +96,29 @@ export fn Requirement.evaluate(self, run: Recording) -> Outcome fails BadRecordi
 
 // Says in a sentence why a recording was refused.
 export fn describe(problem: BadRecording) -> Text { "{problem}" }
+
+// A compiled study, which can score each event of any number of recordings.
+pub type Study { plan: study.Plan }
+
+// Compiles a study. An event begins where the trigger starts to hold, unless it's been off for less
+// than the quiet time, and the requirement is judged from there.
+export fn compile_study(trigger: Str, requirement: Str, quiet_ms: Int = 0) -> Study fails BadStudy {
+  claim never panics except ["deep recursion"]
+  claim terminates
+
+  Study { plan: study.Plan.parse(trigger, requirement, quiet_ms) }
+}
+
+// Scores each event of a run. The recording is read in place, and isn't kept.
+export fn Study.evaluate(self, run: Recording) -> Scorecard fails BadRecording {
+  claim never panics except ["deep recursion"]
+  claim terminates
+
+  @plan.score(run)
+}
+
+// Says in a sentence why a study was refused.
+export fn describe_bad_study(problem: BadStudy) -> Text { "{problem}" }
 
 // **No guessing.** However a run goes on, a verdict stands, and its margin can only widen. The
 // exception is a verdict that something held, or never came, all the way to the `end`.

@@ -1,0 +1,122 @@
+// Studies, on runs that are small enough to score by hand.
+
+import drivescore { Evidence, ParseError, Recording, Scorecard, Signal, compile_study }
+
+const braking = "eventually[0, 2s] (brake > 0.5)"
+
+fn run(times_ms: List<Int>, signals: List<(Text, List<F64>)>) -> Recording {
+  Recording { times_ms, signals: signals.map(((name, values)) => Signal { name, values }) }
+}
+
+fn drive(times_ms: List<Int>, hazard: List<F64>, brake: List<F64>) -> Recording {
+  run(times_ms, [("hazard", hazard), ("brake", brake)])
+}
+
+fn score(recording: Recording) -> Scorecard { compile_study("hazard", braking).evaluate(recording) }
+
+fn outcomes(card: Scorecard) -> List<Text> {
+  card.events.map(event => {
+    began =
+      "{event.first_sample} at {event.time_ms}{if event.is_under_way { ", under way" } else { "" }}"
+    :passed(decision) | :failed(decision) = event.outcome else return "{began}: undecided"
+    verdict = if event.outcome is :passed(_) { "passed" } else { "failed" }
+    "{began}: {verdict} at {decision.at_ms} by {decision.margin}"
+      + " from {decision.margin_sample.first_sample}"
+  })
+}
+
+fn three_hazards(brake_at_second: F64) -> Recording {
+  drive(
+    [0, 1000, 1400, 3000, 10000, 12100, 14000, 20000, 20200],
+    [0.0, 1.0, 1.0, 0.0, 1.0, 1.0, 0.0, 1.0, 1.0],
+    [0.0, 0.0, 0.75, 0.0, brake_at_second, 1.0, 0.0, 0.0, 0.0],
+  )
+}
+
+test "each event has its own outcome" {
+  card = score(three_hazards(0.25))
+  expect outcomes(card) == [
+    "1 at 1000: passed at 1400 by 0.25 from 2",
+    "4 at 10000: failed at 12000 by -0.25 from 4",
+    "7 at 20000: undecided",
+  ]
+  expect card.events[1].outcome is :failed(decision)
+    and decision.samples
+      == [Evidence { condition: "brake > 0.5", is_met: false, first_sample: 4, last_sample: 4 }]
+}
+
+test "a driver who's already braking passes at once" {
+  card = score(three_hazards(0.625))
+  expect outcomes(card)[1] == "4 at 10000: passed at 10000 by 0.125 from 4"
+}
+
+test "an until with no window is judged for each hazard" {
+  card = compile_study("hazard", "speed <= 8 until not hazard").evaluate(
+    run(
+      [0, 1000, 2000, 3000, 4000, 5000, 6000, 7000],
+      [
+        ("hazard", [0.0, 1.0, 1.0, 0.0, 1.0, 1.0, 0.0, 1.0]),
+        ("speed", [20.0, 7.0, 6.0, 20.0, 8.0, 11.0, 20.0, 5.0]),
+      ],
+    )
+  )
+  expect outcomes(card) == [
+    "1 at 1000: passed at 3000 by 1 from 1",
+    "4 at 4000: failed at 5000 by -3 from 5",
+    "7 at 7000: undecided",
+  ]
+}
+
+test "the quiet time counts from where the trigger last stopped holding" {
+  noisy = run(
+    [0, 1000, 1100, 1300, 1400, 1900, 2000, 8000],
+    [("ttc", [4.0, 2.0, 4.0, 2.0, 4.0, 2.0, 4.0, 4.0]), ("brake", List.filled(8, 0.0))],
+  )
+  cases: List<(Int, List<Int>)> = [
+    (0, [1000, 1300, 1900]),
+    (500, [1000, 1900]),
+    (501, [1000]),
+    (Int.max_value(), [1000]),
+  ]
+  for (quiet_ms, times) in cases {
+    card = compile_study("ttc < 3", braking, quiet_ms).evaluate(noisy)
+    expect card.events.map(event => event.time_ms) == times
+    for event in card.events {
+      expect event.outcome is :failed(decision)
+        and (decision.margin, decision.at_ms) == (-0.5, event.time_ms + 2000)
+    }
+  }
+}
+
+test "a window reaches past the next event" {
+  card =
+    score(drive([0, 1000, 1500, 2500, 9000], [0.0, 1.0, 0.0, 1.0, 0.0], [0.0, 0.0, 0.0, 1.0, 0.0]))
+  expect outcomes(card)
+    == ["1 at 1000: passed at 2500 by 0.5 from 3", "3 at 2500: passed at 2500 by 0.5 from 3"]
+}
+
+test "an event at the first sample is already under way" {
+  card = score(drive([-500, 0, 3000], [1.0, 1.0, 0.0], [0.0, 1.0, 0.0]))
+  expect outcomes(card) == ["0 at -500, under way: passed at 0 by 0.5 from 1"]
+}
+
+test "a recording is checked even if it has no events" {
+  expect score(run([0], [("hazard", [0.0])])) fails :missing_signal("brake")
+  expect score(run([], [("brake", [])])) fails :missing_signal("hazard")
+  expect score(drive([0], [0.0], [F64.nan()])) fails :not_a_number("brake", 0)
+  expect score(drive([0], [], [0.0])) fails :wrong_length("hazard")
+  expect score(drive([5, 5], [0.0, 0.0], [0.0, 0.0])) fails :out_of_order(1)
+}
+
+test "a refusal says what's wrong with a study" {
+  expect compile_study("hazard and eventually[0, 1s] (near)", braking) fails :bad_trigger(
+    ParseError { line: 1, column: 12, .. }
+  )
+  expect compile_study("hazard", "a and\n always b") fails :bad_requirement(ParseError {
+    line: 2,
+    column: 9,
+    ..,
+  })
+
+  expect compile_study("hazard", braking, -1) fails :negative_quiet_time
+}
