@@ -6,6 +6,7 @@ import scan
 import ./src/formula { View }
 import ./src/outcome
 import ./src/parser
+import ./src/reaction
 import ./src/recording { Samples }
 import ./src/report
 import ./src/score { Score }
@@ -19,7 +20,9 @@ pub type Evidence = report.Evidence
 pub type Decision = outcome.Decision
 pub type Outcome = outcome.Outcome
 pub type ParseError = scan.ParseError
+pub type Response = study.Response
 pub type BadStudy = study.BadStudy
+pub type Reaction = reaction.Reaction
 pub type Event = scorecard.Event
 pub type Scorecard = scorecard.Scorecard
 
@@ -101,12 +104,18 @@ export fn describe(problem: BadRecording) -> Text { "{problem}" }
 pub type Study { plan: study.Plan }
 
 // Compiles a study. An event begins where the trigger starts to hold, unless it's been off for less
-// than the quiet time, and the requirement is judged from there.
-export fn compile_study(trigger: Str, requirement: Str, quiet_ms: Int = 0) -> Study fails BadStudy {
+// than the quiet time, and the requirement is judged from there. If there's a response, each
+// event also gets a reaction time.
+export fn compile_study(
+  trigger: Str,
+  requirement: Str,
+  quiet_ms: Int = 0,
+  response: Response? = none,
+) -> Study fails BadStudy {
   claim never panics except ["deep recursion"]
   claim terminates
 
-  Study { plan: study.Plan.parse(trigger, requirement, quiet_ms) }
+  Study { plan: study.Plan.parse(trigger, requirement, quiet_ms, response) }
 }
 
 // Scores each event of a run. The recording is read in place, and isn't kept.

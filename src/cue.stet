@@ -4,7 +4,7 @@
 import scan
 import ./formula { Formula }
 import ./parser { Compiled }
-import ./recording { BadRecording, Recording, Samples }
+import ./recording { Samples }
 import ./score
 
 pub type Cue { pub readonly compiled: Compiled }
@@ -15,16 +15,13 @@ pub fn Cue.parse(text: Str) -> Cue fails scan.ParseError {
 }
 
 // Returns whether the cue holds at each sample.
-pub fn Cue.states(self, run: Recording) -> List<Bool> fails BadRecording {
-  claim succeeds == run.is_readable(@compiled.signals)
-  claim if succeeds { result.size == run.times_ms.size }
-  claim if succeeds and Samples.of(run, @compiled.signals) returns checked {
-    every i in 0..result.size {
-      result[i] == is_met(@compiled.formula, @compiled, checked, i)
-    }
+pub fn Cue.states(self, samples: Samples) -> List<Bool> {
+  proved require samples.columns.size == @compiled.signals.size
+  claim result.size == samples.times.size
+  claim every i in 0..result.size {
+    result[i] == is_met(@compiled.formula, @compiled, samples, i)
   }
 
-  samples = Samples.of(run, @compiled.signals)
   List.filled_by(samples.times.size, sample => holds(@compiled.formula, @compiled, samples, sample))
 }
 

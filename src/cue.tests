@@ -1,4 +1,4 @@
-import ./recording { Signal }
+import ./recording { Recording, Signal }
 
 fn refusal(text: Str) -> Text {
   _ = Cue.parse(text) catch e { return "{e.line}:{e.column} {e.message}" }
@@ -13,6 +13,11 @@ test refusal {
   "always_on implies until_then"        => "accepted"
 }
 
+fn states(text: Str, run: Recording) -> List<Bool> {
+  cue = Cue.parse(text)
+  cue.states(Samples.of(run, cue.compiled.signals))
+}
+
 test "a cue holds or doesn't at each sample" {
   run = Recording {
     times_ms: [0, 1, 2, 3],
@@ -22,7 +27,7 @@ test "a cue holds or doesn't at each sample" {
     ],
   }
 
-  expect Cue.parse("ttc < 3 and not parked").states(run) == [false, true, false, false]
-  expect Cue.parse("parked implies ttc < 3").states(run) == [true, true, true, false]
-  expect Cue.parse("steer > 0.1").states(run) fails :missing_signal("steer")
+  expect states("ttc < 3 and not parked", run) == [false, true, false, false]
+  expect states("parked implies ttc < 3", run) == [true, true, true, false]
+  expect states("steer > 0.1", run) fails :missing_signal("steer")
 }

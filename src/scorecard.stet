@@ -1,6 +1,7 @@
 // What a study makes of a run.
 
 import ./outcome { Outcome }
+import ./reaction { Reaction }
 
 pub data Event {
   // The sample at which it began, counted from 0, and that sample's time.
@@ -11,6 +12,8 @@ pub data Event {
   // The requirement, judged as if the recording began with the event. Its samples and moments are
   // still those of the whole recording.
   outcome: Outcome,
+  // There's one if the study has a response, whatever the outcome.
+  reaction: Reaction?,
 }
 
 pub data Scorecard {

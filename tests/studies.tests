@@ -1,6 +1,8 @@
 // Studies, on runs that are small enough to score by hand.
 
-import drivescore { Evidence, ParseError, Recording, Scorecard, Signal, compile_study }
+import drivescore {
+  Evidence, ParseError, Reaction, Recording, Response, Scorecard, Signal, compile_study,
+}
 
 const braking = "eventually[0, 2s] (brake > 0.5)"
 
@@ -12,7 +14,11 @@ fn drive(times_ms: List<Int>, hazard: List<F64>, brake: List<F64>) -> Recording 
   run(times_ms, [("hazard", hazard), ("brake", brake)])
 }
 
-fn score(recording: Recording) -> Scorecard { compile_study("hazard", braking).evaluate(recording) }
+fn brake_within(limit_ms: Int) -> Response { Response { text: "brake > 0.5", limit_ms } }
+
+fn score(recording: Recording, limit_ms: Int = 5000) -> Scorecard {
+  compile_study("hazard", braking, 0, brake_within(limit_ms)).evaluate(recording)
+}
 
 fn outcomes(card: Scorecard) -> List<Text> {
   card.events.map(event => {
@@ -25,6 +31,10 @@ fn outcomes(card: Scorecard) -> List<Text> {
   })
 }
 
+fn reactions(card: Scorecard) -> List<Reaction> {
+  card.events.map(event => event.reaction else panic("the study has a response"))
+}
+
 fn three_hazards(brake_at_second: F64) -> Recording {
   drive(
     [0, 1000, 1400, 3000, 10000, 12100, 14000, 20000, 20200],
@@ -33,13 +43,14 @@ fn three_hazards(brake_at_second: F64) -> Recording {
   )
 }
 
-test "each event has its own outcome" {
+test "each event has its own outcome and reaction" {
   card = score(three_hazards(0.25))
   expect outcomes(card) == [
     "1 at 1000: passed at 1400 by 0.25 from 2",
     "4 at 10000: failed at 12000 by -0.25 from 4",
     "7 at 20000: undecided",
   ]
+  expect reactions(card) == [:after_ms(400), :after_ms(2100), :unknown]
   expect card.events[1].outcome is :failed(decision)
     and decision.samples
       == [Evidence { condition: "brake > 0.5", is_met: false, first_sample: 4, last_sample: 4 }]
@@ -48,6 +59,7 @@ test "each event has its own outcome" {
 test "a driver who's already braking passes at once" {
   card = score(three_hazards(0.625))
   expect outcomes(card)[1] == "4 at 10000: passed at 10000 by 0.125 from 4"
+  expect reactions(card)[1] == :after_ms(0)
 }
 
 test "an until with no window is judged for each hazard" {
@@ -65,6 +77,7 @@ test "an until with no window is judged for each hazard" {
     "4 at 4000: failed at 5000 by -3 from 5",
     "7 at 7000: undecided",
   ]
+  expect card.events.all(event => event.reaction is none)
 }
 
 test "the quiet time counts from where the trigger last stopped holding" {
@@ -79,25 +92,39 @@ test "the quiet time counts from where the trigger last stopped holding" {
     (Int.max_value(), [1000]),
   ]
   for (quiet_ms, times) in cases {
-    card = compile_study("ttc < 3", braking, quiet_ms).evaluate(noisy)
+    card = compile_study("ttc < 3", braking, quiet_ms, brake_within(5000)).evaluate(noisy)
     expect card.events.map(event => event.time_ms) == times
     for event in card.events {
       expect event.outcome is :failed(decision)
         and (decision.margin, decision.at_ms) == (-0.5, event.time_ms + 2000)
+      expect event.reaction == :no_reaction
     }
   }
 }
 
-test "a window reaches past the next event" {
+test "a reaction counts up to its limit, and is unknown if the recording ends before that" {
+  late = drive([0, 1000, 6000], [0.0, 1.0, 0.0], [0.0, 0.0, 1.0])
+  expect outcomes(score(late)) == ["1 at 1000: failed at 3000 by -0.5 from 1"]
+  expect reactions(score(late, 5000)) == [:after_ms(5000)]
+  expect reactions(score(late, 4999)) == [:no_reaction]
+
+  absent = drive([0, 1000, 6000], [0.0, 1.0, 0.0], [0.0, 0.0, 0.0])
+  expect reactions(score(absent, each(0, 5000))) == [:no_reaction]
+  expect reactions(score(absent, each(5001, Int.max_value()))) == [:unknown]
+}
+
+test "a window reaches past the next event, but a reaction doesn't" {
   card =
     score(drive([0, 1000, 1500, 2500, 9000], [0.0, 1.0, 0.0, 1.0, 0.0], [0.0, 0.0, 0.0, 1.0, 0.0]))
   expect outcomes(card)
     == ["1 at 1000: passed at 2500 by 0.5 from 3", "3 at 2500: passed at 2500 by 0.5 from 3"]
+  expect reactions(card) == [:no_reaction, :after_ms(0)]
 }
 
 test "an event at the first sample is already under way" {
   card = score(drive([-500, 0, 3000], [1.0, 1.0, 0.0], [0.0, 1.0, 0.0]))
   expect outcomes(card) == ["0 at -500, under way: passed at 0 by 0.5 from 1"]
+  expect reactions(card) == [:unknown]
 }
 
 test "a recording is checked even if it has no events" {
@@ -106,6 +133,10 @@ test "a recording is checked even if it has no events" {
   expect score(drive([0], [0.0], [F64.nan()])) fails :not_a_number("brake", 0)
   expect score(drive([0], [], [0.0])) fails :wrong_length("hazard")
   expect score(drive([5, 5], [0.0, 0.0], [0.0, 0.0])) fails :out_of_order(1)
+
+  steering = compile_study("hazard", braking, 0, Response { text: "steer > 0.1", limit_ms: 5000 })
+  expect steering.evaluate(drive([0, 5000], [0.0, 0.0], [0.0, 0.0])) fails :missing_signal("steer")
+  expect steering.evaluate(drive([], [], [])) fails :missing_signal("steer")
 }
 
 test "a refusal says what's wrong with a study" {
@@ -118,5 +149,16 @@ test "a refusal says what's wrong with a study" {
     ..,
   })
 
+  expect compile_study("hazard", braking, 0, Response {
+    text: "brake >",
+    limit_ms: 5000,
+  }) fails :bad_response(ParseError { line: 1, column: 8, .. })
+
+  expect compile_study("hazard", braking, 0, Response {
+    text: braking,
+    limit_ms: 5000,
+  }) fails :bad_response(ParseError { line: 1, column: 1, .. })
+
   expect compile_study("hazard", braking, -1) fails :negative_quiet_time
+  expect compile_study("hazard", braking, 0, brake_within(-1)) fails :negative_limit
 }
