@@ -24,6 +24,7 @@ pub type Response = study.Response
 pub type BadStudy = study.BadStudy
 pub type Reaction = reaction.Reaction
 pub type Event = scorecard.Event
+pub type RunVerdict = scorecard.RunVerdict
 pub type Scorecard = scorecard.Scorecard
 
 // A compiled requirement, which can score any number of recordings.

@@ -16,7 +16,94 @@ pub data Event {
   reaction: Reaction?,
 }
 
+// A run with no events is untested.
+pub type RunVerdict = passed | failed | undecided | untested
+
 pub data Scorecard {
   // In the order that they began.
   events: List<Event>,
+  // How many events had each verdict.
+  passed: Size,
+  failed: Size,
+  undecided: Size,
+  // The run has failed if any event did. Otherwise it's undecided if any event is.
+  verdict: RunVerdict,
+  // The position in `events` of the failure with the lowest margin, or if none failed, of the pass
+  // with the lowest. It's the earliest on a tie. There's none if no event passed or failed.
+  worst: Size?,
+}
+
+// Whether the counts, the verdict and the worst event are those of the card's events.
+pub spec fn adds_up(card: Scorecard) -> Bool {
+  events = card.events
+  card.passed == events.count(event => event.outcome is :passed(_))
+    and card.failed == events.count(event => event.outcome is :failed(_))
+    and card.undecided == events.count(event => event.outcome is :undecided)
+    and (card.verdict is :untested) == (events.size == 0)
+    and (card.verdict is :failed) == (any event in events { event.outcome is :failed(_) })
+    and (card.verdict is :passed)
+      == (events.size > 0 and every event in events { event.outcome is :passed(_) })
+    and is_worst(card.worst, events)
+}
+
+spec fn is_worst(worst: Size?, events: [Event]) -> Bool {
+  at = worst else return every event in events { event.outcome is :undecided }
+  at < events.size and every i in 0..events.size {
+    match (events[at].outcome, events[i].outcome) {
+      (:failed(lowest), :failed(other)) | (:passed(lowest), :passed(other)) =>
+        lowest.margin < other.margin or (lowest.margin == other.margin and at <= i)
+      (:undecided, _) | (:passed(_), :failed(_)) => false
+      else => true
+    }
+  }
+}
+
+pub spec fn has_margin(judged: Outcome) -> Bool {
+  :passed(decision) | :failed(decision) = judged else return true
+  not decision.margin.is_nan()
+}
+
+pub fn sum_up(take events: List<Event>) -> Scorecard {
+  proved require every event in events { has_margin(event.outcome) }
+  claim identical(result.events, old events) and adds_up(result)
+
+  passed = events.count(event => event.outcome is :passed(_))
+  failed = events.count(event => event.outcome is :failed(_))
+  undecided = events.count(event => event.outcome is :undecided)
+  verdict: RunVerdict = if failed > 0 {
+    :failed
+  } else if undecided > 0 {
+    :undecided
+  } else if passed > 0 {
+    :passed
+  } else {
+    :untested
+  }
+
+  worst = find_worst(events)
+  Scorecard { events, passed, failed, undecided, verdict, worst }
+}
+
+fn find_worst(events: [Event]) -> Size? {
+  proved require every event in events { has_margin(event.outcome) }
+  claim is_worst(result, events)
+
+  var worst: Size? = none
+  for at, event in events {
+    invariant is_worst(worst, events[..at])
+
+    if event.outcome is :undecided { continue }
+    if worst is some(so_far) and not is_worse(event.outcome, events[so_far].outcome) { continue }
+    worst = at
+  }
+
+  worst
+}
+
+// A failure is worse than a pass, even if both have a margin of zero.
+fn is_worse(judged: Outcome, other: Outcome) -> Bool {
+  match (judged, other) {
+    (:failed(a), :failed(b)) | (:passed(a), :passed(b)) => a.margin < b.margin
+    else => judged is :failed(_)
+  }
 }

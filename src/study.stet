@@ -76,7 +76,7 @@ pub fn Plan.score(self, run: Recording) -> Scorecard fails BadRecording {
     })
   }
 
-  Scorecard { events: found }
+  scorecard.sum_up(found)
 }
 
 fn Stopwatch.reactions(self, run: Recording, firsts: [Size]) -> List<Reaction> fails BadRecording {

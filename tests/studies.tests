@@ -35,6 +35,11 @@ fn reactions(card: Scorecard) -> List<Reaction> {
   card.events.map(event => event.reaction else panic("the study has a response"))
 }
 
+fn summary(card: Scorecard) -> Text {
+  worst = card.worst.map(at => "worst {at}") else "no worst"
+  "{card.verdict.name}: {card.passed} passed, {card.failed} failed, {card.undecided} undecided, {worst}"
+}
+
 fn three_hazards(brake_at_second: F64) -> Recording {
   drive(
     [0, 1000, 1400, 3000, 10000, 12100, 14000, 20000, 20200],
@@ -51,6 +56,7 @@ test "each event has its own outcome and reaction" {
     "7 at 20000: undecided",
   ]
   expect reactions(card) == [:after_ms(400), :after_ms(2100), :unknown]
+  expect summary(card) == "failed: 1 passed, 1 failed, 1 undecided, worst 1"
   expect card.events[1].outcome is :failed(decision)
     and decision.samples
       == [Evidence { condition: "brake > 0.5", is_met: false, first_sample: 4, last_sample: 4 }]
@@ -60,6 +66,7 @@ test "a driver who's already braking passes at once" {
   card = score(three_hazards(0.625))
   expect outcomes(card)[1] == "4 at 10000: passed at 10000 by 0.125 from 4"
   expect reactions(card)[1] == :after_ms(0)
+  expect summary(card) == "undecided: 2 passed, 0 failed, 1 undecided, worst 1"
 }
 
 test "an until with no window is judged for each hazard" {
@@ -94,6 +101,7 @@ test "the quiet time counts from where the trigger last stopped holding" {
   for (quiet_ms, times) in cases {
     card = compile_study("ttc < 3", braking, quiet_ms, brake_within(5000)).evaluate(noisy)
     expect card.events.map(event => event.time_ms) == times
+    expect card.worst == 0
     for event in card.events {
       expect event.outcome is :failed(decision)
         and (decision.margin, decision.at_ms) == (-0.5, event.time_ms + 2000)
@@ -119,12 +127,33 @@ test "a window reaches past the next event, but a reaction doesn't" {
   expect outcomes(card)
     == ["1 at 1000: passed at 2500 by 0.5 from 3", "3 at 2500: passed at 2500 by 0.5 from 3"]
   expect reactions(card) == [:no_reaction, :after_ms(0)]
+  expect summary(card) == "passed: 2 passed, 0 failed, 0 undecided, worst 0"
 }
 
 test "an event at the first sample is already under way" {
   card = score(drive([-500, 0, 3000], [1.0, 1.0, 0.0], [0.0, 1.0, 0.0]))
   expect outcomes(card) == ["0 at -500, under way: passed at 0 by 0.5 from 1"]
   expect reactions(card) == [:unknown]
+}
+
+test "a run with no events is untested" {
+  for calm in [drive([0, 5000], [0.0, 0.0], [0.0, 0.0]), drive([], [], [])] {
+    expect score(calm).events == []
+    expect summary(score(calm)) == "untested: 0 passed, 0 failed, 0 undecided, no worst"
+  }
+}
+
+test "there's no worst event if none passed or failed" {
+  expect summary(score(drive([0, 1000], [0.0, 1.0], [0.0, 0.0])))
+    == "undecided: 0 passed, 0 failed, 1 undecided, no worst"
+}
+
+test "a failure is worse than a pass, though both have a margin of zero" {
+  card = compile_study("hazard", "brake >= 1 or brake < 0")
+    .evaluate(drive([0, 1, 2], [1.0, 0.0, 1.0], [1.0, 0.0, 0.0]))
+  expect outcomes(card)
+    == ["0 at 0, under way: passed at 0 by 0 from 0", "2 at 2: failed at 2 by 0 from 2"]
+  expect card.worst == 1
 }
 
 test "a recording is checked even if it has no events" {
