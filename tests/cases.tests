@@ -154,6 +154,19 @@ pub fn random_rule(edit rng: Rng, depth: Int = 3) -> Rule {
   }
 }
 
+// A trigger or a response.
+pub fn random_cue(edit rng: Rng, depth: Int = 2) -> Rule {
+  if depth == 0 or rng.below(2) == 0 { return :check(random_check(edit rng)) }
+
+  (left, right) = (random_cue(edit rng, depth - 1), random_cue(edit rng, depth - 1))
+  match rng.below(4) {
+    0 => :opposite(left)
+    1 => :both(left, right)
+    2 => :either(left, right)
+    else => :implies(left, right)
+  }
+}
+
 fn random_check(edit rng: Rng) -> Check {
   (signal, other) = (signals[rng.below(3)], signals[rng.below(3)])
   number = numbers.keys()[rng.below(numbers.size)]

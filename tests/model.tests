@@ -1,7 +1,7 @@
-// What a requirement means, worked out a millisecond at a time. It shares no code with the library,
-// and keeps the verdict apart from the margin.
+// What a requirement or a study means, worked out a millisecond at a time. It shares no code with
+// the library, and keeps the verdict apart from the margin.
 
-import drivescore { Recording }
+import drivescore { Reaction, Recording }
 import ./cases { Bounds, Check, Rule, numbers }
 
 pub const no = -1
@@ -117,4 +117,43 @@ fn window(bounds: Bounds, run: Recording, now: Int) -> List<Int> {
   }
 
   List.filled_by(last - first + 1, offset => first + offset)
+}
+
+// Returns whether a trigger or a response holds, at each millisecond of a run.
+fn states(cue: Rule, run: Recording) -> List<Bool> {
+  count = run.times_ms[run.times_ms.size - 1] - run.times_ms[0] + 1
+  truths(cue, run, count).map(truth => truth.verdict == yes)
+}
+
+// Returns the time at which each event begins.
+pub fn event_times(trigger: Rule, quiet_ms: Int, run: Recording) -> List<Int> {
+  var times = List<Int>(), off_ms = 0
+  for now, is_on in states(trigger, run) {
+    if is_on and (times.is_empty() or (off_ms > 0 and off_ms >= quiet_ms)) {
+      times.push(run.times_ms[0] + now)
+    }
+
+    off_ms = if is_on { 0 } else { off_ms + 1 }
+  }
+
+  times
+}
+
+pub fn reaction(
+  response: Rule,
+  limit_ms: Int,
+  run: Recording,
+  began: Int,
+  events: [Int],
+) -> Reaction {
+  if began == run.times_ms[0] { return :unknown }
+
+  is_responding = states(response, run)
+  for delay in 0..=limit_ms {
+    if delay > 0 and events.has(began + delay) { break }
+    is_on = is_responding.get(began + delay - run.times_ms[0]) else return :unknown
+    if is_on { return :after_ms(delay) }
+  }
+
+  :no_reaction
 }
