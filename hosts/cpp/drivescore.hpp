@@ -59,6 +59,39 @@ struct Outcome {
   std::optional<Decision> decision;  // An undecided run has none.
 };
 
+// What counts as reacting to an event, such as "brake > 0.5", and how long to wait for it.
+struct Response {
+  Response(std::string_view condition, std::int64_t within_ms)
+      : text(condition), limit_ms(within_ms) {}
+
+  std::string text;
+  std::int64_t limit_ms;
+};
+
+struct Reaction {
+  enum class Kind { measured, none, unknown };
+
+  Kind kind;
+  std::optional<std::int64_t> ms;  // Only one that was measured has a time.
+};
+
+struct Event {
+  std::size_t first_sample;
+  std::int64_t time_ms;
+  bool is_under_way;
+  Outcome outcome;
+  std::optional<Reaction> reaction;  // There's one if the study has a response.
+};
+
+enum class RunVerdict { passed, failed, undecided, untested };
+
+struct Scorecard {
+  std::vector<Event> events;
+  std::size_t passed, failed, undecided;
+  RunVerdict verdict;
+  std::optional<std::size_t> worst;  // A position in `events`.
+};
+
 struct ParseError : std::runtime_error {
   ParseError(const std::string &message, std::int64_t at_line, std::int64_t at_column)
       : std::runtime_error(message), line(at_line), column(at_column) {}
@@ -68,6 +101,17 @@ struct ParseError : std::runtime_error {
 
 struct BadRecording : std::runtime_error {
   using std::runtime_error::runtime_error;
+};
+
+struct BadStudy : std::runtime_error {
+  enum class Part { trigger, requirement, response, quiet_time, limit };
+
+  BadStudy(const std::string &message, Part bad_part, std::int64_t at_line = 0,
+           std::int64_t at_column = 0)
+      : std::runtime_error(message), part(bad_part), line(at_line), column(at_column) {}
+
+  Part part;
+  std::int64_t line, column;  // Both are 0 if it's a time that was refused.
 };
 
 namespace detail {
@@ -87,6 +131,11 @@ struct Heap : drivescore_Heap {
 struct Compiled {
   Heap heap;
   drivescore_RequirementOrParseError result;
+};
+
+struct CompiledStudy {
+  Heap heap;
+  drivescore_StudyOrBadStudy result;
 };
 
 #pragma GCC visibility pop
@@ -112,6 +161,66 @@ inline Decision copy(const drivescore_Decision &from) {
   return decision;
 }
 
+inline Outcome copy(const drivescore_Outcome &from) {
+  switch (from.kind) {
+    case drivescore_Outcome_passed: return {Verdict::passed, copy(from.passed)};
+    case drivescore_Outcome_failed: return {Verdict::failed, copy(from.failed)};
+    default: return {Verdict::undecided, std::nullopt};
+  }
+}
+
+inline Reaction copy(const drivescore_Reaction &from) {
+  switch (from.kind) {
+    case drivescore_Reaction_after_ms: return {Reaction::Kind::measured, from.after_ms};
+    case drivescore_Reaction_no_reaction: return {Reaction::Kind::none, std::nullopt};
+    default: return {Reaction::Kind::unknown, std::nullopt};
+  }
+}
+
+inline Event copy(const drivescore_Event &from) {
+  Event event{std::size_t(from.first_sample), from.time_ms, from.is_under_way, copy(from.outcome),
+              std::nullopt};
+  if (from.reaction.is_some) event.reaction = copy(from.reaction.value);
+  return event;
+}
+
+inline RunVerdict run_verdict(drivescore_RunVerdict verdict) {
+  switch (verdict) {
+    case drivescore_RunVerdict_passed: return RunVerdict::passed;
+    case drivescore_RunVerdict_failed: return RunVerdict::failed;
+    case drivescore_RunVerdict_undecided: return RunVerdict::undecided;
+    default: return RunVerdict::untested;
+  }
+}
+
+inline Scorecard copy(const drivescore_Scorecard &from) {
+  Scorecard card{{}, std::size_t(from.passed), std::size_t(from.failed),
+                 std::size_t(from.undecided), run_verdict(from.verdict), {}};
+  for (std::size_t i = 0; i < from.events.size; i++) {
+    card.events.push_back(copy(from.events.data[i]));
+  }
+  if (from.worst.is_some) card.worst = std::size_t(from.worst.value);
+  return card;
+}
+
+inline BadStudy refusal(Heap &heap, const drivescore_BadStudy &problem) {
+  using Part = BadStudy::Part;
+  drivescore_Text text;
+  check(drivescore_try_describe_bad_study(&heap, &problem, &text));
+  auto in_text = [&](Part part, const drivescore_ParseError &error) {
+    return BadStudy(copy(text), part, error.line, error.column);
+  };
+
+  switch (problem.kind) {
+    case drivescore_BadStudy_bad_trigger: return in_text(Part::trigger, problem.bad_trigger);
+    case drivescore_BadStudy_bad_requirement:
+      return in_text(Part::requirement, problem.bad_requirement);
+    case drivescore_BadStudy_bad_response: return in_text(Part::response, problem.bad_response);
+    case drivescore_BadStudy_negative_quiet_time: return BadStudy(copy(text), Part::quiet_time);
+    default: return BadStudy(copy(text), Part::limit);
+  }
+}
+
 inline BadRecording refusal(Heap &heap, const drivescore_BadRecording &problem) {
   drivescore_Text text;
   check(drivescore_try_describe(&heap, &problem, &text));
@@ -122,6 +231,26 @@ inline BadRecording refusal(Heap &heap, const drivescore_BadRecording &problem) 
 template <class List, class T>
 List lend(View<T> view) {
   return {const_cast<T *>(view.data), view.size, 0};
+}
+
+// Lends a run to one of the library's `evaluate` functions, and copies what it returns.
+template <class Self, class Result>
+auto evaluate(drivescore_TryStatus (*call)(drivescore_Heap *, const Self *,
+                                           const drivescore_Recording *, Result *),
+              int failed, const void *compiled, const Recording &run) {
+  std::vector<drivescore_Signal> signals;
+  for (const Signal &signal : run.signals) {
+    signals.push_back(
+        {{signal.name.data(), signal.name.size(), 0}, lend<drivescore_F64List>(signal.values)});
+  }
+
+  drivescore_Recording lent{lend<drivescore_IntList>(run.times_ms),
+                            {signals.data(), signals.size(), 0}};
+  Heap heap;
+  Result result;
+  check(call(&heap, static_cast<const Self *>(compiled), &lent, &result));
+  if (result.kind == failed) throw refusal(heap, result.failed);
+  return copy(result.ok);
 }
 
 }  // namespace detail
@@ -144,31 +273,46 @@ class Requirement {
 
   // Throws BadRecording if the run can't be scored.
   Outcome evaluate(const Recording &run) const {
-    std::vector<drivescore_Signal> signals;
-    for (const Signal &signal : run.signals) {
-      signals.push_back({{signal.name.data(), signal.name.size(), 0},
-                         detail::lend<drivescore_F64List>(signal.values)});
-    }
-
-    drivescore_Recording lent{detail::lend<drivescore_IntList>(run.times_ms),
-                              {signals.data(), signals.size(), 0}};
-    detail::Heap heap;
-    drivescore_OutcomeOrBadRecording result;
-    auto compiled = static_cast<const drivescore_Requirement *>(compiled_.get());
-    detail::check(drivescore_try_Requirement_evaluate(&heap, compiled, &lent, &result));
-    if (result.kind == drivescore_OutcomeOrBadRecording_failed) {
-      throw detail::refusal(heap, result.failed);
-    }
-
-    switch (result.ok.kind) {
-      case drivescore_Outcome_passed: return {Verdict::passed, detail::copy(result.ok.passed)};
-      case drivescore_Outcome_failed: return {Verdict::failed, detail::copy(result.ok.failed)};
-      default: return {Verdict::undecided, std::nullopt};
-    }
+    return detail::evaluate(drivescore_try_Requirement_evaluate,
+                            drivescore_OutcomeOrBadRecording_failed, compiled_.get(), run);
   }
 
  private:
   // The C types have hidden visibility, which GCC would warn about in the type of a field.
+  std::shared_ptr<const void> compiled_;
+};
+
+// A compiled study, which scores each event of a run. Copies share it, and any number of threads
+// may use it at once.
+class Study {
+ public:
+  // Throws BadStudy if a text can't be read, or a time is negative.
+  Study(std::string_view trigger, std::string_view requirement, std::int64_t quiet_ms = 0,
+        const std::optional<Response> &response = std::nullopt) {
+    drivescore_ResponseOrNone lent{};
+    if (response) {
+      lent = {true, {{response->text.data(), response->text.size(), 0}, response->limit_ms}};
+    }
+
+    auto compiled = std::make_shared<detail::CompiledStudy>();
+    auto &result = compiled->result;
+    detail::check(drivescore_try_compile_study(&compiled->heap, {trigger.data(), trigger.size()},
+                                               {requirement.data(), requirement.size()}, quiet_ms,
+                                               lent, &result));
+    if (result.kind == drivescore_StudyOrBadStudy_failed) {
+      throw detail::refusal(compiled->heap, result.failed);
+    }
+
+    compiled_ = {compiled, &result.ok};
+  }
+
+  // Throws BadRecording if the run can't be scored.
+  Scorecard evaluate(const Recording &run) const {
+    return detail::evaluate(drivescore_try_Study_evaluate,
+                            drivescore_ScorecardOrBadRecording_failed, compiled_.get(), run);
+  }
+
+ private:
   std::shared_ptr<const void> compiled_;
 };
 

@@ -141,4 +141,22 @@ int main() {
     copy.reset();
     return outcome.decision->samples.at(1).condition == "brake_pedal_position > 0.5";
   });
+
+  // These hazards are met, missed and cut short.
+  const std::vector<std::int64_t> long_times{0, 1000, 2000, 3000, 4000, 7000, 8000};
+  const std::vector<double> hazards{0, 1, 1, 0, 1, 0, 1}, once{0, 0, 1, 0, 0, 0, 0};
+  const Recording busy{long_times,
+                       {{"hazard_in_the_lane_ahead", hazards}, {"brake_pedal_position", once}}};
+  const char *trigger = "hazard_in_the_lane_ahead";
+  const char *in_time = "eventually[0, 2s] (brake_pedal_position > 0.5)";
+  const Response braking("brake_pedal_position > 0.5", 2000), cut_off(unfinished, 2000);
+  frees_everything("a scorecard that outlives its study", [&] {
+    Scorecard card = Study(trigger, in_time, 0, braking).evaluate(busy);
+    return card.passed == 1 && card.failed == 1 && card.undecided == 1;
+  });
+  frees_a_refusal<BadStudy>("a bad response", [&] { Study(trigger, in_time, 0, cut_off); });
+  frees_a_refusal<BadStudy>("a negative time", [&] { Study(trigger, in_time, -1); });
+  frees_a_refusal<BadRecording>("a study's NaN", [&] {
+    Study(trigger, trigger, 0, braking).evaluate(drive(times, broken));
+  });
 }
