@@ -21,3 +21,6 @@ dist/demo | diff hosts/cpp/demo.expected -
 
 build long_run
 dist/long_run
+
+build long_study
+dist/long_study
