@@ -201,3 +201,51 @@ pub proof fn other_samples_dont_matter(
     formula.outlooks_are_in_order(compiled.formula, view, 0)
   }
 }
+
+// **Each event stands alone.** It has the verdict, the margin and the moment that the requirement
+// gets on the recording cut to begin there.
+pub proof fn an_event_is_judged_as_if_cut(
+  given: Study,
+  requirement: Requirement,
+  run: Recording,
+  cut: Recording,
+  at: Size,
+) {
+  require identical(requirement.compiled, given.plan.requirement)
+  claim if given.evaluate(run) returns card
+      and at < card.events.size
+      and cut.is_rest_of(run, card.events[at].first_sample)
+      and requirement.evaluate(cut) returns alone {
+    outcome.agree(card.events[at].outcome, alone)
+  }
+
+  compiled = requirement.compiled
+  if given.evaluate(run) returns card
+      and at < card.events.size
+      and cut.is_rest_of(run, card.events[at].first_sample)
+      and requirement.evaluate(cut) returns alone
+      and Samples.of(run, compiled.signals) returns a
+      and Samples.of(cut, compiled.signals) returns b
+      and a.tracks(compiled.conditions) returns a_tracks
+      and b.tracks(compiled.conditions) returns b_tracks {
+    outcome.cutting_changes_nothing(
+      compiled,
+      report.Run { samples: a, view: View { tracks: a_tracks, known: a.end(), end: a.end() } },
+      report.Run { samples: b, view: View { tracks: b_tracks, known: b.end(), end: b.end() } },
+      card.events[at].first_sample,
+      card.events[at].outcome,
+      alone,
+    )
+  }
+}
+
+// **Events stand.** Recording for longer never moves or removes an event, or changes a reaction
+// that wasn't unknown.
+pub proof fn an_event_stands(given: Study, run: Recording, longer: Recording) {
+  require run.is_start_of(longer)
+  claim if given.evaluate(run) returns early and given.evaluate(longer) returns late {
+    study.are_kept(early.events, late.events)
+  }
+
+  given.plan.keeps_events(run, longer)
+}

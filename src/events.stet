@@ -36,6 +36,23 @@ pub fn beginnings(samples: Samples, trigger: [Bool], quiet_ms: Int) -> List<Size
   times = samples.times
   var firsts = List<Size>(), last_on: Size? = none
   for sample, is_on in trigger {
+    invariant if last_on is some(last) { last < sample and trigger[last] }
+    invariant every earlier in 0..sample {
+      if trigger[earlier] { last_on is some(last) and earlier <= last }
+    }
+
+    invariant every j in 0..firsts.size {
+      firsts[j] < sample
+        and begins(times, trigger, quiet_ms, firsts[j])
+        and every i in 0..j { firsts[i] < firsts[j] }
+    }
+
+    invariant every earlier in 0..sample {
+      if begins(times, trigger, quiet_ms, earlier) {
+        any first in firsts { first == earlier }
+      }
+    }
+
     if not is_on { continue }
 
     is_new = if last_on is some(last) {
@@ -44,6 +61,7 @@ pub fn beginnings(samples: Samples, trigger: [Bool], quiet_ms: Int) -> List<Size
       true
     }
 
+    prove is_new == begins(times, trigger, quiet_ms, sample)
     if is_new { firsts.push(sample) }
     last_on = sample
   }

@@ -291,6 +291,52 @@ pub proof fn support_only_grows(formula: Formula, part: View, whole: View, is_me
   }
 }
 
+// Whether this view is the same as `whole` from its own start onward, on a clock that's `shift`
+// behind.
+pub spec fn View.is_rest_of(self, whole: View, shift: Int) -> Bool {
+  whole.start <= @start + shift
+    and whole.known == @known + shift
+    and whole.end == @end + shift
+    and whole.tracks.size == @tracks.size
+    and every i in 0..@tracks.size {
+      every now in @start..@known + 1 { @tracks[i].at(now) == whole.tracks[i].at(now + shift) }
+    }
+}
+
+// A formula's score doesn't depend on what came before, or on where the clock started.
+pub proof fn looks_only_ahead(
+  formula: Formula,
+  rest: View,
+  whole: View,
+  shift: Int,
+  outlook: Outlook,
+  now: Int,
+) {
+  require rest.is_rest_of(whole, shift), now >= rest.start
+  decreases (height(formula), 0)
+  claim meaning(formula, rest, outlook, now) == meaning(formula, whole, outlook, now + shift)
+
+  match formula {
+    :truth | :condition(_) => {}
+    :negation(inner) => looks_only_ahead(inner, rest, whole, shift, outlook.opposite(), now)
+    :either(left, right) => {
+      looks_only_ahead(left, rest, whole, shift, outlook, now)
+      looks_only_ahead(right, rest, whole, shift, outlook, now)
+    }
+    :until(hold, window, goal) => until_looks_only_ahead(
+      hold,
+      goal,
+      rest,
+      whole,
+      shift,
+      outlook,
+      now,
+      now + window.from,
+      window.closes(now, rest.end),
+    )
+  }
+}
+
 // The gloomy score is never above the hopeful one, so a run can't be certain both to pass and fail.
 pub proof fn outlooks_are_in_order(formula: Formula, view: View, now: Int) {
   decreases (height(formula), 0)

@@ -99,6 +99,7 @@ fn trails_of(starts: [Millis], scores: [Score?], is_met: Bool) -> List<Trail?> {
 
 fn merged(left: [Origin?], right: [Origin?]) -> List<Origin?> {
   proved require left.size == right.size
+  claim is_merged(result, left, right)
 
   List.filled_by(left.size, i => left[i] else right[i])
 }
@@ -106,45 +107,10 @@ fn merged(left: [Origin?], right: [Origin?]) -> List<Origin?> {
 // The tracks are the view's. If there's a level, they've been made coarse at it.
 data Search { view: View, tracks: [Track], level: Score? }
 
-spec fn Search.is_for(self, part: Formula) -> Bool {
-  formula.is_well_formed(part, @view.tracks.size)
-    and @view.start == 0
-    and if @level is some(level) {
-      View { ..@view, tracks: @tracks }.is_coarse(@view, level)
-    } else {
-      identical(@tracks, @view.tracks)
-    }
-}
-
-// Whether the tracks are fine enough to tell this score from any other.
-spec fn Search.can_see(self, whole: Score) -> Bool {
-  @level is none or @level == score.toward(score.holds(whole), whole)
-}
-
-// Whether a trail has the score that a part has, and with this verdict.
-spec fn Search.is_on(self, part: Formula, is_met: Bool, trail: Trail) -> Bool {
-  @can_see(trail.whole)
-    and score.holds(trail.whole) == is_met
-    and trail.whole == meaning(part, @view, Outlook.against(is_met), trail.now)
-}
-
-spec fn Search.are_on(self, part: Formula, is_met: Bool, trails: [Trail?]) -> Bool {
-  every each in trails {
-    if each is some(trail) { @is_on(part, is_met, trail) }
-  }
-}
-
 // Follows scores of a part that all have the same verdict.
 fn Search.follow(self, part: Formula, is_met: Bool, trails: [Trail?]) -> List<Origin?> {
-  proved require trails.all(each => each is none) or @is_for(part), @are_on(part, is_met, trails)
-  claim result.size == trails.size
-  claim every i in 0..trails.size {
-    if trails[i] is some(trail) {
-      result[i] is some(found) and found.explains(part, @view, trail.now, trail.whole)
-    } else {
-      result[i] is none
-    }
-  }
+  proved require @is_ready(), @are_on(part, is_met, trails)
+  claim @are_found(part, trails, result)
 
   if trails.all(each => each is none) { return trails.map(_ => none) }
 
@@ -155,16 +121,27 @@ fn Search.follow(self, part: Formula, is_met: Bool, trails: [Trail?]) -> List<Or
     :negation(inner) => @follow(inner, not is_met, opposites(trails))
     :either(left, right) => {
       fork = @better_sides(left, right, is_met, trails)
+      proof @fork_is_followed(part, left, right, is_met, trails, fork)
       merged(@follow(left, is_met, fork.left), @follow(right, is_met, fork.right))
     }
     :until(hold, window, goal) => {
       fork = @weakest_links(hold, window, goal, is_met, trails)
+      proof @fork_is_followed(part, hold, goal, is_met, trails, fork)
       merged(@follow(hold, is_met, fork.left), @follow(goal, is_met, fork.right))
     }
   }
 }
 
 fn opposites(trails: [Trail?]) -> List<Trail?> {
+  claim result.size == trails.size
+  claim every i in 0..trails.size {
+    if trails[i] is some(trail) {
+      result[i] is some(other) and other.now == trail.now and other.whole == -1 - trail.whole
+    } else {
+      result[i] is none
+    }
+  }
+
   trails.map(each => each.map(trail => Trail { ..trail, whole: score.opposite(trail.whole) }))
 }
 
@@ -176,6 +153,16 @@ data Fork { left: List<Trail?>, right: List<Trail?> }
 
 fn Fork.of(trails: [Trail?], links: [Link?]) -> Fork {
   proved require links.size == trails.size
+  claim result.left.size == trails.size and result.right.size == trails.size
+  claim every i in 0..trails.size {
+    match (trails[i], links[i]) {
+      (some(trail), some(:left(now))) =>
+        result.left[i] == Trail { ..trail, now } and result.right[i] is none
+      (some(trail), some(:right(now))) =>
+        result.right[i] == Trail { ..trail, now } and result.left[i] is none
+      else => result.left[i] is none and result.right[i] is none
+    }
+  }
 
   Fork {
     left: List.filled_by(trails.size, i => {
@@ -202,16 +189,24 @@ fn Search.better_sides(
   is_met: Bool,
   trails: [Trail?],
 ) -> Fork {
-  proved require @is_for(:either(left, right)), @are_on(:either(left, right), is_met, trails)
+  spec part = Formula.either(left, right)
+
+  proved require @is_ready(), @can_score(part), @are_on(part, is_met, trails)
+  claim @is_fork(part, left, right, trails, result)
 
   scores = @scores(left, is_met)
-  links = trails.map(each => each.map(trail => {
-    if scores.score_at(trail.now) == trail.whole {
-      Link.left(trail.now)
-    } else {
-      Link.right(trail.now)
-    }
-  }))
+  var links = List<Link?>()
+  for at, each in trails {
+    invariant @are_links(part, left, right, trails, links, at)
+
+    links.push(each.map(trail => {
+      if scores.score_at(trail.now) == trail.whole {
+        Link.left(trail.now)
+      } else {
+        Link.right(trail.now)
+      }
+    }))
+  }
 
   Fork.of(trails, links)
 }
@@ -224,34 +219,76 @@ fn Search.weakest_links(
   is_met: Bool,
   trails: [Trail?],
 ) -> Fork {
-  proved require @is_for(:until(hold, window, goal)),
-    @are_on(:until(hold, window, goal), is_met, trails)
+  spec part = Formula.until(hold, window, goal)
+
+  proved require @is_ready(), @can_score(part), @are_on(part, is_met, trails)
+  claim @is_fork(part, hold, goal, trails, result)
 
   goals = Peaks.of(@scores(goal, is_met))
   breaks = Peaks.of(track.opposite(@scores(hold, is_met)))
-  Fork.of(
-    trails,
-    trails.map(each => each.map(trail => weakest_link(hold, window, goals, breaks, trail))),
-  )
+  var links = List<Link?>()
+  for at, each in trails {
+    invariant @are_links(part, hold, goal, trails, links, at)
+
+    links.push(each.map(trail => @weakest_link(hold, window, goal, breaks, goals, trail)))
+  }
+
+  Fork.of(trails, links)
 }
 
 // The first goal that's as good as an `until`'s score is a best way to arrive. So that score is the
 // goal's own, unless the hold was no better on the way there.
-fn weakest_link(hold: Formula, window: Window, goals: Peaks, breaks: Peaks, trail: Trail) -> Link {
-  arrival = goals.first_reaching(trail.whole, trail.now + window.from)
+fn Search.weakest_link(
+  self,
+  hold: Formula,
+  window: Window,
+  goal: Formula,
+  breaks: Peaks,
+  goals: Peaks,
+  trail: Trail,
+) -> Link {
+  spec part = Formula.until(hold, window, goal)
+  spec outlook = trail.outlook()
+
+  proved require @is_on(part, score.holds(trail.whole), trail)
+  proved require @shows(goals.scores, goal, trail.whole),
+    @shows_breaks(breaks.scores, hold, trail.whole)
+  claim @is_link(part, hold, goal, trail, result)
+
+  (whole, now) = (trail.whole, trail.now)
+  proof is_best_arrival(hold, window, goal, @view, outlook, now)
+  arrival = goals.first_reaching(whole, now + window.from)
     else panic("an until is no better than its best goal")
+  prove @is_way(hold, window, goal, trail, arrival)
   if hold is not :truth
-      and breaks.first_reaching(score.opposite(trail.whole), trail.now) is some(weak)
+      and breaks.first_reaching(score.opposite(whole), now) is some(weak)
       and weak < arrival {
+    proof if weak > @view.known { formula.takes_knowledge(hold, @view, outlook, weak) }
     return :left(weak)
   }
 
+  proof if arrival > @view.known { formula.takes_knowledge(goal, @view, outlook, arrival) }
   :right(arrival)
 }
 
-// Scores a part finely enough to compare it with the scores that are being followed.
+// Scores a part just finely enough to compare it with the scores that are being followed.
 fn Search.scores(self, part: Formula, is_met: Bool) -> Track {
-  proved require part is :truth or @is_for(part)
+  spec seen = View { ..@view, tracks: @tracks }
+  spec outlook = Outlook.against(is_met)
+
+  proved require @is_ready(), formula.conditions_needed(part) <= @view.tracks.size
+  claim every whole: Score {
+    if @can_see(whole) and score.holds(whole) == is_met { @shows(result, part, whole) }
+  } by {
+    prove every now: Instant {
+      (result.at(now.ms) >= whole) == (meaning(part, @view, outlook, now.ms) >= whole)
+        and (result.at(now.ms) <= whole) == (meaning(part, @view, outlook, now.ms) <= whole)
+    } by {
+      if @level is some(level) {
+        formula.coarse_tracks_suffice(part, seen, @view, level, outlook, now.ms)
+      }
+    }
+  }
 
   formula.evaluate(part, View { ..@view, tracks: @tracks }, Outlook.against(is_met))
 }

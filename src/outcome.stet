@@ -1,6 +1,8 @@
 // Judges a run from any number of its samples. The requirement is scored once for all of them,
 // since a margin can come from anywhere in the rest of the run.
 
+part proofs/outcome
+
 import ./formula { Formula, Outlook, View }
 import ./origin { Origin }
 import ./parser { Compiled }
@@ -42,8 +44,19 @@ pub spec fn is_meant(outcome: Outcome, root: Formula, view: View, start_ms: Int)
   }
 }
 
+// A pass never has a negative margin, or a failure a positive one.
+pub spec fn has_sign(outcome: Outcome) -> Bool {
+  match outcome {
+    :passed(decision) => decision.margin >= 0.0
+    :failed(decision) => decision.margin <= 0.0
+    :undecided => true
+  }
+}
+
 // Whether this is a run's outcome, when it's judged from the sample `first`.
 pub spec fn is_from(outcome: Outcome, compiled: Compiled, run: Run, first: Size) -> Bool {
+  opaque
+
   if not (run.is_whole_for(compiled) and first < run.samples.times.size) { return false }
 
   (samples, start) = (run.samples, run.samples.moment(first))
@@ -61,11 +74,22 @@ pub spec fn is_from(outcome: Outcome, compiled: Compiled, run: Run, first: Size)
     and first <= decision.margin_sample.first_sample
 }
 
+// Whether two outcomes have the same verdict, margin and moment.
+pub spec fn agree(one: Outcome, other: Outcome) -> Bool {
+  match (one, other) {
+    (:passed(a), :passed(b)) | (:failed(a), :failed(b)) =>
+      a.margin == b.margin and a.at_ms == b.at_ms
+    (:undecided, :undecided) => true
+    else => false
+  }
+}
+
 // Returns an outcome for each of these samples, as if the recording began there.
 pub fn judge(compiled: Compiled, samples: Samples, firsts: [Size]) -> List<Outcome> {
   proved require samples.columns.size == compiled.signals.size
   proved require every first in firsts { first < samples.times.size }
-  claim result.size == firsts.size
+  claim result.size == firsts.size and every each in result { has_sign(each) }
+  claim if firsts.size > 0 { samples.tracks(compiled.conditions) returns _ }
   claim if firsts.size > 0 and samples.tracks(compiled.conditions) returns tracks {
     every i in 0..firsts.size {
       is_from(
@@ -83,13 +107,21 @@ pub fn judge(compiled: Compiled, samples: Samples, firsts: [Size]) -> List<Outco
   view = View { tracks, known: samples.end(), end: samples.end() }
   starts = firsts.map(first => samples.moment(first))
   scores = formula.decide(compiled.formula, view, starts)
+  prove every i in 0..firsts.size {
+    if scores[i] is none {
+      is_from(:undecided, compiled, Run { samples, view }, firsts[i])
+    }
+  } by {
+    stays_undecided(compiled, Run { samples, view }, firsts[i])
+  }
+
   if scores.all(each => each is none) { return List.filled(firsts.size, Outcome.undecided) }
 
   origins = origin.find(compiled.formula, view, starts, scores)
   verdicts = view.coarse_tracks(score.verdict_only)
   var outcomes = List<Outcome>()
   for i, first in firsts {
-    invariant outcomes.size == i
+    invariant outcomes.size == i and every each in outcomes { has_sign(each) }
     invariant every j in 0..i {
       is_from(outcomes[j], compiled, Run { samples, view }, firsts[j])
     }
@@ -120,10 +152,18 @@ fn decided(
   proved require first < samples.times.size
   proved require formula.is_decided(compiled.formula, view, samples.moment(first), final_score)
   proved require source.explains(compiled.formula, view, samples.moment(first), final_score)
-  claim is_from(result, compiled, Run { samples, view }, first)
+  claim is_from(result, compiled, Run { samples, view }, first) and has_sign(result)
 
   is_met = score.holds(final_score)
   rest = view.starting_at(samples.moment(first))
+  proof formula.looks_only_ahead(
+    compiled.formula,
+    rest,
+    view,
+    0,
+    Outlook.against(is_met),
+    rest.start,
+  )
   moment = formula.first_certain(compiled.formula, rest, verdicts, is_met)
   decision = Decision {
     margin: score.margin(final_score),
@@ -132,5 +172,13 @@ fn decided(
     samples: report.deciding_samples(compiled, samples, rest.up_to(moment), verdicts, is_met),
   }
 
+  proof report.origin_gives_margin(
+    compiled,
+    Run { samples, view },
+    rest.start,
+    final_score,
+    source,
+    decision.margin_sample,
+  )
   if is_met { :passed(decision) } else { :failed(decision) }
 }

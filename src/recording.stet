@@ -69,6 +69,23 @@ pub spec fn Recording.is_start_of(self, longer: Recording) -> Bool {
     }
 }
 
+// Whether this is what's left of `whole`, once it's cut to begin at the sample `first`.
+pub spec fn Recording.is_rest_of(self, whole: Recording, first: Size) -> Bool {
+  first <= whole.times_ms.size
+    and @times_ms == whole.times_ms[first..]
+    and @signals.size == whole.signals.size
+    and every i in 0..@signals.size {
+      @signals[i].name == whole.signals[i].name
+        and ends(@signals[i].values, whole.signals[i].values, first)
+    }
+}
+
+pub spec fn ends(values: [F64], whole: [F64], first: Int) -> Bool {
+  0 <= first
+    and first + values.size == whole.size
+    and every i in 0..values.size { identical(values[i], whole[first + i]) }
+}
+
 pub spec fn starts(values: [F64], longer: [F64]) -> Bool {
   values.size <= longer.size and every i in 0..values.size { identical(values[i], longer[i]) }
 }

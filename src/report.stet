@@ -8,7 +8,7 @@ import ./origin { Origin }
 import ./parser { Compiled }
 import ./recording { Samples }
 import ./score { Score }
-import ./track { Instant, Track }
+import ./track { Instant, Millis, Track }
 
 // A condition was met, or wasn't, at each sample from the first to the last, including both.
 // Samples are counted from 0.
@@ -88,6 +88,13 @@ pub spec fn are_sorted(found: [Evidence]) -> Bool {
   every i in 1..found.size { found[i - 1].first_sample <= found[i].first_sample }
 }
 
+// Whether none of these begins with a sample that was over by the moment `start`.
+pub spec fn are_from(found: [Evidence], times: [Int], start: Int) -> Bool {
+  every each in found {
+    each.first_sample + 1 >= times.size or times[0] + start < times[each.first_sample + 1]
+  }
+}
+
 // Returns the samples behind a verdict, in order.
 pub fn deciding_samples(
   compiled: Compiled,
@@ -101,7 +108,7 @@ pub fn deciding_samples(
     formula.is_certain(compiled.formula, view, is_met)
   claim are_true(result, compiled, samples, samples.times[0] + view.known)
   claim are_enough(result, compiled, samples.times, view.start, is_met)
-  claim are_sorted(result)
+  claim are_sorted(result) and are_from(result, samples.times, view.start)
 
   facts = evidence.facts(compiled.formula, is_met, view, verdicts)
     .sorted_by(fact => (fact.condition, fact.is_met, fact.span.first))
@@ -118,12 +125,14 @@ fn joined(compiled: Compiled, samples: Samples, view: View, facts: [Fact]) -> Li
   proved require are_in_order(facts)
   claim are_true(result, compiled, samples, samples.times[0] + view.known)
   claim are_covered(facts, result, compiled, samples.times)
+  claim are_from(result, samples.times, view.start)
 
   var found = List<Evidence>()
   for at, fact in facts {
     // Joining loses no fact, and takes in no sample that isn't part of one.
     invariant are_covered(facts[..at], found, compiled, samples.times)
       and are_true(found, compiled, samples, samples.times[0] + view.known)
+    invariant are_from(found, samples.times, view.start)
     invariant if at == 0 {
       found.size == 0
     } else {
@@ -182,10 +191,20 @@ pub spec fn is_origin(
   }
 }
 
+// Whether this is true of an origin's condition, at just the sample that was then in force.
+pub spec fn names(said: Evidence, compiled: Compiled, samples: Samples, found: Origin) -> Bool {
+  is_true(said, compiled, samples)
+    and said.first_sample == said.last_sample
+    and samples.is_in_force(said.first_sample, found.moment)
+    and found.condition < compiled.labels.size
+    and compiled.labels[found.condition] == said.condition
+}
+
 // Names the sample that a score was measured at.
 pub fn margin_sample(compiled: Compiled, samples: Samples, found: Origin) -> Evidence {
   proved require samples.columns.size == compiled.signals.size, samples.times.size > 0
   proved require found.condition < compiled.conditions.size
+  claim names(result, compiled, samples, found)
 
   sample = samples.sample_at(found.moment)
   is_met = score.holds(samples.score(compiled.conditions[found.condition], sample))

@@ -58,13 +58,8 @@ spec fn is_worst(worst: Size?, events: [Event]) -> Bool {
   }
 }
 
-pub spec fn has_margin(judged: Outcome) -> Bool {
-  :passed(decision) | :failed(decision) = judged else return true
-  not decision.margin.is_nan()
-}
-
 pub fn sum_up(take events: List<Event>) -> Scorecard {
-  proved require every event in events { has_margin(event.outcome) }
+  proved require every event in events { outcome.has_sign(event.outcome) }
   claim identical(result.events, old events) and adds_up(result)
 
   passed = events.count(event => event.outcome is :passed(_))
@@ -85,7 +80,7 @@ pub fn sum_up(take events: List<Event>) -> Scorecard {
 }
 
 fn find_worst(events: [Event]) -> Size? {
-  proved require every event in events { has_margin(event.outcome) }
+  proved require every event in events { outcome.has_sign(event.outcome) }
   claim is_worst(result, events)
 
   var worst: Size? = none

@@ -1,12 +1,16 @@
 // Scores each event of a run separately.
 
+part proofs/study
+
 import scan { ParseError }
 import ./cue { Cue }
 import ./events
+import ./formula { View }
 import ./outcome
 import ./parser { Compiled }
 import ./reaction { Reaction }
 import ./recording { BadRecording, Recording, Samples }
+import ./report { Run }
 import ./scorecard { Event, Scorecard }
 
 // What counts as reacting to an event, such as `brake > 0.5`, and how long to wait for it.
@@ -46,6 +50,14 @@ pub data Stopwatch { response: Cue, limit_ms: NonNegative }
 
 pub fn Plan.parse(trigger: Str, requirement: Str, quiet_ms: Int, response: Response?) -> Plan
     fails BadStudy {
+  claim if succeeds {
+    result.quiet_ms == quiet_ms and (result.stopwatch is none) == (response is none)
+  }
+
+  claim if succeeds and response is some(given) and result.stopwatch is some(stopwatch) {
+    stopwatch.limit_ms == given.limit_ms
+  }
+
   Plan {
     trigger: Cue.parse(trigger) catch e { fail BadStudy.bad_trigger(e) },
     requirement: parser.parse(requirement) catch e { fail BadStudy.bad_requirement(e) },
@@ -57,15 +69,117 @@ pub fn Plan.parse(trigger: Str, requirement: Str, quiet_ms: Int, response: Respo
   }
 }
 
+pub spec fn Plan.can_read(self, run: Recording) -> Bool {
+  run.is_readable(@trigger.compiled.signals)
+    and run.is_readable(@requirement.signals)
+    and if @stopwatch is some(stopwatch) {
+      run.is_readable(stopwatch.response.compiled.signals)
+    } else {
+      true
+    }
+}
+
+pub spec fn firsts_of(found: [Event]) -> [Size] { found.map(event => event.first_sample) }
+
+// Whether this is the reaction to one of the events that begin at these samples.
+pub spec fn Stopwatch.gives(
+  self,
+  measured: Reaction,
+  samples: Samples,
+  firsts: [Size],
+  at: Int,
+) -> Bool {
+  0 <= at < firsts.size
+    and reaction.is_reaction(
+      measured,
+      samples.times,
+      @response.truths(samples),
+      @limit_ms,
+      firsts[at],
+      if at + 1 < firsts.size { firsts[at + 1] } else { samples.times.size },
+    )
+}
+
 pub fn Plan.score(self, run: Recording) -> Scorecard fails BadRecording {
+  // **Refusal.** A recording is refused if it can't be read for one of the texts, and for no other
+  // reason.
+  claim succeeds == @can_read(run)
+
+  // **Events.** Every event is listed once, in order.
+  claim if succeeds and Samples.of(run, @trigger.compiled.signals) returns checked {
+    events.are_beginnings(
+      firsts_of(result.events),
+      run.times_ms,
+      @trigger.truths(checked),
+      @quiet_ms,
+    )
+  }
+
+  claim if succeeds {
+    every event in result.events {
+      event.first_sample < run.times_ms.size
+        and event.time_ms == run.times_ms[event.first_sample]
+        and event.is_under_way == (event.first_sample == 0)
+        and (event.reaction is none) == (@stopwatch is none)
+    }
+  }
+
+  // **Outcomes.** Each is the requirement's, judged from the event's first sample.
+  claim if succeeds {
+    every event in result.events { outcome.has_sign(event.outcome) }
+  }
+
+  claim if succeeds
+      and result.events.size > 0
+      and Samples.of(run, @requirement.signals) returns checked {
+    checked.tracks(@requirement.conditions) returns _
+  }
+
+  claim if succeeds
+      and result.events.size > 0
+      and Samples.of(run, @requirement.signals) returns checked
+      and checked.tracks(@requirement.conditions) returns tracks {
+    every event in result.events {
+      outcome.is_from(
+        event.outcome,
+        @requirement,
+        Run { samples: checked, view: View { tracks, known: checked.end(), end: checked.end() } },
+        event.first_sample,
+      )
+    }
+  }
+
+  // **Reactions.**
+  claim if succeeds
+      and @stopwatch is some(stopwatch)
+      and Samples.of(run, stopwatch.response.compiled.signals) returns checked {
+    every i in 0..result.events.size {
+      result.events[i].reaction is some(measured)
+        and stopwatch.gives(measured, checked, firsts_of(result.events), i)
+    }
+  }
+
+  // **The run.** Its counts, its verdict and its worst event follow from its events.
+  claim if succeeds { scorecard.adds_up(result) }
+
   trigger = @trigger.states(Samples.of(run, @trigger.compiled.signals))
   samples = Samples.of(run, @requirement.signals)
 
   firsts = events.beginnings(samples, trigger, @quiet_ms)
   reactions = @stopwatch.map(stopwatch => stopwatch.reactions(run, firsts))
   outcomes = outcome.judge(@requirement, samples, firsts)
+  spec all_outcomes = outcomes
   var found = List<Event>()
   for i, judged in take outcomes {
+    invariant found.size == i
+    invariant every j in 0..i {
+      found[j].first_sample == firsts[j]
+        and found[j].time_ms == samples.times[firsts[j]]
+        and found[j].is_under_way == (firsts[j] == 0)
+        and identical(found[j].outcome, all_outcomes[j])
+        and found[j].reaction == reactions.map(each => each[j])
+    }
+
     first = firsts[i]
     found.push(Event {
       first_sample: first,
@@ -76,10 +190,21 @@ pub fn Plan.score(self, run: Recording) -> Scorecard fails BadRecording {
     })
   }
 
+  prove firsts_of(found) == firsts
   scorecard.sum_up(found)
 }
 
 fn Stopwatch.reactions(self, run: Recording, firsts: [Size]) -> List<Reaction> fails BadRecording {
+  proved require every j in 0..firsts.size {
+    firsts[j] < run.times_ms.size and every i in 0..j { firsts[i] < firsts[j] }
+  }
+
+  claim succeeds == run.is_readable(@response.compiled.signals)
+  claim if succeeds { result.size == firsts.size }
+  claim if succeeds and Samples.of(run, @response.compiled.signals) returns checked {
+    every i in 0..firsts.size { @gives(result[i], checked, firsts, i) }
+  }
+
   samples = Samples.of(run, @response.compiled.signals)
   states = @response.states(samples)
   List.filled_by(firsts.size, i => {

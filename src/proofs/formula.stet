@@ -81,6 +81,30 @@ proof fn support_grows_in_until(
   }
 }
 
+proof fn until_looks_only_ahead(
+  hold: Formula,
+  goal: Formula,
+  rest: View,
+  whole: View,
+  shift: Int,
+  outlook: Outlook,
+  now: Int,
+  first: Int,
+  last: Int,
+) {
+  require rest.is_rest_of(whole, shift), now >= rest.start
+  decreases (max(height(hold), height(goal)), max(last + 1 - now, 0) + 1)
+  claim until_meaning(hold, goal, rest, outlook, now, first, last)
+    == until_meaning(hold, goal, whole, outlook, now + shift, first + shift, last + shift)
+
+  if now <= last {
+    // It's true of both sides now, and of the rest of the window.
+    looks_only_ahead(hold, rest, whole, shift, outlook, now)
+    looks_only_ahead(goal, rest, whole, shift, outlook, now)
+    until_looks_only_ahead(hold, goal, rest, whole, shift, outlook, now + 1, first, last)
+  }
+}
+
 proof fn outlooks_are_in_order_in_until(
   hold: Formula,
   goal: Formula,

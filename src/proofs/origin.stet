@@ -1,6 +1,168 @@
-// Why an `until`'s score is that of some link in one way to arrive.
+// What a search keeps true of its trails, and why an `until`'s score is that of some link in one
+// way to arrive.
 
 part of origin
+
+spec fn Search.is_ready(self) -> Bool {
+  @view.start == 0
+    and if @level is some(level) {
+      View { ..@view, tracks: @tracks }.is_coarse(@view, level)
+    } else {
+      identical(@tracks, @view.tracks)
+    }
+}
+
+spec fn Search.can_score(self, part: Formula) -> Bool {
+  formula.is_well_formed(part, @view.tracks.size)
+}
+
+// Whether the tracks are fine enough to tell this score from any other.
+spec fn Search.can_see(self, whole: Score) -> Bool {
+  @level is none or @level == score.toward(score.holds(whole), whole)
+}
+
+// Whether a track is above, below or the same as this score wherever a part is.
+spec fn Search.shows(self, scores: Track, part: Formula, whole: Score) -> Bool {
+  every now: Instant {
+    actual = meaning(part, @view, Outlook.against(score.holds(whole)), now.ms)
+    (scores.at(now.ms) >= whole) == (actual >= whole)
+      and (scores.at(now.ms) <= whole) == (actual <= whole)
+  }
+}
+
+// The same, for the opposite of a part's track.
+spec fn Search.shows_breaks(self, breaks: Track, part: Formula, whole: Score) -> Bool {
+  every now: Instant {
+    actual = meaning(part, @view, Outlook.against(score.holds(whole)), now.ms)
+    (breaks.at(now.ms) >= -1 - whole) == (actual <= whole)
+  }
+}
+
+spec fn Trail.outlook(self) -> Outlook { Outlook.against(score.holds(@whole)) }
+
+// Whether a trail has the score that a part has, and with this verdict.
+spec fn Search.is_on(self, part: Formula, is_met: Bool, trail: Trail) -> Bool {
+  @can_score(part)
+    and @can_see(trail.whole)
+    and score.holds(trail.whole) == is_met
+    and trail.whole == meaning(part, @view, trail.outlook(), trail.now)
+}
+
+spec fn Search.are_on(self, part: Formula, is_met: Bool, trails: [Trail?]) -> Bool {
+  every i in 0..trails.size {
+    if trails[i] is some(trail) { @is_on(part, is_met, trail) }
+  }
+}
+
+spec fn Search.are_found(self, part: Formula, trails: [Trail?], origins: [Origin?]) -> Bool {
+  origins.size == trails.size and every i in 0..trails.size {
+    if trails[i] is some(trail) {
+      origins[i] is some(found) and found.explains(part, @view, trail.now, trail.whole)
+    } else {
+      origins[i] is none
+    }
+  }
+}
+
+spec fn is_merged(origins: [Origin?], left: [Origin?], right: [Origin?]) -> Bool {
+  origins.size == left.size
+    and left.size == right.size
+    and every i in 0..left.size { origins[i] == (left[i] else right[i]) }
+}
+
+// Whether a part's score is the one that this side of it has at `moment`, so that wherever the
+// side's came from, the part's did.
+spec fn Search.leads_to(self, part: Formula, trail: Trail, side: Formula, moment: Millis) -> Bool {
+  @can_score(side)
+    and trail.now <= moment
+    and trail.whole == meaning(side, @view, trail.outlook(), moment)
+    and every found: Origin {
+      if found.gives(side, @view, trail.outlook(), moment) {
+        found.gives(part, @view, trail.outlook(), trail.now)
+      }
+    }
+}
+
+spec fn Search.is_link(
+  self,
+  part: Formula,
+  left: Formula,
+  right: Formula,
+  trail: Trail,
+  link: Link,
+) -> Bool {
+  match link {
+    :left(moment) => @leads_to(part, trail, left, moment)
+    :right(moment) => @leads_to(part, trail, right, moment)
+  }
+}
+
+// Whether these are links for the first `count` trails.
+spec fn Search.are_links(
+  self,
+  part: Formula,
+  left: Formula,
+  right: Formula,
+  trails: [Trail?],
+  links: [Link?],
+  count: Int,
+) -> Bool {
+  links.size == count <= trails.size and every i in 0..count {
+    if trails[i] is some(trail) {
+      links[i] is some(link) and @is_link(part, left, right, trail, link)
+    }
+  }
+}
+
+// Whether each trail goes on into one side of a part.
+spec fn Search.is_fork(
+  self,
+  part: Formula,
+  left: Formula,
+  right: Formula,
+  trails: [Trail?],
+  fork: Fork,
+) -> Bool {
+  fork.left.size == trails.size and fork.right.size == trails.size and every i in 0..trails.size {
+    match (trails[i], fork.left[i], fork.right[i]) {
+      (some(trail), some(next), none) =>
+        next.whole == trail.whole and @leads_to(part, trail, left, next.now)
+      (some(trail), none, some(next)) =>
+        next.whole == trail.whole and @leads_to(part, trail, right, next.now)
+      (none, none, none) => true
+      else => false
+    }
+  }
+}
+
+proof fn Search.fork_is_followed(
+  self,
+  part: Formula,
+  left: Formula,
+  right: Formula,
+  is_met: Bool,
+  trails: [Trail?],
+  fork: Fork,
+) {
+  require @are_on(part, is_met, trails), @is_fork(part, left, right, trails, fork)
+  claim @are_on(left, is_met, fork.left) and @are_on(right, is_met, fork.right)
+}
+
+// Whether a goal at `arrival` is as good as the `until`, and so is the hold on the way there.
+spec fn Search.is_way(
+  self,
+  hold: Formula,
+  window: Window,
+  goal: Formula,
+  trail: Trail,
+  arrival: Int,
+) -> Bool {
+  trail.now + window.from <= arrival <= window.closes(trail.now, @view.end)
+    and meaning(goal, @view, trail.outlook(), arrival) >= trail.whole
+    and every moment in trail.now..arrival {
+      meaning(hold, @view, trail.outlook(), moment) >= trail.whole
+    }
+}
 
 // Some way to arrive is as good as the `until`, and each has a link that's no better.
 proof fn is_best_arrival(

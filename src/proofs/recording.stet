@@ -1,4 +1,4 @@
-// Why a longer recording has the same tracks as a shorter one, for as long as both last.
+// Why a longer recording has the same tracks as a shorter one, wherever both have them.
 
 part of recording
 
@@ -33,4 +33,33 @@ pub proof fn tracks_agree(
   spec instant = Instant { ms: now }
   spec sample = latest(early.times, early.times.size, now)
   prove early.is_in_force(sample, instant.ms) and late.is_in_force(sample, instant.ms)
+}
+
+pub spec fn Samples.is_rest_of(self, whole: Samples, first: Size) -> Bool {
+  first < whole.times.size
+    and @times == whole.times[first..]
+    and @columns.size == whole.columns.size
+    and every i in 0..@columns.size { ends(@columns[i], whole.columns[i], first) }
+}
+
+pub proof fn cut_tracks_agree(
+  rest: Samples,
+  whole: Samples,
+  first: Size,
+  wanted: Condition,
+  a: Track,
+  b: Track,
+  now: Int,
+) {
+  require rest.is_rest_of(whole, first), now >= 0
+  require rest.is_track_of(wanted, a), whole.is_track_of(wanted, b)
+  claim a.at(now) == b.at(now + whole.moment(first))
+
+  spec instant = Instant { ms: now }
+  spec shifted = Instant { ms: now + whole.moment(first) }
+  spec sample = latest(rest.times, rest.times.size, now)
+  prove rest.is_in_force(sample, instant.ms) and whole.is_in_force(first + sample, shifted.ms)
+  prove rest.is_shown_by(a, wanted, Size(sample))
+    and whole.is_shown_by(b, wanted, Size(first + sample))
+  prove rest.score(wanted, Size(sample)) == whole.score(wanted, Size(first + sample))
 }

@@ -28,7 +28,7 @@ spec fn are_covered(facts: [Fact], found: [Evidence], compiled: Compiled, times:
 }
 
 // A condition's support at a known moment is its score at the sample that's then in force.
-proof fn sample_gives_support(
+pub proof fn sample_gives_support(
   compiled: Compiled,
   run: Run,
   condition: Size,
@@ -53,6 +53,7 @@ proof fn samples_agree(compiled: Compiled, run: Run, fact: Fact, first: Size, la
   require run.samples.is_in_force(first, fact.span.first),
     run.samples.is_in_force(last, fact.span.last)
   claim fact.condition < compiled.conditions.size
+    and run.view.start <= fact.span.first
     and fact.span.last <= run.view.known
     and first <= last
   claim every sample in first..=last {
@@ -115,4 +116,19 @@ proof fn covering_is_enough(
       }
     }
   }
+}
+
+// The sample that's named for a score's origin is the one that its margin was measured at.
+pub proof fn origin_gives_margin(
+  compiled: Compiled,
+  run: Run,
+  start: Millis,
+  whole: Score,
+  found: Origin,
+  said: Evidence,
+) {
+  require run.is_for(compiled), found.explains(compiled.formula, run.view, start, whole)
+  require names(said, compiled, run.samples, found)
+  claim is_measured_at(said, compiled, run.samples, score.margin(whole))
+  claim is_origin(said, compiled, run, start, score.holds(whole))
 }
