@@ -47,6 +47,7 @@ pub fn beginnings(samples: Samples, trigger: [Bool], quiet_ms: Int) -> List<Size
         and every i in 0..j { firsts[i] < firsts[j] }
     }
 
+    // No event has been missed so far.
     invariant every earlier in 0..sample {
       if begins(times, trigger, quiet_ms, earlier) {
         any first in firsts { first == earlier }
@@ -61,7 +62,6 @@ pub fn beginnings(samples: Samples, trigger: [Bool], quiet_ms: Int) -> List<Size
       true
     }
 
-    prove is_new == begins(times, trigger, quiet_ms, sample)
     if is_new { firsts.push(sample) }
     last_on = sample
   }

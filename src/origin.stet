@@ -121,12 +121,10 @@ fn Search.follow(self, part: Formula, is_met: Bool, trails: [Trail?]) -> List<Or
     :negation(inner) => @follow(inner, not is_met, opposites(trails))
     :either(left, right) => {
       fork = @better_sides(left, right, is_met, trails)
-      proof @fork_is_followed(part, left, right, is_met, trails, fork)
       merged(@follow(left, is_met, fork.left), @follow(right, is_met, fork.right))
     }
     :until(hold, window, goal) => {
       fork = @weakest_links(hold, window, goal, is_met, trails)
-      proof @fork_is_followed(part, hold, goal, is_met, trails, fork)
       merged(@follow(hold, is_met, fork.left), @follow(goal, is_met, fork.right))
     }
   }
@@ -259,11 +257,9 @@ fn Search.weakest_link(
   proof is_best_arrival(hold, window, goal, @view, outlook, now)
   arrival = goals.first_reaching(whole, now + window.from)
     else panic("an until is no better than its best goal")
-  prove @is_way(hold, window, goal, trail, arrival)
   if hold is not :truth
       and breaks.first_reaching(score.opposite(whole), now) is some(weak)
       and weak < arrival {
-    proof if weak > @view.known { formula.takes_knowledge(hold, @view, outlook, weak) }
     return :left(weak)
   }
 

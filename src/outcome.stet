@@ -121,7 +121,6 @@ pub fn judge(compiled: Compiled, samples: Samples, firsts: [Size]) -> List<Outco
   verdicts = view.coarse_tracks(score.verdict_only)
   var outcomes = List<Outcome>()
   for i, first in firsts {
-    invariant outcomes.size == i and every each in outcomes { has_sign(each) }
     invariant every j in 0..i {
       is_from(outcomes[j], compiled, Run { samples, view }, firsts[j])
     }

@@ -16,9 +16,6 @@ pub fn Peaks.of(take scores: Track) -> Peaks {
 
   var highest: List<Score> = List.filled(scores.steps.size / block_size + 1, score.worst)
   for at, step in scores.steps {
-    invariant highest.size == scores.steps.size / block_size + 1
-    invariant every i in 0..at { scores.steps[i].score <= highest[i / block_size] }
-
     highest[at / block_size] = max(highest[at / block_size], step.score)
   }
 

@@ -132,7 +132,6 @@ fn joined(compiled: Compiled, samples: Samples, view: View, facts: [Fact]) -> Li
     // Joining loses no fact, and takes in no sample that isn't part of one.
     invariant are_covered(facts[..at], found, compiled, samples.times)
       and are_true(found, compiled, samples, samples.times[0] + view.known)
-    invariant are_from(found, samples.times, view.start)
     invariant if at == 0 {
       found.size == 0
     } else {

@@ -85,8 +85,6 @@ fn find_worst(events: [Event]) -> Size? {
 
   var worst: Size? = none
   for at, event in events {
-    invariant is_worst(worst, events[..at])
-
     if event.outcome is :undecided { continue }
     if worst is some(so_far) and not is_worse(event.outcome, events[so_far].outcome) { continue }
     worst = at

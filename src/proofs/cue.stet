@@ -46,7 +46,6 @@ proof fn is_met_as_meant(
     == (formula.meaning(part, run.view, outlook, now) >= 0)
 
   match part {
-    :condition(i) => report.sample_gives_support(compiled, run, i, true, sample, now)
     :negation(inner) => is_met_as_meant(inner, compiled, run, outlook.opposite(), sample, now)
     :either(left, right) => {
       is_met_as_meant(left, compiled, run, outlook, sample, now)

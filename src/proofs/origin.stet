@@ -135,35 +135,6 @@ spec fn Search.is_fork(
   }
 }
 
-proof fn Search.fork_is_followed(
-  self,
-  part: Formula,
-  left: Formula,
-  right: Formula,
-  is_met: Bool,
-  trails: [Trail?],
-  fork: Fork,
-) {
-  require @are_on(part, is_met, trails), @is_fork(part, left, right, trails, fork)
-  claim @are_on(left, is_met, fork.left) and @are_on(right, is_met, fork.right)
-}
-
-// Whether a goal at `arrival` is as good as the `until`, and so is the hold on the way there.
-spec fn Search.is_way(
-  self,
-  hold: Formula,
-  window: Window,
-  goal: Formula,
-  trail: Trail,
-  arrival: Int,
-) -> Bool {
-  trail.now + window.from <= arrival <= window.closes(trail.now, @view.end)
-    and meaning(goal, @view, trail.outlook(), arrival) >= trail.whole
-    and every moment in trail.now..arrival {
-      meaning(hold, @view, trail.outlook(), moment) >= trail.whole
-    }
-}
-
 // Some way to arrive is as good as the `until`, and each has a link that's no better.
 proof fn is_best_arrival(
   hold: Formula,

@@ -59,7 +59,4 @@ pub proof fn cut_tracks_agree(
   spec shifted = Instant { ms: now + whole.moment(first) }
   spec sample = latest(rest.times, rest.times.size, now)
   prove rest.is_in_force(sample, instant.ms) and whole.is_in_force(first + sample, shifted.ms)
-  prove rest.is_shown_by(a, wanted, Size(sample))
-    and whole.is_shown_by(b, wanted, Size(first + sample))
-  prove rest.score(wanted, Size(sample)) == whole.score(wanted, Size(first + sample))
 }

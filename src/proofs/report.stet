@@ -28,7 +28,7 @@ spec fn are_covered(facts: [Fact], found: [Evidence], compiled: Compiled, times:
 }
 
 // A condition's support at a known moment is its score at the sample that's then in force.
-pub proof fn sample_gives_support(
+proof fn sample_gives_support(
   compiled: Compiled,
   run: Run,
   condition: Size,

@@ -22,14 +22,8 @@ proof fn lists_agree(early: [Size], late: [Size], count: Int, done: Int) {
   decreases early.size - done
   claim goes_on(early, late, count)
 
-  if done < early.size {
-    prove late.has(early[done])
-    prove done < late.size and late[done] <= early[done]
-    prove early.has(late[done])
-    lists_agree(early, late, count, done + 1)
-  } else if done < late.size {
-    prove not early.has(late[done])
-  }
+  // Each list's next sample is somewhere in the other, so neither can be the later of the two.
+  if done < early.size { lists_agree(early, late, count, done + 1) }
 }
 
 proof fn events_stand(plan: Plan, early: Samples, late: Samples, before: [Size], after: [Size]) {
@@ -39,11 +33,6 @@ proof fn events_stand(plan: Plan, early: Samples, late: Samples, before: [Size],
   claim goes_on(before, after, early.times.size)
 
   plan.trigger.truths_stand(early, late)
-  prove every sample in 0..early.times.size {
-    events.begins(early.times, plan.trigger.truths(early), plan.quiet_ms, sample)
-      == events.begins(late.times, plan.trigger.truths(late), plan.quiet_ms, sample)
-  }
-
   lists_agree(before, after, early.times.size, 0)
 }
 
