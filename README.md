@@ -2,8 +2,9 @@
 
 A library that compiles timed requirements about driving, and scores recorded runs against them from
 C++. For each run it gives a verdict, a margin, the moment that settled it and the samples that
-decided it. Your simulator keeps the recordings, which the library reads in place. A `Recording`
-points into your vectors as they were when it was made, so make a new one after they've grown.
+decided it. A [study](#studies) does that for each event of a run, and times the driver's reactions.
+Your simulator keeps the recordings, which the library reads in place. A `Recording` points into
+your vectors as they were when it was made, so make a new one after they've grown.
 
 ```cpp
 #include <iostream>
@@ -37,8 +38,15 @@ dist/example
 ```
 
 hosts/cpp/demo.cpp builds in the same way. It simulates three drives, and scores them on braking
-within two seconds of a hazard and staying slow until it clears. test/hosts.sh runs it, along with
-the tests in C++.
+within two seconds of a hazard and staying slow until it clears. Then it prints a table of
+the events in a longer drive. test/hosts.sh runs it, along with the tests in C++.
+
+## If you're new to this
+- **A bare time is in milliseconds.** `[0, 2]` and even `[0, 2.0]` are 2 ms. Write `[0, 2s]`.
+- **Gaps are bridged.** A signal keeps its value until its next sample, however long that takes. Two
+  slow samples ten minutes apart pass `always[0, end] (speed <= 8)`, so check for dropouts yourself.
+- **"Until it clears" needs no window.** Write `speed <= 8 until not hazard`, which is undecided if
+  the recording stops during the hazard. With `until[0, end]`, that blameless driver would fail.
 
 ## Requirements
 A requirement is judged from a run's first sample. Each signal keeps its value until its next
@@ -84,13 +92,62 @@ of a window. For an hour at 1 kHz (3.6 million samples), a requirement with a fe
 0.3 to 1.3 s. It took 10 to 20 s and up to 1 GB when they flipped at most samples, as a noisy signal
 does at its limit. Each comparison of a noisy signal needs about 70 MB, so 40 of them took 2.9 GB.
 
+## Studies
+A study scores each event of a run separately. It's compiled once, and any thread can use it.
+
+```cpp
+drivescore::Study study("hazard",                           // The trigger.
+                        "eventually[0, 2s] (brake > 0.5)",  // The requirement.
+                        500,                                // The quiet time, in ms.
+                        drivescore::Response("brake > 0.5", 5000));
+
+auto card = study.evaluate({times_ms, {{"hazard", hazard}, {"brake", brake}}});
+for (const drivescore::Event &event : card.events) {
+  // The hazard at 1000 ms took 2500 ms
+  if (event.reaction->ms) {
+    std::cout << "The hazard at " << event.time_ms << " ms took " << *event.reaction->ms << " ms\n";
+  }
+}
+```
+
+The quiet time is 0 unless it's given, and the response, with its limit in milliseconds, is
+optional. A trigger or a response is written like a requirement, without `always`, `eventually` or
+`until`.
+
+An event begins at the first sample where the trigger holds. Another begins wherever it starts to
+hold again, if it has been off for at least the quiet time, counted from the sample where it last
+stopped holding. The `Scorecard` lists the `events` in order:
+
+| Field | What it is |
+|-|-|
+| `first_sample`, `time_ms` | Where the event began |
+| `is_under_way` | Whether that's the recording's first sample, so that it may really have begun sooner |
+| `outcome` | The requirement, judged as if the recording began there. Windows may reach past later events, and `end` is the recording's end. Sample numbers and moments are those of the whole recording |
+| `reaction` | If there's a response, the `ms` until it first holds, whatever the verdict. That may be 0, and has to be within the limit, inclusive, and before the next event. Otherwise its `kind` is `none`, or `unknown` if the recording ends too early to tell. It's always `unknown` for an event that was under way |
+
+It also counts the events that `passed`, `failed` and are `undecided`. Its `verdict` is `failed` if
+any event failed, otherwise `undecided` if any is, and else `passed`. **A run with no events is
+`untested`.** `worst` is the position of the failure with the lowest margin, or if none failed, of
+the pass with the lowest. It's the earliest on a tie, and empty if no event passed or failed.
+
+Bad text or a negative time throws `BadStudy`, which says which `part` it was, and for a text the
+line and column. A recording is checked for the signals of all three texts, even if it has no
+events.
+
+For an hour at 1 kHz with 1,000 events, each settled within seconds, a requirement with a few
+conditions took 0.5 to 3 s, whether or not it had windows. One with 40 noisy comparisons took 23 s,
+and as much memory as for a whole run. Each event adds work for every time that a condition flips
+before it's settled. So with a noisy condition under `always[0, end]`, each event that passes can
+cost as much as a whole run.
+
 ## What's proved
-`compile` and `evaluate` are proved to end, and never to panic, unless memory or stack runs out.
+Compiling and evaluating a requirement or a study are proved to end, and never to panic, unless
+memory or stack runs out.
 
 Once an operator and its window have been read, the formula that's built for it is proved to mean
 what the table above says, in both its verdict and its margin.
 
-These are proved of `evaluate`, for every compiled requirement and recording:
+These are proved of scoring a whole run, for every compiled requirement and recording:
 - A pass never has a negative margin, and a failure never has a positive one.
 - Each comparison and flag has the verdict and the margin that are described above, at each sample.
 - The sliding windows give the same verdict and margin as working through every millisecond, with
@@ -107,13 +164,28 @@ These are proved of `evaluate`, for every compiled requirement and recording:
   Having the same value by chance isn't enough. If two calls are equally close, either is named.
 - A recording is refused for the reasons above, or for lasting 10^18 ms or more, and for no others.
 
+These are proved for every compiled study and recording:
+- A trigger or a response holds at a sample just when it would as a requirement.
+- Every event is listed once and in order, with its time and whether it was under way, and nothing
+  else is.
+- An event has the verdict, the margin and the moment that its requirement gets on the recording cut
+  to begin there. What's said above of `samples` and `margin_sample` is true of its own, for the
+  requirement judged from there, and none of them comes before the event.
+- The reactions, the counts, the run's verdict and the worst event are as described above.
+- Recording for longer never moves or removes an event, or changes a reaction that wasn't unknown.
+- A recording is refused if it would be for one of the three texts, and not otherwise.
+
 These are only tested:
 - Reading the text: which operator, window, number and signal each word stands for, how they group,
   how a condition is labeled, and which texts are refused. Random requirements are checked from
   their text onward, against a separate model that tries every millisecond. Their runs have negative
   and infinite values, and a run with gaps of years is compared with one whose gaps are cut short.
+- That a study is compiled from the texts that it's given, each in its own role, and which studies
+  are refused. Random studies are checked from their texts onward, against the same model.
+- That an event's `samples` and `margin_sample` are the very ones that the cut recording gets.
 - Which samples are picked for `samples`, on examples. The list can be far longer than it needs to
   be, as NOTES.md explains.
+- How long scoring takes.
 - That `at_ms` doesn't move when a verdict stands in a longer recording.
 - Which reason a refusal gives.
 - That the deepest nesting fits in a stack of 512 KB, with a few terms at each level. Long chains of

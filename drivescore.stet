@@ -105,8 +105,8 @@ export fn describe(problem: BadRecording) -> Text { "{problem}" }
 pub type Study { plan: study.Plan }
 
 // Compiles a study. An event begins where the trigger starts to hold, unless it's been off for less
-// than the quiet time, and the requirement is judged from there. If there's a response, each
-// event also gets a reaction time.
+// than the quiet time, and the requirement is judged from there. If there's a response, each event
+// also gets a reaction time.
 export fn compile_study(
   trigger: Str,
   requirement: Str,

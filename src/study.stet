@@ -149,7 +149,7 @@ pub fn Plan.score(self, run: Recording) -> Scorecard fails BadRecording {
     }
   }
 
-  // **Reactions.**
+  // **Reactions.** Each is timed from its own event, and stops at the next.
   claim if succeeds
       and @stopwatch is some(stopwatch)
       and Samples.of(run, stopwatch.response.compiled.signals) returns checked {
