@@ -1,7 +1,13 @@
 # Notes
 
 ## Open questions about the spec
-None.
+1. What should a study do if the recording ends while the trigger holds, too soon to tell whether
+   that's a blip? The ticket doesn't say. Calling it an event could break rules 8 and 9, and calling
+   it a blip could break rules 2 and 8. For now it's neither. If it would begin an event, it's
+   reported apart, as the possible event, and:
+   - the reaction to the event before it is unknown, if it depends on which it is;
+   - a run that would have passed is undecided, unless the possible event has passed too;
+   - a run with no other event is still untested. Would undecided be better there?
 
 ## Rules that must always hold
 1. A positive margin always goes with a pass, and a negative one with a failure.
@@ -16,6 +22,9 @@ None.
    recording cut to begin there. Its samples are enough for that verdict, and none comes before the
    event.
 8. Recording for longer never moves or removes an event, or changes a reaction that wasn't unknown.
+9. No blip is listed as an event. A blip is an unbroken stretch in which the trigger holds for less
+   than the study's shortest time.
+10. With a shortest time of 0 there are no blips, and every answer is that of a study without one.
 
 ## Other rules that a user would notice
 - A requirement is judged at every whole millisecond, so a window that falls between two samples is
@@ -49,3 +58,7 @@ None.
 - An event that was already under way counts toward the run's verdict like any other.
 - A study's run is judged on the events that were recorded, so one that has passed can still fail if
   it's recorded for longer.
+- Events are found as if the trigger hadn't held during blips. The requirement and the response
+  still see them. Every blip is counted, even one that the quiet time would have hidden anyway.
+- A stretch that holds at the last sample can't stop until a millisecond later. So with a shortest
+  time of 200, one that began 199 ms before the end is already known not to be a blip.
