@@ -106,17 +106,19 @@ pub type Study { plan: study.Plan }
 
 // Compiles a study. An event begins where the trigger starts to hold, unless it's been off for less
 // than the quiet time, and the requirement is judged from there. If there's a response, each event
-// also gets a reaction time.
+// also gets a reaction time. A stretch in which the trigger holds for less than the shortest time
+// is a blip, and events are found as if it hadn't held then.
 export fn compile_study(
   trigger: Str,
   requirement: Str,
   quiet_ms: Int = 0,
   response: Response? = none,
+  shortest_ms: Int = 0,
 ) -> Study fails BadStudy {
   claim never panics except ["deep recursion"]
   claim terminates
 
-  Study { plan: study.Plan.parse(trigger, requirement, quiet_ms, response) }
+  Study { plan: study.Plan.parse(trigger, requirement, quiet_ms, response, shortest_ms) }
 }
 
 // Scores each event of a run. The recording is read in place, and isn't kept.

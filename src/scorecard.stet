@@ -31,6 +31,8 @@ pub data Scorecard {
   // The position in `events` of the failure with the lowest margin, or if none failed, of the pass
   // with the lowest. It's the earliest on a tie. There's none if no event passed or failed.
   worst: Size?,
+  // How many stretches of the trigger were ignored for being shorter than the shortest time.
+  blips: Size,
 }
 
 // Whether the counts, the verdict and the worst event are those of the card's events.
@@ -58,9 +60,9 @@ spec fn is_worst(worst: Size?, events: [Event]) -> Bool {
   }
 }
 
-pub fn sum_up(take events: List<Event>) -> Scorecard {
+pub fn sum_up(take events: List<Event>, blips: Size) -> Scorecard {
   proved require every event in events { outcome.has_sign(event.outcome) }
-  claim identical(result.events, old events) and adds_up(result)
+  claim identical(result.events, old events) and result.blips == blips and adds_up(result)
 
   passed = events.count(event => event.outcome is :passed(_))
   failed = events.count(event => event.outcome is :failed(_))
@@ -76,7 +78,7 @@ pub fn sum_up(take events: List<Event>) -> Scorecard {
   }
 
   worst = find_worst(events)
-  Scorecard { events, passed, failed, undecided, verdict, worst }
+  Scorecard { events, passed, failed, undecided, verdict, worst, blips }
 }
 
 fn find_worst(events: [Event]) -> Size? {

@@ -3,6 +3,7 @@
 part proofs/study
 
 import scan { ParseError }
+import ./blips
 import ./cue { Cue }
 import ./events
 import ./formula { View }
@@ -23,6 +24,7 @@ pub type BadStudy =
   | bad_response(ParseError)
   | negative_quiet_time
   | negative_limit
+  | negative_shortest_time
 
 BadStudy is Shown {
   fn text(self) -> Text {
@@ -32,6 +34,7 @@ BadStudy is Shown {
       :bad_response(error) => bad_text("response", error)
       :negative_quiet_time => "the quiet time can't be negative"
       :negative_limit => "the response's time limit can't be negative"
+      :negative_shortest_time => "the shortest time can't be negative"
     }
   }
 }
@@ -43,15 +46,28 @@ fn bad_text(name: Str, error: ParseError) -> Text {
 type NonNegative = Int where it >= 0
 
 // A study's texts, once they've been compiled, and its times.
-pub data Plan { trigger: Cue, requirement: Compiled, quiet_ms: NonNegative, stopwatch: Stopwatch? }
+pub data Plan {
+  trigger: Cue,
+  requirement: Compiled,
+  quiet_ms: NonNegative,
+  stopwatch: Stopwatch?,
+  shortest_ms: NonNegative,
+}
 
 // A response, once it's been compiled.
 pub data Stopwatch { response: Cue, limit_ms: NonNegative }
 
-pub fn Plan.parse(trigger: Str, requirement: Str, quiet_ms: Int, response: Response?) -> Plan
-    fails BadStudy {
+pub fn Plan.parse(
+  trigger: Str,
+  requirement: Str,
+  quiet_ms: Int,
+  response: Response?,
+  shortest_ms: Int,
+) -> Plan fails BadStudy {
   claim if succeeds {
-    result.quiet_ms == quiet_ms and (result.stopwatch is none) == (response is none)
+    result.quiet_ms == quiet_ms
+      and result.shortest_ms == shortest_ms
+      and (result.stopwatch is none) == (response is none)
   }
 
   claim if succeeds and response is some(given) and result.stopwatch is some(stopwatch) {
@@ -66,6 +82,7 @@ pub fn Plan.parse(trigger: Str, requirement: Str, quiet_ms: Int, response: Respo
       response: Cue.parse(given.text) catch e { fail BadStudy.bad_response(e) },
       limit_ms: NonNegative.of(given.limit_ms) else fail BadStudy.negative_limit,
     }),
+    shortest_ms: NonNegative.of(shortest_ms) else fail BadStudy.negative_shortest_time,
   }
 }
 
@@ -110,9 +127,27 @@ pub fn Plan.score(self, run: Recording) -> Scorecard fails BadRecording {
     events.are_beginnings(
       firsts_of(result.events),
       run.times_ms,
-      @trigger.truths(checked),
+      blips.erased(run.times_ms, @trigger.truths(checked), @shortest_ms),
       @quiet_ms,
     )
+  }
+
+  // **Blips.** Each is counted, and none is listed as an event.
+  claim if succeeds and Samples.of(run, @trigger.compiled.signals) returns checked {
+    result.blips == blips.count_before(
+      run.times_ms,
+      @trigger.truths(checked),
+      @shortest_ms,
+      run.times_ms.size,
+    )
+      and every event in result.events {
+        not blips.is_in_blip(
+          run.times_ms,
+          @trigger.truths(checked),
+          @shortest_ms,
+          event.first_sample,
+        )
+      }
   }
 
   claim if succeeds {
@@ -162,9 +197,10 @@ pub fn Plan.score(self, run: Recording) -> Scorecard fails BadRecording {
   // **The run.** Its counts, its verdict and its worst event follow from its events.
   claim if succeeds { scorecard.adds_up(result) }
 
-  trigger = @trigger.states(Samples.of(run, @trigger.compiled.signals))
+  var trigger = @trigger.states(Samples.of(run, @trigger.compiled.signals))
   samples = Samples.of(run, @requirement.signals)
 
+  blip_count = blips.erase(samples, edit trigger, @shortest_ms)
   firsts = events.beginnings(samples, trigger, @quiet_ms)
   reactions = @stopwatch.map(stopwatch => stopwatch.reactions(run, firsts))
   outcomes = outcome.judge(@requirement, samples, firsts)
@@ -191,7 +227,7 @@ pub fn Plan.score(self, run: Recording) -> Scorecard fails BadRecording {
   }
 
   prove firsts_of(found) == firsts
-  scorecard.sum_up(found)
+  scorecard.sum_up(found, blip_count)
 }
 
 fn Stopwatch.reactions(self, run: Recording, firsts: [Size]) -> List<Reaction> fails BadRecording {

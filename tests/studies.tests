@@ -190,4 +190,96 @@ test "a refusal says what's wrong with a study" {
 
   expect compile_study("hazard", braking, -1) fails :negative_quiet_time
   expect compile_study("hazard", braking, 0, brake_within(-1)) fails :negative_limit
+  expect compile_study("hazard", braking, 0, brake_within(5000), -1) fails :negative_shortest_time
+}
+
+fn ignoring_blips(recording: Recording, shortest_ms: Int = 200, quiet_ms: Int = 0) -> Scorecard {
+  compile_study("hazard", braking, quiet_ms, brake_within(5000), shortest_ms).evaluate(recording)
+}
+
+fn no_braking(times_ms: List<Int>, hazard: List<F64>) -> Recording {
+  drive(times_ms, hazard, List.filled(times_ms.size, 0.0))
+}
+
+test "a blip is counted, and begins no event" {
+  recording = drive(
+    [0, 1000, 1020, 5000, 5400, 9000],
+    [0.0, 1.0, 0.0, 1.0, 1.0, 0.0],
+    [0.0, 0.0, 0.0, 0.0, 0.75, 0.0],
+  )
+  card = ignoring_blips(recording)
+  expect outcomes(card) == ["3 at 5000: passed at 5400 by 0.25 from 4"]
+  expect reactions(card) == [:after_ms(400)]
+  expect card.blips == 1 and card.verdict == :passed
+
+  plain = score(recording)
+  expect outcomes(plain)
+    == ["1 at 1000: failed at 3000 by -0.5 from 1", "3 at 5000: passed at 5400 by 0.25 from 4"]
+  expect plain.blips == 0 and plain.verdict == :failed
+}
+
+test "a stretch of exactly the shortest time isn't a blip" {
+  recording = no_braking([0, 1000, 1200, 9000], [0.0, 1.0, 0.0, 0.0])
+  card = ignoring_blips(recording)
+  expect outcomes(card) == ["1 at 1000: failed at 3000 by -0.5 from 1"]
+  expect card.blips == 0 and reactions(card) == [:no_reaction]
+
+  stricter = ignoring_blips(recording, 201)
+  expect stricter.blips == 1 and stricter.verdict == :untested
+}
+
+test "a blip doesn't cut short the wait for a reaction" {
+  card = ignoring_blips(
+    drive(
+      [0, 1000, 1500, 2000, 2050, 2500, 9000],
+      [0.0, 1.0, 0.0, 1.0, 0.0, 0.0, 0.0],
+      [0.0, 0.0, 0.0, 0.0, 0.0, 1.0, 0.0],
+    )
+  )
+  expect outcomes(card) == ["1 at 1000: passed at 2500 by 0.5 from 5"]
+  expect card.blips == 1 and reactions(card) == [:after_ms(1500)]
+}
+
+test "a blip doesn't restart the quiet time" {
+  recording = no_braking(
+    [0, 1000, 2000, 2600, 2650, 3000, 4000, 9000],
+    [0.0, 1.0, 0.0, 1.0, 0.0, 1.0, 0.0, 0.0],
+  )
+  card = ignoring_blips(recording, quiet_ms: 1000)
+  expect card.blips == 1 and card.events.map(event => event.time_ms) == [1000, 3000]
+  expect ignoring_blips(recording, 0, 1000).events.map(event => event.time_ms) == [1000]
+}
+
+test "stretches aren't added together, even within the quiet time" {
+  recording = drive(
+    [0, 1000, 1150, 1160, 1310, 1320, 2000, 9000],
+    [0.0, 1.0, 0.0, 1.0, 0.0, 1.0, 0.0, 0.0],
+    [0.0, 0.0, 0.0, 0.0, 0.0, 0.0, 1.0, 0.0],
+  )
+  card = ignoring_blips(recording, quiet_ms: 500)
+  expect outcomes(card) == ["5 at 1320: passed at 2000 by 0.5 from 6"]
+  expect card.blips == 2 and reactions(card) == [:after_ms(680)]
+}
+
+test "the requirement and the response still see a blip" {
+  recording = run(
+    [0, 1000, 1500, 2000, 2050, 9000],
+    [("hazard", [0.0, 1.0, 0.0, 1.0, 0.0, 0.0]), ("speed", [20.0, 7.0, 20.0, 20.0, 20.0, 20.0])],
+  )
+  slow = "always[0, 3s] (hazard implies speed <= 8)"
+  card = compile_study("hazard", slow, shortest_ms: 200).evaluate(recording)
+  expect card.blips == 1 and outcomes(card) == ["1 at 1000: failed at 2000 by -12 from 3"]
+
+  response = Response { text: "hazard and speed > 8", limit_ms: 5000 }
+  expect reactions(compile_study("hazard", slow, 0, response, 200).evaluate(recording))
+    == [:after_ms(1000)]
+}
+
+test "a stretch at the first sample is measured from there" {
+  brief = ignoring_blips(no_braking([0, 100, 5000], [1.0, 0.0, 0.0]))
+  expect brief.blips == 1 and brief.verdict == :untested
+
+  card = ignoring_blips(no_braking([0, 200, 5000], [1.0, 0.0, 0.0]))
+  expect outcomes(card) == ["0 at 0, under way: failed at 2000 by -0.5 from 0"]
+  expect card.blips == 0 and reactions(card) == [:unknown]
 }

@@ -90,6 +90,7 @@ struct Scorecard {
   std::size_t passed, failed, undecided;
   RunVerdict verdict;
   std::optional<std::size_t> worst;  // A position in `events`.
+  std::size_t blips;
 };
 
 struct ParseError : std::runtime_error {
@@ -104,7 +105,7 @@ struct BadRecording : std::runtime_error {
 };
 
 struct BadStudy : std::runtime_error {
-  enum class Part { trigger, requirement, response, quiet_time, limit };
+  enum class Part { trigger, requirement, response, quiet_time, limit, shortest_time };
 
   BadStudy(const std::string &message, Part bad_part, std::int64_t at_line = 0,
            std::int64_t at_column = 0)
@@ -195,7 +196,8 @@ inline RunVerdict run_verdict(drivescore_RunVerdict verdict) {
 
 inline Scorecard copy(const drivescore_Scorecard &from) {
   Scorecard card{{}, std::size_t(from.passed), std::size_t(from.failed),
-                 std::size_t(from.undecided), run_verdict(from.verdict), {}};
+                 std::size_t(from.undecided), run_verdict(from.verdict), {},
+                 std::size_t(from.blips)};
   for (std::size_t i = 0; i < from.events.size; i++) {
     card.events.push_back(copy(from.events.data[i]));
   }
@@ -217,7 +219,8 @@ inline BadStudy refusal(Heap &heap, const drivescore_BadStudy &problem) {
       return in_text(Part::requirement, problem.bad_requirement);
     case drivescore_BadStudy_bad_response: return in_text(Part::response, problem.bad_response);
     case drivescore_BadStudy_negative_quiet_time: return BadStudy(copy(text), Part::quiet_time);
-    default: return BadStudy(copy(text), Part::limit);
+    case drivescore_BadStudy_negative_limit: return BadStudy(copy(text), Part::limit);
+    default: return BadStudy(copy(text), Part::shortest_time);
   }
 }
 
@@ -288,7 +291,7 @@ class Study {
  public:
   // Throws BadStudy if a text can't be read, or a time is negative.
   Study(std::string_view trigger, std::string_view requirement, std::int64_t quiet_ms = 0,
-        const std::optional<Response> &response = std::nullopt) {
+        const std::optional<Response> &response = std::nullopt, std::int64_t shortest_ms = 0) {
     drivescore_ResponseOrNone lent{};
     if (response) {
       lent = {true, {{response->text.data(), response->text.size(), 0}, response->limit_ms}};
@@ -298,7 +301,7 @@ class Study {
     auto &result = compiled->result;
     detail::check(drivescore_try_compile_study(&compiled->heap, {trigger.data(), trigger.size()},
                                                {requirement.data(), requirement.size()}, quiet_ms,
-                                               lent, &result));
+                                               lent, shortest_ms, &result));
     if (result.kind == drivescore_StudyOrBadStudy_failed) {
       throw detail::refusal(compiled->heap, result.failed);
     }

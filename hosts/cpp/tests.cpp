@@ -143,8 +143,9 @@ static void a_requirement_outlives_the_thread_that_compiled_it() {
 
 static const char braking_in_time[] = "eventually[0, 2s] (brake > 0.5)";
 
-static Study braking_study(std::int64_t limit_ms = 5000, std::int64_t quiet_ms = 0) {
-  return Study("hazard", braking_in_time, quiet_ms, Response("brake > 0.5", limit_ms));
+static Study braking_study(std::int64_t limit_ms = 5000, std::int64_t quiet_ms = 0,
+                           std::int64_t shortest_ms = 0) {
+  return Study("hazard", braking_in_time, quiet_ms, Response("brake > 0.5", limit_ms), shortest_ms);
 }
 
 static Recording three_hazards() {
@@ -193,6 +194,19 @@ static void a_run_has_one_of_four_verdicts() {
   EXPECT(event.is_under_way && !event.reaction);
 }
 
+static void a_study_ignores_blips() {
+  const std::vector<std::int64_t> times_ms{0, 1000, 1020, 5000, 5400, 9000};
+  const std::vector<double> hazards{0, 1, 0, 1, 1, 0}, brake{0, 0, 0, 0, 0.75, 0};
+  const Recording run{times_ms, {{"hazard", hazards}, {"brake", brake}}};
+
+  Scorecard card = braking_study(5000, 0, 200).evaluate(run);
+  EXPECT(sums_up(card, RunVerdict::passed, 1, 0, 0) && card.blips == 1);
+  EXPECT(card.events.at(0).time_ms == 5000 && card.events.at(0).reaction->ms == 400);
+
+  card = Study("hazard", braking_in_time).evaluate(run);
+  EXPECT(sums_up(card, RunVerdict::failed, 1, 1, 0) && card.blips == 0);
+}
+
 static void a_bad_study_throws() {
   using Part = BadStudy::Part;
   auto error = thrown_by<BadStudy>([] { Study("hazard and eventually[0, 1s] (near)", "a"); });
@@ -206,6 +220,9 @@ static void a_bad_study_throws() {
   EXPECT(thrown_by<BadStudy>([] { Study("a", "a", 0, Response("", 1)); }).part == Part::response);
   EXPECT(thrown_by<BadStudy>([] { braking_study(5000, -1); }).part == Part::quiet_time);
   EXPECT(thrown_by<BadStudy>([] { braking_study(-1); }).part == Part::limit);
+  error = thrown_by<BadStudy>([] { braking_study(5000, 0, -1); });
+  EXPECT(error.part == Part::shortest_time && error.line == 0 && error.column == 0);
+  EXPECT(error.what() == std::string("the shortest time can't be negative"));
   thrown_by<std::runtime_error>([] { Study("a", "a", 0, Response("caf\xe9", 1)); });
 
   Study steering("hazard", braking_in_time, 0, Response("steer > 0.1", 5000));
@@ -274,6 +291,7 @@ int main() {
   a_requirement_outlives_the_thread_that_compiled_it();
   a_study_scores_each_event();
   a_run_has_one_of_four_verdicts();
+  a_study_ignores_blips();
   a_bad_study_throws();
   threads_share_a_study();
   running_out_of_stack_throws();  // If it came later, glibc would reuse the next one's stack.
