@@ -61,3 +61,19 @@ pub fn erase(samples: Samples, edit trigger: List<Bool>, shortest_ms: Int) -> Si
 
   count
 }
+
+// Whether a stretch that begins at this sample could still be a blip when the recording ends. The
+// soonest that it could stop is a millisecond after the last sample.
+pub spec fn is_in_doubt(times: [Int], shortest_ms: Int, first: Int) -> Bool {
+  0 <= first < times.size and times[times.size - 1] + 1 - times[first] < shortest_ms
+}
+
+// Returns how many of the events that begin at these samples are known not to be blips. Only the
+// last can be in doubt, since the others' stretches have stopped.
+pub fn count_sure(samples: Samples, firsts: [Size], shortest_ms: Int) -> Size {
+  proved require every first in firsts { first < samples.times.size }
+
+  last = firsts.last() else return 0
+  recorded_ms = samples.end() - samples.moment(last)
+  if recorded_ms + 1 < shortest_ms { firsts.size - 1 } else { firsts.size }
+}

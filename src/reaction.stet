@@ -8,7 +8,8 @@ import ./recording { Samples }
 pub type Reaction = after_ms(Int) | no_reaction | unknown
 
 // Whether this is the reaction to the event that begins at the sample `first`. The next event
-// begins at `next`, which is one past the last sample if there's none.
+// begins at `next`, which is one past the last sample if there's none. If that one may yet be a
+// blip, the reaction is only known if it's the same either way.
 pub spec fn is_reaction(
   reaction: Reaction,
   times: [Int],
@@ -16,6 +17,7 @@ pub spec fn is_reaction(
   limit_ms: Int,
   first: Int,
   next: Int,
+  is_next_sure: Bool,
 ) -> Bool {
   if not (0 <= first < next <= times.size and response.size == times.size) { return false }
   if first == 0 { return reaction is :unknown }
@@ -24,7 +26,12 @@ pub spec fn is_reaction(
     not response[sample] or times[sample] - times[first] > limit_ms
   }
 
-  is_too_late = next < times.size or times[times.size - 1] - times[first] >= limit_ms
+  never_comes = times[times.size - 1] - times[first] >= limit_ms
+    and every sample in next..times.size {
+      not response[sample] or times[sample] - times[first] > limit_ms
+    }
+
+  is_too_late = (is_next_sure and next < times.size) or never_comes
   match reaction {
     :after_ms(ms) => ms <= limit_ms and any sample in first..next {
       response[sample]
@@ -43,18 +50,23 @@ pub fn measure(
   limit_ms: Int,
   first: Size,
   next: Size,
+  is_next_sure: Bool,
 ) -> Reaction {
   proved require first < next <= samples.times.size, response.size == samples.times.size
-  claim is_reaction(result, samples.times, response, limit_ms, first, next)
+  claim is_reaction(result, samples.times, response, limit_ms, first, next, is_next_sure)
 
   if first == 0 { return :unknown }
 
   times = samples.times
-  for sample in first..next {
+  stop = if is_next_sure { next } else { times.size }
+  for sample in first..stop {
     delay = times[sample] - times[first]
-    if response[sample] and delay <= limit_ms { return :after_ms(delay) }
+    if response[sample] and delay <= limit_ms {
+      return if sample < next { :after_ms(delay) } else { :unknown }
+    }
+
     if delay >= limit_ms { return :no_reaction }
   }
 
-  if next < times.size { :no_reaction } else { :unknown }
+  if stop < times.size { :no_reaction } else { :unknown }
 }

@@ -26,13 +26,22 @@ pub data Scorecard {
   passed: Size,
   failed: Size,
   undecided: Size,
-  // The run has failed if any event did. Otherwise it's undecided if any event is.
+  // The run has failed if any event did. Otherwise it's undecided if any event is, or if its
+  // passing depends on the possible event being a blip.
   verdict: RunVerdict,
   // The position in `events` of the failure with the lowest margin, or if none failed, of the pass
   // with the lowest. It's the earliest on a tie. There's none if no event passed or failed.
   worst: Size?,
   // How many stretches of the trigger were ignored for being shorter than the shortest time.
   blips: Size,
+  // The event that the recording ended in, if it was too soon to tell it from a blip. It isn't
+  // counted as either.
+  possible_event: Event?,
+}
+
+// The card's events, and then its possible event if it has one.
+pub spec fn Scorecard.scored(self) -> [Event] {
+  if @possible_event is some(event) { @events + [event] } else { @events }
 }
 
 // Whether the counts, the verdict and the worst event are those of the card's events.
@@ -44,7 +53,9 @@ pub spec fn adds_up(card: Scorecard) -> Bool {
     and (card.verdict is :untested) == (events.size == 0)
     and (card.verdict is :failed) == (any event in events { event.outcome is :failed(_) })
     and (card.verdict is :passed)
-      == (events.size > 0 and every event in events { event.outcome is :passed(_) })
+      == (events.size > 0
+        and (every event in events { event.outcome is :passed(_) })
+        and if card.possible_event is some(event) { event.outcome is :passed(_) } else { true })
     and is_worst(card.worst, events)
 }
 
@@ -60,9 +71,10 @@ spec fn is_worst(worst: Size?, events: [Event]) -> Bool {
   }
 }
 
-pub fn sum_up(take events: List<Event>, blips: Size) -> Scorecard {
+pub fn sum_up(take events: List<Event>, blips: Size, take possible_event: Event?) -> Scorecard {
   proved require every event in events { outcome.has_sign(event.outcome) }
-  claim identical(result.events, old events) and result.blips == blips and adds_up(result)
+  claim identical(result.events, old events) and adds_up(result)
+  claim result.blips == blips and identical(result.possible_event, old possible_event)
 
   passed = events.count(event => event.outcome is :passed(_))
   failed = events.count(event => event.outcome is :failed(_))
@@ -72,13 +84,17 @@ pub fn sum_up(take events: List<Event>, blips: Size) -> Scorecard {
   } else if undecided > 0 {
     :undecided
   } else if passed > 0 {
-    :passed
+    if possible_event is some(event) and event.outcome is not :passed(_) {
+      :undecided
+    } else {
+      :passed
+    }
   } else {
     :untested
   }
 
   worst = find_worst(events)
-  Scorecard { events, passed, failed, undecided, verdict, worst, blips }
+  Scorecard { events, passed, failed, undecided, verdict, worst, blips, possible_event }
 }
 
 fn find_worst(events: [Event]) -> Size? {

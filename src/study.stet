@@ -98,12 +98,14 @@ pub spec fn Plan.can_read(self, run: Recording) -> Bool {
 
 pub spec fn firsts_of(found: [Event]) -> [Size] { found.map(event => event.first_sample) }
 
-// Whether this is the reaction to one of the events that begin at these samples.
+// Whether this is the reaction to one of the events that begin at these samples. The first
+// `sure` of them are known not to be blips.
 pub spec fn Stopwatch.gives(
   self,
   measured: Reaction,
   samples: Samples,
   firsts: [Size],
+  sure: Int,
   at: Int,
 ) -> Bool {
   0 <= at < firsts.size
@@ -114,6 +116,7 @@ pub spec fn Stopwatch.gives(
       @limit_ms,
       firsts[at],
       if at + 1 < firsts.size { firsts[at + 1] } else { samples.times.size },
+      at + 1 < sure,
     )
 }
 
@@ -122,14 +125,21 @@ pub fn Plan.score(self, run: Recording) -> Scorecard fails BadRecording {
   // reason.
   claim succeeds == @can_read(run)
 
-  // **Events.** Every event is listed once, in order.
+  // **Events.** Every event is listed once, in order. One that may yet be a blip is kept apart.
   claim if succeeds and Samples.of(run, @trigger.compiled.signals) returns checked {
     events.are_beginnings(
-      firsts_of(result.events),
+      firsts_of(result.scored()),
       run.times_ms,
       blips.erased(run.times_ms, @trigger.truths(checked), @shortest_ms),
       @quiet_ms,
     )
+  }
+
+  claim if succeeds {
+    every i in 0..result.scored().size {
+      blips.is_in_doubt(run.times_ms, @shortest_ms, result.scored()[i].first_sample)
+        == (i >= result.events.size)
+    }
   }
 
   // **Blips.** Each is counted, and none is listed as an event.
@@ -140,7 +150,7 @@ pub fn Plan.score(self, run: Recording) -> Scorecard fails BadRecording {
       @shortest_ms,
       run.times_ms.size,
     )
-      and every event in result.events {
+      and every event in result.scored() {
         not blips.is_in_blip(
           run.times_ms,
           @trigger.truths(checked),
@@ -151,7 +161,7 @@ pub fn Plan.score(self, run: Recording) -> Scorecard fails BadRecording {
   }
 
   claim if succeeds {
-    every event in result.events {
+    every event in result.scored() {
       event.first_sample < run.times_ms.size
         and event.time_ms == run.times_ms[event.first_sample]
         and event.is_under_way == (event.first_sample == 0)
@@ -161,20 +171,20 @@ pub fn Plan.score(self, run: Recording) -> Scorecard fails BadRecording {
 
   // **Outcomes.** Each is the requirement's, judged from the event's first sample.
   claim if succeeds {
-    every event in result.events { outcome.has_sign(event.outcome) }
+    every event in result.scored() { outcome.has_sign(event.outcome) }
   }
 
   claim if succeeds
-      and result.events.size > 0
+      and result.scored().size > 0
       and Samples.of(run, @requirement.signals) returns checked {
     checked.tracks(@requirement.conditions) returns _
   }
 
   claim if succeeds
-      and result.events.size > 0
+      and result.scored().size > 0
       and Samples.of(run, @requirement.signals) returns checked
       and checked.tracks(@requirement.conditions) returns tracks {
-    every event in result.events {
+    every event in result.scored() {
       outcome.is_from(
         event.outcome,
         @requirement,
@@ -188,9 +198,9 @@ pub fn Plan.score(self, run: Recording) -> Scorecard fails BadRecording {
   claim if succeeds
       and @stopwatch is some(stopwatch)
       and Samples.of(run, stopwatch.response.compiled.signals) returns checked {
-    every i in 0..result.events.size {
-      result.events[i].reaction is some(measured)
-        and stopwatch.gives(measured, checked, firsts_of(result.events), i)
+    every i in 0..result.scored().size {
+      result.scored()[i].reaction is some(measured)
+        and stopwatch.gives(measured, checked, firsts_of(result.scored()), result.events.size, i)
     }
   }
 
@@ -202,7 +212,8 @@ pub fn Plan.score(self, run: Recording) -> Scorecard fails BadRecording {
 
   blip_count = blips.erase(samples, edit trigger, @shortest_ms)
   firsts = events.beginnings(samples, trigger, @quiet_ms)
-  reactions = @stopwatch.map(stopwatch => stopwatch.reactions(run, firsts))
+  sure = blips.count_sure(samples, firsts, @shortest_ms)
+  reactions = @stopwatch.map(stopwatch => stopwatch.reactions(run, firsts, sure))
   outcomes = outcome.judge(@requirement, samples, firsts)
   spec all_outcomes = outcomes
   var found = List<Event>()
@@ -227,10 +238,12 @@ pub fn Plan.score(self, run: Recording) -> Scorecard fails BadRecording {
   }
 
   prove firsts_of(found) == firsts
-  scorecard.sum_up(found, blip_count)
+  possible_event = if sure < found.size { found.pop() } else { none }
+  scorecard.sum_up(found, blip_count, possible_event)
 }
 
-fn Stopwatch.reactions(self, run: Recording, firsts: [Size]) -> List<Reaction> fails BadRecording {
+fn Stopwatch.reactions(self, run: Recording, firsts: [Size], sure: Size) -> List<Reaction>
+    fails BadRecording {
   proved require every j in 0..firsts.size {
     firsts[j] < run.times_ms.size and every i in 0..j { firsts[i] < firsts[j] }
   }
@@ -238,13 +251,13 @@ fn Stopwatch.reactions(self, run: Recording, firsts: [Size]) -> List<Reaction> f
   claim succeeds == run.is_readable(@response.compiled.signals)
   claim if succeeds { result.size == firsts.size }
   claim if succeeds and Samples.of(run, @response.compiled.signals) returns checked {
-    every i in 0..firsts.size { @gives(result[i], checked, firsts, i) }
+    every i in 0..firsts.size { @gives(result[i], checked, firsts, sure, i) }
   }
 
   samples = Samples.of(run, @response.compiled.signals)
   states = @response.states(samples)
   List.filled_by(firsts.size, i => {
     next = firsts.get(i + 1) else samples.times.size
-    reaction.measure(samples, states, @limit_ms, firsts[i], next)
+    reaction.measure(samples, states, @limit_ms, firsts[i], next, i + 1 < sure)
   })
 }

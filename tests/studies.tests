@@ -283,3 +283,61 @@ test "a stretch at the first sample is measured from there" {
   expect outcomes(card) == ["0 at 0, under way: failed at 2000 by -0.5 from 0"]
   expect card.blips == 0 and reactions(card) == [:unknown]
 }
+
+// A hazard appears at 1000, and is still there when the recording ends.
+fn cut_off_at(end_ms: Int) -> Recording { no_braking([0, 1000, end_ms], [0.0, 1.0, 1.0]) }
+
+test "a stretch that's cut off is neither a blip nor an event, until it can't be a blip" {
+  early = ignoring_blips(cut_off_at(each(1001, 1198)))
+  expect early.events == [] and early.blips == 0 and early.verdict == :untested
+  expect early.possible_event?.time_ms == 1000
+
+  // It can't stop before 1200 now.
+  late = ignoring_blips(cut_off_at(1199))
+  expect outcomes(late) == ["1 at 1000: undecided"] and late.possible_event is none
+
+  expect ignoring_blips(cut_off_at(1199), Int.max_value()).possible_event?.time_ms == 1000
+  expect outcomes(ignoring_blips(no_braking([7], [1.0]), each(0, 1)))
+    == ["0 at 7, under way: undecided"]
+}
+
+// The driver brakes during a second hazard, 50 ms after it appears. Then the recording has one more
+// sample.
+fn braking_in_second_hazard(end_ms: Int, hazard_at_end: F64) -> Recording {
+  drive(
+    [0, 1000, 1500, 2000, 2050, end_ms],
+    [0.0, 1.0, 0.0, 1.0, 1.0, hazard_at_end],
+    [0.0, 0.0, 0.0, 0.0, 1.0, 1.0],
+  )
+}
+
+test "a reaction is unknown while it depends on whether a later stretch is a blip" {
+  expect reactions(ignoring_blips(braking_in_second_hazard(2100, 1.0))) == [:unknown]
+  expect reactions(ignoring_blips(braking_in_second_hazard(2100, 0.0))) == [:after_ms(1050)]
+  expect reactions(ignoring_blips(braking_in_second_hazard(2200, 0.0)))
+    == [:no_reaction, :after_ms(50)]
+}
+
+test "a reaction is known if it's the same whether or not a later stretch is a blip" {
+  recording = braking_in_second_hazard(2100, 1.0)
+  hurried = compile_study("hazard", braking, 0, brake_within(1049), 200)
+  expect reactions(hurried.evaluate(recording)) == [:no_reaction]
+
+  // Within the quiet time, the stretch wouldn't begin an event anyway.
+  card = ignoring_blips(recording, quiet_ms: 501)
+  expect reactions(card) == [:after_ms(1050)] and card.possible_event is none
+}
+
+test "a run doesn't pass on a guess that its last stretch is a blip" {
+  recording = drive([0, 1000, 1500, 9000], [0.0, 1.0, 0.0, 1.0], [0.0, 1.0, 0.0, 0.25])
+  cases: List<(Text, Text)> = [
+    ("brake > 0", "passed: 1 passed, 0 failed, 0 undecided, worst 0"),
+    ("brake > 0.5", "undecided: 1 passed, 0 failed, 0 undecided, worst 0"),
+    (braking, "undecided: 1 passed, 0 failed, 0 undecided, worst 0"),
+    ("brake > 1", "failed: 0 passed, 1 failed, 0 undecided, worst 0"),
+  ]
+  for (requirement, expected) in cases {
+    expect summary(compile_study("hazard", requirement, shortest_ms: 200).evaluate(recording))
+      == expected
+  }
+}

@@ -91,6 +91,7 @@ struct Scorecard {
   RunVerdict verdict;
   std::optional<std::size_t> worst;  // A position in `events`.
   std::size_t blips;
+  std::optional<Event> possible_event;  // The recording ended too soon to tell it from a blip.
 };
 
 struct ParseError : std::runtime_error {
@@ -197,11 +198,12 @@ inline RunVerdict run_verdict(drivescore_RunVerdict verdict) {
 inline Scorecard copy(const drivescore_Scorecard &from) {
   Scorecard card{{}, std::size_t(from.passed), std::size_t(from.failed),
                  std::size_t(from.undecided), run_verdict(from.verdict), {},
-                 std::size_t(from.blips)};
+                 std::size_t(from.blips), {}};
   for (std::size_t i = 0; i < from.events.size; i++) {
     card.events.push_back(copy(from.events.data[i]));
   }
   if (from.worst.is_some) card.worst = std::size_t(from.worst.value);
+  if (from.possible_event.is_some) card.possible_event = copy(from.possible_event.value);
   return card;
 }
 

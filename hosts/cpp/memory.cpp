@@ -154,6 +154,10 @@ int main() {
     Scorecard card = Study(trigger, in_time, 0, braking).evaluate(busy);
     return card.passed == 1 && card.failed == 1 && card.undecided == 1;
   });
+  frees_everything("a blip and a possible event", [&] {
+    Scorecard card = Study(trigger, trigger, 0, braking, 2500).evaluate(busy);
+    return card.blips == 1 && card.possible_event->outcome.verdict == Verdict::passed;
+  });
   frees_a_refusal<BadStudy>("a bad response", [&] { Study(trigger, in_time, 0, cut_off); });
   frees_a_refusal<BadStudy>("a negative time", [&] { Study(trigger, in_time, -1); });
   frees_a_refusal<BadRecording>("a study's NaN", [&] {

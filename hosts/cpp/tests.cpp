@@ -207,6 +207,14 @@ static void a_study_ignores_blips() {
   EXPECT(sums_up(card, RunVerdict::failed, 1, 1, 0) && card.blips == 0);
 }
 
+static void a_stretch_that_is_cut_off_is_a_possible_event() {
+  Scorecard card = braking_study(5000, 0, 202).evaluate(three_hazards());
+  EXPECT(sums_up(card, RunVerdict::failed, 1, 1, 0) && card.blips == 0);
+  EXPECT(card.possible_event && card.possible_event->time_ms == 20000);
+  EXPECT(card.possible_event->outcome.verdict == Verdict::undecided);
+  EXPECT(!braking_study(5000, 0, 201).evaluate(three_hazards()).possible_event);
+}
+
 static void a_bad_study_throws() {
   using Part = BadStudy::Part;
   auto error = thrown_by<BadStudy>([] { Study("hazard and eventually[0, 1s] (near)", "a"); });
@@ -292,6 +300,7 @@ int main() {
   a_study_scores_each_event();
   a_run_has_one_of_four_verdicts();
   a_study_ignores_blips();
+  a_stretch_that_is_cut_off_is_a_possible_event();
   a_bad_study_throws();
   threads_share_a_study();
   running_out_of_stack_throws();  // If it came later, glibc would reuse the next one's stack.

@@ -47,7 +47,8 @@ proof fn reaction_stands(
   second: Reaction,
 ) {
   require early.is_start_of(late), goes_on(before, after, early.times.size)
-  require stopwatch.gives(first, early, before, at), stopwatch.gives(second, late, after, at)
+  require stopwatch.gives(first, early, before, before.size, at),
+    stopwatch.gives(second, late, after, after.size, at)
   claim first is :unknown or first == second
 
   stopwatch.response.truths_stand(early, late)
