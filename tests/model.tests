@@ -125,10 +125,37 @@ fn states(cue: Rule, run: Recording) -> List<Bool> {
   truths(cue, run, count).map(truth => truth.verdict == yes)
 }
 
+// Returns the trigger's states without its blips, and how many there were.
+fn without_blips(trigger: [Bool], shortest_ms: Int) -> (List<Bool>, Int) {
+  var kept = List<Bool>(), blips = 0
+  for stretch in trigger.chunks_by(is_on => is_on) {
+    has_stopped = kept.size + stretch.size < trigger.size
+    is_blip = stretch[0] and has_stopped and stretch.size < shortest_ms
+    if is_blip { blips += 1 }
+    kept.grow_by(stretch.size, stretch[0] and not is_blip)
+  }
+
+  (kept, blips)
+}
+
+// The times at which events begin if the trigger stops as soon as the recording has ended, and if
+// it goes on holding.
+pub data Found { sure: List<Int>, possible: List<Int>, blips: Int }
+
+pub fn find_events(trigger: Rule, quiet_ms: Int, shortest_ms: Int, run: Recording) -> Found {
+  (stopping, _) = without_blips(states(trigger, run) + [false], shortest_ms)
+  (holding, blips) = without_blips(states(trigger, run), shortest_ms)
+  Found {
+    sure: event_times(stopping, quiet_ms, run),
+    possible: event_times(holding, quiet_ms, run),
+    blips,
+  }
+}
+
 // Returns the time at which each event begins.
-pub fn event_times(trigger: Rule, quiet_ms: Int, run: Recording) -> List<Int> {
+fn event_times(trigger: [Bool], quiet_ms: Int, run: Recording) -> List<Int> {
   var times = List<Int>(), off_ms = 0
-  for now, is_on in states(trigger, run) {
+  for now, is_on in trigger {
     if is_on and (times.is_empty() or (off_ms > 0 and off_ms >= quiet_ms)) {
       times.push(run.times_ms[0] + now)
     }
@@ -140,6 +167,18 @@ pub fn event_times(trigger: Rule, quiet_ms: Int, run: Recording) -> List<Int> {
 }
 
 pub fn reaction(
+  response: Rule,
+  limit_ms: Int,
+  run: Recording,
+  began: Int,
+  found: Found,
+) -> Reaction {
+  if_blip = reaction_among(response, limit_ms, run, began, found.sure)
+  if_event = reaction_among(response, limit_ms, run, began, found.possible)
+  if if_blip == if_event { if_blip } else { :unknown }
+}
+
+fn reaction_among(
   response: Rule,
   limit_ms: Int,
   run: Recording,

@@ -8,7 +8,8 @@ import random { Rng }
 import ./cases { Rule, add_samples, random_cue, random_rule, random_run }
 import ./model
 
-const cases_per_seed = 20
+// Half of them have a shortest time.
+const cases_per_seed = 40
 
 data Case {
   trigger: Rule,
@@ -16,6 +17,7 @@ data Case {
   quiet_ms: Int,
   response: Rule,
   limit_ms: Int,
+  shortest_ms: Int,
   run: Recording,
 }
 
@@ -28,13 +30,19 @@ fn random_case(edit rng: Rng) -> Case {
     quiet_ms: rng.below(2) * rng.below(8),
     response: random_cue(edit rng),
     limit_ms: rng.below(10),
+    shortest_ms: rng.below(2) * (1 + rng.below(10)),
     run,
   }
 }
 
 fn Case.score(self, run: Recording) -> Scorecard {
   response = Response { text: @response.terse_source(), limit_ms: @limit_ms }
-  compile_study(@trigger.terse_source(), @rule.source(), @quiet_ms, response).evaluate(run)
+  compile_study(@trigger.terse_source(), @rule.source(), @quiet_ms, response, @shortest_ms)
+    .evaluate(run)
+}
+
+fn with_possible_event(card: Scorecard) -> List<Event> {
+  if card.possible_event is some(event) { card.events + [event] } else { card.events }
 }
 
 fn cut(run: Recording, first: Size, next: Size) -> Recording {
@@ -44,18 +52,20 @@ fn cut(run: Recording, first: Size, next: Size) -> Recording {
   }
 }
 
-test "the events and their reactions are the model's" (seed: u64) {
+test "the events, the blips and the reactions are the model's" (seed: u64) {
   var rng = random.new(seed)
   for _ in 0..cases_per_seed {
     case = random_case(edit rng)
-    events = case.score(case.run).events
-    times = model.event_times(case.trigger, case.quiet_ms, case.run)
-    expect events.map(event => event.time_ms) == times
-    for event in events {
+    card = case.score(case.run)
+    found = model.find_events(case.trigger, case.quiet_ms, case.shortest_ms, case.run)
+    expect card.events.map(event => event.time_ms) == found.sure
+    expect with_possible_event(card).map(event => event.time_ms) == found.possible
+    expect card.blips == found.blips
+    for event in with_possible_event(card) {
       expect case.run.times_ms[event.first_sample] == event.time_ms
       expect event.is_under_way == (event.time_ms == case.run.times_ms[0])
       expect event.reaction
-        == model.reaction(case.response, case.limit_ms, case.run, event.time_ms, times)
+        == model.reaction(case.response, case.limit_ms, case.run, event.time_ms, found)
     }
   }
 }
@@ -82,7 +92,7 @@ test "an event's whole outcome is that of the recording cut to begin there" (see
   for _ in 0..cases_per_seed {
     case = random_case(edit rng)
     requirement = compile(case.rule.source())
-    for event in case.score(case.run).events {
+    for event in with_possible_event(case.score(case.run)) {
       first = event.first_sample
       expected: Outcome = match requirement.evaluate(cut(case.run, first, case.run.times_ms.size)) {
         :passed(decision) => :passed(renumbered(decision, first))
@@ -97,14 +107,20 @@ test "an event's whole outcome is that of the recording cut to begin there" (see
 
 test "recording for longer never moves an event, or changes a reaction that was known" (seed: u64) {
   var rng = random.new(seed)
-  case = random_case(edit rng)
-  late = case.score(case.run).events
-  for count in 0..case.run.times_ms.size {
-    early = case.score(cut(case.run, 0, count)).events
-    expect early.size == late.count(event => event.first_sample < count)
-    for i, event in early {
-      expect (event.first_sample, event.time_ms) == (late[i].first_sample, late[i].time_ms)
-      expect event.reaction == :unknown or event.reaction == late[i].reaction
+  for _ in 0..4 {
+    case = random_case(edit rng)
+    late = case.score(case.run).events
+    for count in 0..case.run.times_ms.size {
+      early = case.score(cut(case.run, 0, count)).events
+      expect early.size == late.count(event => {
+        event.first_sample < count
+          and case.run.times_ms[count - 1] + 1 - event.time_ms >= case.shortest_ms
+      })
+
+      for i, event in early {
+        expect (event.first_sample, event.time_ms) == (late[i].first_sample, late[i].time_ms)
+        expect event.reaction == :unknown or event.reaction == late[i].reaction
+      }
     }
   }
 }
@@ -128,11 +144,13 @@ test "a run is summed up from its events" (seed: u64) {
     (passes, failures) = (margins(card.events, true), margins(card.events, false))
     expect (card.passed, card.failed) == (passes.size, failures.size)
     expect card.passed + card.failed + card.undecided == card.events.size
+    could_fail =
+      card.undecided > 0 or (card.possible_event is some(event) and event.outcome is not :passed(_))
     expect match card.verdict {
       :untested => card.events.is_empty()
       :failed => card.failed > 0
-      :undecided => card.failed == 0 and card.undecided > 0
-      :passed => card.passed == card.events.size > 0
+      :undecided => card.failed == 0 and card.events.size > 0 and could_fail
+      :passed => card.passed == card.events.size > 0 and not could_fail
     }
 
     ranked = failures.sorted_by(each => each) + passes.sorted_by(each => each)
