@@ -52,21 +52,34 @@ fn cut(run: Recording, first: Size, next: Size) -> Recording {
   }
 }
 
+fn Case.check_against_model(self, run: Recording) {
+  card = @score(run)
+  found = model.find_events(@trigger, @quiet_ms, @shortest_ms, run)
+  expect card.events.map(event => event.time_ms) == found.sure
+  expect with_possible_event(card).map(event => event.time_ms) == found.possible
+  expect card.blips == found.blips
+  for event in with_possible_event(card) {
+    expect run.times_ms[event.first_sample] == event.time_ms
+    expect event.is_under_way == (event.time_ms == run.times_ms[0])
+    expect event.reaction == model.reaction(@response, @limit_ms, run, event.time_ms, found)
+  }
+}
+
 test "the events, the blips and the reactions are the model's" (seed: u64) {
   var rng = random.new(seed)
   for _ in 0..cases_per_seed {
     case = random_case(edit rng)
-    card = case.score(case.run)
-    found = model.find_events(case.trigger, case.quiet_ms, case.shortest_ms, case.run)
-    expect card.events.map(event => event.time_ms) == found.sure
-    expect with_possible_event(card).map(event => event.time_ms) == found.possible
-    expect card.blips == found.blips
-    for event in with_possible_event(card) {
-      expect case.run.times_ms[event.first_sample] == event.time_ms
-      expect event.is_under_way == (event.time_ms == case.run.times_ms[0])
-      expect event.reaction
-        == model.reaction(case.response, case.limit_ms, case.run, event.time_ms, found)
-    }
+    case.check_against_model(case.run)
+  }
+}
+
+// A random run seldom ends in a possible event while a reaction is still awaited. So this waits for
+// longer, and ends the run at each sample in turn.
+test "they're the model's wherever the recording ends" (seed: u64) {
+  var rng = random.new(seed)
+  for _ in 0..4 {
+    case = Case { ..random_case(edit rng), limit_ms: rng.below(30), shortest_ms: 2 + rng.below(4) }
+    for count in 1..=case.run.times_ms.size { case.check_against_model(cut(case.run, 0, count)) }
   }
 }
 
