@@ -215,16 +215,16 @@ pub proof fn an_event_is_judged_as_if_cut(
 ) {
   require identical(requirement.compiled, given.plan.requirement)
   claim if given.evaluate(run) returns card
-      and at < card.events.size
-      and cut.is_rest_of(run, card.events[at].first_sample)
+      and at < card.scored().size
+      and cut.is_rest_of(run, card.scored()[at].first_sample)
       and requirement.evaluate(cut) returns alone {
-    outcome.agree(card.events[at].outcome, alone)
+    outcome.agree(card.scored()[at].outcome, alone)
   }
 
   compiled = requirement.compiled
   if given.evaluate(run) returns card
-      and at < card.events.size
-      and cut.is_rest_of(run, card.events[at].first_sample)
+      and at < card.scored().size
+      and cut.is_rest_of(run, card.scored()[at].first_sample)
       and requirement.evaluate(cut) returns alone
       and Samples.of(run, compiled.signals) returns a
       and Samples.of(cut, compiled.signals) returns b
@@ -234,8 +234,8 @@ pub proof fn an_event_is_judged_as_if_cut(
       compiled,
       report.Run { samples: a, view: View { tracks: a_tracks, known: a.end(), end: a.end() } },
       report.Run { samples: b, view: View { tracks: b_tracks, known: b.end(), end: b.end() } },
-      card.events[at].first_sample,
-      card.events[at].outcome,
+      card.scored()[at].first_sample,
+      card.scored()[at].outcome,
       alone,
     )
   }

@@ -1,5 +1,7 @@
 // A blip is a stretch in which a study's trigger holds too briefly to be believed.
 
+part proofs/blips
+
 import ./recording { Samples }
 
 // Whether the trigger starts to hold at the sample `first`, and next stops at `stop`, less than the
@@ -46,8 +48,19 @@ pub fn erase(samples: Samples, edit trigger: List<Bool>, shortest_ms: Int) -> Si
   claim result == count_before(samples.times, old trigger, shortest_ms, samples.times.size)
 
   times = samples.times
+  spec recorded = trigger
   var count = 0, first = 0
   for sample in 0..times.size {
+    invariant 0 <= first <= sample and trigger.size == times.size
+    invariant first == 0 or not recorded[first - 1]
+    invariant every each in first..sample { recorded[each] }
+    invariant every each in first..times.size { trigger[each] == recorded[each] }
+    invariant every each in 0..first {
+      trigger[each] == (recorded[each] and not is_in_blip(times, recorded, shortest_ms, each))
+    }
+
+    invariant 0 <= count <= sample and count == count_before(times, recorded, shortest_ms, sample)
+
     if trigger[sample] { continue }
 
     // The trigger has held since `first`, and stops here.

@@ -142,6 +142,29 @@ pub fn Plan.score(self, run: Recording) -> Scorecard fails BadRecording {
     }
   }
 
+  // **Real events.** From each one's first sample, the trigger holds throughout the shortest time.
+  claim if succeeds and Samples.of(run, @trigger.compiled.signals) returns checked {
+    every event in result.scored() {
+      every sample in event.first_sample..run.times_ms.size {
+        if run.times_ms[sample] - event.time_ms < @shortest_ms { @trigger.truths(checked)[sample] }
+      }
+    }
+  }
+
+  // **No shortest time.** There are then no blips, and events begin as the trigger was recorded.
+  claim if succeeds
+      and @shortest_ms == 0
+      and Samples.of(run, @trigger.compiled.signals) returns checked {
+    result.blips == 0
+      and result.possible_event is none
+      and events.are_beginnings(
+        firsts_of(result.events),
+        run.times_ms,
+        @trigger.truths(checked),
+        @quiet_ms,
+      )
+  }
+
   // **Blips.** Each is counted, and none is listed as an event.
   claim if succeeds and Samples.of(run, @trigger.compiled.signals) returns checked {
     result.blips == blips.count_before(
@@ -210,8 +233,10 @@ pub fn Plan.score(self, run: Recording) -> Scorecard fails BadRecording {
   var trigger = @trigger.states(Samples.of(run, @trigger.compiled.signals))
   samples = Samples.of(run, @requirement.signals)
 
+  spec recorded = trigger
   blip_count = blips.erase(samples, edit trigger, @shortest_ms)
   firsts = events.beginnings(samples, trigger, @quiet_ms)
+  proof events_last(samples.times, recorded, @shortest_ms, @quiet_ms, firsts)
   sure = blips.count_sure(samples, firsts, @shortest_ms)
   reactions = @stopwatch.map(stopwatch => stopwatch.reactions(run, firsts, sure))
   outcomes = outcome.judge(@requirement, samples, firsts)

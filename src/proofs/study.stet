@@ -1,6 +1,43 @@
-// Why recording for longer leaves the events and their reactions as they were.
+// Why an event outlasts the shortest time, and why recording for longer leaves the events and their
+// reactions as they were.
 
 part of study
+
+// Each event's trigger holds throughout the shortest time, so only the last can be in doubt.
+proof fn events_last(
+  times: [Int],
+  trigger: [Bool],
+  shortest_ms: Int,
+  quiet_ms: Int,
+  firsts: [Size],
+) {
+  require blips.is_increasing(times), trigger.size == times.size
+  require events.are_beginnings(firsts, times, blips.erased(times, trigger, shortest_ms), quiet_ms)
+  claim every first in firsts {
+    every sample in first..times.size {
+      if times[sample] - times[first] < shortest_ms { trigger[sample] }
+    }
+  }
+
+  claim every i in 0..firsts.size - 1 { not blips.is_in_doubt(times, shortest_ms, firsts[i]) }
+
+  prove every first in firsts {
+    every sample in first..times.size {
+      if times[sample] - times[first] < shortest_ms {
+        blips.erased(times, trigger, shortest_ms)[sample]
+      }
+    }
+  } by {
+    if times[sample] - times[first] < shortest_ms {
+      blips.what_is_left_lasts(times, trigger, shortest_ms, first, sample)
+    }
+  }
+
+  prove every i in 0..firsts.size - 1 {
+    firsts[i] < firsts[i + 1] - 1
+      and not blips.erased(times, trigger, shortest_ms)[firsts[i + 1] - 1]
+  }
+}
 
 // Whether `late` goes on from `early`, with only samples from `count` onward.
 spec fn goes_on(early: [Size], late: [Size], count: Int) -> Bool {
@@ -26,14 +63,55 @@ proof fn lists_agree(early: [Size], late: [Size], count: Int, done: Int) {
   if done < early.size { lists_agree(early, late, count, done + 1) }
 }
 
-proof fn events_stand(plan: Plan, early: Samples, late: Samples, before: [Size], after: [Size]) {
+// Whether these are the samples at which a plan's events begin. The first `sure` aren't in doubt.
+spec fn Plan.finds(self, samples: Samples, firsts: [Size], sure: Int) -> Bool {
+  trigger = blips.erased(samples.times, @trigger.truths(samples), @shortest_ms)
+  events.are_beginnings(firsts, samples.times, trigger, @quiet_ms)
+    and 0 <= sure <= firsts.size
+    and every i in 0..firsts.size {
+      blips.is_in_doubt(samples.times, @shortest_ms, firsts[i]) == (i >= sure)
+    }
+}
+
+// The sample at which the possible event begins, or one past the last if there's none.
+spec fn doubt_from(samples: Samples, firsts: [Size], sure: Int) -> Int {
+  if 0 <= sure < firsts.size { firsts[sure] } else { samples.times.size }
+}
+
+proof fn events_stand(
+  plan: Plan,
+  early: Samples,
+  late: Samples,
+  before: [Size],
+  sure_before: Int,
+  after: [Size],
+  sure_after: Int,
+) {
   require early.is_start_of(late)
-  require events.are_beginnings(before, early.times, plan.trigger.truths(early), plan.quiet_ms)
-  require events.are_beginnings(after, late.times, plan.trigger.truths(late), plan.quiet_ms)
-  claim goes_on(before, after, early.times.size)
+  require plan.finds(early, before, sure_before), plan.finds(late, after, sure_after)
+  claim goes_on(before[..sure_before], after, doubt_from(early, before, sure_before))
+  claim sure_before <= sure_after
 
   plan.trigger.truths_stand(early, late)
-  lists_agree(before, after, early.times.size, 0)
+  (short, long) = (plan.trigger.truths(early), plan.trigger.truths(late))
+  short_left = blips.erased(early.times, short, plan.shortest_ms)
+  long_left = blips.erased(late.times, long, plan.shortest_ms)
+  prove every i in 0..sure_before {
+    events.begins(late.times, long_left, plan.quiet_ms, before[i])
+  } by {
+    blips.erasing_stands(early.times, short, late.times, long, plan.shortest_ms, before[i])
+  }
+
+  prove every first in after {
+    if first < early.times.size { events.begins(early.times, short_left, plan.quiet_ms, first) }
+  } by {
+    if first < early.times.size {
+      blips.erasing_stands(early.times, short, late.times, long, plan.shortest_ms, first)
+    }
+  }
+
+  lists_agree(before[..sure_before], after, doubt_from(early, before, sure_before), 0)
+  if sure_before > 0 { prove after[sure_before - 1] == before[sure_before - 1] }
 }
 
 proof fn reaction_stands(
@@ -41,14 +119,17 @@ proof fn reaction_stands(
   early: Samples,
   late: Samples,
   before: [Size],
+  sure_before: Int,
   after: [Size],
+  sure_after: Int,
   at: Int,
   first: Reaction,
   second: Reaction,
 ) {
-  require early.is_start_of(late), goes_on(before, after, early.times.size)
-  require stopwatch.gives(first, early, before, before.size, at),
-    stopwatch.gives(second, late, after, after.size, at)
+  require early.is_start_of(late), 0 <= at < sure_before <= before.size, sure_before <= sure_after
+  require goes_on(before[..sure_before], after, doubt_from(early, before, sure_before))
+  require stopwatch.gives(first, early, before, sure_before, at)
+  require stopwatch.gives(second, late, after, sure_after, at)
   claim first is :unknown or first == second
 
   stopwatch.response.truths_stand(early, late)
@@ -73,17 +154,19 @@ pub proof fn Plan.keeps_events(self, run: Recording, longer: Recording) {
       and @score(longer) returns late
       and Samples.of(run, @trigger.compiled.signals) returns a
       and Samples.of(longer, @trigger.compiled.signals) returns b {
-    (before, after) = (firsts_of(early.events), firsts_of(late.events))
-    events_stand(self, a, b, before, after)
+    (before, after) = (firsts_of(early.scored()), firsts_of(late.scored()))
+    events_stand(self, a, b, before, early.events.size, after, late.events.size)
     if @stopwatch is some(stopwatch)
         and Samples.of(run, stopwatch.response.compiled.signals) returns c
         and Samples.of(longer, stopwatch.response.compiled.signals) returns d {
-      prove every i in 0..before.size {
+      prove every i in 0..early.events.size {
         early.events[i].reaction is some(:unknown)
           or late.events[i].reaction == early.events[i].reaction
       } by {
         if early.events[i].reaction is some(first) and late.events[i].reaction is some(second) {
-          reaction_stands(stopwatch, c, d, before, after, i, first, second)
+          reaction_stands(
+            stopwatch, c, d, before, early.events.size, after, late.events.size, i, first, second,
+          )
         }
       }
     }
