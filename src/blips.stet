@@ -59,8 +59,6 @@ pub fn erase(samples: Samples, edit trigger: List<Bool>, shortest_ms: Int) -> Si
       trigger[each] == (recorded[each] and not is_in_blip(times, recorded, shortest_ms, each))
     }
 
-    invariant 0 <= count <= sample and count == count_before(times, recorded, shortest_ms, sample)
-
     if trigger[sample] { continue }
 
     // The trigger has held since `first`, and stops here.

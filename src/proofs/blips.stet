@@ -25,12 +25,6 @@ pub proof fn what_is_left_lasts(
 
   if first < sample {
     what_is_left_lasts(times, trigger, shortest_ms, first, sample - 1)
-    prove first == 0 or not trigger[first - 1]
-    prove not is_blip(times, trigger, shortest_ms, first, sample)
-    prove every each in first..sample { trigger[each] }
-    prove trigger[sample]
-    prove not is_in_blip(times, trigger, shortest_ms, sample - 1)
-    prove not is_in_blip(times, trigger, shortest_ms, sample)
   }
 }
 
@@ -53,21 +47,10 @@ pub proof fn erasing_stands(
     erased(times, trigger, shortest_ms)[each] == erased(more_times, more_trigger, shortest_ms)[each]
   }
 
-  prove every stop in 0..times.size {
-    every first in 0..stop {
-      is_blip(times, trigger, shortest_ms, first, stop)
-        == is_blip(more_times, more_trigger, shortest_ms, first, stop)
-    }
-  }
-
+  // A blip that only stops in the longer recording would cover this sample, and put it in doubt.
   prove every stop in times.size..more_times.size {
     every first in 0..sample + 1 {
       not is_blip(more_times, more_trigger, shortest_ms, first, stop)
     }
-  }
-
-  prove every each in 0..sample + 1 {
-    is_in_blip(times, trigger, shortest_ms, each)
-      == is_in_blip(more_times, more_trigger, shortest_ms, each)
   }
 }

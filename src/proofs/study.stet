@@ -32,11 +32,6 @@ proof fn events_last(
       blips.what_is_left_lasts(times, trigger, shortest_ms, first, sample)
     }
   }
-
-  prove every i in 0..firsts.size - 1 {
-    firsts[i] < firsts[i + 1] - 1
-      and not blips.erased(times, trigger, shortest_ms)[firsts[i + 1] - 1]
-  }
 }
 
 // Whether `late` goes on from `early`, with only samples from `count` onward.
@@ -111,7 +106,6 @@ proof fn events_stand(
   }
 
   lists_agree(before[..sure_before], after, doubt_from(early, before, sure_before), 0)
-  if sure_before > 0 { prove after[sure_before - 1] == before[sure_before - 1] }
 }
 
 proof fn reaction_stands(
