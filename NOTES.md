@@ -58,7 +58,6 @@
 - An event that was already under way counts toward the run's verdict like any other.
 - A study's run is judged on the events that were recorded, so one that has passed can still fail if
   it's recorded for longer.
-- Events are found as if the trigger hadn't held during blips. The requirement and the response
-  still see them. Every blip is counted, even one that the quiet time would have hidden anyway.
+- Every blip is counted, even one that the quiet time would have hidden anyway.
 - A stretch that holds at the last sample can't stop until a millisecond later. So with a shortest
   time of 200, one that began 199 ms before the end is already known not to be a blip.

@@ -99,7 +99,8 @@ A study scores each event of a run separately. It's compiled once, and any threa
 drivescore::Study study("hazard",                           // The trigger.
                         "eventually[0, 2s] (brake > 0.5)",  // The requirement.
                         500,                                // The quiet time, in ms.
-                        drivescore::Response("brake > 0.5", 5000));
+                        drivescore::Response("brake > 0.5", 5000),
+                        200);                               // The shortest time, in ms.
 
 auto card = study.evaluate({times_ms, {{"hazard", hazard}, {"brake", brake}}});
 for (const drivescore::Event &event : card.events) {
@@ -110,9 +111,9 @@ for (const drivescore::Event &event : card.events) {
 }
 ```
 
-The quiet time is 0 unless it's given, and the response, with its limit in milliseconds, is
-optional. A trigger or a response is written like a requirement, without `always`, `eventually` or
-`until`.
+The quiet time and the [shortest time](#blips) are 0 unless they're given. The response, with its
+limit in milliseconds, is optional, and can be `std::nullopt`. A trigger or a response is written
+like a requirement, without `always`, `eventually` or `until`.
 
 An event begins at the first sample where the trigger holds. Another begins wherever it starts to
 hold again, if it has been off for at least the quiet time, counted from the sample where it last
@@ -126,9 +127,10 @@ stopped holding. The `Scorecard` lists the `events` in order:
 | `reaction` | If there's a response, the `ms` until it first holds, whatever the verdict. That may be 0, and has to be within the limit, inclusive, and before the next event. Otherwise its `kind` is `none`, or `unknown` if the recording ends too early to tell. It's always `unknown` for an event that was under way |
 
 It also counts the events that `passed`, `failed` and are `undecided`. Its `verdict` is `failed` if
-any event failed, otherwise `undecided` if any is, and else `passed`. **A run with no events is
-`untested`.** `worst` is the position of the failure with the lowest margin, or if none failed, of
-the pass with the lowest. It's the earliest on a tie, and empty if no event passed or failed.
+any event failed, otherwise `undecided` if any is or a [possible event](#blips) hasn't passed, and
+else `passed`. **A run with no events is `untested`.** `worst` is the position of the failure with
+the lowest margin, or if none failed, of the pass with the lowest. It's the earliest on a tie, and
+empty if no event passed or failed.
 
 Bad text or a negative time throws `BadStudy`, which says which `part` it was, and for a text the
 line and column. A recording is checked for the signals of all three texts, even if it has no
@@ -139,6 +141,26 @@ conditions took 0.5 to 3 s, whether or not it had windows. One with 40 noisy com
 and as much memory as for a whole run. Each event adds work for every time that a condition flips
 before it's settled. So with a noisy condition under `always[0, end]`, each event that passes can
 cost as much as a whole run.
+
+### Blips
+A blip is an unbroken stretch in which the trigger holds for less than the shortest time, counted
+from the sample where it starts to hold to the sample where it stops. One that holds at the
+recording's first sample is measured from there. The scorecard counts them in `blips`.
+
+Events are found as if the trigger hadn't held during blips. So a blip begins no event, doesn't
+restart the quiet time, and doesn't cut short the wait for a reaction. An event still begins at its
+stretch's first sample. The requirement and the response see the signals as they were recorded,
+blips included.
+
+**A real hazard that keeps flickering can be all blips,** and is then never scored. Stretches aren't
+added together, however close they are and whatever the quiet time. So look at `blips` even when a
+run has passed.
+
+A recording may end while the trigger holds, too soon to tell whether that's a blip. That stretch
+isn't in `blips` or `events`. If it would begin an event, it's the scorecard's `possible_event`,
+which is scored like one but left out of the counts and `worst`. The reaction to the event before it
+is `unknown` if it depends on which it turns out to be. It can't fail the run, but the run doesn't
+pass unless it has passed too.
 
 ## What's proved
 Compiling and evaluating a requirement or a study are proved to end, and never to panic, unless
@@ -167,7 +189,11 @@ These are proved of scoring a whole run, for every compiled requirement and reco
 These are proved for every compiled study and recording:
 - A trigger or a response holds at a sample just when it would as a requirement.
 - Every event is listed once and in order, with its time and whether it was under way, and nothing
-  else is.
+  else is. They're found as if the trigger hadn't held during blips.
+- Every blip is counted, and none is listed as an event. From an event's first sample, the trigger
+  holds throughout the shortest time. One that could still be a blip is the possible event instead.
+- With a shortest time of 0, there are no blips and no possible event, and events are found from the
+  trigger as it was recorded.
 - An event has the verdict, the margin and the moment that its requirement gets on the recording cut
   to begin there. What's said above of `samples` and `margin_sample` is true of its own, for the
   requirement judged from there, and none of them comes before the event.
