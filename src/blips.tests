@@ -1,10 +1,12 @@
-import ./recording { Recording }
+import ./recording { Recording, Signal }
 
 // The trigger has a character for each sample, which is # where it holds.
 fn without_blips(times_ms: List<Int>, trigger: Str, shortest_ms: Int) -> Text {
-  run = Recording { times_ms, signals: [] }
-  var states = trigger.bytes.map(mark => mark == '#')
-  count = erase(Samples.of(run, []), edit states, shortest_ms)
+  values = trigger.bytes.map(mark => if mark == '#' { 1.0 } else { 0.0 })
+  run = Recording { times_ms, signals: [Signal { name: "trigger", values }] }
+  samples = Samples.of(run, ["trigger"])
+  var states = samples.columns[0].map(value => value != 0.0)
+  count = erase(samples, edit states, shortest_ms)
   marks = states.map(is_on => if is_on { "#" } else { "." })
   "{marks.join("")} {count}"
 }
