@@ -173,32 +173,37 @@ These are proved of scoring a whole run, for every compiled requirement and reco
 - A pass never has a negative margin, and a failure never has a positive one.
 - Each comparison and flag has the verdict and the margin that are described above, at each sample.
 - The sliding windows give the same verdict and margin as working through every millisecond, with
-  both ends of each window included. A run is undecided exactly when it fails if every condition
-  goes against it after the recording ends, and passes if every one goes its way.
-- Recording for longer never overturns a verdict, or narrows its margin. So a failure of
-  `always[0, end] (p)` stands, as does a pass of `eventually[0, end] (p)`, if p has no `end`. This
-  leaves out a verdict that could rest on an `always[a, end]` holding, or on an `eventually[a, end]`
-  or `until[a, end]` not holding, since those windows grow with the recording.
+  both ends of each window included.
+- A run is undecided just when the worst case after the recording would fail it, and the best would
+  pass it. Each use of a condition counts separately, so `always (x > 0 or x <= 0)` is undecided.
+- If a requirement doesn't use `end`, recording for longer never overturns its verdict or narrows
+  its margin. The same goes for a failure of `always[a, end] (p)` and a pass of
+  `eventually[a, end] (p)`, if p has no `end`. **A pass of `always[a, end]` can still be
+  overturned,** as can a failure of `eventually[a, end]` or `until[a, end]`, or a verdict that rests
+  on one of those.
 - A verdict was certain at `at_ms`, and at no earlier millisecond, given where the recording ends.
 - What `samples` says is true, they're in order, and none is later than `at_ms`. Any run with the
   same times, of which the same is true, has the same verdict.
 - `margin_sample` names one sample, what it says is true, and the run's margin came from there.
   Having the same value by chance isn't enough. If two calls are equally close, either is named.
 - A recording is refused for the reasons above, or for lasting 10^18 ms or more, and for no others.
+  Before that check, C++ throws `std::runtime_error` if any signal's name isn't UTF-8.
 
-These are proved for every compiled study and recording:
+These are proved of the code that scores a study, for every compiled study and recording:
 - A trigger or a response holds at a sample just when it would as a requirement.
 - Every event is listed once and in order, with its time and whether it was under way, and nothing
   else is. They're found as if the trigger hadn't held during blips.
 - Every blip is counted, and none is listed as an event. From an event's first sample, the trigger
-  holds throughout the shortest time. One that could still be a blip is the possible event instead.
+  holds for at least the shortest time. If the recording ends too soon to tell, it's listed as the
+  possible event instead.
 - With a shortest time of 0, there are no blips and no possible event, and events are found from the
   trigger as it was recorded.
 - An event has the verdict, the margin and the moment that its requirement gets on the recording cut
-  to begin there. What's said above of `samples` and `margin_sample` is true of its own, for the
-  requirement judged from there, and none of them comes before the event.
+  to begin there. Its `samples` and `margin_sample` follow the rules for a whole run's, and none of
+  them comes before the event.
 - The reactions, the counts, the run's verdict and the worst event are as described above.
 - Recording for longer never moves or removes an event, or changes a reaction that wasn't unknown.
+  The possible event can still turn out to be a blip, and the run's verdict can still change.
 - A recording is refused if it would be for one of the three texts, and not otherwise.
 
 These are only tested:
@@ -206,8 +211,9 @@ These are only tested:
   how a condition is labeled, and which texts are refused. Random requirements are checked from
   their text onward, against a separate model that tries every millisecond. Their runs have negative
   and infinite values, and a run with gaps of years is compared with one whose gaps are cut short.
-- That a study is compiled from the texts that it's given, each in its own role, and which studies
-  are refused. Random studies are checked from their texts onward, against the same model.
+- That a study uses the texts and the times that it's given, each in its own role, that `evaluate`
+  hands back the proved scorecard unchanged, and which studies are refused. Random studies are
+  checked from their texts onward, against the same model.
 - That an event's `samples` and `margin_sample` are the very ones that the cut recording gets.
 - Which samples are picked for `samples`, on examples. The list can be far longer than it needs to
   be, as NOTES.md explains.
