@@ -1,13 +1,7 @@
 # Notes
 
 ## Open questions about the spec
-1. What should a study do if the recording ends while the trigger holds, too soon to tell whether
-   that's a blip? The ticket doesn't say. Calling it an event could break rules 8 and 9, and calling
-   it a blip could break rules 2 and 8. For now it's neither. If it would begin an event, it's
-   reported apart, as the possible event, and:
-   - the reaction to the event before it is unknown, if it depends on which it is;
-   - a run that would have passed is undecided, unless the possible event has passed too;
-   - a run with no other event is still untested. Would undecided be better there?
+None.
 
 ## Rules that must always hold
 1. A positive margin always goes with a pass, and a negative one with a failure.
@@ -61,3 +55,4 @@
 - Every blip is counted, even one that the quiet time would have hidden anyway.
 - A stretch that holds at the last sample can't stop until a millisecond later. So with a shortest
   time of 200, one that began 199 ms before the end is already known not to be a blip.
+- A run with only a possible event is untested, whatever that event's outcome.
