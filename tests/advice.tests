@@ -1,0 +1,48 @@
+// Tries the wording that README.md recommends for staying slow until a hazard clears.
+
+import drivescore { Outcome, Recording, RunVerdict, Signal, compile_study }
+
+const readme: Str = embed "../README.md"
+
+// README.md's wording is for this quiet time.
+const quiet_ms = 500
+
+// Returns the first requirement that README.md says to write.
+fn recommended() -> Text {
+  advice = readme.cut_text("\"Until it clears\"").1 else panic("README.md has this advice")
+  rest = advice.cut_text("rite `").1 else panic("it says what to write")
+  rest.cut('`').0
+}
+
+// The hazard lasts from 1000 to 10000, and drops out for 20 ms. The driver changes speed at 3000.
+fn with_dropout(speed: F64) -> Recording {
+  Recording {
+    times_ms: [0, 1000, 2000, 2020, 3000, 10000, 11000],
+    signals: [
+      Signal { name: "hazard", values: [0.0, 1.0, 0.0, 1.0, 1.0, 0.0, 0.0] },
+      Signal { name: "speed", values: [7.0, 7.0, 7.0, 7.0, speed, 20.0, 20.0] },
+    ],
+  }
+}
+
+fn only_outcome(requirement: Str, run: Recording) -> Outcome {
+  events = compile_study("hazard", requirement, quiet_ms).evaluate(run).events
+  expect events.map(event => event.time_ms) == [1000]
+  events[0].outcome
+}
+
+test "a dropout satisfies a plain `until not hazard`" {
+  expect only_outcome("speed <= 8 until not hazard", with_dropout(20.0)) is :passed(decision)
+    and (decision.at_ms, decision.margin) == (2000, 1.0)
+}
+
+test "the recommended wording fails a driver who speeds after a dropout" {
+  expect only_outcome(recommended(), with_dropout(20.0)) is :failed(decision)
+    and (decision.at_ms, decision.margin) == (3000, -12.0)
+    and decision.margin_sample.first_sample == 4
+}
+
+test "the recommended wording passes a slow driver once the quiet time is over" {
+  expect only_outcome(recommended(), with_dropout(7.0)) is :passed(decision)
+    and (decision.at_ms, decision.margin) == (10499, 1.0)
+}
