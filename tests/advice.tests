@@ -1,6 +1,7 @@
 // Tries the wording that README.md recommends for staying slow until a hazard clears.
 
-import drivescore { Outcome, Recording, RunVerdict, Signal, compile_study }
+import drivescore { Outcome, Recording, Signal, compile_study }
+import random
 
 const readme: Str = embed "../README.md"
 
@@ -45,4 +46,28 @@ test "the recommended wording fails a driver who speeds after a dropout" {
 test "the recommended wording passes a slow driver once the quiet time is over" {
   expect only_outcome(recommended(), with_dropout(7.0)) is :passed(decision)
     and (decision.at_ms, decision.margin) == (10499, 1.0)
+}
+
+// Gaps in the hazard come in all lengths, and often within a millisecond of the quiet time.
+test "however a hazard drops out, speeding during it fails the run" (seed: u64) {
+  var rng = random.new(seed)
+  study = compile_study("hazard", recommended(), quiet_ms)
+  for _ in 0..20 {
+    var times_ms: List<Int> = [0]
+    for i in 0..rng.below(12) {
+      gap = if rng.below(2) == 0 { quiet_ms - 1 + rng.below(3) } else { 1 + rng.below(1000) }
+      times_ms.push(times_ms[i] + gap)
+    }
+
+    hazard = times_ms.map(_ => F64(rng.below(2)))
+    speed = times_ms.map(_ => if rng.below(6) == 0 { 20.0 } else { 7.0 })
+    card = study.evaluate(Recording {
+      times_ms,
+      signals: [Signal { name: "hazard", values: hazard }, Signal { name: "speed", values: speed }],
+    })
+
+    speeding = List.filled_by(speed.size, i => i).filter(i => speed[i] > 8.0)
+    if speeding.any(i => hazard[i] != 0.0) { expect card.verdict == :failed }
+    if speeding.is_empty() { expect card.failed == 0 }
+  }
 }
