@@ -45,8 +45,16 @@ the events in a longer drive. test/hosts.sh runs it, along with the tests in C++
 - **A bare time is in milliseconds.** `[0, 2]` and even `[0, 2.0]` are 2 ms. Write `[0, 2s]`.
 - **Gaps are bridged.** A signal keeps its value until its next sample, however long that takes. Two
   slow samples ten minutes apart pass `always[0, end] (speed <= 8)`, so check for dropouts yourself.
-- **"Until it clears" needs no window.** Write `speed <= 8 until not hazard`, which is undecided if
-  the recording stops during the hazard. With `until[0, end]`, that blameless driver would fail.
+- **"Until it clears" has to wait out a dropout.** In a study with a quiet time of 500,
+  write `speed <= 8 until always[0, 499ms] (not hazard)`, whose window is a millisecond short of the
+  quiet time. A recording can't tell a dropout from a real clearing, so one dropped sample satisfies
+  a plain `speed <= 8 until not hazard`. The quiet time then keeps the rest of that hazard from
+  being an event, so it's never scored, and **a speeding driver can pass.** The longer wording takes
+  any return of `hazard` within the quiet time, even a [blip](#blips), to mean that it hadn't
+  cleared.
+- **That `until` needs no window.** It's undecided if the recording stops before the hazard has
+  cleared and the wait is over. With `until[0, end]`, a blameless driver who was cut off during the
+  hazard would fail.
 
 ## Requirements
 A requirement is judged from a run's first sample. Each signal keeps its value until its next

@@ -8,11 +8,10 @@ const readme: Str = embed "../README.md"
 // README.md's wording is for this quiet time.
 const quiet_ms = 500
 
-// Returns the first requirement that README.md says to write.
+// Returns the first requirement in that piece of advice.
 fn recommended() -> Text {
   advice = readme.cut_text("\"Until it clears\"").1 else panic("README.md has this advice")
-  rest = advice.cut_text("rite `").1 else panic("it says what to write")
-  rest.cut('`').0
+  advice.split('`').get(1) else panic("it says what to write")
 }
 
 // The hazard lasts from 1000 to 10000, and drops out for 20 ms. The driver changes speed at 3000.
