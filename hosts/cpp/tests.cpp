@@ -194,17 +194,44 @@ static void a_run_has_one_of_four_verdicts() {
   EXPECT(event.is_under_way && !event.reaction);
 }
 
-static void a_study_ignores_blips() {
-  const std::vector<std::int64_t> times_ms{0, 1000, 1020, 5000, 5400, 9000};
-  const std::vector<double> hazards{0, 1, 0, 1, 1, 0}, brake{0, 0, 0, 0, 0.75, 0};
-  const Recording run{times_ms, {{"hazard", hazards}, {"brake", brake}}};
+// It has a hazard of 20 ms, and then a real one.
+static Recording short_drive() {
+  static const std::vector<std::int64_t> times_ms{0, 1000, 1020, 5000, 5400, 9000};
+  static const std::vector<double> hazards{0, 1, 0, 1, 1, 0}, brake{0, 0, 0, 0, 0.75, 0};
+  return {times_ms, {{"hazard", hazards}, {"brake", brake}}};
+}
 
+static void a_study_ignores_blips() {
+  const Recording run = short_drive();
   Scorecard card = braking_study(5000, 0, 200).evaluate(run);
   EXPECT(sums_up(card, RunVerdict::passed, 1, 0, 0) && card.blips == 1);
   EXPECT(card.events.at(0).time_ms == 5000 && card.events.at(0).reaction->ms == 400);
 
   card = Study("hazard", braking_in_time).evaluate(run);
   EXPECT(sums_up(card, RunVerdict::failed, 1, 1, 0) && card.blips == 0);
+}
+
+// Whether this is what the braking study, with a shortest time of 200, makes of the short drive.
+static bool is_short_drive(const Scorecard &card) {
+  if (!sums_up(card, RunVerdict::passed, 1, 0, 0) || card.blips != 1) return false;
+  const Event &event = card.events.at(0);
+  return event.time_ms == 5000 && event.outcome.decision->at_ms == 5400 &&
+         event.outcome.decision->margin == 0.25 && event.reaction->ms == 400;
+}
+
+template <class T>
+static void times_may_be_integers() {
+  Study study("hazard", braking_in_time, T(500), Response("brake > 0.5", T(2500)), T(200));
+  EXPECT(is_short_drive(study.evaluate(short_drive())));
+}
+
+// Whether this builds, when `time` is a T.
+#define BUILDS(T, ...) compiles<T>([](auto &&time) -> decltype(void(__VA_ARGS__)) {})
+
+static void times_in_seconds_dont_build() {
+  EXPECT(!BUILDS(double, Study("hazard", braking_in_time, time)));
+  EXPECT(!BUILDS(double, Response("brake > 0.5", time)));
+  EXPECT(!BUILDS(double, Study("hazard", braking_in_time, 500, std::nullopt, time)));
 }
 
 static void a_stretch_that_is_cut_off_is_a_possible_event() {
@@ -300,6 +327,11 @@ int main() {
   a_study_scores_each_event();
   a_run_has_one_of_four_verdicts();
   a_study_ignores_blips();
+  times_may_be_integers<std::int32_t>();
+  times_may_be_integers<std::uint32_t>();
+  times_may_be_integers<std::int64_t>();
+  times_may_be_integers<std::uint64_t>();
+  times_in_seconds_dont_build();
   a_stretch_that_is_cut_off_is_a_possible_event();
   a_bad_study_throws();
   threads_share_a_study();
