@@ -19,6 +19,7 @@ None.
 9. No blip is listed as an event. A blip is an unbroken stretch in which the trigger holds for less
    than the study's shortest time.
 10. With a shortest time of 0 there are no blips, and every answer is that of a study without one.
+11. A study uses exactly the times that it's given, or is refused.
 
 ## Other rules that a user would notice
 - A requirement is judged at every whole millisecond, so a window that falls between two samples is
@@ -56,3 +57,4 @@ None.
 - A stretch that holds at the last sample can't stop until a millisecond later. So with a shortest
   time of 200, one that began 199 ms before the end is already known not to be a blip.
 - A run with only a possible event is untested, whatever that event's outcome.
+- A study's time that doesn't fit in a signed 64-bit integer is refused as if it were negative.

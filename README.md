@@ -123,6 +123,9 @@ The quiet time and the [shortest time](#blips) are 0 unless they're given. The r
 limit in milliseconds, is optional, and can be `std::nullopt`. A trigger or a response is written
 like a requirement, without `always`, `eventually` or `until`.
 
+**All three times are integers, in milliseconds.** A caller that gives one as a floating-point
+number, even `5.0`, doesn't build. The error mentions `drivescore::Milliseconds`.
+
 An event begins at the first sample where the trigger holds. Another begins wherever it starts to
 hold again, if it has been off for at least the quiet time, counted from the sample where it last
 stopped holding. The `Scorecard` lists the `events` in order:

@@ -11,6 +11,8 @@
 #include <stdexcept>
 #include <string>
 #include <string_view>
+#include <type_traits>
+#include <utility>
 #include <vector>
 
 #include "drivescore.h"
@@ -59,13 +61,57 @@ struct Outcome {
   std::optional<Decision> decision;  // An undecided run has none.
 };
 
+// One of a study's times. It's made from any integer, but never from a floating-point number, which
+// would be cut to whole milliseconds and was probably in seconds.
+class Milliseconds {
+  // Unary plus gives the number that a T stands for, and only an integer has a complement.
+  template <class T, bool is_class>
+  using IfInteger = std::enable_if_t<std::is_class_v<T> == is_class, decltype(~+std::declval<T>())>;
+
+ public:
+  Milliseconds() = default;
+
+  // A time that doesn't fit is made negative, so that the study refuses it.
+  template <class T, class Integer = IfInteger<T, false>>
+  Milliseconds(T ms) : ms_(Integer(std::int64_t(ms)) == +ms ? std::int64_t(ms) : -1) {}
+
+  // A class that stands for an integer, such as std::atomic<int>, may not have copies.
+  template <class T, class = IfInteger<T, true>>
+  Milliseconds(const T &ms) : Milliseconds(+ms) {}
+
+  std::int64_t count() const { return ms_; }
+
+ private:
+  std::int64_t ms_ = 0;
+};
+
 // What counts as reacting to an event, such as "brake > 0.5", and how long to wait for it.
 struct Response {
-  Response(std::string_view condition, std::int64_t within_ms)
+  // It's read and changed like an integer, but only by integers.
+  class Limit {
+   public:
+    explicit Limit(Milliseconds time) : ms_(time.count()) {}
+    operator std::int64_t() const { return ms_; }
+
+    std::int64_t operator=(Milliseconds time) { return ms_ = time.count(); }
+    std::int64_t operator+=(Milliseconds time) { return ms_ += time.count(); }
+    std::int64_t operator-=(Milliseconds time) { return ms_ -= time.count(); }
+    std::int64_t operator*=(Milliseconds factor) { return ms_ *= factor.count(); }
+    std::int64_t operator/=(Milliseconds factor) { return ms_ /= factor.count(); }
+    std::int64_t operator++() { return ++ms_; }
+    std::int64_t operator--() { return --ms_; }
+    std::int64_t operator++(int) { return ms_++; }
+    std::int64_t operator--(int) { return ms_--; }
+
+   private:
+    std::int64_t ms_;
+  };
+
+  Response(std::string_view condition, Milliseconds within_ms)
       : text(condition), limit_ms(within_ms) {}
 
   std::string text;
-  std::int64_t limit_ms;
+  Limit limit_ms;
 };
 
 struct Reaction {
@@ -292,8 +338,8 @@ class Requirement {
 class Study {
  public:
   // Throws BadStudy if a text can't be read, or a time is negative.
-  Study(std::string_view trigger, std::string_view requirement, std::int64_t quiet_ms = 0,
-        const std::optional<Response> &response = std::nullopt, std::int64_t shortest_ms = 0) {
+  Study(std::string_view trigger, std::string_view requirement, Milliseconds quiet_ms = 0,
+        const std::optional<Response> &response = std::nullopt, Milliseconds shortest_ms = 0) {
     drivescore_ResponseOrNone lent{};
     if (response) {
       lent = {true, {{response->text.data(), response->text.size(), 0}, response->limit_ms}};
@@ -302,8 +348,9 @@ class Study {
     auto compiled = std::make_shared<detail::CompiledStudy>();
     auto &result = compiled->result;
     detail::check(drivescore_try_compile_study(&compiled->heap, {trigger.data(), trigger.size()},
-                                               {requirement.data(), requirement.size()}, quiet_ms,
-                                               lent, shortest_ms, &result));
+                                               {requirement.data(), requirement.size()},
+                                               quiet_ms.count(), lent, shortest_ms.count(),
+                                               &result));
     if (result.kind == drivescore_StudyOrBadStudy_failed) {
       throw detail::refusal(compiled->heap, result.failed);
     }

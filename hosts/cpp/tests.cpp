@@ -312,6 +312,7 @@ static void a_limit_can_be_read_and_changed_like_an_integer() {
   response.limit_ms /= 2;
   response.limit_ms++;
   EXPECT(response.limit_ms == 2500 && std::to_string(response.limit_ms) == "2500");
+  EXPECT((response.text.empty() ? 0 : response.limit_ms) == 2500);
   Study study("hazard", braking_in_time, response.limit_ms / 5, response, {200});
   EXPECT(is_short_drive(study.evaluate(short_drive())));
 }
