@@ -24,3 +24,6 @@ dist/long_run
 
 build long_study
 dist/long_study
+
+build late_events
+dist/late_events
