@@ -1,8 +1,11 @@
 // Scores studies whose events are settled long after they begin.
 #include <unistd.h>
 
+#include <algorithm>
 #include <cstdio>
 #include <ctime>
+#include <random>
+#include <string>
 
 #include "drivescore.hpp"
 
@@ -44,7 +47,69 @@ static bool a_late_zone_settles_each_event() {
   return is_right;
 }
 
+// Draws a requirement about a run of 100 s. Most of its windows are long, and each of its
+// conditions either flips all the time or changes once, late in the run.
+static std::string random_requirement(std::mt19937 &random, int depth) {
+  static const char *const conditions[] = {
+      "(zone and speed < 30)", "(zone implies speed <= 30)", "(speed < 30 and speed > 30)",
+      "(speed < 30)",          "zone",                       "(not zone)"};
+  static const char *const windows[] = {"", "[0, end]", "[0, 40s]", "[30s, 31s]", "[0, 20]"};
+  if (depth == 0) return conditions[random() % 6];
+
+  const std::string left = random_requirement(random, int(random() % depth));
+  const std::string right = random_requirement(random, depth - 1);
+  const std::string window = windows[random() % 5];
+  switch (random() % 6) {
+    case 0: return "(" + left + " and " + right + ")";
+    case 1: return "(" + left + " or " + right + ")";
+    case 2: return "(" + left + " until" + window + " " + right + ")";
+    case 3: return "(not (" + left + " until" + window + " " + right + "))";
+    case 4: return "always" + window + " (" + right + ")";
+    default: return "eventually" + window + " (" + right + ")";
+  }
+}
+
+// Whatever the requirement, and however late its events are settled, 250 of them cost about as much
+// as 5, apart from the ranges of samples that they list.
+static bool an_event_only_costs_what_it_lists() {
+  std::mt19937 random(1);
+  std::vector<std::int64_t> times;
+  std::vector<double> seldom, often, speed, zone;
+  for (std::int64_t now = 0; now < 100'000; now += 1 + random() % 7) {
+    times.push_back(now);
+    seldom.push_back(now % 20'000 < 100);
+    often.push_back(now % 400 < 100);
+    speed.push_back(29 + random() / 2147483648.0);
+    zone.push_back(now >= 90'000);
+  }
+
+  const Recording run{times,
+                      {{"seldom", seldom}, {"often", often}, {"speed", speed}, {"zone", zone}}};
+
+  // Returns the time, less an allowance for what's listed.
+  auto cost = [&](const char *trigger, const std::string &text) {
+    const double began = cpu_seconds();
+    const Scorecard card = Study(trigger, text).evaluate(run);
+    double took = cpu_seconds() - began;
+    for (const Event &event : card.events) {
+      if (event.outcome.decision) took -= 5e-6 * double(event.outcome.decision->samples.size());
+    }
+    return took;
+  };
+
+  for (int i = 0; i < 150; i++) {
+    const std::string text = random_requirement(random, 1 + i % 3);
+    const double few = std::max(cost("seldom", text), 0.0), many = cost("often", text);
+    if (many > 10 * few + 0.1) {
+      std::printf("WRONG, with %.3f s for 250 events and %.3f s for 5: %s\n", many, few,
+                  text.c_str());
+      return false;
+    }
+  }
+  return true;
+}
+
 int main() {
   alarm(120);  // A study that hangs should fail this test, and not hang it too.
-  return a_late_zone_settles_each_event() ? 0 : 1;
+  return an_event_only_costs_what_it_lists() && a_late_zone_settles_each_event() ? 0 : 1;
 }
