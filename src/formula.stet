@@ -447,45 +447,3 @@ pub spec fn is_first_certain(formula: Formula, view: View, is_met: Bool, moment:
     and is_certain(formula, view.up_to(moment), is_met)
     and every earlier in view.start..moment { not is_certain(formula, view.up_to(earlier), is_met) }
 }
-
-// Returns the first moment at which a verdict was certain, given that it is at `view.known`.
-// Knowing more never unsettles a verdict, so this is a binary search. Margins play no part in it,
-// so it runs on `verdicts`, which are the view's tracks without them.
-pub fn first_certain(formula: Formula, view: View, verdicts: [Track], is_met: Bool) -> Millis {
-  proved require conditions_needed(formula) <= view.tracks.size, view.has_verdicts(verdicts)
-  proved require is_certain(formula, view, is_met)
-  claim is_first_certain(formula, view, is_met, result)
-
-  var low = view.start, high = view.known
-  while low < high {
-    invariant view.start <= low <= high <= view.known
-      and is_certain(formula, view.up_to(high), is_met)
-    invariant every earlier in view.start..low {
-      not is_certain(formula, view.up_to(earlier), is_met)
-    }
-
-    // It looks at most twice as far as it has ruled out, so an early verdict is cheap to find.
-    middle = min((low + high) / 2, low + (low - view.start))
-    known_then = View { ..view, tracks: verdicts, known: middle }
-    score_then = evaluate(formula, known_then, Outlook.against(is_met)).score_at(view.start)
-    proof coarse_tracks_suffice(
-      formula,
-      known_then,
-      view.up_to(middle),
-      score.verdict_only,
-      Outlook.against(is_met),
-      view.start,
-    )
-    prove every earlier in view.start..middle + 1 {
-      if is_certain(formula, view.up_to(earlier), is_met) {
-        is_certain(formula, view.up_to(middle), is_met)
-      }
-    } by {
-      support_only_grows(formula, view.up_to(earlier), view.up_to(middle), is_met, view.start)
-    }
-
-    if score.holds(score_then) == is_met { high = middle } else { low = middle + 1 }
-  }
-
-  low
-}

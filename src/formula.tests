@@ -31,12 +31,3 @@ test "one side can decide for a side that's undecided" {
   expect decide_at(both(undecided, operators.negation(:condition(0))), 4) == -3
   expect decide_at(both(undecided, :condition(0)), 4) is none
 }
-
-test "a verdict is dated from where the run is judged" {
-  view = View { tracks: [draw([(3, 2), (3, 1), (1, -2)])], known: 1000, end: 1000 }
-  verdicts = view.coarse_tracks(score.verdict_only)
-  missed = operators.eventually(first(100), :condition(0))
-  start = each(6, 7, 900)
-  expect first_certain(missed, view.starting_at(start), verdicts, false) == start + 100
-  expect first_certain(missed, view.starting_at(5), verdicts, true) == 5
-}

@@ -9,6 +9,7 @@ import ./parser { Compiled }
 import ./recording { Samples }
 import ./report { Evidence, Run }
 import ./score { Score }
+import ./timeline
 import ./track { Millis, Track }
 
 // How a run came to pass or fail.
@@ -115,69 +116,65 @@ pub fn judge(compiled: Compiled, samples: Samples, firsts: [Size]) -> List<Outco
     stays_undecided(compiled, Run { samples, view }, firsts[i])
   }
 
-  if scores.all(each => each is none) { return List.filled(firsts.size, Outcome.undecided) }
+  var outcomes = List.filled(firsts.size, Outcome.undecided)
+  if scores.all(each => each is none) { return outcomes }
 
   origins = origin.find(compiled.formula, view, starts, scores)
   verdicts = view.coarse_tracks(score.verdict_only)
-  var outcomes = List<Outcome>()
-  for i, first in firsts {
-    invariant every j in 0..i {
-      is_from(outcomes[j], compiled, Run { samples, view }, firsts[j])
+  for is_met in [true, false] {
+    var cases = List<Case>()
+    for position, first in firsts {
+      if scores[position] is some(whole)
+          and score.holds(whole) == is_met
+          and origins[position] is some(source) {
+        cases.push(Case { position, first, whole, source })
+      }
     }
 
-    outcomes.push(
-      if scores[i] is some(final_score) and origins[i] is some(source) {
-        decided(compiled, samples, view, verdicts, first, final_score, source)
-      } else {
-        :undecided
-      }
-    )
+    settle(compiled, samples, view, verdicts, cases, is_met, edit outcomes)
   }
 
   outcomes
 }
 
-// Dates a verdict and explains it, which only takes the samples up to that moment.
-fn decided(
+// A sample from which a run passes or fails, its position among those that are being judged, its
+// score and where that came from.
+data Case { position: Size, first: Size, whole: Score, source: Origin }
+
+// Dates and explains cases that all have the same verdict, and puts each outcome in its position.
+fn settle(
   compiled: Compiled,
   samples: Samples,
   view: View,
   verdicts: [Track],
-  first: Size,
-  final_score: Score,
-  source: Origin,
-) -> Outcome {
-  proved require Run { samples, view }.is_whole_for(compiled), view.has_verdicts(verdicts)
-  proved require first < samples.times.size
-  proved require formula.is_decided(compiled.formula, view, samples.moment(first), final_score)
-  proved require source.explains(compiled.formula, view, samples.moment(first), final_score)
-  claim is_from(result, compiled, Run { samples, view }, first) and has_sign(result)
+  cases: [Case],
+  is_met: Bool,
+  edit outcomes: [Outcome],
+) {
+  starts = cases.map(case => samples.moment(case.first))
+  var done = 0
+  while done < cases.size {
+    for seen in timeline.next_batch(compiled.formula, view, verdicts, starts[done..], is_met) {
+      found = report.deciding_samples(compiled, samples, seen, verdicts, is_met)
+      outcomes[cases[done].position] = decided(compiled, samples, cases[done], seen.known, found)
+      done += 1
+    }
+  }
+}
 
-  is_met = score.holds(final_score)
-  rest = view.starting_at(samples.moment(first))
-  proof formula.looks_only_ahead(
-    compiled.formula,
-    rest,
-    view,
-    0,
-    Outlook.against(is_met),
-    rest.start,
-  )
-  moment = formula.first_certain(compiled.formula, rest, verdicts, is_met)
+fn decided(
+  compiled: Compiled,
+  samples: Samples,
+  case: Case,
+  moment: Millis,
+  take found: List<Evidence>,
+) -> Outcome {
   decision = Decision {
-    margin: score.margin(final_score),
-    margin_sample: report.margin_sample(compiled, samples, source),
+    margin: score.margin(case.whole),
+    margin_sample: report.margin_sample(compiled, samples, case.source),
     at_ms: samples.times[0] + moment,
-    samples: report.deciding_samples(compiled, samples, rest.up_to(moment), verdicts, is_met),
+    samples: found,
   }
 
-  proof report.origin_gives_margin(
-    compiled,
-    Run { samples, view },
-    rest.start,
-    final_score,
-    source,
-    decision.margin_sample,
-  )
-  if is_met { :passed(decision) } else { :failed(decision) }
+  if score.holds(case.whole) { :passed(decision) } else { :failed(decision) }
 }

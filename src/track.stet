@@ -209,6 +209,6 @@ pub fn pair_up(left: Track, right: Track) -> List<Pair> {
 }
 
 // Returns when the step after this one starts, which is later than `forever` if there's none.
-fn Track.next_start(self, step: Size) -> Int {
+pub fn Track.next_start(self, step: Size) -> Int {
   if step + 1 < @steps.size { @steps[step + 1].start } else { forever + 1 }
 }
