@@ -6,6 +6,7 @@ import ./formula { Formula, Outlook, Question, View }
 import ./moments { Moments, Span }
 import ./score
 import ./sliding { Window }
+import ./timeline { Certainty, Timeline }
 import ./track { Track }
 
 // A condition was met, or wasn't, all through a span.
@@ -46,93 +47,111 @@ pub spec fn are_enough(found: [Fact], root: Formula, is_met: Bool, start: Int, e
   }
 }
 
-// Returns facts that are enough to force a formula's verdict at the start of the run. Where there's
-// a choice, it takes the left side of an `either`, and the earliest moment in a window.
-pub fn facts(root: Formula, is_met: Bool, view: View, verdicts: [Track]) -> List<Fact> {
-  proved require formula.is_well_formed(root, view.tracks.size), view.has_verdicts(verdicts)
-  proved require formula.is_certain(root, view, is_met)
-  claim Standard { view, level: 0 }.bears_out(result)
-  claim are_enough(result, root, is_met, view.start, view.end)
+// Returns facts that are enough to force a formula's verdict at the start of each view. Where
+// there's a choice, it takes the left side of an `either`, and the earliest moment in a window.
+pub fn facts(root: Formula, is_met: Bool, views: [View], verdicts: [Track]) -> List<List<Fact>> {
+  var checkpoints = views.map(view => view.known)
+  checkpoints.sort()
+  batch = Batch {
+    views,
+    timeline: Timeline { verdicts, start: views[0].start, end: views[0].end, checkpoints },
+  }
 
-  var found = List<Fact>()
-  var start = Moments.new()
-  start.add(view.start, view.start)
-  coarse = View { ..view, tracks: verdicts }
-  proof formula.coarse_tracks_suffice(
-    root,
-    coarse,
-    view,
-    score.verdict_only,
-    Outlook.against(is_met),
-    view.start,
-  )
-  explain(root, is_met, start, coarse, edit found)
+  var found = List.filled(views.size, List<Fact>())
+  batch.explain(root, is_met, views.map(view => Moments.just(view.start)), edit found)
   found
 }
+
+// Views of one run, which go down a formula together so that its parts aren't scored again for
+// each. Each has its own place in a list of moments or of facts.
+data Batch { views: [View], timeline: Timeline }
 
 // The view's tracks are coarse, so only the best and the worst score count as a verdict.
 spec fn outright(view: View) -> Standard { Standard { view, level: score.best } }
 
-fn explain(part: Formula, is_met: Bool, moments: Moments, view: View, edit found: List<Fact>) {
-  proved require part is :truth or formula.is_well_formed(part, view.tracks.size)
-  proved require outright(view).accepts_all(part, is_met, moments), outright(view).bears_out(found)
-  claim outright(view).bears_out(found)
-  claim every standard: Standard {
-    if standard.view.end == view.end and standard.bears_out(found) {
-      standard.bears_out(old found) and standard.accepts_all(part, is_met, moments)
-    }
-  }
-
-  if moments.spans.is_empty() { return }
+fn Batch.explain(self, part: Formula, is_met: Bool, moments: [Moments], edit found: [List<Fact>]) {
+  if moments.all(each => each.spans.is_empty()) { return }
 
   match part {
     :truth => {}
-    :condition(condition) => for span in moments.spans {
-      found.push(Fact { condition, is_met, span })
+    :condition(condition) => for i, each in moments {
+      for span in each.spans { found[i].push(Fact { condition, is_met, span }) }
     }
-    :negation(inner) => explain(inner, not is_met, moments, view, edit found)
+    :negation(inner) => @explain(inner, not is_met, moments, edit found)
+    :either(left, right) if not is_met => {
+      @explain(left, is_met, moments, edit found)
+      @explain(right, is_met, moments, edit found)
+    }
     :either(left, right) => {
-      shares = if is_met {
-        split(moments, certain_moments(left, true, view))
-      } else {
-        Shares.both(moments)
-      }
-
-      explain(left, is_met, shares.left, view, edit found)
-      explain(right, is_met, shares.right, view, edit found)
+      fork = @fork_either(left, moments)
+      @explain(left, is_met, fork.left, edit found)
+      @explain(right, is_met, fork.right, edit found)
     }
     :until(hold, window, goal) => {
-      shares = if is_met {
-        why_reached(moments, hold, window, goal, view)
-      } else {
-        why_missed(moments, hold, window, goal, view)
-      }
-
-      explain(hold, is_met, shares.left, view, edit found)
-      explain(goal, is_met, shares.right, view, edit found)
+      fork = @fork_until(hold, window, goal, is_met, moments)
+      @explain(hold, is_met, fork.left, edit found)
+      @explain(goal, is_met, fork.right, edit found)
     }
   }
+}
+
+// Each view's shares.
+data Fork { left: List<Moments> = [], right: List<Moments> = [] }
+
+fn Fork.push(edit self, take shares: Shares) {
+  @left.push(take shares.left)
+  @right.push(take shares.right)
+}
+
+fn Batch.fork_either(self, left: Formula, moments: [Moments]) -> Fork {
+  covered = @timeline.certainty(left, true)
+  var fork = Fork {}
+  for i, view in @views { fork.push(split(moments[i], covered, view)) }
+  fork
+}
+
+fn Batch.fork_until(
+  self,
+  hold: Formula,
+  window: Window,
+  goal: Formula,
+  is_met: Bool,
+  moments: [Moments],
+) -> Fork {
+  ends = @timeline.certainty(if is_met { goal } else { hold }, is_met)
+  var fork = Fork {}
+  for i, view in @views {
+    fork.push(
+      if is_met {
+        why_reached(moments[i], hold, window, goal, ends, view)
+      } else {
+        why_missed(moments[i], hold, window, goal, ends, view)
+      }
+    )
+  }
+
+  fork
 }
 
 // The moments that each side of an operator has to explain in its turn.
 data Shares { left: Moments = Moments.new(), right: Moments = Moments.new() }
 
-fn Shares.both(moments: Moments) -> Shares { Shares { left: moments, right: moments } }
-
 // Gives the left side whatever it covers, and the right side the rest.
-fn split(moments: Moments, covered: Moments) -> Shares {
-  claim shares_split(result, moments, covered, track.forever + 1)
+fn split(moments: Moments, covered: Certainty, view: View) -> Shares {
+  claim shares_split(result, moments, covered, view, track.forever + 1)
 
   var shares = Shares {}
   for at, span in moments.spans {
     invariant max(shares.left.last_start(), shares.right.last_start()) <= moments.start_of(at)
-    invariant shares_split(shares, moments, covered, moments.start_of(at))
+    invariant shares_split(shares, moments, covered, view, moments.start_of(at))
 
     proof moments.has_span(at)
     var now = span.first
-    while now <= span.last and covered.next_span(now) is some(next) and next.first <= span.last {
+    while now <= span.last
+        and covered.next_span(view, now) is some(next)
+        and next.first <= span.last {
       invariant max(shares.left.last_start(), shares.right.last_start()) <= min(now, span.last)
-      invariant shares_split(shares, moments, covered, min(now, span.last + 1))
+      invariant shares_split(shares, moments, covered, view, min(now, span.last + 1))
 
       shares.right.add(now, next.first - 1)
       shares.left.add(next.first, min(next.last, span.last))
@@ -151,28 +170,28 @@ fn why_reached(
   hold: Formula,
   window: Window,
   goal: Formula,
+  goals: Certainty,
   view: View,
 ) -> Shares {
   spec verdict = UntilVerdict { hold, window, goal, is_met: true, view }
   proved require verdict.is_certain_at(moments)
   claim verdict.is_explained(result, moments, track.forever + 1)
 
-  goals = certain_moments(goal, true, view)
   var shares = Shares {}
   for at, span in moments.spans {
     invariant shares.left.last_start() <= moments.start_of(at)
-      and shares.right.has_room_for(goals, moments.start_of(at) + window.from)
+      and goals.leaves_room(view, shares.right, moments.start_of(at) + window.from)
     invariant verdict.is_explained(shares, moments, moments.start_of(at))
 
     proof moments.has_span(at)
     var now = span.first
     while now <= span.last {
       invariant shares.left.last_start() <= now
-        and shares.right.has_room_for(goals, now + window.from)
+        and goals.leaves_room(view, shares.right, now + window.from)
       invariant verdict.is_explained(shares, moments, now)
 
       proof is_reached(outright(view), hold, window, goal, now)
-      next = goals.next_span(now + window.from) else panic("an until that's met has a goal")
+      next = goals.next_span(view, now + window.from) else panic("an until that's met has a goal")
       last = min(span.last, next.last - window.from)  // The last moment that this goal serves.
       last_arrival = max(next.first, last + window.from)
 
@@ -194,23 +213,23 @@ fn why_missed(
   hold: Formula,
   window: Window,
   goal: Formula,
+  breaks: Certainty,
   view: View,
 ) -> Shares {
   spec verdict = UntilVerdict { hold, window, goal, is_met: false, view }
   proved require verdict.is_certain_at(moments)
   claim verdict.is_explained(result, moments, track.forever + 1)
 
-  breaks = certain_moments(hold, false, view)
   var shares = Shares {}
   for at, span in moments.spans {
-    invariant shares.left.has_room_for(breaks, moments.start_of(at))
+    invariant breaks.leaves_room(view, shares.left, moments.start_of(at))
       and shares.right.last_start() <= moments.start_of(at) + window.from
     invariant verdict.is_explained(shares, moments, moments.start_of(at))
 
     proof moments.has_span(at)  // Finishing this span explains all that's before the next.
     var now = span.first
-    while now <= span.last and breaks.next_span(now) is some(broken) {
-      invariant shares.left.has_room_for(breaks, now)
+    while now <= span.last and breaks.next_span(view, now) is some(broken) {
+      invariant breaks.leaves_room(view, shares.left, now)
         and shares.right.last_start() <= now + window.from
       invariant verdict.is_explained(shares, moments, now)
 
@@ -245,19 +264,4 @@ fn why_missed(
   }
 
   shares
-}
-
-// Returns the moments at which a formula has this verdict, whatever the unknown time holds.
-fn certain_moments(part: Formula, is_met: Bool, view: View) -> Moments {
-  proved require formula.is_well_formed(part, view.tracks.size) or (part is :truth and not is_met)
-  claim every now: Int {
-    result.has(now) == (now >= 0 and outright(view).accepts(part, is_met, now))
-  } by {
-    if now > view.known and part is not :truth {
-      formula.takes_knowledge(part, view, Outlook.against(is_met), now)
-    }
-  }
-
-  scores = formula.evaluate(part, view, Outlook.against(is_met))
-  Moments.scoring(scores, if is_met { score.best } else { score.worst })
 }

@@ -1,7 +1,6 @@
 // A set of milliseconds, kept as a list of spans.
 
-import ./score { Score }
-import ./track { Millis, Track }
+import ./track { Millis }
 
 // The moments from `first` to `last`, including both.
 pub data Span { first: Millis, last: Millis } where first <= last
@@ -35,13 +34,6 @@ pub proof fn Moments.has_span(self, at: Int) {
   claim every now in @start_of(at)..@start_of(at + 1) { @has(now) == (now <= @spans[at].last) }
 }
 
-// Whether any moment of another set, from `now` on, could still be added to this one.
-pub spec fn Moments.has_room_for(self, other: Moments, now: Int) -> Bool {
-  every later in now..=track.forever {
-    if other.has(later) { @last_start() <= later }
-  }
-}
-
 pub fn Moments.new() -> Moments {
   claim result.last_start() == 0
   claim every now: Int { not result.has(now) }
@@ -49,24 +41,11 @@ pub fn Moments.new() -> Moments {
   Moments {}
 }
 
-// Returns the moments at which a track has this score.
-pub fn Moments.scoring(scores: Track, wanted: Score) -> Moments {
-  claim every now in 0..=track.forever { result.has(now) == (scores.at(now) == wanted) }
+pub fn Moments.just(moment: Millis) -> Moments {
+  claim every now: Int { result.has(now) == (now == moment) }
 
-  steps = scores.steps
   var moments = Moments.new()
-  for at, step in steps {
-    spec next = if at < steps.size { steps[at].start } else { track.forever + 1 }
-
-    invariant moments.last_start() <= next
-    invariant every now in 0..=track.forever {
-      moments.has(now) == (now < next and scores.at(now) == wanted)
-    }
-
-    last = if at + 1 < steps.size { steps[at + 1].start - 1 } else { track.forever }
-    if step.score == wanted { moments.add(step.start, last) }
-  }
-
+  moments.add(moment, moment)
   moments
 }
 
@@ -84,18 +63,4 @@ pub fn Moments.add(edit self, first: Int, last: Int) {
   } else {
     @spans.push(Span { first, last })
   }
-}
-
-// Returns the first span that isn't over by `now`, without any part of it that is.
-pub fn Moments.next_span(self, now: Int) -> Span? {
-  claim if result is none {
-    every later: Int { later < now or not @has(later) }
-  }
-
-  claim if result is some(span) {
-    now <= span.first and every later in now..=span.last { @has(later) == (later >= span.first) }
-  }
-
-  span = try @spans.get(@spans.partition_point(span => span.last < now))
-  Span { first: max(span.first, now), last: span.last }
 }

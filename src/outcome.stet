@@ -3,6 +3,7 @@
 
 part proofs/outcome
 
+import ./evidence
 import ./formula { Formula, Outlook, View }
 import ./origin { Origin }
 import ./parser { Compiled }
@@ -154,9 +155,11 @@ fn settle(
   starts = cases.map(case => samples.moment(case.first))
   var done = 0
   while done < cases.size {
-    for seen in timeline.next_batch(compiled.formula, view, verdicts, starts[done..], is_met) {
-      found = report.deciding_samples(compiled, samples, seen, verdicts, is_met)
-      outcomes[cases[done].position] = decided(compiled, samples, cases[done], seen.known, found)
+    views = timeline.next_batch(compiled.formula, view, verdicts, starts[done..], is_met)
+    for i, facts in take evidence.facts(compiled.formula, is_met, views, verdicts) {
+      found = report.deciding_samples(compiled, samples, views[i], facts, is_met)
+      outcomes[cases[done].position] =
+        decided(compiled, samples, cases[done], views[i].known, found)
       done += 1
     }
   }

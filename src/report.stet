@@ -95,23 +95,22 @@ pub spec fn are_from(found: [Evidence], times: [Int], start: Int) -> Bool {
   }
 }
 
-// Returns the samples behind a verdict, in order.
+// Returns the samples behind a verdict's facts, in order.
 pub fn deciding_samples(
   compiled: Compiled,
   samples: Samples,
   view: View,
-  verdicts: [Track],
+  take facts: List<Fact>,
   is_met: Bool,
 ) -> List<Evidence> {
-  proved require view.has_verdicts(verdicts)
   proved require Run { samples, view }.is_for(compiled),
-    formula.is_certain(compiled.formula, view, is_met)
+    Standard { view, level: 0 }.bears_out(facts)
+  proved require evidence.are_enough(facts, compiled.formula, is_met, view.start, view.end)
   claim are_true(result, compiled, samples, samples.times[0] + view.known)
   claim are_enough(result, compiled, samples.times, view.start, is_met)
   claim are_sorted(result) and are_from(result, samples.times, view.start)
 
-  facts = evidence.facts(compiled.formula, is_met, view, verdicts)
-    .sorted_by(fact => (fact.condition, fact.is_met, fact.span.first))
+  facts.sort_by(fact => (fact.condition, fact.is_met, fact.span.first))
   var found = joined(compiled, samples, view, facts)
   found.sort_by_int(each => each.first_sample)
   proof covering_is_enough(compiled, Run { samples, view }, facts, found, is_met)
@@ -128,6 +127,7 @@ fn joined(compiled: Compiled, samples: Samples, view: View, facts: [Fact]) -> Li
   claim are_from(result, samples.times, view.start)
 
   var found = List<Evidence>()
+  found.reserve(facts.size)
   for at, fact in facts {
     // Joining loses no fact, and takes in no sample that isn't part of one.
     invariant are_covered(facts[..at], found, compiled, samples.times)

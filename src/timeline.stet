@@ -6,51 +6,82 @@
 // checkpoints, since a track can't hold a score that changes with each millisecond.
 
 import ./formula { Formula, Outlook, Question, View }
-import ./moments { Span }
+import ./moments { Moments, Span }
+import ./peaks { Peaks }
 import ./score { Score }
 import ./sliding
 import ./track { Instant, Millis, Track }
 
-// A run from `view.start` on, and the moments at which to ask what's certain. The verdicts are the
-// view's tracks without their margins.
-pub data Timeline { view: View, verdicts: [Track], checkpoints: [Millis] }
+// A run's tracks without their margins, where to start reading them, where the recording ends, and
+// the moments at which to ask what's certain.
+pub data Timeline { verdicts: [Track], start: Millis, end: Millis, checkpoints: [Millis] }
 
 // A date is at least this far in favor of a verdict if that was certain by the checkpoint.
 fn level(checkpoint: Millis) -> Score { track.forever + 1 - checkpoint }
 
-// The date of what isn't certain either way by the last checkpoint.
-const unknown = 0
-
-// Dates a formula at every moment.
-fn Timeline.dates(self, part: Formula) -> Track {
+// Dates one verdict of a formula at every moment, and takes what's unknown to go against it.
+fn Timeline.dates(self, part: Formula, is_met: Bool) -> Track {
   match part {
     :truth => Track.constant(score.best)
-    :condition(index) => @dates_of(@verdicts[index])
-    :negation(inner) => track.opposite(@dates(inner))
-    :either(left, right) => track.higher(@dates(left), @dates(right))
-    :until(hold, window, goal) => sliding.until(@dates(hold), window, @dates(goal), @view.end)
+    :condition(index) => @dates_of(@verdicts[index], is_met)
+    :negation(inner) => track.opposite(@dates(inner, not is_met))
+    :either(left, right) => track.higher(@dates(left, is_met), @dates(right, is_met))
+    :until(hold, window, goal) =>
+      sliding.until(@dates(hold, is_met), window, @dates(goal, is_met), @end)
   }
 }
 
 // Dates a condition. The work depends only on the checkpoints and the steps before the last of
 // them.
-fn Timeline.dates_of(self, verdict: Track) -> Track {
-  var out = Track.constant(unknown), now: Millis = @view.start, at = verdict.step_at(now)
+fn Timeline.dates_of(self, verdict: Track, is_met: Bool) -> Track {
+  against = score.toward(is_met, score.worst)
+  var out = Track.constant(against), now: Millis = @start, at = verdict.step_at(now)
   for checkpoint in @checkpoints {
+    date = score.toward(is_met, level(checkpoint))
     while now <= checkpoint {
-      out.set_from(now, score.toward(score.holds(verdict.steps[at].score), level(checkpoint)))
+      out.set_from(now, if score.holds(verdict.steps[at].score) == is_met { date } else { against })
       change = verdict.next_start(at)
       now = min(change, checkpoint + 1)
       if now == change { at += 1 }
     }
   }
 
-  out.set_from(now, unknown)
+  out.set_from(now, against)
   out
 }
 
-fn is_certain_by(dates: Track, start: Millis, is_met: Bool, checkpoint: Millis) -> Bool {
-  score.toward(is_met, dates.score_at(start)) >= level(checkpoint)
+// When a formula was certain of one verdict, ready to be searched from any moment.
+pub type Certainty { highs: Peaks, lows: Peaks }
+
+pub fn Timeline.certainty(self, part: Formula, is_met: Bool) -> Certainty {
+  dates = @dates(part, is_met)
+  (highs, lows) = if is_met {
+    (dates, track.opposite(dates))
+  } else {
+    (track.opposite(dates), dates)
+  }
+
+  Certainty { highs: Peaks.of(highs), lows: Peaks.of(lows) }
+}
+
+// Whether the verdict at a moment is certain, given what's been seen.
+pub spec fn Certainty.has(self, seen: View, now: Int) -> Bool {
+  seen.start <= now <= seen.known and @highs.scores.at(now) >= level(seen.known)
+}
+
+// Whether any such moment, from `now` on, could still be added to a set.
+pub spec fn Certainty.leaves_room(self, seen: View, moments: Moments, now: Int) -> Bool {
+  every later in now..=track.forever {
+    if @has(seen, later) { moments.last_start() <= later }
+  }
+}
+
+// Returns the first span from `now` on in which the verdict is certain, given what's been seen.
+pub fn Certainty.next_span(self, seen: View, now: Int) -> Span? {
+  first = try @highs.first_reaching(level(seen.known), now)
+  after = @lows.first_reaching(score.opposite(level(seen.known) - 1), first)
+    else panic("nothing is certain after what's known")
+  Span { first, last: after - 1 }
 }
 
 // A formula has this verdict from each of these starts. For one or more of the first of them, this
@@ -68,9 +99,10 @@ pub fn next_batch(
   rest = view.starting_at(starts[0])
   var known = rest.start
   loop {
-    dates = Timeline { view: rest, verdicts, checkpoints: [known] }.dates(root)
-    count =
-      starts.find_where(start => not is_certain_by(dates, start, is_met, known)) else starts.size
+    timeline = Timeline { verdicts, start: rest.start, end: view.end, checkpoints: [known] }
+    dates = timeline.dates(root, is_met)
+    count = starts.find_where(start => score.toward(is_met, dates.score_at(start)) < level(known))
+      else starts.size
 
     // The next batch never goes back over more than half of this one's time.
     length = known - rest.start
@@ -78,7 +110,8 @@ pub fn next_batch(
       return first_certain(root, rest.up_to(known), verdicts, starts[..count], is_met)
     }
 
-    known = min(known + length + 1, view.known)
+    // Up to this far, one round dates a verdict exactly, so smaller steps would save nothing.
+    known = min(known + max(length + 1, parts_per_span - 1), view.known)
   }
 }
 
@@ -94,13 +127,10 @@ fn first_certain(
   var spans = starts.map(start => Span { first: start, last: view.known })
   while spans.any(span => span.first < span.last) {
     checkpoints = dividing(spans)
-    dates = Timeline { view, verdicts, checkpoints }.dates(root)
+    dates = Timeline { verdicts, start: view.start, end: view.end, checkpoints }.dates(root, is_met)
     for i, start in starts {
-      span = spans[i]
-      at = checkpoints.partition_point(each => {
-        each < span.first or not is_certain_by(dates, start, is_met, each)
-      })
-
+      (span, date) = (spans[i], score.toward(is_met, dates.score_at(start)))
+      at = checkpoints.partition_point(each => each < span.first or date < level(each))
       spans[i] = Span {
         first: if at > 0 { max(span.first, checkpoints[at - 1] + 1) } else { span.first },
         last: if at < checkpoints.size { min(span.last, checkpoints[at]) } else { span.last },

@@ -30,3 +30,16 @@ test "starts go together only if they look at much the same part of the run" {
   expect batches(within_100(), [6, 7, 50, 500, 899, 900], false)
     == [[106, 107, 150], [600], [999, 1000]]
 }
+
+test "a verdict counts at a moment only once it's certain there" {
+  view = View { tracks: [draw([(3, 2), (3, 1), (1, -2)])], known: 1000, end: 1000 }
+  verdicts = view.coarse_tracks(score.verdict_only)
+  missed = Timeline { verdicts, start: 0, end: 1000, checkpoints: [105, 110, 500] }.certainty(
+    within_100(),
+    false,
+  )
+  expect missed.next_span(view.up_to(105), 0) is none
+  expect missed.next_span(view.up_to(110), 0) == Span { first: 6, last: 10 }
+  expect missed.next_span(view.up_to(500), 8) == Span { first: 8, last: 400 }
+  expect missed.next_span(view.up_to(500), 401) is none
+}

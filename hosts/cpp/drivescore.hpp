@@ -203,6 +203,7 @@ inline Evidence copy(const drivescore_Evidence &evidence) {
 
 inline Decision copy(const drivescore_Decision &from) {
   Decision decision{from.margin, copy(from.margin_sample), from.at_ms, {}};
+  decision.samples.reserve(from.samples.size);
   for (std::size_t i = 0; i < from.samples.size; i++) {
     decision.samples.push_back(copy(from.samples.data[i]));
   }
@@ -245,6 +246,7 @@ inline Scorecard copy(const drivescore_Scorecard &from) {
   Scorecard card{{}, std::size_t(from.passed), std::size_t(from.failed),
                  std::size_t(from.undecided), run_verdict(from.verdict), {},
                  std::size_t(from.blips), {}};
+  card.events.reserve(from.events.size);
   for (std::size_t i = 0; i < from.events.size; i++) {
     card.events.push_back(copy(from.events.data[i]));
   }

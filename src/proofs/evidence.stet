@@ -28,11 +28,18 @@ proof fn is_missed(standard: Standard, hold: Formula, window: Window, goal: Form
 }
 
 // Whether the moments before `now` have been shared out, by whether they're covered.
-spec fn shares_split(shares: Shares, moments: Moments, covered: Moments, now: Int) -> Bool {
+spec fn shares_split(
+  shares: Shares,
+  moments: Moments,
+  covered: Certainty,
+  view: View,
+  now: Int,
+) -> Bool {
   every earlier: Int {
-    shares.left.has(earlier) == (earlier < now and moments.has(earlier) and covered.has(earlier))
+    shares.left.has(earlier)
+        == (earlier < now and moments.has(earlier) and covered.has(view, earlier))
       and shares.right.has(earlier)
-        == (earlier < now and moments.has(earlier) and not covered.has(earlier))
+        == (earlier < now and moments.has(earlier) and not covered.has(view, earlier))
   }
 }
 
