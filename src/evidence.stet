@@ -50,6 +50,20 @@ pub spec fn are_enough(found: [Fact], root: Formula, is_met: Bool, start: Int, e
 // Returns facts that are enough to force a formula's verdict at the start of each view. Where
 // there's a choice, it takes the left side of an `either`, and the earliest moment in a window.
 pub fn facts(root: Formula, is_met: Bool, views: [View], verdicts: [Track]) -> List<List<Fact>> {
+  proved require views.size > 0, formula.is_well_formed(root, verdicts.size)
+  proved require every view in views {
+    view.has_verdicts(verdicts)
+      and views[0].start <= view.start
+      and view.end == views[0].end
+      and formula.is_certain(root, view, is_met)
+  }
+
+  claim result.size == views.size
+  claim every i in 0..views.size {
+    Standard { view: views[i], level: 0 }.bears_out(result[i])
+      and are_enough(result[i], root, is_met, views[i].start, views[i].end)
+  }
+
   var checkpoints = views.map(view => view.known)
   checkpoints.sort()
   batch = Batch {
@@ -66,16 +80,30 @@ pub fn facts(root: Formula, is_met: Bool, views: [View], verdicts: [Track]) -> L
 // each. Each has its own place in a list of moments or of facts.
 data Batch { views: [View], timeline: Timeline }
 
-// The view's tracks are coarse, so only the best and the worst score count as a verdict.
-spec fn outright(view: View) -> Standard { Standard { view, level: score.best } }
-
 fn Batch.explain(self, part: Formula, is_met: Bool, moments: [Moments], edit found: [List<Fact>]) {
+  proved require @is_ready(),
+    part is :truth or formula.is_well_formed(part, @timeline.verdicts.size)
+  proved require @are_certain(part, is_met, moments), @are_true(found)
+  claim @are_true(found)
+  claim every i in 0..@views.size {
+    is_added(old found[i], found[i], part, is_met, moments[i], @views[i].end)
+  }
+
   if moments.all(each => each.spans.is_empty()) { return }
 
   match part {
     :truth => {}
     :condition(condition) => for i, each in moments {
-      for span in each.spans { found[i].push(Fact { condition, is_met, span }) }
+      invariant @are_true(found)
+      invariant every j in 0..@views.size {
+        if j < i {
+          is_added(old found[j], found[j], part, is_met, moments[j], @views[j].end)
+        } else {
+          found[j] == old found[j]
+        }
+      }
+
+      add_facts(condition, is_met, each, @views[i], edit found[i])
     }
     :negation(inner) => @explain(inner, not is_met, moments, edit found)
     :either(left, right) if not is_met => {
@@ -83,7 +111,7 @@ fn Batch.explain(self, part: Formula, is_met: Bool, moments: [Moments], edit fou
       @explain(right, is_met, moments, edit found)
     }
     :either(left, right) => {
-      fork = @fork_either(left, moments)
+      fork = @fork_either(left, right, moments)
       @explain(left, is_met, fork.left, edit found)
       @explain(right, is_met, fork.right, edit found)
     }
@@ -95,6 +123,15 @@ fn Batch.explain(self, part: Formula, is_met: Bool, moments: [Moments], edit fou
   }
 }
 
+fn add_facts(condition: Size, is_met: Bool, moments: Moments, view: View, edit found: List<Fact>) {
+  proved require is_certain_at(view, :condition(condition), is_met, moments),
+    certain(view).bears_out(found)
+  claim certain(view).bears_out(found)
+  claim is_added(old found, found, :condition(condition), is_met, moments, view.end)
+
+  for span in moments.spans { found.push(Fact { condition, is_met, span }) }
+}
+
 // Each view's shares.
 data Fork { left: List<Moments> = [], right: List<Moments> = [] }
 
@@ -103,10 +140,24 @@ fn Fork.push(edit self, take shares: Shares) {
   @right.push(take shares.right)
 }
 
-fn Batch.fork_either(self, left: Formula, moments: [Moments]) -> Fork {
+fn Batch.fork_either(self, left: Formula, right: Formula, moments: [Moments]) -> Fork {
+  spec part = Formula.either(left, right)
+
+  proved require @is_ready(),
+    formula.is_well_formed(part, @timeline.verdicts.size),
+    @are_certain(part, true, moments)
+  claim @is_fork(result, part, left, right, true, moments, @views.size)
+
   covered = @timeline.certainty(left, true)
   var fork = Fork {}
-  for i, view in @views { fork.push(split(moments[i], covered, view)) }
+  for i, view in @views {
+    invariant @is_fork(fork, part, left, right, true, moments, i)
+
+    shares = split(moments[i], covered, view)
+    prove are_shares(view, part, left, right, true, moments[i], shares.left, shares.right)
+    fork.push(shares)
+  }
+
   fork
 }
 
@@ -118,16 +169,26 @@ fn Batch.fork_until(
   is_met: Bool,
   moments: [Moments],
 ) -> Fork {
+  spec part = Formula.until(hold, window, goal)
+
+  proved require @is_ready(),
+    formula.is_well_formed(part, @timeline.verdicts.size),
+    @are_certain(part, is_met, moments)
+  claim @is_fork(result, part, hold, goal, is_met, moments, @views.size)
+
   ends = @timeline.certainty(if is_met { goal } else { hold }, is_met)
   var fork = Fork {}
   for i, view in @views {
-    fork.push(
-      if is_met {
-        why_reached(moments[i], hold, window, goal, ends, view)
-      } else {
-        why_missed(moments[i], hold, window, goal, ends, view)
-      }
-    )
+    invariant @is_fork(fork, part, hold, goal, is_met, moments, i)
+
+    shares = if is_met {
+      why_reached(moments[i], hold, window, goal, ends, view)
+    } else {
+      why_missed(moments[i], hold, window, goal, ends, view)
+    }
+
+    prove are_shares(view, part, hold, goal, is_met, moments[i], shares.left, shares.right)
+    fork.push(shares)
   }
 
   fork
@@ -138,6 +199,7 @@ data Shares { left: Moments = Moments.new(), right: Moments = Moments.new() }
 
 // Gives the left side whatever it covers, and the right side the rest.
 fn split(moments: Moments, covered: Certainty, view: View) -> Shares {
+  proved require covered.ends_with(view), moments.are_from(view.start)
   claim shares_split(result, moments, covered, view, track.forever + 1)
 
   var shares = Shares {}
@@ -174,7 +236,7 @@ fn why_reached(
   view: View,
 ) -> Shares {
   spec verdict = UntilVerdict { hold, window, goal, is_met: true, view }
-  proved require verdict.is_certain_at(moments)
+  proved require verdict.is_certain_at(moments), goals.is_of(goal, true, view)
   claim verdict.is_explained(result, moments, track.forever + 1)
 
   var shares = Shares {}
@@ -190,7 +252,7 @@ fn why_reached(
         and goals.leaves_room(view, shares.right, now + window.from)
       invariant verdict.is_explained(shares, moments, now)
 
-      proof is_reached(outright(view), hold, window, goal, now)
+      proof is_reached(certain(view), hold, window, goal, now)
       next = goals.next_span(view, now + window.from) else panic("an until that's met has a goal")
       last = min(span.last, next.last - window.from)  // The last moment that this goal serves.
       last_arrival = max(next.first, last + window.from)
@@ -217,7 +279,7 @@ fn why_missed(
   view: View,
 ) -> Shares {
   spec verdict = UntilVerdict { hold, window, goal, is_met: false, view }
-  proved require verdict.is_certain_at(moments)
+  proved require verdict.is_certain_at(moments), breaks.is_of(hold, false, view)
   claim verdict.is_explained(result, moments, track.forever + 1)
 
   var shares = Shares {}

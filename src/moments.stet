@@ -18,6 +18,10 @@ pub spec fn Moments.has(self, now: Int) -> Bool {
   any span in @spans { span.first <= now <= span.last }
 }
 
+pub spec fn Moments.are_from(self, start: Int) -> Bool {
+  every now: Int { start <= now or not @has(now) }
+}
+
 pub spec fn Moments.last_start(self) -> Int {
   if @spans.size == 0 { 0 } else { @spans[@spans.size - 1].first }
 }

@@ -3,7 +3,7 @@
 
 part proofs/outcome
 
-import ./evidence
+import ./evidence { Fact, Standard }
 import ./formula { Formula, Outlook, View }
 import ./origin { Origin }
 import ./parser { Compiled }
@@ -90,6 +90,10 @@ pub spec fn agree(one: Outcome, other: Outcome) -> Bool {
 pub fn judge(compiled: Compiled, samples: Samples, firsts: [Size]) -> List<Outcome> {
   proved require samples.columns.size == compiled.signals.size
   proved require every first in firsts { first < samples.times.size }
+  proved require every j in 0..firsts.size {
+    every i in 0..j { firsts[i] <= firsts[j] }
+  }
+
   claim result.size == firsts.size and every each in result { has_sign(each) }
   claim if firsts.size > 0 { samples.tracks(compiled.conditions) returns _ }
   claim if firsts.size > 0 and samples.tracks(compiled.conditions) returns tracks {
@@ -122,25 +126,48 @@ pub fn judge(compiled: Compiled, samples: Samples, firsts: [Size]) -> List<Outco
 
   origins = origin.find(compiled.formula, view, starts, scores)
   verdicts = view.coarse_tracks(score.verdict_only)
-  for is_met in [true, false] {
-    var cases = List<Case>()
-    for position, first in firsts {
-      if scores[position] is some(whole)
-          and score.holds(whole) == is_met
-          and origins[position] is some(source) {
-        cases.push(Case { position, first, whole, source })
-      }
-    }
-
-    settle(compiled, samples, view, verdicts, cases, is_met, edit outcomes)
-  }
-
+  settle(
+    compiled,
+    samples,
+    view,
+    verdicts,
+    cases_of(firsts, scores, origins, true),
+    true,
+    edit outcomes,
+  )
+  settle(
+    compiled,
+    samples,
+    view,
+    verdicts,
+    cases_of(firsts, scores, origins, false),
+    false,
+    edit outcomes,
+  )
   outcomes
 }
 
 // A sample from which a run passes or fails, its position among those that are being judged, its
 // score and where that came from.
 data Case { position: Size, first: Size, whole: Score, source: Origin }
+
+fn cases_of(firsts: [Size], scores: [Score?], origins: [Origin?], is_met: Bool) -> List<Case> {
+  proved require scores.size == firsts.size, origins.size == firsts.size
+  claim are_cases(result, firsts, scores, origins, is_met, firsts.size)
+
+  var cases = List<Case>()
+  for position, first in firsts {
+    invariant are_cases(cases, firsts, scores, origins, is_met, position)
+
+    if scores[position] is some(whole)
+        and score.holds(whole) == is_met
+        and origins[position] is some(source) {
+      cases.push(Case { position, first, whole, source })
+    }
+  }
+
+  cases
+}
 
 // Dates and explains cases that all have the same verdict, and puts each outcome in its position.
 fn settle(
@@ -152,32 +179,99 @@ fn settle(
   is_met: Bool,
   edit outcomes: [Outcome],
 ) {
+  spec run = Run { samples, view }
+
+  proved require run.is_whole_for(compiled), view.has_verdicts(verdicts)
+  proved require every j in 0..cases.size {
+    cases[j].position < outcomes.size
+      and cases[j].is_for(compiled, run)
+      and score.holds(cases[j].whole) == is_met
+      and every i in 0..j {
+        cases[i].position < cases[j].position and cases[i].first <= cases[j].first
+      }
+  }
+
+  claim are_settled(cases, cases.size, compiled, run, old outcomes, outcomes)
+
   starts = cases.map(case => samples.moment(case.first))
+  prove every i in 0..cases.size {
+    timeline.is_certain_by(compiled.formula, view, is_met, starts[i], view.known)
+  } by {
+    formula.looks_only_ahead(
+      compiled.formula,
+      view.starting_at(starts[i]),
+      view,
+      0,
+      Outlook.against(is_met),
+      starts[i],
+    )
+  }
+
   var done = 0
   while done < cases.size {
+    decreases cases.size - done
+    invariant 0 <= done <= cases.size
+      and are_settled(cases, done, compiled, run, old outcomes, outcomes)
+
     views = timeline.next_batch(compiled.formula, view, verdicts, starts[done..], is_met)
     for i, facts in take evidence.facts(compiled.formula, is_met, views, verdicts) {
-      found = report.deciding_samples(compiled, samples, views[i], facts, is_met)
-      outcomes[cases[done].position] =
-        decided(compiled, samples, cases[done], views[i].known, found)
-      done += 1
+      invariant are_settled(cases, done + i, compiled, run, old outcomes, outcomes)
+
+      case = cases[done + i]
+      outcomes[case.position] = decided(compiled, samples, view, case, views[i], facts)
     }
+
+    done += views.size
   }
 }
 
+// Returns a case's outcome, from the run up to the moment that settled it and the facts that did.
 fn decided(
   compiled: Compiled,
   samples: Samples,
+  view: View,
   case: Case,
-  moment: Millis,
-  take found: List<Evidence>,
+  seen: View,
+  take facts: List<Fact>,
 ) -> Outcome {
+  spec run = Run { samples, view }
+
+  proved require run.is_whole_for(compiled), case.is_for(compiled, run)
+  proved require timeline.is_settled(
+    seen,
+    compiled.formula,
+    view,
+    score.holds(case.whole),
+    samples.moment(case.first),
+  )
+  proved require Standard { view: seen, level: 0 }.bears_out(facts)
+  proved require evidence.are_enough(
+    facts,
+    compiled.formula,
+    score.holds(case.whole),
+    seen.start,
+    seen.end,
+  )
+  claim is_from(result, compiled, run, case.first) and has_sign(result)
+
+  is_met = score.holds(case.whole)
+  proof formula.looks_only_ahead(
+    compiled.formula,
+    view.starting_at(seen.start),
+    view,
+    0,
+    Outlook.against(is_met),
+    seen.start,
+  )
   decision = Decision {
     margin: score.margin(case.whole),
     margin_sample: report.margin_sample(compiled, samples, case.source),
-    at_ms: samples.times[0] + moment,
-    samples: found,
+    at_ms: samples.times[0] + seen.known,
+    samples: report.deciding_samples(compiled, samples, seen, facts, is_met),
   }
 
-  if score.holds(case.whole) { :passed(decision) } else { :failed(decision) }
+  proof report.origin_gives_margin(
+    compiled, run, seen.start, case.whole, case.source, decision.margin_sample,
+  )
+  if is_met { :passed(decision) } else { :failed(decision) }
 }

@@ -2,6 +2,84 @@
 
 part of evidence
 
+spec fn certain(view: View) -> Standard { Standard { view, level: 0 } }
+
+// Whether these moments are in a view, and a part is certain of this verdict at each.
+spec fn is_certain_at(view: View, part: Formula, is_met: Bool, moments: Moments) -> Bool {
+  moments.are_from(view.start) and certain(view).accepts_all(part, is_met, moments)
+}
+
+// Whether a list of facts has lost nothing, and now forces a part's verdict at these moments, in
+// any run that has this end.
+spec fn is_added(
+  before: [Fact],
+  after: [Fact],
+  part: Formula,
+  is_met: Bool,
+  moments: Moments,
+  end: Int,
+) -> Bool {
+  every standard: Standard {
+    if standard.view.end == end and standard.bears_out(after) {
+      standard.bears_out(before) and standard.accepts_all(part, is_met, moments)
+    }
+  }
+}
+
+// Whether each side of a part is certain at its share of the moments, and that's enough for the
+// part's own verdict, in any run that's as long.
+spec fn are_shares(
+  view: View,
+  part: Formula,
+  left: Formula,
+  right: Formula,
+  is_met: Bool,
+  moments: Moments,
+  left_share: Moments,
+  right_share: Moments,
+) -> Bool {
+  is_certain_at(view, left, is_met, left_share)
+    and is_certain_at(view, right, is_met, right_share)
+    and every standard: Standard {
+      if standard.view.end == view.end
+          and standard.accepts_all(left, is_met, left_share)
+          and standard.accepts_all(right, is_met, right_share) {
+        standard.accepts_all(part, is_met, moments)
+      }
+    }
+}
+
+spec fn Batch.is_ready(self) -> Bool {
+  @timeline.is_ready() and every view in @views { @timeline.covers(view) }
+}
+
+spec fn Batch.are_certain(self, part: Formula, is_met: Bool, moments: [Moments]) -> Bool {
+  moments.size == @views.size
+    and every i in 0..@views.size { is_certain_at(@views[i], part, is_met, moments[i]) }
+}
+
+spec fn Batch.are_true(self, found: [List<Fact>]) -> Bool {
+  found.size == @views.size and every i in 0..@views.size { certain(@views[i]).bears_out(found[i]) }
+}
+
+// Whether a fork has the shares of the first `count` views.
+spec fn Batch.is_fork(
+  self,
+  fork: Fork,
+  part: Formula,
+  left: Formula,
+  right: Formula,
+  is_met: Bool,
+  moments: [Moments],
+  count: Int,
+) -> Bool {
+  fork.left.size == fork.right.size == count
+    and count <= @views.size == moments.size
+    and every i in 0..count {
+      are_shares(@views[i], part, left, right, is_met, moments[i], fork.left[i], fork.right[i])
+    }
+}
+
 spec fn Standard.question(self, now: Int) -> Question {
   Question { view: @view, outlook: :gloomy, now, level: @level }
 }
@@ -50,7 +128,7 @@ spec fn UntilVerdict.whole(self) -> Formula { :until(@hold, @window, @goal) }
 
 spec fn UntilVerdict.is_certain_at(self, moments: Moments) -> Bool {
   formula.is_well_formed(@whole(), @view.tracks.size)
-    and outright(@view).accepts_all(@whole(), @is_met, moments)
+    and is_certain_at(@view, @whole(), @is_met, moments)
 }
 
 spec fn UntilVerdict.accepts_shares(self, standard: Standard, shares: Shares) -> Bool {
@@ -61,13 +139,16 @@ spec fn UntilVerdict.accepts_shares(self, standard: Standard, shares: Shares) ->
 // Whether each side is certain at its share of the moments, and that's enough for the verdict at
 // the moments before `now`, in any run that's as long.
 spec fn UntilVerdict.is_explained(self, shares: Shares, moments: Moments, now: Int) -> Bool {
-  @accepts_shares(outright(@view), shares) and every standard: Standard {
-    if standard.view.end == @view.end and @accepts_shares(standard, shares) {
-      every earlier: Int {
-        if earlier < now and moments.has(earlier) { standard.accepts(@whole(), @is_met, earlier) }
+  shares.left.are_from(@view.start)
+    and shares.right.are_from(@view.start)
+    and @accepts_shares(certain(@view), shares)
+    and every standard: Standard {
+      if standard.view.end == @view.end and @accepts_shares(standard, shares) {
+        every earlier: Int {
+          if earlier < now and moments.has(earlier) { standard.accepts(@whole(), @is_met, earlier) }
+        }
       }
     }
-  }
 }
 
 // The same, for one span of moments, and one span for each side.
@@ -80,8 +161,8 @@ spec fn UntilVerdict.is_served(
   goal_first: Int,
   goal_last: Int,
 ) -> Bool {
-  outright(@view).accepts_span(@hold, @is_met, hold_first, hold_last)
-    and outright(@view).accepts_span(@goal, @is_met, goal_first, goal_last)
+  certain(@view).accepts_span(@hold, @is_met, hold_first, hold_last)
+    and certain(@view).accepts_span(@goal, @is_met, goal_first, goal_last)
     and every standard: Standard {
       if standard.view.end == @view.end
           and standard.accepts_span(@hold, @is_met, hold_first, hold_last)
@@ -101,7 +182,7 @@ proof fn goal_serves(
   held_until: Int,
 ) {
   spec (hold, window, goal) = (verdict.hold, verdict.window, verdict.goal)
-  spec own = outright(verdict.view)
+  spec own = certain(verdict.view)
 
   require verdict.is_met, first <= last, own.accepts_span(verdict.whole(), true, first, last)
   require first + window.from <= arrival, last_arrival == max(arrival, last + window.from)
@@ -146,7 +227,7 @@ proof fn break_serves(
   last_chance: Int,
 ) {
   spec (hold, window, goal) = (verdict.hold, verdict.window, verdict.goal)
-  spec own = outright(verdict.view)
+  spec own = certain(verdict.view)
   spec closes = window.closes(last, own.view.end)
 
   require not verdict.is_met, first <= last, own.accepts_span(verdict.whole(), false, first, last)
@@ -180,7 +261,7 @@ proof fn break_serves(
 // With no break to come, there's no goal in any of the windows from `first` to `last`.
 proof fn window_is_empty(verdict: UntilVerdict, first: Int, last: Int) {
   spec (hold, window, goal) = (verdict.hold, verdict.window, verdict.goal)
-  spec own = outright(verdict.view)
+  spec own = certain(verdict.view)
   spec closes = window.closes(last, own.view.end)
 
   require not verdict.is_met, first <= last, own.accepts_span(verdict.whole(), false, first, last)

@@ -36,6 +36,36 @@ proof fn tracks_suffice(
   }
 }
 
+// The same, if the tracks only say where the formulas hold, by reaching a threshold.
+pub proof fn thresholds_suffice(
+  hold: Formula,
+  goal: Formula,
+  view: View,
+  outlook: Outlook,
+  holds: Track,
+  goals: Track,
+  threshold: Int,
+  now: Int,
+  first: Int,
+  last: Int,
+) {
+  require now >= view.start, threshold > score.worst
+  require every at: Instant {
+    if at.ms >= view.start {
+      (holds.at(at.ms) >= threshold) == (meaning(hold, view, outlook, at.ms) >= 0)
+        and (goals.at(at.ms) >= threshold) == (meaning(goal, view, outlook, at.ms) >= 0)
+    }
+  }
+
+  decreases max(last + 1 - now, 0)
+  claim (sliding.until_at(holds, goals, now, first, last) >= threshold)
+    == (until_meaning(hold, goal, view, outlook, now, first, last) >= 0)
+
+  if now <= last {
+    thresholds_suffice(hold, goal, view, outlook, holds, goals, threshold, now + 1, first, last)
+  }
+}
+
 proof fn until_unrolls(
   asked: Question,
   hold: Formula,

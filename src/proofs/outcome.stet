@@ -2,6 +2,62 @@
 
 part of outcome
 
+spec fn Case.is_for(self, compiled: Compiled, run: Run) -> Bool {
+  @first < run.samples.times.size
+    and formula.is_decided(compiled.formula, run.view, run.samples.moment(@first), @whole)
+    and @source.explains(compiled.formula, run.view, run.samples.moment(@first), @whole)
+}
+
+// Whether there's a case, in order, for each of the first `count` positions that has this verdict.
+spec fn are_cases(
+  cases: [Case],
+  firsts: [Size],
+  scores: [Score?],
+  origins: [Origin?],
+  is_met: Bool,
+  count: Int,
+) -> Bool {
+  firsts.size == scores.size == origins.size
+    and count <= firsts.size
+    and (every j in 0..cases.size {
+      cases[j].position < count
+        and cases[j].first == firsts[cases[j].position]
+        and scores[cases[j].position] == cases[j].whole
+        and origins[cases[j].position] == cases[j].source
+        and score.holds(cases[j].whole) == is_met
+        and every i in 0..j { cases[i].position < cases[j].position }
+    })
+    and every position in 0..count {
+      if scores[position] is some(whole)
+          and score.holds(whole) == is_met
+          and origins[position] is not none {
+        any j in 0..cases.size { cases[j].position == position }
+      }
+    }
+}
+
+// Whether the first `count` cases have their outcomes, and no other position has changed.
+spec fn are_settled(
+  cases: [Case],
+  count: Int,
+  compiled: Compiled,
+  run: Run,
+  before: [Outcome],
+  after: [Outcome],
+) -> Bool {
+  count <= cases.size
+    and after.size == before.size
+    and (every j in 0..count {
+      cases[j].position < after.size
+        and is_from(after[cases[j].position], compiled, run, cases[j].first)
+        and has_sign(after[cases[j].position])
+    })
+    and every position in 0..after.size {
+      identical(after[position], before[position])
+        or any j in 0..count { cases[j].position == position }
+    }
+}
+
 proof fn stays_undecided(compiled: Compiled, run: Run, first: Size) {
   require run.is_whole_for(compiled), first < run.samples.times.size
   require formula.is_decided(compiled.formula, run.view, run.samples.moment(first), none)

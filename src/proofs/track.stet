@@ -3,7 +3,7 @@
 part of track
 
 // A step gives the score until the next one starts.
-proof fn step_lasts(track: Track, at: Int) {
+pub proof fn step_lasts(track: Track, at: Int) {
   require 0 <= at < track.steps.size
   claim every now: Instant {
     if track.steps[at].start <= now.ms
