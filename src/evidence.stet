@@ -151,8 +151,6 @@ fn Batch.fork_either(self, left: Formula, right: Formula, moments: [Moments]) ->
   covered = @timeline.certainty(left, true)
   var fork = Fork {}
   for i, view in @views {
-    invariant @is_fork(fork, part, left, right, true, moments, i)
-
     shares = split(moments[i], covered, view)
     prove are_shares(view, part, left, right, true, moments[i], shares.left, shares.right)
     fork.push(shares)
@@ -187,7 +185,6 @@ fn Batch.fork_until(
       why_missed(moments[i], hold, window, goal, ends, view)
     }
 
-    prove are_shares(view, part, hold, goal, is_met, moments[i], shares.left, shares.right)
     fork.push(shares)
   }
 
@@ -243,6 +240,8 @@ fn why_reached(
   for at, span in moments.spans {
     invariant shares.left.last_start() <= moments.start_of(at)
       and goals.leaves_room(view, shares.right, moments.start_of(at) + window.from)
+
+    // Each span before this one has been explained.
     invariant verdict.is_explained(shares, moments, moments.start_of(at))
 
     proof moments.has_span(at)

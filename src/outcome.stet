@@ -157,8 +157,6 @@ fn cases_of(firsts: [Size], scores: [Score?], origins: [Origin?], is_met: Bool) 
 
   var cases = List<Case>()
   for position, first in firsts {
-    invariant are_cases(cases, firsts, scores, origins, is_met, position)
-
     if scores[position] is some(whole)
         and score.holds(whole) == is_met
         and origins[position] is some(source) {

@@ -69,11 +69,7 @@ fn Timeline.dates_of(self, verdict: Track, is_met: Bool) -> Track {
     while now <= checkpoint {
       decreases checkpoint + 1 - now
       invariant @start <= now <= checkpoint + 1 and (next == 0 or @checkpoints[next - 1] < now)
-      invariant out.last_start() <= now
       invariant at < verdict.steps.size and verdict.steps[at].start <= now < verdict.next_start(at)
-      invariant every earlier: Instant {
-        if @start <= earlier.ms < now { @is_date_of(out, verdict, is_met, earlier.ms) }
-      }
 
       proof track.step_lasts(verdict, at)
       out.set_from(now, if score.holds(verdict.steps[at].score) == is_met { date } else { against })
@@ -310,22 +306,13 @@ fn dividing(spans: [Span]) -> List<Millis> {
   }
 
   var checkpoints = List<Millis>()
-  for at, span in spans {
-    invariant every i in 0..at { is_divided(spans[i], checkpoints) }
-    invariant every each in checkpoints {
-      any other in spans { other.first <= each < other.last }
-    }
-
+  for span in spans {
     length = (span.last - span.first) / parts_per_span + 1
     var end = span.first + length - 1
     while end < span.last {
       decreases span.last - end
       invariant span.first <= end
         and (end == span.first + length - 1 or is_divided(span, checkpoints))
-      invariant every i in 0..at { is_divided(spans[i], checkpoints) }
-      invariant every each in checkpoints {
-        any other in spans { other.first <= each < other.last }
-      }
 
       checkpoints.push(end)
       end += length

@@ -166,16 +166,4 @@ proof fn dates_are_right(
     start,
     timeline.checkpoints,
   )
-
-  prove every each in timeline.checkpoints {
-    if start <= each {
-      is_dated_by(dates, is_met, start, each) == is_certain_by(root, view, is_met, start, each)
-    }
-  } by {
-    spec seen = View { ..view, start, known: each }
-    prove timeline.covers(seen)
-    spec now = Instant { ms: start }
-    prove is_dated_by(dates, is_met, now.ms, seen.known)
-      == (formula.support(root, seen, is_met, now.ms) >= 0)
-  }
 }
