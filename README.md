@@ -147,11 +147,17 @@ Bad text or a negative time throws `BadStudy`, which says which `part` it was, a
 line and column. A recording is checked for the signals of all three texts, even if it has no
 events.
 
-For an hour at 1 kHz with 1,000 events, each settled within seconds, a requirement with a few
-conditions took 0.5 to 3 s, whether or not it had windows. One with 40 noisy comparisons took 23 s,
-and as much memory as for a whole run. Each event adds work for every time that a condition flips
-before it's settled. So with a noisy condition under `always[0, end]`, each event that passes can
-cost as much as a whole run.
+Events share their work, so a study costs about as much as a whole run, however late they're
+settled. For an hour at 1 kHz with 1,000 events, a requirement with a few conditions took 0.2 to
+2 s, whether they passed or failed, and at once or most of the hour later. These limits remain:
+- **Each event costs time and memory in proportion to the `samples` that it lists.** A million
+  ranges take about 0.2 s and 120 MB. With a noisy `speed`, each event that passes
+  `always[0, end] (speed <= 30 or exempt)` lists a range for every flip to the end of the run, so an
+  hour of them would need about 100 GB. Put the steady side of an `or` first, or give it a deadline.
+- A large requirement costs as it does for a whole run. One with 12 noisy comparisons took 5 to
+  10 s and 1.4 GB. One with 12 `until`s inside one another took about 50 s and 3.2 GB.
+- With very many events, as from a noisy trigger, an `until` with no window can take more than
+  proportional time. With 900,000 events in the hour, one took 18 s.
 
 ### Blips
 A blip is an unbroken stretch in which the trigger holds for less than the shortest time, counted
@@ -228,7 +234,8 @@ These are only tested:
 - That an event's `samples` and `margin_sample` are the very ones that the cut recording gets.
 - Which samples are picked for `samples`, on examples. The list can be far longer than it needs to
   be, as NOTES.md explains.
-- How long scoring takes.
+- How long scoring takes. For random requirements, a study of many events is timed against one of
+  a few.
 - That `at_ms` doesn't move when a verdict stands in a longer recording.
 - Which reason a refusal gives.
 - That the deepest nesting fits in a stack of 512 KB, with a few terms at each level. Long chains of
