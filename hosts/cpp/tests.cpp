@@ -363,6 +363,21 @@ static void threads_share_a_study() {
   for (std::thread &thread : threads) thread.join();
 }
 
+// Whether this is what braking_in_time makes of the whole short drive.
+static bool is_short_drive(const Outcome &outcome) {
+  return outcome.verdict == Verdict::failed && outcome.decision->at_ms == 2000 &&
+         outcome.decision->margin == -0.5;
+}
+
+template <class T>
+static void it_works_after_being_moved_from(T first, T third) {
+  T second(std::move(first));
+  EXPECT(is_short_drive(first.evaluate(short_drive())));
+  third = std::move(second);
+  EXPECT(is_short_drive(second.evaluate(short_drive())));
+  EXPECT(is_short_drive(third.evaluate(short_drive())));
+}
+
 static void *score_the_deepest_requirement(void *) {
   std::string text;
   for (int i = 0; i < 99; i++) {
@@ -424,6 +439,8 @@ int main() {
   a_stretch_that_is_cut_off_is_a_possible_event();
   a_bad_study_throws();
   threads_share_a_study();
+  it_works_after_being_moved_from(braking_study(2500, 500, 200), Study("a", "a"));
+  it_works_after_being_moved_from(Requirement(braking_in_time), Requirement("a"));
   running_out_of_stack_throws();  // If it came later, glibc would reuse the next one's stack.
   the_deepest_requirement_fits_a_small_stack();
 }
