@@ -7,6 +7,7 @@
 #include <cstdio>
 #include <cstdlib>
 #include <limits>
+#include <random>
 #include <thread>
 #include <type_traits>
 
@@ -378,6 +379,41 @@ static void it_works_after_being_moved_from(T first, T third) {
   EXPECT(is_short_drive(third.evaluate(short_drive())));
 }
 
+static double margin(const Outcome &outcome) { return outcome.decision->margin; }
+static double margin(const Scorecard &card) { return margin(card.events.at(0).outcome); }
+
+// Passes values around at random, and checks that each still scores as it would if every move had
+// been a copy. `make` compiles a text, and the margin tells the texts apart.
+template <class Make>
+static void no_value_is_ever_left_empty(Make make) {
+  using T = decltype(make(""));
+  std::mt19937 random(1);
+  std::vector<T> values;
+  std::vector<double> margins;
+  for (int round = 0; round < 500; round++) {
+    values.push_back(make("brake < " + std::to_string(round)));
+    margins.push_back(round);
+
+    const std::size_t to = random() % values.size(), from = random() % values.size();
+    switch (random() % 5) {
+      case 0: values[to] = values[from]; break;
+      case 1: values[to] = std::move(values[from]); break;
+      case 2: values[to] = T(std::move(values[from])); break;
+      case 3: values[to] = [held = std::move(values[from])] { return held; }(); break;
+      default: std::move(&values[from], &values[from] + 1, &values[to]);
+    }
+    margins[to] = margins[from];
+    if (values.size() > 6) {
+      values.erase(values.begin());
+      margins.erase(margins.begin());
+    }
+
+    for (std::size_t i = 0; i < values.size(); i++) {
+      EXPECT(margin(values[i].evaluate(short_drive())) == margins[i]);
+    }
+  }
+}
+
 static void *score_the_deepest_requirement(void *) {
   std::string text;
   for (int i = 0; i < 99; i++) {
@@ -441,6 +477,8 @@ int main() {
   threads_share_a_study();
   it_works_after_being_moved_from(braking_study(2500, 500, 200), Study("a", "a"));
   it_works_after_being_moved_from(Requirement(braking_in_time), Requirement("a"));
+  no_value_is_ever_left_empty([](const std::string &text) { return Study("hazard", text); });
+  no_value_is_ever_left_empty([](const std::string &text) { return Requirement(text); });
   running_out_of_stack_throws();  // If it came later, glibc would reuse the next one's stack.
   the_deepest_requirement_fits_a_small_stack();
 }
