@@ -58,3 +58,4 @@ None.
   time of 200, one that began 199 ms before the end is already known not to be a blip.
 - A run with only a possible event is untested, whatever that event's outcome.
 - A study's time that doesn't fit in a signed 64-bit integer is refused as if it were negative.
+- Moving a requirement or a study copies it, so the one that was moved from goes on working.

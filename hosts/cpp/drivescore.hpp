@@ -324,6 +324,10 @@ class Requirement {
     compiled_ = {compiled, &result.ok};
   }
 
+  // Declaring these makes a move a copy, so that what's moved from goes on working.
+  Requirement(const Requirement &) = default;
+  Requirement &operator=(const Requirement &) = default;
+
   // Throws BadRecording if the run can't be scored.
   Outcome evaluate(const Recording &run) const {
     return detail::evaluate(drivescore_try_Requirement_evaluate,
@@ -359,6 +363,10 @@ class Study {
 
     compiled_ = {compiled, &result.ok};
   }
+
+  // Declaring these makes a move a copy, so that what's moved from goes on working.
+  Study(const Study &) = default;
+  Study &operator=(const Study &) = default;
 
   // Throws BadRecording if the run can't be scored.
   Scorecard evaluate(const Recording &run) const {
