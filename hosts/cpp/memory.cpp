@@ -125,11 +125,12 @@ int main() {
   refuses("a NaN", drive(times, broken));
 
   const std::string unfinished = std::string(text) + " and", too_deep(101, '(');
-  const Recording misnamed{times, {{"caf\xe9", late}}};
+  Recording misnamed = drive(times, late);
+  misnamed.signals.push_back({"caf\xe9", late});
   frees_a_refusal<ParseError>("unfinished text", [&] { Requirement{unfinished}; });
   frees_a_refusal<ParseError>("text that's too deep", [&] { Requirement{too_deep}; });
-  frees_a_refusal<std::runtime_error>("text that isn't UTF-8", [] { Requirement("caf\xe9"); });
-  frees_a_refusal<std::runtime_error>("a name that isn't", [&] { shared.evaluate(misnamed); });
+  frees_a_refusal<ParseError>("text that isn't UTF-8", [] { Requirement("caf\xe9"); });
+  gives("a name that isn't", Verdict::failed, misnamed);
 
   const Recording run = drive(times, late);
   frees_everything("a copy that outlives its requirement, and an outcome that outlives both", [&] {

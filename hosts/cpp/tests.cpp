@@ -85,7 +85,7 @@ static void bad_input_throws() {
   EXPECT(error.line == 2 && error.column == 12);
   EXPECT(error.what() == std::string("a time has to be a whole number of milliseconds"));
   thrown_by<ParseError>([] { Requirement(std::string_view{}); });
-  thrown_by<std::runtime_error>([] { Requirement("caf\xe9 > 1"); });
+  thrown_by<ParseError>([] { Requirement("caf\xe9 > 1"); });
 
   std::vector<double> broken{0, 0, NAN, 0, 0, 0};
   auto refusal = thrown_by<BadRecording>([&] { Requirement(braking).evaluate(drive(broken)); });
@@ -342,7 +342,7 @@ static void a_bad_study_throws() {
   error = thrown_by<BadStudy>([] { braking_study(5000, 0, -1); });
   EXPECT(error.part == Part::shortest_time && error.line == 0 && error.column == 0);
   EXPECT(error.what() == std::string("the shortest time can't be negative"));
-  thrown_by<std::runtime_error>([] { Study("a", "a", 0, Response("caf\xe9", 1)); });
+  thrown_by<BadStudy>([] { Study("a", "a", 0, Response("caf\xe9", 1)); });
 
   Study steering("hazard", braking_in_time, 0, Response("steer > 0.1", 5000));
   auto refusal = thrown_by<BadRecording>([&] { steering.evaluate(three_hazards()); });
@@ -377,6 +377,37 @@ static void it_works_after_being_moved_from(T first, T third) {
   third = std::move(second);
   EXPECT(is_short_drive(second.evaluate(short_drive())));
   EXPECT(is_short_drive(third.evaluate(short_drive())));
+}
+
+static bool mentions(const std::exception &error, const char *words) {
+  return std::string(error.what()).find(words) != std::string::npos;
+}
+
+static void text_that_isnt_utf8_is_bad_text() {
+  auto error = thrown_by<ParseError>([] { Requirement("speed <= 30 # 20 \xb0" "C"); });
+  EXPECT(error.line == 1 && error.column == 18 && mentions(error, "UTF-8"));
+  Requirement("speed <= 30 # 20 °C");
+
+  const Response response("brake > 0.5\n# 5\xb0", 2500);
+  auto refusal = thrown_by<BadStudy>([&] { Study("hazard", braking_in_time, 500, response); });
+  EXPECT(refusal.part == BadStudy::Part::response && refusal.line == 2 && refusal.column == 4);
+  EXPECT(mentions(refusal, "bad response") && mentions(refusal, "UTF-8"));
+  refusal = thrown_by<BadStudy>([&] { Study("hazard", braking_in_time, -1, response); });
+  EXPECT(refusal.part == BadStudy::Part::quiet_time);
+}
+
+static void a_byte_order_mark_is_named() {
+  for (const char *text : {"\xef\xbb\xbfspeed <= 30", "\xff\xfes", "\xfe\xffs"}) {
+    auto error = thrown_by<ParseError>([&] { Requirement{text}; });
+    EXPECT(error.line == 1 && error.column == 1 && mentions(error, "byte-order mark"));
+  }
+}
+
+static void a_signal_whose_name_isnt_utf8_is_ignored() {
+  Recording run = short_drive();
+  run.signals.push_back({"steer_\xb0", run.signals[0].values});
+  EXPECT(is_short_drive(braking_study(2500, 500, 200).evaluate(run)));
+  EXPECT(is_short_drive(Requirement(braking_in_time).evaluate(run)));
 }
 
 static double margin(const Outcome &outcome) { return outcome.decision->margin; }
@@ -479,6 +510,9 @@ int main() {
   it_works_after_being_moved_from(Requirement(braking_in_time), Requirement("a"));
   no_value_is_ever_left_empty([](const std::string &text) { return Study("hazard", text); });
   no_value_is_ever_left_empty([](const std::string &text) { return Requirement(text); });
+  text_that_isnt_utf8_is_bad_text();
+  a_byte_order_mark_is_named();
+  a_signal_whose_name_isnt_utf8_is_ignored();
   running_out_of_stack_throws();  // If it came later, glibc would reuse the next one's stack.
   the_deepest_requirement_fits_a_small_stack();
 }
