@@ -13,6 +13,9 @@ build() {
 build tests
 dist/tests
 
+build any_bytes
+dist/any_bytes
+
 build memory
 dist/memory
 

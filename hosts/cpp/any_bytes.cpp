@@ -1,0 +1,113 @@
+// Whatever bytes a text holds, it's compiled or refused as bad text. Whatever bytes are in the name
+// of a signal that isn't named, the run is scored. Any other exception ends this program.
+#include <cstdio>
+#include <cstdlib>
+#include <random>
+
+#include "drivescore.hpp"
+
+using namespace drivescore;
+
+static void require(bool holds, const char *problem, const std::string &text) {
+  if (holds) return;
+  std::fprintf(stderr, "any_bytes.cpp: %s, for the bytes", problem);
+  for (unsigned char byte : text) std::fprintf(stderr, " %02x", byte);
+  std::fputs("\n", stderr);
+  std::exit(1);
+}
+
+template <std::size_t count>
+static std::string pick(std::mt19937 &random, const char *const (&choices)[count]) {
+  return choices[random() % count];
+}
+
+// These are UTF-8, and have no line break. The last is a byte-order mark.
+static const char *const words[] = {"a", "speed", " ", "<=", "1", "(", ")", "#", "#", "not ", "\t",
+                                    "always[0,", "°", "€", "🚗", "\xef\xbb\xbf"};
+
+// A lone carriage return has a space after it, so that it can't join a line feed.
+static const char *const line_ends[] = {"\n", "\r\n", "\r ",    "\v",
+                                        "\f", "\xc2\x85", "\u2028", "\u2029"};
+
+// Stray bytes, characters that are cut short or written too long, a surrogate, and one too large.
+static const char *const mistakes[] = {
+    "\xb0",     "\xff",         "\xc3 ",        "\xe2\x82 ",       "\xf0\x9f\x9a ",
+    "\xc0\xaf", "\xe0\x80\xaf", "\xed\xa0\x80", "\xf4\x90\x80\x80"};
+
+// A text that's UTF-8, and the line and column that come after it.
+struct Draft {
+  std::string text;
+  std::int64_t line = 1, column = 1;
+};
+
+static Draft random_draft(std::mt19937 &random) {
+  Draft draft;
+  for (auto left = random() % 8; left > 0; left--) {
+    if (random() % 4 == 0) {
+      draft.text += pick(random, line_ends);
+      draft.line++;
+      draft.column = draft.text.back() == ' ' ? 2 : 1;
+    } else {
+      const std::string word = pick(random, words);
+      draft.text += word;
+      for (unsigned char byte : word) draft.column += (byte & 0xc0) != 0x80;
+    }
+  }
+  return draft;
+}
+
+// Tries a text as a requirement and in each part of a study, and passes on each refusal. Returns
+// how many there were.
+template <class Check>
+static int refusals(const std::string &text, Check check) {
+  int count = 0;
+  try {
+    Requirement{text};
+  } catch (const ParseError &error) {
+    check(error.line, error.column, error.what());
+    count++;
+  }
+
+  using Part = BadStudy::Part;
+  for (Part part : {Part::trigger, Part::requirement, Part::response}) {
+    auto in = [&](Part place) { return place == part ? text : "a"; };
+    try {
+      Study(in(Part::trigger), in(Part::requirement), 0, Response(in(Part::response), 0));
+    } catch (const BadStudy &error) {
+      require(error.part == part, "the wrong part was refused", text);
+      check(error.line, error.column, error.what());
+      count++;
+    }
+  }
+  return count;
+}
+
+int main() {
+  std::mt19937 random(1);
+  const std::vector<std::int64_t> times{0};
+  const std::vector<double> set{1}, none;
+  const Requirement requirement("flag");
+  const Study study("flag", "flag");
+  for (int round = 0; round < 20'000; round++) {
+    const Draft start = random_draft(random);
+    std::string text = start.text + pick(random, mistakes);
+    text += random_draft(random).text;
+    int count = refusals(text, [&](std::int64_t line, std::int64_t column, std::string reason) {
+      require(line == start.line && column == start.column, "the position is wrong", text);
+      require(reason.find("UTF-8") != std::string::npos, "the reason is wrong", text);
+    });
+    require(count == 4, "it wasn't refused", text);
+
+    std::string damaged = start.text;
+    for (char &byte : damaged) {
+      if (random() % 8 == 0) byte = char(random());
+    }
+    refusals(damaged, [&](std::int64_t line, std::int64_t column, std::string reason) {
+      require(line >= 1 && column >= 1 && !reason.empty(), "the refusal is incomplete", damaged);
+    });
+
+    const Recording run{times, {{text, none}, {"flag", set}, {damaged, none}, {text, set}}};
+    require(requirement.evaluate(run).verdict == Verdict::passed, "it wasn't ignored", text);
+    require(study.evaluate(run).verdict == RunVerdict::passed, "it wasn't ignored", text);
+  }
+}
