@@ -20,6 +20,8 @@ None.
    than the study's shortest time.
 10. With a shortest time of 0 there are no blips, and every answer is that of a study without one.
 11. A study uses exactly the times that it's given, or is refused.
+12. Whatever bytes a text holds, it's either compiled or refused as bad text, with a line, a column
+    and a reason.
 
 ## Other rules that a user would notice
 - A requirement is judged at every whole millisecond, so a window that falls between two samples is
@@ -30,12 +32,14 @@ None.
 - `samples` uses the left side of an `or` wherever it holds. So for an hour of noisy speed near 30,
   `always[0, end] (speed <= 30 or exempt)` lists 1.8 million ranges even if `exempt` is set
   throughout. With the sides swapped it lists one.
-- A text that starts with a byte-order mark is refused, at line 1, column 1.
+- A text that starts with a byte-order mark is refused at line 1, column 1, and the reason names the
+  mark. If it also has a byte that isn't UTF-8, that byte is reported instead.
 - A recording with no samples is undecided, or in a study untested. Its signals are still checked.
 - Times may start anywhere, including below zero, and `at_ms` is on the same clock. Two samples
   can't have the same time.
 - A value may be infinite, as a time to collision often is. A number in a requirement may not.
-- A signal that the requirement or the study doesn't name isn't checked for its length or for NaN.
+- A signal that the requirement or the study doesn't name isn't checked for its length or for NaN,
+  and its name needn't be UTF-8.
 - A name has ASCII letters, digits, `_` and `.`, starts with a letter or `_`, and isn't an operator.
 - A line, and so a comment, ends at any of Unicode's line breaks, including a lone carriage return.
 - `always` and `eventually` need parentheses around what they apply to, and so does one `until`
@@ -47,7 +51,6 @@ None.
   fewest that would be. An undecided run has no margin and no samples.
 - A requirement can be nested 100 deep, counting its innermost condition, since scoring uses the
   caller's stack. A window can reach 10^18 ms ahead, so that sums of times can't overflow.
-- Text that isn't UTF-8, in a requirement, a study or a signal's name, throws `std::runtime_error`.
 - If several things are wrong with a study, the first is reported, in the order of its arguments. A
   recording is checked for the trigger's signals, then the requirement's, then the response's.
 - An event that was already under way counts toward the run's verdict like any other.

@@ -91,9 +91,10 @@ the lowest margin, and `or` and `eventually` the highest, so scale signals alike
 flag's margin is infinite, which leaves the margin to the comparisons. So write `hazard`, and not
 `hazard == 1`, which holds by a margin of zero.
 
-Bad text throws `ParseError`, with a line and a column. `BadRecording` is thrown if the times don't
-increase, or if a signal that the requirement names is missing, repeated, of the wrong length or has
-a NaN.
+Bad text throws `ParseError`, with a line and a column. A text has to be UTF-8, even in its
+comments, with no byte-order mark. One that isn't is refused at its first bad byte, whatever else is
+wrong with it. `BadRecording` is thrown if the times don't increase, or if a signal that the
+requirement names is missing, repeated, of the wrong length or has a NaN. Other signals are ignored.
 
 The work grows with the number of samples and the size of the requirement, and not with the width
 of a window. For an hour at 1 kHz (3.6 million samples), a requirement with a few conditions took
@@ -204,7 +205,6 @@ These are proved of scoring a whole run, for every compiled requirement and reco
 - `margin_sample` names one sample, what it says is true, and the run's margin came from there.
   Having the same value by chance isn't enough. If two calls are equally close, either is named.
 - A recording is refused for the reasons above, or for lasting 10^18 ms or more, and for no others.
-  Before that check, C++ throws `std::runtime_error` if any signal's name isn't UTF-8.
 
 These are proved of the code that scores a study, for every compiled study and recording:
 - A trigger or a response holds at a sample just when it would as a requirement.
@@ -237,9 +237,11 @@ These are only tested:
 - How long scoring takes. For random requirements, a study of many events is timed against one of
   a few.
 - That `at_ms` doesn't move when a verdict stands in a longer recording.
-- Which reason a refusal gives.
+- Which reason a refusal gives, and which line and column. Random bytes are tried as each text.
 - That the deepest nesting fits in a stack of 512 KB, with a few terms at each level. Long chains of
   `and`, `or` and `implies` at every level need more, and the call throws if there isn't enough.
 - The C++ wrapper, including calls from several threads at once, and that it throws if memory or
   stack runs out. hosts/cpp/memory.cpp checks that it frees every block after each kind of result
   and refusal, and after each of their allocations fails in turn.
+- That the wrapper takes only integers as times and passes them on exactly, ignores signals whose
+  names aren't ASCII, and leaves a requirement or a study working after it's moved from.

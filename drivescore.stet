@@ -31,7 +31,8 @@ pub type Scorecard = scorecard.Scorecard
 pub type Requirement { compiled: parser.Compiled }
 
 // Compiles a requirement such as `always[0, end] (hazard implies eventually[0, 2s] (brake > 0.5))`.
-export fn compile(text: Str) -> Requirement fails ParseError {
+// Here and in a study, a text that isn't UTF-8 is refused like any other that can't be read.
+export fn compile(text: [u8]) -> Requirement fails ParseError {
   claim never panics except ["deep recursion"]
   claim terminates
 
@@ -109,8 +110,8 @@ pub type Study { plan: study.Plan }
 // also gets a reaction time. A stretch in which the trigger holds for less than the shortest time
 // is a blip, and events are found as if it hadn't held then.
 export fn compile_study(
-  trigger: Str,
-  requirement: Str,
+  trigger: [u8],
+  requirement: [u8],
   quiet_ms: Int = 0,
   response: Response? = none,
   shortest_ms: Int = 0,

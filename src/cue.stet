@@ -13,7 +13,7 @@ import ./score
 pub type Cue { pub readonly compiled: Compiled }
   claim formula.is_timeless(@compiled.formula)
 
-pub fn Cue.parse(text: Str) -> Cue fails scan.ParseError {
+pub fn Cue.parse(text: [u8]) -> Cue fails scan.ParseError {
   Cue { compiled: parser.parse(text, is_timeless: true) }
 }
 

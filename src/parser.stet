@@ -72,10 +72,10 @@ spec fn Parser.follows(self, earlier: Parser) -> Bool {
 }
 
 // A timeless text can't use `always`, `eventually` or `until`.
-pub fn parse(text: Str, is_timeless: Bool = false) -> Compiled fails scan.ParseError {
+pub fn parse(text: [u8], is_timeless: Bool = false) -> Compiled fails scan.ParseError {
   claim if succeeds and is_timeless { formula.is_timeless(result.formula) }
 
-  lines = with_line_feeds(text)
+  lines = with_line_feeds(decode(text))
   var parser = Parser { input: scan.new(lines, scan.Comments { line: "#" }), is_timeless }
   root = parser.implication() catch TooDeep(_) {
     fail parser.input.error("this is nested more than {max_nesting} deep")
@@ -88,6 +88,30 @@ pub fn parse(text: Str, is_timeless: Bool = false) -> Compiled fails scan.ParseE
     labels: parser.label_positions.keys(),
     signals: parser.signal_positions.keys(),
   }
+}
+
+// Texts arrive as bytes, since a host's call would stop at a Str that wasn't UTF-8, without saying
+// where.
+fn decode(bytes: [u8]) -> Str fails scan.ParseError {
+  from bytes
+
+  size = bytes.find_invalid_utf8() else bytes.size
+  text = bytes[..size].utf8() else panic("the bytes are UTF-8 up to the first that isn't")
+  if size < bytes.size {
+    reason = if bytes.be16(0) is some(0xfeff | 0xfffe) {
+      "this byte-order mark isn't UTF-8, so save the text as UTF-8 without one"
+    } else {
+      "the byte 0x{bytes[size].hex(2)} isn't valid UTF-8 here, so save the text as UTF-8"
+    }
+
+    fail scan.new(with_line_feeds(text)).error_at(size, reason)
+  }
+
+  if text.starts_with("\u{feff}") {
+    fail scan.new(text).error("this is a byte-order mark, so save the text without one")
+  }
+
+  text
 }
 
 // The scanner only knows line feeds, so a comment would run past any other line break, and hide

@@ -3,7 +3,7 @@ import ./operators
 
 fn is_same(text: Str, other: Str) -> Bool { parse(text) == parse(other) }
 
-fn refusal(text: Str) -> Text {
+fn refusal(text: [u8]) -> Text {
   _ = parse(text) catch e { return "{e.line}:{e.column} {e.message}" }
   "accepted"
 }
@@ -44,6 +44,18 @@ test refusal {
   "1 < 2"             => "1:6 one side of a comparison has to be a signal"
   "30"                => "1:3 expected a comparison after this number"
   "a until b until c" => "1:16 use parentheses to say which `until` comes first"
+}
+
+test "the first byte that isn't UTF-8 is reported, whatever else is wrong" {
+  start = each("", "\u{feff}", "?")
+  expect refusal(concat([start, "a\r# ", [0xb0, 0xff]]))
+    == "2:3 the byte 0xb0 isn't valid UTF-8 here, so save the text as UTF-8"
+}
+
+test "a byte-order mark is named" {
+  expect refusal("\u{feff}a") == "1:1 this is a byte-order mark, so save the text without one"
+  expect refusal([0xff, 0xfe, 'a', 0])
+    == "1:1 this byte-order mark isn't UTF-8, so save the text as UTF-8 without one"
 }
 
 test "text that's left over or missing is refused" {

@@ -15,7 +15,7 @@ import ./report { Run }
 import ./scorecard { Event, Scorecard }
 
 // What counts as reacting to an event, such as `brake > 0.5`, and how long to wait for it.
-pub data Response { text: Text, limit_ms: Int }
+pub data Response { text: [u8], limit_ms: Int }
 
 // Why a study can't be compiled.
 pub type BadStudy =
@@ -58,8 +58,8 @@ pub data Plan {
 pub data Stopwatch { response: Cue, limit_ms: NonNegative }
 
 pub fn Plan.parse(
-  trigger: Str,
-  requirement: Str,
+  trigger: [u8],
+  requirement: [u8],
   quiet_ms: Int,
   response: Response?,
   shortest_ms: Int,

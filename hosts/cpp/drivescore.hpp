@@ -2,6 +2,7 @@
 // themselves, and turns refusals into exceptions. drivescore.h documents each field.
 #pragma once
 
+#include <algorithm>
 #include <cstddef>
 #include <cstdint>
 #include <initializer_list>
@@ -188,7 +189,7 @@ struct CompiledStudy {
 
 #pragma GCC visibility pop
 
-// A call stops if it runs out of memory or stack, or is given text that isn't UTF-8.
+// A call stops if it runs out of memory or stack.
 inline void check(drivescore_TryStatus status) {
   if (status == drivescore_OUT_OF_MEMORY) throw std::bad_alloc();
   if (status != drivescore_RETURNED) throw std::runtime_error(drivescore_stopped());
@@ -286,6 +287,16 @@ List lend(View<T> view) {
   return {const_cast<T *>(view.data), view.size, 0};
 }
 
+inline drivescore_Bytes bytes(std::string_view text) {
+  return {reinterpret_cast<const std::uint8_t *>(text.data()), text.size()};
+}
+
+// A text can only name a signal in ASCII. Any other name may not be UTF-8, which would stop a call.
+inline bool can_be_named(const Signal &signal) {
+  return std::all_of(signal.name.begin(), signal.name.end(),
+                     [](unsigned char byte) { return byte < 0x80; });
+}
+
 // Lends a run to one of the library's `evaluate` functions, and copies what it returns.
 template <class Self, class Result>
 auto evaluate(drivescore_TryStatus (*call)(drivescore_Heap *, const Self *,
@@ -293,6 +304,7 @@ auto evaluate(drivescore_TryStatus (*call)(drivescore_Heap *, const Self *,
               int failed, const void *compiled, const Recording &run) {
   std::vector<drivescore_Signal> signals;
   for (const Signal &signal : run.signals) {
+    if (!can_be_named(signal)) continue;
     signals.push_back(
         {{signal.name.data(), signal.name.size(), 0}, lend<drivescore_F64List>(signal.values)});
   }
@@ -315,7 +327,7 @@ class Requirement {
   explicit Requirement(std::string_view text) {
     auto compiled = std::make_shared<detail::Compiled>();
     auto &result = compiled->result;
-    detail::check(drivescore_try_compile(&compiled->heap, {text.data(), text.size()}, &result));
+    detail::check(drivescore_try_compile(&compiled->heap, detail::bytes(text), &result));
     if (result.kind == drivescore_RequirementOrParseError_failed) {
       throw ParseError(detail::copy(result.failed.message), result.failed.line,
                        result.failed.column);
@@ -347,16 +359,13 @@ class Study {
   Study(std::string_view trigger, std::string_view requirement, Milliseconds quiet_ms = 0,
         const std::optional<Response> &response = std::nullopt, Milliseconds shortest_ms = 0) {
     drivescore_ResponseOrNone lent{};
-    if (response) {
-      lent = {true, {{response->text.data(), response->text.size(), 0}, response->limit_ms}};
-    }
+    if (response) lent = {true, {detail::bytes(response->text), response->limit_ms}};
 
     auto compiled = std::make_shared<detail::CompiledStudy>();
     auto &result = compiled->result;
-    detail::check(drivescore_try_compile_study(&compiled->heap, {trigger.data(), trigger.size()},
-                                               {requirement.data(), requirement.size()},
-                                               quiet_ms.count(), lent, shortest_ms.count(),
-                                               &result));
+    detail::check(drivescore_try_compile_study(&compiled->heap, detail::bytes(trigger),
+                                               detail::bytes(requirement), quiet_ms.count(), lent,
+                                               shortest_ms.count(), &result));
     if (result.kind == drivescore_StudyOrBadStudy_failed) {
       throw detail::refusal(compiled->heap, result.failed);
     }
