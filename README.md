@@ -151,10 +151,10 @@ events.
 Events share their work, so a study costs about as much as a whole run, however late they're
 settled. For an hour at 1 kHz with 1,000 events, a requirement with a few conditions took 0.2 to
 2 s, whether they passed or failed, and at once or most of the hour later. These limits remain:
-- **Each event costs time and memory in proportion to the `samples` that it lists.** A million
-  ranges take about 0.2 s and 120 MB. With a noisy `speed`, each event that passes
-  `always[0, end] (speed <= 30 or exempt)` lists a range for every flip to the end of the run, so an
-  hour of them would need about 100 GB. Put the steady side of an `or` first, or give it a deadline.
+- **Each event costs time and memory in proportion to the `samples` that it lists.** With a noisy
+  `speed`, each event that passes `always[0, end] (speed <= 30 or exempt)` lists a range for every
+  flip to the end of the run. Each million of those took 0.2 s and 120 MB, so an hour would need
+  about 100 GB. Put the steady side of the `or` first, or give the `always` a deadline.
 - A large requirement costs as it does for a whole run. One with 12 noisy comparisons took 5 to
   10 s and 1.4 GB. One with 12 `until`s inside one another took about 50 s and 3.2 GB.
 - With very many events, as from a noisy trigger, an `until` with no window can take more than

@@ -126,24 +126,10 @@ pub fn judge(compiled: Compiled, samples: Samples, firsts: [Size]) -> List<Outco
 
   origins = origin.find(compiled.formula, view, starts, scores)
   verdicts = view.coarse_tracks(score.verdict_only)
-  settle(
-    compiled,
-    samples,
-    view,
-    verdicts,
-    cases_of(firsts, scores, origins, true),
-    true,
-    edit outcomes,
-  )
-  settle(
-    compiled,
-    samples,
-    view,
-    verdicts,
-    cases_of(firsts, scores, origins, false),
-    false,
-    edit outcomes,
-  )
+  passes = cases_of(firsts, scores, origins, true)
+  settle(compiled, samples, view, verdicts, passes, true, edit outcomes)
+  failures = cases_of(firsts, scores, origins, false)
+  settle(compiled, samples, view, verdicts, failures, false, edit outcomes)
   outcomes
 }
 

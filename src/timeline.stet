@@ -83,7 +83,8 @@ fn Timeline.dates_of(self, verdict: Track, is_met: Bool) -> Track {
   out
 }
 
-// When a formula was certain of one verdict, ready to be searched from any moment.
+// When a formula was certain of one verdict, ready to be searched from any moment. `highs` finds
+// where a span of certainty starts, and `lows` finds where it stops.
 pub type Certainty { highs: Peaks, lows: Peaks }
   claim every now: Instant { @lows.scores.at(now.ms) == -1 - @highs.scores.at(now.ms) }
 
