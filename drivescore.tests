@@ -1,20 +1,19 @@
+import ./src/fixtures { recorded }
+
 const braking = "always[0, end] (hazard implies eventually[0, 2s] (brake > 0.5 and (speed <= 8 until not hazard)))"
 
 // Each row is a time, and then the hazard flag, the brake and the speed.
-fn drive(rows: [(Int, F64, F64, F64)]) -> Recording {
-  Recording {
-    times_ms: rows.map(row => row.0),
-    signals: [
-      Signal { name: "hazard", values: rows.map(row => row.1) },
-      Signal { name: "brake", values: rows.map(row => row.2) },
-      Signal { name: "speed", values: rows.map(row => row.3) },
-    ],
-  }
+fn from_rows(rows: [(Int, F64, F64, F64)]) -> Recording {
+  recorded(rows.map(row => row.0), [
+    ("hazard", rows.map(row => row.1)),
+    ("brake", rows.map(row => row.2)),
+    ("speed", rows.map(row => row.3)),
+  ])
 }
 
 // A hazard appears at 1 s and clears at 6 s. The driver brakes and is slow from `reaction_ms` on.
 fn reacting_at(reaction_ms: Int) -> Recording {
-  drive([
+  from_rows([
     (0, 0.0, 0.0, 20.0),
     (1000, 1.0, 0.0, 20.0),
     (reaction_ms, 1.0, 0.75, 7.0),
@@ -42,13 +41,13 @@ test "a deadline of any length is kept to the millisecond" (deadline: Deadline) 
   requirement = compile("always[0, end] (hazard implies eventually[0, {deadline}] (brake > 0.5))")
   hazard = (-7, 1.0, 0.0, 0.0)
   due = deadline - 7
-  expect requirement.evaluate(drive([hazard, (due, 0.0, 1.0, 0.0)])) is :passed(_)
-  expect requirement.evaluate(drive([hazard, (due + 1, 0.0, 1.0, 0.0)])) is :failed(decision)
+  expect requirement.evaluate(from_rows([hazard, (due, 0.0, 1.0, 0.0)])) is :passed(_)
+  expect requirement.evaluate(from_rows([hazard, (due + 1, 0.0, 1.0, 0.0)])) is :failed(decision)
     and decision.at_ms == due
 }
 
 test "the longest windows can be nested, on the longest run" {
-  run = drive([
+  run = from_rows([
     (Int.min_value(), 1.0, 0.0, 0.0),
     (Int.min_value() + 999_999_999_999_999_999, 0.0, 1.0, 0.0),
   ])
@@ -60,14 +59,15 @@ test "the longest windows can be nested, on the longest run" {
 }
 
 test "speeding up before the hazard clears fails" {
-  run = drive([(0, 1.0, 1.0, 7.0), (5999, 1.0, 1.0, 8.5), (6000, 0.0, 0.0, 20.0)])
+  run = from_rows([(0, 1.0, 1.0, 7.0), (5999, 1.0, 1.0, 8.5), (6000, 0.0, 0.0, 20.0)])
   expect verdict(braking, run) == "failed by -0.5"
 }
 
 test "a recording that stops before the deadline, or before the hazard clears, is undecided" {
-  expect verdict(braking, drive([(0, 1.0, 0.0, 20.0), (1999, 1.0, 0.0, 20.0)])) == "undecided"
-  expect verdict(braking, drive([(0, 1.0, 0.0, 20.0), (2000, 1.0, 0.0, 20.0)])) == "failed by -12"
-  expect verdict(braking, drive([(0, 1.0, 1.0, 7.0), (9000, 1.0, 1.0, 7.0)])) == "undecided"
+  expect verdict(braking, from_rows([(0, 1.0, 0.0, 20.0), (1999, 1.0, 0.0, 20.0)])) == "undecided"
+  expect verdict(braking, from_rows([(0, 1.0, 0.0, 20.0), (2000, 1.0, 0.0, 20.0)]))
+    == "failed by -12"
+  expect verdict(braking, from_rows([(0, 1.0, 1.0, 7.0), (9000, 1.0, 1.0, 7.0)])) == "undecided"
 }
 
 test "at the limit, the margin is zero and the comparison decides" {
@@ -96,9 +96,12 @@ test "a failure of always[0, end] stands however the run goes on, but a pass may
   slow = (0, 0.0, 0.0, 29.0)
   fast = (10, 0.0, 0.0, 31.0)
   (throughout, at_some_point) = ("always[0, end] (speed <= 30)", "eventually[0, end] (speed > 30)")
-  expect verdict(throughout, drive([slow])) == "passed by 1"
-  expect verdict(at_some_point, drive([slow])) == "failed by -1"
-  for run in [drive([slow, fast]), drive([slow, fast, (each(11, 1 << 59), 0.0, 0.0, 0.0)])] {
+  expect verdict(throughout, from_rows([slow])) == "passed by 1"
+  expect verdict(at_some_point, from_rows([slow])) == "failed by -1"
+  for run in [
+    from_rows([slow, fast]),
+    from_rows([slow, fast, (each(11, 1 << 59), 0.0, 0.0, 0.0)]),
+  ] {
     expect verdict(throughout, run) == "failed by -1"
     expect verdict(at_some_point, run) == "passed by 1"
   }
@@ -109,7 +112,7 @@ test "a missed deadline fails at the deadline, even between two samples" {
 }
 
 test "the moment is that of the first violation, and the margin that of the worst" {
-  run = drive([(-70, 0.0, 0.0, 29.0), (-50, 0.0, 0.0, 31.0), (-30, 0.0, 0.0, 40.0)])
+  run = from_rows([(-70, 0.0, 0.0, 29.0), (-50, 0.0, 0.0, 31.0), (-30, 0.0, 0.0, 40.0)])
   expect compile("always (speed <= 30)").evaluate(run) is :failed(decision)
     and decision.at_ms == -50
     and decision.samples.map(each => (each.first_sample, each.last_sample)) == [(1, 1)]
@@ -133,14 +136,14 @@ test "samples that are needed for several reasons are listed once" {
 }
 
 test "the margin's sample is one that mattered, though an earlier one has the same value" {
-  run = drive([(0, 0.0, 0.0, 29.0), (10, 1.0, 0.0, 20.0), (20, 1.0, 0.0, 29.0)])
+  run = from_rows([(0, 0.0, 0.0, 29.0), (10, 1.0, 0.0, 20.0), (20, 1.0, 0.0, 29.0)])
   expect compile("always[0, end] (hazard implies speed < 30)").evaluate(run) is :passed(decision)
     and decision.margin_sample
       == Evidence { condition: "speed < 30", is_met: true, first_sample: 2, last_sample: 2 }
 }
 
 test "the closest call is the weak stop, though a firm one passed through the same value" {
-  run = drive([
+  run = from_rows([
     (0, 1.0, 0.0, 0.0),
     (500, 0.0, 0.75, 0.0),
     (1000, 0.0, 1.0, 0.0),
@@ -155,7 +158,7 @@ test "the closest call is the weak stop, though a firm one passed through the sa
 }
 
 test "the margin's sample isn't one at which another condition left more room" {
-  run = drive([(0, 0.0, 100.0, 29.0), (10, 0.0, 0.0, 29.0)])
+  run = from_rows([(0, 0.0, 100.0, 29.0), (10, 0.0, 0.0, 29.0)])
   text = each(
     "always[0, end] (speed <= 30 or brake > 50)",
     "always[0, end] (brake > 50 or speed <= 30)",
@@ -166,7 +169,7 @@ test "the margin's sample isn't one at which another condition left more room" {
 }
 
 test "a recording with no samples is undecided" {
-  expect verdict(braking, drive([])) == "undecided"
+  expect verdict(braking, from_rows([])) == "undecided"
 }
 
 test "a comment doesn't hide the next line, if lines end with a carriage return" {
@@ -176,6 +179,6 @@ test "a comment doesn't hide the next line, if lines end with a carriage return"
 
 test "what can't be read is refused" {
   expect compile("always[0, 2s] (speed <)") fails ParseError { column: 23, .. }
-  expect compile("gap > 2").evaluate(drive([])) fails :missing_signal("gap")
+  expect compile("gap > 2").evaluate(from_rows([])) fails :missing_signal("gap")
   expect describe(:missing_signal("gap")) == "the recording has no signal named gap"
 }

@@ -1,9 +1,9 @@
-import ./recording { Recording, Signal }
+import ./fixtures { recorded }
 
 // The trigger has a character for each sample, which is # where it holds.
 fn without_blips(times_ms: List<Int>, trigger: Str, shortest_ms: Int) -> Text {
   values = trigger.bytes.map(mark => if mark == '#' { 1.0 } else { 0.0 })
-  run = Recording { times_ms, signals: [Signal { name: "trigger", values }] }
+  run = recorded(times_ms, [("trigger", values)])
   samples = Samples.of(run, ["trigger"])
   var states = samples.columns[0].map(value => value != 0.0)
   count = erase(samples, edit states, shortest_ms)

@@ -1,9 +1,7 @@
-import ./recording { Recording, Signal }
+import ./fixtures { recorded, refusal_of }
+import ./recording { Recording }
 
-fn refusal(text: Str) -> Text {
-  _ = Cue.parse(text) catch e { return "{e.line}:{e.column} {e.message}" }
-  "accepted"
-}
+fn refusal(text: Str) -> Text { refusal_of(() => Cue.parse(text)) }
 
 test refusal {
   "hazard and eventually[0, 1s] (near)" => "1:12 a trigger or a response can't use `eventually`"
@@ -19,14 +17,10 @@ fn states(text: Str, run: Recording) -> List<Bool> {
 }
 
 test "a cue holds or doesn't at each sample" {
-  run = Recording {
-    times_ms: [0, 1, 2, 3],
-    signals: [
-      Signal { name: "ttc", values: [3.0, 2.0, 2.0, F64.infinity()] },
-      Signal { name: "parked", values: [0.0, 0.0, 1.0, 1.0] },
-    ],
-  }
-
+  run = recorded(
+    [0, 1, 2, 3],
+    [("ttc", [3.0, 2.0, 2.0, F64.infinity()]), ("parked", [0.0, 0.0, 1.0, 1.0])],
+  )
   expect states("ttc < 3 and not parked", run) == [false, true, false, false]
   expect states("parked implies ttc < 3", run) == [true, true, true, false]
   expect states("steer > 0.1", run) fails :missing_signal("steer")

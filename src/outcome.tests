@@ -1,14 +1,10 @@
+import ./fixtures { recorded }
 import ./parser
-import ./recording { Recording, Signal }
 
 // Judges a run with a sample each second, from each of its samples.
 fn from_each(text: Str, speed: List<F64>) -> Text {
   compiled = parser.parse(text)
-  run = Recording {
-    times_ms: List.filled_by(speed.size, i => 1000 * i),
-    signals: [Signal { name: "speed", values: speed }],
-  }
-
+  run = recorded(List.filled_by(speed.size, i => 1000 * i), [("speed", speed)])
   judge(compiled, Samples.of(run, compiled.signals), List.filled_by(speed.size, i => Size(i)))
     .map(each => match each {
       :passed(decision) | :failed(decision) =>

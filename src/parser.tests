@@ -1,12 +1,10 @@
+import ./fixtures { refusal_of }
 import ./sliding { Window }
 import ./operators
 
 fn is_same(text: Str, other: Str) -> Bool { parse(text) == parse(other) }
 
-fn refusal(text: [u8]) -> Text {
-  _ = parse(text) catch e { return "{e.line}:{e.column} {e.message}" }
-  "accepted"
-}
+fn refusal(text: [u8]) -> Text { refusal_of(() => parse(text)) }
 
 test "a requirement compiles to a formula, its conditions and their signals" {
   compiled = parse("always[0, 9s] (hazard implies car.speed<=-1.5e1 until[1,2] hazard) # Why.")

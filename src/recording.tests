@@ -1,8 +1,7 @@
+import ./fixtures { recorded }
 import ./track { Step }
 
-fn speeds(times_ms: [Int], values: [F64]) -> Recording {
-  Recording { times_ms, signals: [Signal { name: "speed", values }] }
-}
+fn speeds(times_ms: [Int], values: [F64]) -> Recording { recorded(times_ms, [("speed", values)]) }
 
 fn refusal(recording: Recording) -> Text {
   _ = Samples.of(recording, ["speed"]) catch e { return "{e}" }
@@ -27,11 +26,9 @@ test "times have to increase, over less than forever" {
 }
 
 test "a signal has to be there once, with a number for each time" {
-  speed = Signal { name: "speed", values: [1.0] }
-  expect refusal(Recording { times_ms: [0], signals: [] })
-    == "the recording has no signal named speed"
+  expect refusal(recorded([0], [])) == "the recording has no signal named speed"
 
-  expect refusal(Recording { times_ms: [0], signals: [speed, speed] })
+  expect refusal(recorded([0], [("speed", [1.0]), ("speed", [1.0])]))
     == "the recording has more than one signal named speed"
 
   expect refusal(speeds([0, 1], [1.0])) == "speed doesn't have one value for each time"
@@ -40,8 +37,7 @@ test "a signal has to be there once, with a number for each time" {
 }
 
 test "a signal that the requirement doesn't name isn't looked at" {
-  var recording = speeds([0, 1], [1.0, F64.infinity()])
-  recording.signals.push(Signal { name: "gap", values: [F64.nan()] })
+  recording = recorded([0, 1], [("speed", [1.0, F64.infinity()]), ("gap", [F64.nan()])])
   expect refusal(recording) == "accepted"
 }
 

@@ -1,7 +1,8 @@
 // Tries the wording that README.md recommends for staying slow until a hazard clears.
 
-import drivescore { Outcome, Recording, Signal, compile_study }
+import drivescore { Outcome, Recording, compile_study }
 import random
+import ../src/fixtures { recorded }
 
 const readme: Str = embed "../README.md"
 
@@ -16,13 +17,13 @@ fn recommended() -> Text {
 
 // The hazard lasts from 1000 to 10000, and drops out for 20 ms. The driver changes speed at 3000.
 fn with_dropout(speed: F64) -> Recording {
-  Recording {
-    times_ms: [0, 1000, 2000, 2020, 3000, 10000, 11000],
-    signals: [
-      Signal { name: "hazard", values: [0.0, 1.0, 0.0, 1.0, 1.0, 0.0, 0.0] },
-      Signal { name: "speed", values: [7.0, 7.0, 7.0, 7.0, speed, 20.0, 20.0] },
+  recorded(
+    [0, 1000, 2000, 2020, 3000, 10000, 11000],
+    [
+      ("hazard", [0.0, 1.0, 0.0, 1.0, 1.0, 0.0, 0.0]),
+      ("speed", [7.0, 7.0, 7.0, 7.0, speed, 20.0, 20.0]),
     ],
-  }
+  )
 }
 
 fn only_outcome(requirement: Str, run: Recording) -> Outcome {
@@ -60,11 +61,7 @@ test "however a hazard drops out, speeding during it fails the run" (seed: u64) 
 
     hazard = times_ms.map(_ => F64(rng.below(2)))
     speed = times_ms.map(_ => if rng.below(6) == 0 { 20.0 } else { 7.0 })
-    card = study.evaluate(Recording {
-      times_ms,
-      signals: [Signal { name: "hazard", values: hazard }, Signal { name: "speed", values: speed }],
-    })
-
+    card = study.evaluate(recorded(times_ms, [("hazard", hazard), ("speed", speed)]))
     speeding = List.filled_by(speed.size, i => i).filter(i => speed[i] > 8.0)
     if speeding.any(i => hazard[i] != 0.0) { expect card.verdict == :failed }
     if speeding.is_empty() { expect card.failed == 0 }

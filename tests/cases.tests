@@ -1,7 +1,8 @@
 // Random requirements and runs, small enough to be checked a millisecond at a time.
 
-import drivescore { Recording, Signal }
+import drivescore { Recording }
 import random { Rng }
+import ../src/fixtures { recorded }
 
 pub type Deadline = after(Int) | end | never_due
 pub data Bounds { from: Int, deadline: Deadline }
@@ -190,7 +191,7 @@ fn random_bounds(edit rng: Rng) -> Bounds {
 }
 
 pub fn random_run(edit rng: Rng) -> Recording {
-  var run = Recording { times_ms: [], signals: signals.map(name => Signal { name, values: [] }) }
+  var run = recorded([], signals.map(name => (name, [])))
   add_samples(edit rng, edit run, 1 + rng.below(12))
   run
 }

@@ -1,7 +1,8 @@
 // Tries the library's rules on random requirements and runs.
 
-import drivescore { Decision, Evidence, Outcome, ParseError, Recording, Signal, compile }
+import drivescore { Decision, Evidence, Outcome, ParseError, Recording, compile }
 import random
+import ../src/fixtures { recorded }
 import ./cases { Check, Rule, add_samples, long_gap, random_rule, random_run, random_value }
 import ./model
 
@@ -149,12 +150,9 @@ test "the margin's sample is the hardest braking of the weakest stop" (seed: u64
     hazard = List.filled_by(24, now => if now == 20 or rng.below(4) == 0 { 1.0 } else { 0.0 })
     brake = List.filled_by(24, _ => F64(rng.below(5)))
     times_ms = List.filled_by(24, now => now)
-    signals: List<Signal> = [
-      Signal { name: "hazard", values: hazard },
-      Signal { name: "brake", values: brake },
-    ]
-    :passed(decision) | :failed(decision) = requirement.evaluate(Recording { times_ms, signals })
-      else panic("the run outlasts every window")
+    run = recorded(times_ms, [("hazard", hazard), ("brake", brake)])
+    :passed(decision) | :failed(decision) =
+      requirement.evaluate(run) else panic("the run outlasts every window")
 
     starts = times_ms.filter(now => now <= 20 and hazard[now] != 0.0)
     hardest = List.filled_by(21, now => brake[now..now + 4].max() else panic("it has four samples"))

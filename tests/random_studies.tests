@@ -1,10 +1,10 @@
 // Tries the rules for studies on random ones.
 
 import drivescore {
-  Decision, Event, Evidence, Outcome, Recording, Response, Scorecard, Signal, compile,
-  compile_study,
+  Decision, Event, Evidence, Outcome, Recording, Response, Scorecard, compile, compile_study,
 }
 import random { Rng }
+import ../src/fixtures { recorded }
 import ./cases { Rule, add_samples, random_cue, random_rule, random_run }
 import ./model
 
@@ -46,10 +46,8 @@ fn with_possible_event(card: Scorecard) -> List<Event> {
 }
 
 fn cut(run: Recording, first: Size, next: Size) -> Recording {
-  Recording {
-    times_ms: run.times_ms[first..next],
-    signals: run.signals.map(each => Signal { name: each.name, values: each.values[first..next] }),
-  }
+  signals = run.signals.map(each => (each.name, copy each.values[first..next]))
+  recorded(run.times_ms[first..next], signals)
 }
 
 fn Case.check_against_model(self, run: Recording) {

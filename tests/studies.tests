@@ -1,17 +1,12 @@
 // Studies, on runs that are small enough to score by hand.
 
-import drivescore {
-  Evidence, ParseError, Reaction, Recording, Response, Scorecard, Signal, compile_study,
-}
+import drivescore { Evidence, ParseError, Reaction, Recording, Response, Scorecard, compile_study }
+import ../src/fixtures { recorded }
 
 const braking = "eventually[0, 2s] (brake > 0.5)"
 
-fn run(times_ms: List<Int>, signals: List<(Text, List<F64>)>) -> Recording {
-  Recording { times_ms, signals: signals.map(((name, values)) => Signal { name, values }) }
-}
-
 fn drive(times_ms: List<Int>, hazard: List<F64>, brake: List<F64>) -> Recording {
-  run(times_ms, [("hazard", hazard), ("brake", brake)])
+  recorded(times_ms, [("hazard", hazard), ("brake", brake)])
 }
 
 fn brake_within(limit_ms: Int) -> Response { Response { text: "brake > 0.5", limit_ms } }
@@ -71,7 +66,7 @@ test "a driver who's already braking passes at once" {
 
 test "an until with no window is judged for each hazard" {
   card = compile_study("hazard", "speed <= 8 until not hazard").evaluate(
-    run(
+    recorded(
       [0, 1000, 2000, 3000, 4000, 5000, 6000, 7000],
       [
         ("hazard", [0.0, 1.0, 1.0, 0.0, 1.0, 1.0, 0.0, 1.0]),
@@ -88,7 +83,7 @@ test "an until with no window is judged for each hazard" {
 }
 
 test "the quiet time counts from where the trigger last stopped holding" {
-  noisy = run(
+  noisy = recorded(
     [0, 1000, 1100, 1300, 1400, 1900, 2000, 8000],
     [("ttc", [4.0, 2.0, 4.0, 2.0, 4.0, 2.0, 4.0, 4.0]), ("brake", List.filled(8, 0.0))],
   )
@@ -157,8 +152,8 @@ test "a failure is worse than a pass, though both have a margin of zero" {
 }
 
 test "a recording is checked even if it has no events" {
-  expect score(run([0], [("hazard", [0.0])])) fails :missing_signal("brake")
-  expect score(run([], [("brake", [])])) fails :missing_signal("hazard")
+  expect score(recorded([0], [("hazard", [0.0])])) fails :missing_signal("brake")
+  expect score(recorded([], [("brake", [])])) fails :missing_signal("hazard")
   expect score(drive([0], [0.0], [F64.nan()])) fails :not_a_number("brake", 0)
   expect score(drive([0], [], [0.0])) fails :wrong_length("hazard")
   expect score(drive([5, 5], [0.0, 0.0], [0.0, 0.0])) fails :out_of_order(1)
@@ -262,7 +257,7 @@ test "stretches aren't added together, even within the quiet time" {
 }
 
 test "the requirement and the response still see a blip" {
-  recording = run(
+  recording = recorded(
     [0, 1000, 1500, 2000, 2050, 9000],
     [("hazard", [0.0, 1.0, 0.0, 1.0, 0.0, 0.0]), ("speed", [20.0, 7.0, 20.0, 20.0, 20.0, 20.0])],
   )
