@@ -1,9 +1,9 @@
-import ./sketches { draw }
+import ./sketches { falling_track }
 import ./operators
 
-// Decides a formula whose one condition scores 2, then 1 from 3 ms, and then -2 from 6 ms.
+// Decides a formula whose one condition has the falling track.
 fn decide_at(formula: Formula, end: Millis) -> Score? {
-  decide(formula, View { tracks: [draw([(3, 2), (3, 1), (1, -2)])], known: end, end }, [0])[0]
+  decide(formula, View { tracks: [falling_track()], known: end, end }, [0])[0]
 }
 
 fn first(millis: Millis) -> Window { Window { from: 0, to: millis } }

@@ -1,4 +1,4 @@
-// Small tracks for generated tests.
+// Small tracks for tests.
 
 import ./score { Score }
 import ./track { Track }
@@ -21,6 +21,9 @@ pub fn draw(sketch: Sketch) -> Track {
 
   result
 }
+
+// Scores 2, then 1 from 3 ms, and then -2 from 6 ms. So it's met until 6 ms.
+pub fn falling_track() -> Track { draw([(3, 2), (3, 1), (1, -2)]) }
 
 pub fn score_at(track: Track, moment: Int) -> Score {
   step = track.steps.last_where(step => step.start <= moment) else panic("a track starts at 0")

@@ -1,10 +1,10 @@
 import ./operators
-import ./sketches { draw }
+import ./sketches { falling_track }
 import ./sliding { Window }
 
 // Returns the moments that each batch is certain at. The one condition is met until 6 ms.
 fn batches(root: Formula, starts: [Millis], is_met: Bool) -> List<List<Int>> {
-  view = View { tracks: [draw([(3, 2), (3, 1), (1, -2)])], known: 1000, end: 1000 }
+  view = View { tracks: [falling_track()], known: 1000, end: 1000 }
   verdicts = view.coarse_tracks(score.verdict_only)
   var found = List<List<Int>>(), done = 0
   while done < starts.size {
@@ -32,7 +32,7 @@ test "starts go together only if they look at much the same part of the run" {
 }
 
 test "a verdict counts at a moment only once it's certain there" {
-  view = View { tracks: [draw([(3, 2), (3, 1), (1, -2)])], known: 1000, end: 1000 }
+  view = View { tracks: [falling_track()], known: 1000, end: 1000 }
   verdicts = view.coarse_tracks(score.verdict_only)
   missed = Timeline { verdicts, start: 0, end: 1000, checkpoints: [105, 110, 500] }.certainty(
     within_100(),

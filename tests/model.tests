@@ -2,7 +2,7 @@
 // the library, and keeps the verdict apart from the margin.
 
 import drivescore { Reaction, Recording }
-import ./cases { Bounds, Check, Rule, numbers }
+import ./generators { Bounds, Check, Rule, numbers }
 
 pub const no = -1
 pub const maybe = 0

@@ -3,7 +3,7 @@
 import drivescore { Decision, Evidence, Outcome, ParseError, Recording, compile }
 import random
 import ../src/fixtures { recorded }
-import ./cases { Check, Rule, add_samples, long_gap, random_rule, random_run, random_value }
+import ./generators { Check, Rule, add_samples, long_gap, random_rule, random_run, random_value }
 import ./model
 
 const cases_per_seed = 20
@@ -190,11 +190,11 @@ test "a gap of years gives the same outcome as one that's just too long to see a
     match evaluate(rule, short) {
       :passed(decision) => {
         expect truth.verdict == model.yes and decision.margin == truth.low
-        expect evaluate(rule, long) == :passed(moved(decision, short, long))
+        expect evaluate(rule, long) == :passed(on_other_clock(decision, short, long))
       }
       :failed(decision) => {
         expect truth.verdict == model.no and decision.margin == truth.high
-        expect evaluate(rule, long) == :failed(moved(decision, short, long))
+        expect evaluate(rule, long) == :failed(on_other_clock(decision, short, long))
       }
       :undecided => expect truth.verdict == model.maybe and evaluate(rule, long) is :undecided
     }
@@ -202,7 +202,7 @@ test "a gap of years gives the same outcome as one that's just too long to see a
 }
 
 // Moves a decision to another clock, on which it comes just as long after the same sample.
-fn moved(decision: Decision, from: Recording, to: Recording) -> Decision {
+fn on_other_clock(decision: Decision, from: Recording, to: Recording) -> Decision {
   sample = from.times_ms.count(time => time <= decision.at_ms) - 1
   Decision { ..decision, at_ms: to.times_ms[sample] + (decision.at_ms - from.times_ms[sample]) }
 }

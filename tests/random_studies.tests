@@ -5,7 +5,7 @@ import drivescore {
 }
 import random { Rng }
 import ../src/fixtures { recorded }
-import ./cases { Rule, add_samples, random_cue, random_rule, random_run }
+import ./generators { Rule, add_samples, random_cue, random_rule, random_run }
 import ./model
 
 // Half of them have a shortest time.
@@ -81,7 +81,7 @@ test "they're the model's wherever the recording ends" (seed: u64) {
   }
 }
 
-fn moved(said: Evidence, first: Size) -> Evidence {
+fn renumbered_range(said: Evidence, first: Size) -> Evidence {
   Evidence {
     ..said,
     first_sample: first + said.first_sample,
@@ -93,8 +93,8 @@ fn moved(said: Evidence, first: Size) -> Evidence {
 fn renumbered(decision: Decision, first: Size) -> Decision {
   Decision {
     ..decision,
-    margin_sample: moved(decision.margin_sample, first),
-    samples: decision.samples.map(each => moved(each, first)),
+    margin_sample: renumbered_range(decision.margin_sample, first),
+    samples: decision.samples.map(each => renumbered_range(each, first)),
   }
 }
 

@@ -1,4 +1,4 @@
-// Random requirements and runs, small enough to be checked a millisecond at a time.
+// Draws random requirements and runs, small enough to be checked a millisecond at a time.
 
 import drivescore { Recording }
 import random { Rng }
