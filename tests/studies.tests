@@ -1,6 +1,8 @@
 // Studies, on runs that are small enough to score by hand.
 
-import drivescore { Evidence, ParseError, Reaction, Recording, Response, Scorecard, compile_study }
+import drivescore {
+  Evidence, ParseError, Reaction, Recording, Response, Scorecard, Signal, compile_study,
+}
 import ../src/fixtures { recorded }
 
 const braking = "eventually[0, 2s] (brake > 0.5)"
@@ -161,6 +163,37 @@ test "a recording is checked even if it has no events" {
   steering = compile_study("hazard", braking, 0, Response { text: "steer > 0.1", limit_ms: 5000 })
   expect steering.evaluate(drive([0, 5000], [0.0, 0.0], [0.0, 0.0])) fails :missing_signal("steer")
   expect steering.evaluate(drive([], [], [])) fails :missing_signal("steer")
+}
+
+test "a recording's times are checked first, and then each text's signals in turn" {
+  steering = compile_study("hazard", braking, 500, Response { text: "steer > 0.1", limit_ms: 5000 })
+  var run = recorded([0, 0], [("steer", [0.0]), ("hazard", [0.0, F64.nan()])])
+  expect steering.evaluate(run) fails :out_of_order(1)
+
+  run.times_ms = [0, 1000]
+  expect steering.evaluate(run) fails :not_a_number("hazard", 1)
+
+  run.signals[1].values = [0.0, 0.0]
+  expect steering.evaluate(run) fails :missing_signal("brake")
+
+  run.signals.push(Signal { name: "brake", values: [0.0, 0.0] })
+  expect steering.evaluate(run) fails :wrong_length("steer")
+
+  run.signals[0].values = [0.0, 0.0]
+  expect steering.evaluate(run).verdict == :untested
+}
+
+test "a study's faults are reported in the order of its arguments" {
+  broken = Response { text: "(", limit_ms: -1 }
+  expect compile_study("hazard and", "brake >", -1, broken, -1) fails :bad_trigger(error)
+    and (error.line, error.column) == (1, 11)
+  expect compile_study("hazard", "brake >", -1, broken, -1) fails :bad_requirement(error)
+    and (error.line, error.column) == (1, 8)
+  expect compile_study("hazard", braking, -1, broken, -1) fails :negative_quiet_time
+  expect compile_study("hazard", braking, 0, broken, -1) fails :bad_response(error)
+    and (error.line, error.column) == (1, 2)
+  expect compile_study("hazard", braking, 0, brake_within(-1), -1) fails :negative_limit
+  expect compile_study("hazard", braking, 0, brake_within(0), -1) fails :negative_shortest_time
 }
 
 test "a refusal says what's wrong with a study" {
