@@ -3,7 +3,7 @@
 
 part proofs/outcome
 
-import ./evidence { Fact, Standard }
+import ./facts { Fact, Standard, force_verdict }
 import ./formula { Formula, Outlook, View }
 import ./origin { Origin }
 import ./parser { Compiled }
@@ -198,11 +198,11 @@ fn settle(
       and are_settled(cases, done, compiled, run, old outcomes, outcomes)
 
     views = timeline.next_batch(compiled.formula, view, verdicts, starts[done..], is_met)
-    for i, facts in take evidence.facts(compiled.formula, is_met, views, verdicts) {
+    for i, found in take facts.find(compiled.formula, is_met, views, verdicts) {
       invariant are_settled(cases, done + i, compiled, run, old outcomes, outcomes)
 
       case = cases[done + i]
-      outcomes[case.position] = decided(compiled, samples, view, case, views[i], facts)
+      outcomes[case.position] = decided(compiled, samples, view, case, views[i], found)
     }
 
     done += views.size
@@ -229,7 +229,7 @@ fn decided(
     samples.moment(case.first),
   )
   proved require Standard { view: seen, level: 0 }.bears_out(facts)
-  proved require evidence.are_enough(
+  proved require force_verdict(
     facts,
     compiled.formula,
     score.holds(case.whole),

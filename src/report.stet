@@ -2,7 +2,7 @@
 
 part proofs/report
 
-import ./evidence { Fact, Standard }
+import ./facts { Fact, Standard, force_verdict }
 import ./formula { Outlook, View }
 import ./origin { Origin }
 import ./parser { Compiled }
@@ -105,7 +105,7 @@ pub fn deciding_samples(
 ) -> List<Evidence> {
   proved require Run { samples, view }.is_for(compiled),
     Standard { view, level: 0 }.bears_out(facts)
-  proved require evidence.are_enough(facts, compiled.formula, is_met, view.start, view.end)
+  proved require force_verdict(facts, compiled.formula, is_met, view.start, view.end)
   claim are_true(result, compiled, samples, samples.times[0] + view.known)
   claim are_enough(result, compiled, samples.times, view.start, is_met)
   claim are_sorted(result) and are_from(result, samples.times, view.start)

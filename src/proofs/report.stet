@@ -92,7 +92,7 @@ proof fn covering_is_enough(
   is_met: Bool,
 ) {
   require run.is_for(compiled), Standard { view: run.view, level: 0 }.bears_out(facts)
-  require evidence.are_enough(facts, compiled.formula, is_met, run.view.start, run.view.end)
+  require force_verdict(facts, compiled.formula, is_met, run.view.start, run.view.end)
   require are_covered(facts, found, compiled, run.samples.times)
   claim are_enough(found, compiled, run.samples.times, run.view.start, is_met)
 

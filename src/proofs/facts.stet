@@ -1,6 +1,6 @@
 // Why the moments that are picked for each side of an `until` are enough, and are true.
 
-part of evidence
+part of facts
 
 spec fn certain(view: View) -> Standard { Standard { view, level: 0 } }
 

@@ -1,6 +1,6 @@
 // Works back from a verdict to the conditions that forced it, and the moments at which they did.
 
-part proofs/evidence
+part proofs/facts
 
 import ./formula { Formula, Outlook, Question, View }
 import ./moments { Moments, Span }
@@ -39,7 +39,13 @@ pub spec fn Standard.bears_out(self, found: [Fact]) -> Bool {
 
 // Whether these facts force a verdict at `start`, by as wide a margin as they hold by, in any run
 // that has this end.
-pub spec fn are_enough(found: [Fact], root: Formula, is_met: Bool, start: Int, end: Int) -> Bool {
+pub spec fn force_verdict(
+  found: [Fact],
+  root: Formula,
+  is_met: Bool,
+  start: Int,
+  end: Int,
+) -> Bool {
   every standard: Standard {
     if standard.view.end == end and standard.bears_out(found) {
       standard.accepts(root, is_met, start)
@@ -49,7 +55,7 @@ pub spec fn are_enough(found: [Fact], root: Formula, is_met: Bool, start: Int, e
 
 // Returns facts that are enough to force a formula's verdict at the start of each view. Where
 // there's a choice, it takes the left side of an `either`, and the earliest moment in a window.
-pub fn facts(root: Formula, is_met: Bool, views: [View], verdicts: [Track]) -> List<List<Fact>> {
+pub fn find(root: Formula, is_met: Bool, views: [View], verdicts: [Track]) -> List<List<Fact>> {
   proved require views.size > 0, formula.is_well_formed(root, verdicts.size)
   proved require every view in views {
     view.has_verdicts(verdicts)
@@ -61,7 +67,7 @@ pub fn facts(root: Formula, is_met: Bool, views: [View], verdicts: [Track]) -> L
   claim result.size == views.size
   claim every i in 0..views.size {
     Standard { view: views[i], level: 0 }.bears_out(result[i])
-      and are_enough(result[i], root, is_met, views[i].start, views[i].end)
+      and force_verdict(result[i], root, is_met, views[i].start, views[i].end)
   }
 
   var checkpoints = views.map(view => view.known)

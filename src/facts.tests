@@ -19,7 +19,7 @@ fn why_from(start: Size, text: Str, a: Str, b: Str) -> Text {
   tracks = compiled.labels.map(label => drawn(if label == "a" { a } else { b }))
   view = View { tracks, start, known: a.size - 1, end: a.size - 1 }
   verdict = formula.decide(compiled.formula, view, [view.start])[0] else return "undecided"
-  facts(compiled.formula, score.holds(verdict), [view], view.coarse_tracks(score.verdict_only))[0]
+  find(compiled.formula, score.holds(verdict), [view], view.coarse_tracks(score.verdict_only))[0]
     .map(fact => {
       sign = if fact.is_met { "" } else { "not " }
       "{sign}{compiled.labels[fact.condition]} {fact.span.first}-{fact.span.last}"
@@ -55,7 +55,7 @@ test "a view isn't explained by what only a longer one in its batch has seen" {
   compiled = parser.parse("eventually (a) or b")
   whole = View { tracks: [drawn("....#."), drawn("#.....")], known: 5, end: 5 }
   views: List<View> = [whole.up_to(0), whole.starting_at(1).up_to(4)]
-  expect facts(compiled.formula, true, views, whole.tracks) == [
+  expect find(compiled.formula, true, views, whole.tracks) == [
     [Fact { condition: 1, is_met: true, span: Span { first: 0, last: 0 } }],
     [Fact { condition: 0, is_met: true, span: Span { first: 4, last: 4 } }],
   ]
