@@ -8,7 +8,7 @@ import ./src/outcome
 import ./src/parser
 import ./src/reaction
 import ./src/recording { Samples }
-import ./src/report
+import ./src/evidence
 import ./src/score { Score }
 import ./src/scorecard
 import ./src/study
@@ -16,7 +16,7 @@ import ./src/study
 pub type Signal = recording.Signal
 pub type Recording = recording.Recording
 pub type BadRecording = recording.BadRecording
-pub type Evidence = report.Evidence
+pub type Evidence = evidence.Evidence
 pub type Decision = outcome.Decision
 pub type Outcome = outcome.Outcome
 pub type ParseError = scan.ParseError
@@ -68,10 +68,10 @@ export fn Requirement.evaluate(self, run: Recording) -> Outcome fails BadRecordi
   // **Evidence.** What's said of the samples is true, and it forces the verdict.
   claim if succeeds and result is :passed(decision) | :failed(decision) {
     if Samples.of(run, @compiled.signals) returns checked {
-      report.are_true(decision.samples, @compiled, checked, decision.at_ms)
-        and report.are_enough(decision.samples, @compiled, run.times_ms, 0, result is :passed(_))
-        and report.are_sorted(decision.samples)
-        and report.is_measured_at(decision.margin_sample, @compiled, checked, decision.margin)
+      evidence.are_true(decision.samples, @compiled, checked, decision.at_ms)
+        and evidence.are_enough(decision.samples, @compiled, run.times_ms, 0, result is :passed(_))
+        and evidence.are_sorted(decision.samples)
+        and evidence.is_measured_at(decision.margin_sample, @compiled, checked, decision.margin)
     }
   }
 
@@ -79,10 +79,10 @@ export fn Requirement.evaluate(self, run: Recording) -> Outcome fails BadRecordi
   claim if succeeds and result is :passed(decision) | :failed(decision) {
     if Samples.of(run, @compiled.signals) returns checked
         and checked.tracks(@compiled.conditions) returns tracks {
-      report.is_origin(
+      evidence.is_origin(
         decision.margin_sample,
         @compiled,
-        report.Run {
+        evidence.Run {
           samples: checked,
           view: View { tracks, known: checked.end(), end: checked.end() },
         },
@@ -192,7 +192,9 @@ pub proof fn other_samples_dont_matter(
       and requirement.evaluate(changed) returns after
       and Samples.of(changed, requirement.compiled.signals) returns checked
       and before is :passed(decision) | :failed(decision)
-      and (every each in decision.samples { report.is_true(each, requirement.compiled, checked) }) {
+      and (every each in decision.samples {
+        evidence.is_true(each, requirement.compiled, checked)
+      }) {
     if before is :passed(_) { after is :passed(_) } else { after is :failed(_) }
   }
 
@@ -233,8 +235,8 @@ pub proof fn an_event_is_judged_as_if_cut(
       and b.tracks(compiled.conditions) returns b_tracks {
     outcome.cutting_changes_nothing(
       compiled,
-      report.Run { samples: a, view: View { tracks: a_tracks, known: a.end(), end: a.end() } },
-      report.Run { samples: b, view: View { tracks: b_tracks, known: b.end(), end: b.end() } },
+      evidence.Run { samples: a, view: View { tracks: a_tracks, known: a.end(), end: a.end() } },
+      evidence.Run { samples: b, view: View { tracks: b_tracks, known: b.end(), end: b.end() } },
       card.scored()[at].first_sample,
       card.scored()[at].outcome,
       alone,

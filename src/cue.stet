@@ -7,7 +7,7 @@ import scan
 import ./formula { Formula, Outlook }
 import ./parser { Compiled }
 import ./recording { Samples }
-import ./report { Run }
+import ./evidence { Run }
 import ./score
 
 pub type Cue { pub readonly compiled: Compiled }

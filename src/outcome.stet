@@ -8,7 +8,7 @@ import ./formula { Formula, Outlook, View }
 import ./origin { Origin }
 import ./parser { Compiled }
 import ./recording { Samples }
-import ./report { Evidence, Run }
+import ./evidence { Evidence, Run }
 import ./score { Score }
 import ./timeline
 import ./track { Millis, Track }
@@ -67,12 +67,12 @@ pub spec fn is_from(outcome: Outcome, compiled: Compiled, run: Run, first: Size)
   }
 
   :passed(decision) | :failed(decision) = outcome else return true
-  report.are_true(decision.samples, compiled, samples, decision.at_ms)
-    and report.are_enough(decision.samples, compiled, samples.times, start, outcome is :passed(_))
-    and report.are_sorted(decision.samples)
+  evidence.are_true(decision.samples, compiled, samples, decision.at_ms)
+    and evidence.are_enough(decision.samples, compiled, samples.times, start, outcome is :passed(_))
+    and evidence.are_sorted(decision.samples)
     and (every each in decision.samples { first <= each.first_sample })
-    and report.is_measured_at(decision.margin_sample, compiled, samples, decision.margin)
-    and report.is_origin(decision.margin_sample, compiled, run, start, outcome is :passed(_))
+    and evidence.is_measured_at(decision.margin_sample, compiled, samples, decision.margin)
+    and evidence.is_origin(decision.margin_sample, compiled, run, start, outcome is :passed(_))
     and first <= decision.margin_sample.first_sample
 }
 
@@ -249,12 +249,12 @@ fn decided(
   )
   decision = Decision {
     margin: score.margin(case.whole),
-    margin_sample: report.margin_sample(compiled, samples, case.source),
+    margin_sample: evidence.margin_sample(compiled, samples, case.source),
     at_ms: samples.times[0] + seen.known,
-    samples: report.deciding_samples(compiled, samples, seen, facts, is_met),
+    samples: evidence.deciding_samples(compiled, samples, seen, facts, is_met),
   }
 
-  proof report.origin_gives_margin(
+  proof evidence.origin_gives_margin(
     compiled, run, seen.start, case.whole, case.source, decision.margin_sample,
   )
   if is_met { :passed(decision) } else { :failed(decision) }

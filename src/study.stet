@@ -11,7 +11,7 @@ import ./outcome
 import ./parser { Compiled }
 import ./reaction { Reaction }
 import ./recording { BadRecording, Recording, Samples }
-import ./report { Run }
+import ./evidence { Run }
 import ./scorecard { Event, Scorecard }
 
 // What counts as reacting to an event, such as `brake > 0.5`, and how long to wait for it.

@@ -1,6 +1,6 @@
 // Puts the facts behind a verdict in terms of a recording's samples.
 
-part proofs/report
+part proofs/evidence
 
 import ./facts { Fact, Standard, force_verdict }
 import ./formula { Outlook, View }

@@ -1,6 +1,6 @@
 // Why facts about moments can be put in terms of samples.
 
-part of report
+part of evidence
 
 // Whether the facts about each verdict of each condition come in order, where they're side by side.
 spec fn are_in_order(facts: [Fact]) -> Bool {
