@@ -117,14 +117,19 @@ fn Batch.explain(self, part: Formula, is_met: Bool, moments: [Moments], edit fou
       @explain(right, is_met, moments, edit found)
     }
     :either(left, right) => {
-      fork = @fork_either(left, right, moments)
-      @explain(left, is_met, fork.left, edit found)
-      @explain(right, is_met, fork.right, edit found)
+      shares = @share_either(left, right, moments)
+      @explain(left, is_met, shares.left, edit found)
+      @explain(right, is_met, shares.right, edit found)
     }
     :until(hold, window, goal) => {
-      fork = @fork_until(hold, window, goal, is_met, moments)
-      @explain(hold, is_met, fork.left, edit found)
-      @explain(goal, is_met, fork.right, edit found)
+      shares = if is_met {
+        @share_reached(hold, window, goal, moments)
+      } else {
+        @share_missed(hold, window, goal, moments)
+      }
+
+      @explain(hold, is_met, shares.left, edit found)
+      @explain(goal, is_met, shares.right, edit found)
     }
   }
 }
@@ -139,62 +144,80 @@ fn add_facts(condition: Size, is_met: Bool, moments: Moments, view: View, edit f
 }
 
 // Each view's shares.
-data Fork { left: List<Moments> = [], right: List<Moments> = [] }
+data BatchShares { left: List<Moments> = [], right: List<Moments> = [] }
 
-fn Fork.push(edit self, take shares: Shares) {
+fn BatchShares.push(edit self, take shares: Shares) {
   @left.push(take shares.left)
   @right.push(take shares.right)
 }
 
-fn Batch.fork_either(self, left: Formula, right: Formula, moments: [Moments]) -> Fork {
+fn Batch.share_either(self, left: Formula, right: Formula, moments: [Moments]) -> BatchShares {
   spec part = Formula.either(left, right)
 
   proved require @is_ready(),
     formula.is_well_formed(part, @timeline.verdicts.size),
     @are_certain(part, true, moments)
-  claim @is_fork(result, part, left, right, true, moments, @views.size)
+  claim @are_shared(result, part, left, right, true, moments, @views.size)
 
   covered = @timeline.certainty(left, true)
-  var fork = Fork {}
+  var shares = BatchShares {}
   for i, view in @views {
-    shares = split(moments[i], covered, view)
-    prove are_shares(view, part, left, right, true, moments[i], shares.left, shares.right)
-    fork.push(shares)
+    own = split(moments[i], covered, view)
+    prove are_shares(view, part, left, right, true, moments[i], own.left, own.right)
+    shares.push(own)
   }
 
-  fork
+  shares
 }
 
-fn Batch.fork_until(
+fn Batch.share_reached(
   self,
   hold: Formula,
   window: Window,
   goal: Formula,
-  is_met: Bool,
   moments: [Moments],
-) -> Fork {
+) -> BatchShares {
   spec part = Formula.until(hold, window, goal)
 
   proved require @is_ready(),
     formula.is_well_formed(part, @timeline.verdicts.size),
-    @are_certain(part, is_met, moments)
-  claim @is_fork(result, part, hold, goal, is_met, moments, @views.size)
+    @are_certain(part, true, moments)
+  claim @are_shared(result, part, hold, goal, true, moments, @views.size)
 
-  ends = @timeline.certainty(if is_met { goal } else { hold }, is_met)
-  var fork = Fork {}
+  goals = @timeline.certainty(goal, true)
+  var shares = BatchShares {}
   for i, view in @views {
-    invariant @is_fork(fork, part, hold, goal, is_met, moments, i)
+    invariant @are_shared(shares, part, hold, goal, true, moments, i)
 
-    shares = if is_met {
-      why_reached(moments[i], hold, window, goal, ends, view)
-    } else {
-      why_missed(moments[i], hold, window, goal, ends, view)
-    }
-
-    fork.push(shares)
+    shares.push(why_reached(moments[i], hold, window, goal, goals, view))
   }
 
-  fork
+  shares
+}
+
+fn Batch.share_missed(
+  self,
+  hold: Formula,
+  window: Window,
+  goal: Formula,
+  moments: [Moments],
+) -> BatchShares {
+  spec part = Formula.until(hold, window, goal)
+
+  proved require @is_ready(),
+    formula.is_well_formed(part, @timeline.verdicts.size),
+    @are_certain(part, false, moments)
+  claim @are_shared(result, part, hold, goal, false, moments, @views.size)
+
+  breaks = @timeline.certainty(hold, false)
+  var shares = BatchShares {}
+  for i, view in @views {
+    invariant @are_shared(shares, part, hold, goal, false, moments, i)
+
+    shares.push(why_missed(moments[i], hold, window, goal, breaks, view))
+  }
+
+  shares
 }
 
 // The moments that each side of an operator has to explain in its turn.

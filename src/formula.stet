@@ -404,8 +404,8 @@ pub fn evaluate(formula: Formula, view: View, outlook: Outlook) -> Track {
 // known. If only the margin does, it's the smallest that any future could give.
 pub spec fn is_decided(formula: Formula, view: View, now: Int, decided: Score?) -> Bool {
   (lowest, highest) = (meaning(formula, view, :gloomy, now), meaning(formula, view, :hopeful, now))
-  whole = decided else return lowest < 0 <= highest
-  whole == if score.holds(whole) { lowest } else { highest }
+  certain = decided else return lowest < 0 <= highest
+  certain == if score.holds(certain) { lowest } else { highest }
 }
 
 // Scores a formula at each of these moments.
@@ -427,8 +427,8 @@ fn certain_scores(formula: Formula, view: View, starts: [Millis], is_met: Bool) 
   claim result.size == starts.size
   claim every i in 0..starts.size {
     if support(formula, view, is_met, starts[i]) >= 0 {
-      result[i] is some(whole)
-        and whole == meaning(formula, view, Outlook.against(is_met), starts[i])
+      result[i] is some(certain)
+        and certain == meaning(formula, view, Outlook.against(is_met), starts[i])
     } else {
       result[i] is none
     }
@@ -436,8 +436,8 @@ fn certain_scores(formula: Formula, view: View, starts: [Millis], is_met: Bool) 
 
   scores = evaluate(formula, view, Outlook.against(is_met))
   starts.map(start => {
-    whole = scores.score_at(start)
-    if score.holds(whole) == is_met { whole } else { none }
+    certain = scores.score_at(start)
+    if score.holds(certain) == is_met { certain } else { none }
   })
 }
 

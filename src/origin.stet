@@ -14,40 +14,40 @@ pub data Origin { condition: Size, moment: Millis }
 // Whether a formula's score at `now` came from here. That takes more than being equal to it: each
 // operator on the way up has to have picked it, as the highest or the lowest of its choices.
 pub spec fn Origin.gives(self, part: Formula, view: View, outlook: Outlook, now: Int) -> Bool {
-  whole = meaning(part, view, outlook, now)
+  target = meaning(part, view, outlook, now)
   match part {
     :truth => false
     :condition(condition) => condition == @condition and now == @moment and now <= view.known
     :negation(inner) => @gives(inner, view, outlook.opposite(), now)
-    :either(left, right) => (meaning(left, view, outlook, now) == whole
+    :either(left, right) => (meaning(left, view, outlook, now) == target
         and @gives(left, view, outlook, now))
-      or (meaning(right, view, outlook, now) == whole and @gives(right, view, outlook, now))
+      or (meaning(right, view, outlook, now) == target and @gives(right, view, outlook, now))
 
     // It's the weakest link of one of the best ways to arrive.
     :until(hold, window, goal) => any arrival in now + window.from..=window.closes(now, view.end) {
-      meaning(goal, view, outlook, arrival) >= whole
-        and (every moment in now..arrival { meaning(hold, view, outlook, moment) >= whole })
-        and ((meaning(goal, view, outlook, arrival) == whole
+      meaning(goal, view, outlook, arrival) >= target
+        and (every moment in now..arrival { meaning(hold, view, outlook, moment) >= target })
+        and ((meaning(goal, view, outlook, arrival) == target
             and @gives(goal, view, outlook, arrival))
           or any moment in now..arrival {
-            meaning(hold, view, outlook, moment) == whole and @gives(hold, view, outlook, moment)
+            meaning(hold, view, outlook, moment) == target and @gives(hold, view, outlook, moment)
           })
     }
   }
 }
 
 // Whether a condition has a score that's this far from changing, at a moment that's known.
-pub spec fn Origin.is_as_wide_as(self, view: View, whole: Int) -> Bool {
+pub spec fn Origin.is_as_wide_as(self, view: View, target: Int) -> Bool {
   @condition < view.tracks.size
     and @moment <= view.known
-    and (view.tracks[@condition].at(@moment) == whole
-      or view.tracks[@condition].at(@moment) == -1 - whole)
+    and (view.tracks[@condition].at(@moment) == target
+      or view.tracks[@condition].at(@moment) == -1 - target)
 }
 
 // Whether the score that a formula is certain of at `now` came from here.
-pub spec fn Origin.explains(self, part: Formula, view: View, now: Int, whole: Score) -> Bool {
-  @gives(part, view, Outlook.against(score.holds(whole)), now)
-    and @is_as_wide_as(view, whole)
+pub spec fn Origin.explains(self, part: Formula, view: View, now: Int, target: Score) -> Bool {
+  @gives(part, view, Outlook.against(score.holds(target)), now)
+    and @is_as_wide_as(view, target)
     and now <= @moment
 }
 
@@ -58,18 +58,18 @@ pub fn find(root: Formula, view: View, starts: [Millis], scores: [Score?]) -> Li
   proved require every i in 0..starts.size { formula.is_decided(root, view, starts[i], scores[i]) }
   claim result.size == starts.size
   claim every i in 0..starts.size {
-    if scores[i] is some(whole) {
-      result[i] is some(found) and found.explains(root, view, starts[i], whole)
+    if scores[i] is some(target) {
+      result[i] is some(found) and found.explains(root, view, starts[i], target)
     }
   }
 
   // With one score to follow, all that matters is whether another is above it, below it or the
   // same.
-  if scores is [some(whole)] {
-    level = score.toward(score.holds(whole), whole)
+  if scores is [some(target)] {
+    level = score.toward(score.holds(target), target)
     tracks = view.coarse_tracks(level)
-    return Search { view, tracks, level }.follow(root, score.holds(whole), [
-      Trail { whole, now: starts[0] },
+    return Search { view, tracks, level }.follow(root, score.holds(target), [
+      Trail { score: target, now: starts[0] },
     ])
   }
 
@@ -83,14 +83,14 @@ pub fn find(root: Formula, view: View, starts: [Millis], scores: [Score?]) -> Li
 // A score that's being followed, and the moment at which a part has it. Trails go down a formula
 // together, so that its parts aren't scored again for each. A trail keeps its place in their list,
 // which has none for one that went another way.
-data Trail { whole: Score, now: Millis }
+data Trail { score: Score, now: Millis }
 
 fn trails_of(starts: [Millis], scores: [Score?], is_met: Bool) -> List<Trail?> {
   proved require scores.size == starts.size
 
   List.filled_by(starts.size, i => {
-    if scores[i] is some(whole) and score.holds(whole) == is_met {
-      Trail { whole, now: starts[i] }
+    if scores[i] is some(target) and score.holds(target) == is_met {
+      Trail { score: target, now: starts[i] }
     } else {
       none
     }
@@ -134,13 +134,13 @@ fn opposites(trails: [Trail?]) -> List<Trail?> {
   claim result.size == trails.size
   claim every i in 0..trails.size {
     if trails[i] is some(trail) {
-      result[i] is some(other) and other.now == trail.now and other.whole == -1 - trail.whole
+      result[i] is some(other) and other.now == trail.now and other.score == -1 - trail.score
     } else {
       result[i] is none
     }
   }
 
-  trails.map(each => each.map(trail => Trail { ..trail, whole: score.opposite(trail.whole) }))
+  trails.map(each => each.map(trail => Trail { ..trail, score: score.opposite(trail.score) }))
 }
 
 // The side of an operator that a score came from, and the moment at which that side had it.
@@ -198,7 +198,7 @@ fn Search.better_sides(
     invariant @are_links(part, left, right, trails, links, at)
 
     links.push(each.map(trail => {
-      if scores.score_at(trail.now) == trail.whole {
+      if scores.score_at(trail.now) == trail.score {
         Link.left(trail.now)
       } else {
         Link.right(trail.now)
@@ -248,17 +248,17 @@ fn Search.weakest_link(
   spec part = Formula.until(hold, window, goal)
   spec outlook = trail.outlook()
 
-  proved require @is_on(part, score.holds(trail.whole), trail)
-  proved require @shows(goals.scores, goal, trail.whole),
-    @shows_breaks(breaks.scores, hold, trail.whole)
+  proved require @is_on(part, score.holds(trail.score), trail)
+  proved require @shows(goals.scores, goal, trail.score),
+    @shows_breaks(breaks.scores, hold, trail.score)
   claim @is_link(part, hold, goal, trail, result)
 
-  (whole, now) = (trail.whole, trail.now)
+  (target, now) = (trail.score, trail.now)
   proof is_best_arrival(hold, window, goal, @view, outlook, now)
-  arrival = goals.first_reaching(whole, now + window.from)
+  arrival = goals.first_reaching(target, now + window.from)
     else panic("an until is no better than its best goal")
   if hold is not :truth
-      and breaks.first_reaching(score.opposite(whole), now) is some(weak)
+      and breaks.first_reaching(score.opposite(target), now) is some(weak)
       and weak < arrival {
     return :left(weak)
   }
@@ -273,12 +273,12 @@ fn Search.scores(self, part: Formula, is_met: Bool) -> Track {
   spec outlook = Outlook.against(is_met)
 
   proved require @is_ready(), formula.conditions_needed(part) <= @view.tracks.size
-  claim every whole: Score {
-    if @can_see(whole) and score.holds(whole) == is_met { @shows(result, part, whole) }
+  claim every target: Score {
+    if @can_see(target) and score.holds(target) == is_met { @shows(result, part, target) }
   } by {
     prove every now: Instant {
-      (result.at(now.ms) >= whole) == (meaning(part, @view, outlook, now.ms) >= whole)
-        and (result.at(now.ms) <= whole) == (meaning(part, @view, outlook, now.ms) <= whole)
+      (result.at(now.ms) >= target) == (meaning(part, @view, outlook, now.ms) >= target)
+        and (result.at(now.ms) <= target) == (meaning(part, @view, outlook, now.ms) <= target)
     } by {
       if @level is some(level) {
         formula.coarse_tracks_suffice(part, seen, @view, level, outlook, now.ms)

@@ -135,7 +135,7 @@ pub fn judge(compiled: Compiled, samples: Samples, firsts: [Size]) -> List<Outco
 
 // A sample from which a run passes or fails, its position among those that are being judged, its
 // score and where that came from.
-data Case { position: Size, first: Size, whole: Score, source: Origin }
+data Case { position: Size, first: Size, score: Score, source: Origin }
 
 fn cases_of(firsts: [Size], scores: [Score?], origins: [Origin?], is_met: Bool) -> List<Case> {
   proved require scores.size == firsts.size, origins.size == firsts.size
@@ -143,10 +143,10 @@ fn cases_of(firsts: [Size], scores: [Score?], origins: [Origin?], is_met: Bool) 
 
   var cases = List<Case>()
   for position, first in firsts {
-    if scores[position] is some(whole)
-        and score.holds(whole) == is_met
+    if scores[position] is some(certain)
+        and score.holds(certain) == is_met
         and origins[position] is some(source) {
-      cases.push(Case { position, first, whole, source })
+      cases.push(Case { position, first, score: certain, source })
     }
   }
 
@@ -169,7 +169,7 @@ fn settle(
   proved require every j in 0..cases.size {
     cases[j].position < outcomes.size
       and cases[j].is_for(compiled, run)
-      and score.holds(cases[j].whole) == is_met
+      and score.holds(cases[j].score) == is_met
       and every i in 0..j {
         cases[i].position < cases[j].position and cases[i].first <= cases[j].first
       }
@@ -225,20 +225,20 @@ fn decided(
     seen,
     compiled.formula,
     view,
-    score.holds(case.whole),
+    score.holds(case.score),
     samples.moment(case.first),
   )
   proved require Standard { view: seen, level: 0 }.bears_out(facts)
   proved require force_verdict(
     facts,
     compiled.formula,
-    score.holds(case.whole),
+    score.holds(case.score),
     seen.start,
     seen.end,
   )
   claim is_from(result, compiled, run, case.first) and has_sign(result)
 
-  is_met = score.holds(case.whole)
+  is_met = score.holds(case.score)
   proof formula.looks_only_ahead(
     compiled.formula,
     view.starting_at(seen.start),
@@ -248,14 +248,14 @@ fn decided(
     seen.start,
   )
   decision = Decision {
-    margin: score.margin(case.whole),
+    margin: score.margin(case.score),
     margin_sample: evidence.margin_sample(compiled, samples, case.source),
     at_ms: samples.times[0] + seen.known,
     samples: evidence.deciding_samples(compiled, samples, seen, facts, is_met),
   }
 
   proof evidence.origin_gives_margin(
-    compiled, run, seen.start, case.whole, case.source, decision.margin_sample,
+    compiled, run, seen.start, case.score, case.source, decision.margin_sample,
   )
   if is_met { :passed(decision) } else { :failed(decision) }
 }

@@ -18,8 +18,8 @@ import ./track { Instant, Millis, Track }
 // the moments at which to ask what's certain.
 pub data Timeline { verdicts: [Track], start: Millis, end: Millis, checkpoints: [Millis] }
 
-// A date is at least this far in favor of a verdict if that was certain by the checkpoint.
-fn level(checkpoint: Millis) -> Score { track.forever + 1 - checkpoint }
+// Returns the date of a verdict that became certain at this checkpoint. Earlier dates are higher.
+fn date_at(checkpoint: Millis) -> Score { track.forever + 1 - checkpoint }
 
 // Dates one verdict of a formula at every moment, and takes what's unknown to go against it.
 fn Timeline.dates(self, part: Formula, is_met: Bool) -> Track {
@@ -65,7 +65,7 @@ fn Timeline.dates_of(self, verdict: Track, is_met: Bool) -> Track {
       if @start <= earlier.ms < now { @is_date_of(out, verdict, is_met, earlier.ms) }
     }
 
-    date = score.toward(is_met, level(checkpoint))
+    date = score.toward(is_met, date_at(checkpoint))
     while now <= checkpoint {
       decreases checkpoint + 1 - now
       invariant @start <= now <= checkpoint + 1 and (next == 0 or @checkpoints[next - 1] < now)
@@ -115,7 +115,7 @@ pub fn Timeline.certainty(self, part: Formula, is_met: Bool) -> Certainty {
 
 // Whether the verdict at a moment is certain, given what's been seen.
 pub spec fn Certainty.has(self, seen: View, now: Int) -> Bool {
-  seen.start <= now and @highs.scores.at(now) >= level(seen.known)
+  seen.start <= now and @highs.scores.at(now) >= date_at(seen.known)
 }
 
 // Whether nothing is certain of the time after what's been seen.
@@ -151,9 +151,9 @@ pub fn Certainty.next_span(self, seen: View, now: Int) -> Span? {
       and every later in now..=span.last { @has(seen, later) == (later >= span.first) }
   }
 
-  first = try @highs.first_reaching(level(seen.known), now)
+  first = try @highs.first_reaching(date_at(seen.known), now)
   prove @has(seen, first) and not @has(seen, seen.known + 1)
-  after = @lows.first_reaching(score.opposite(level(seen.known) - 1), first)
+  after = @lows.first_reaching(score.opposite(date_at(seen.known) - 1), first)
     else panic("nothing is certain after what's known")
   Span { first, last: after - 1 }
 }
@@ -194,11 +194,11 @@ pub fn next_batch(
     timeline = Timeline { verdicts, start: starts[0], end: view.end, checkpoints: [known] }
     dates = timeline.dates(root, is_met)
     count = starts.find_where(
-      start => start > known or score.toward(is_met, dates.score_at(start)) < level(known)
+      start => start > known or score.toward(is_met, dates.score_at(start)) < date_at(known)
     ) else starts.size
 
     prove every start in starts {
-      (start <= known and score.toward(is_met, dates.score_at(start)) >= level(known))
+      (start <= known and score.toward(is_met, dates.score_at(start)) >= date_at(known))
         == is_certain_by(root, view, is_met, start, known)
     } by {
       dates_are_right(timeline, dates, root, view, is_met, start)
@@ -257,7 +257,7 @@ fn first_certain(
 
       date = score.toward(is_met, dates.score_at(start))
       proof dates_are_right(timeline, dates, root, view, is_met, start)
-      prove every each in checkpoints { each < spans[at].last or date >= level(each) } by {
+      prove every each in checkpoints { each < spans[at].last or date >= date_at(each) } by {
         if each >= spans[at].last { stays_certain(root, view, is_met, start, each) }
       }
 
@@ -274,18 +274,18 @@ fn first_certain(
 
 // Returns the part of a span, from one checkpoint to the next, that a date is in.
 fn narrowed(span: Span, checkpoints: [Millis], date: Score) -> Span {
-  proved require every each in checkpoints { each < span.last or date >= level(each) }
+  proved require every each in checkpoints { each < span.last or date >= date_at(each) }
   proved require every j in 0..checkpoints.size {
     every i in 0..j { checkpoints[i] <= checkpoints[j] }
   }
 
   claim span.first <= result.first and result.last <= span.last
   claim result.first == span.first
-    or (checkpoints.has(Millis(result.first - 1)) and date < level(result.first - 1))
-  claim result.last == span.last or (checkpoints.has(result.last) and date >= level(result.last))
+    or (checkpoints.has(Millis(result.first - 1)) and date < date_at(result.first - 1))
+  claim result.last == span.last or (checkpoints.has(result.last) and date >= date_at(result.last))
   claim every each in checkpoints { each < result.first or result.last <= each }
 
-  at = checkpoints.partition_point(each => each < span.first or date < level(each))
+  at = checkpoints.partition_point(each => each < span.first or date < date_at(each))
   Span {
     first: if at > 0 { max(span.first, checkpoints[at - 1] + 1) } else { span.first },
     last: if at < checkpoints.size { min(span.last, checkpoints[at]) } else { span.last },

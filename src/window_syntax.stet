@@ -26,8 +26,8 @@ fn parse_time(edit input: Scanner) -> Millis {
   start = input.offset()
   word = input.eat_while(time_bytes)
   is_seconds = word.ends_with("s") and not word.ends_with("ms")
-  (whole, decimals) = word.trim_suffix(if is_seconds { "s" } else { "ms" }).cut('.')
-  if not is_digits(whole) or (decimals is some(digits) and not is_digits(digits)) {
+  (integer, decimals) = word.trim_suffix(if is_seconds { "s" } else { "ms" }).cut('.')
+  if not is_digits(integer) or (decimals is some(digits) and not is_digits(digits)) {
     fail input.error_at(start, "expected a time, such as 250ms or 1.5s")
   }
 
@@ -37,7 +37,7 @@ fn parse_time(edit input: Scanner) -> Millis {
     fail input.error_at(start, "a time has to be a whole number of milliseconds")
   }
 
-  if "{whole}{fraction.first_bytes(places)}".to_int() is some(ms) and 0 <= ms <= forever {
+  if "{integer}{fraction.first_bytes(places)}".to_int() is some(ms) and 0 <= ms <= forever {
     return ms
   }
 

@@ -123,12 +123,12 @@ pub proof fn origin_gives_margin(
   compiled: Compiled,
   run: Run,
   start: Millis,
-  whole: Score,
+  target: Score,
   found: Origin,
   said: Evidence,
 ) {
-  require run.is_for(compiled), found.explains(compiled.formula, run.view, start, whole)
+  require run.is_for(compiled), found.explains(compiled.formula, run.view, start, target)
   require names(said, compiled, run.samples, found)
-  claim is_measured_at(said, compiled, run.samples, score.margin(whole))
-  claim is_origin(said, compiled, run, start, score.holds(whole))
+  claim is_measured_at(said, compiled, run.samples, score.margin(target))
+  claim is_origin(said, compiled, run, start, score.holds(target))
 }

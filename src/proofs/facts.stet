@@ -62,10 +62,10 @@ spec fn Batch.are_true(self, found: [List<Fact>]) -> Bool {
   found.size == @views.size and every i in 0..@views.size { certain(@views[i]).bears_out(found[i]) }
 }
 
-// Whether a fork has the shares of the first `count` views.
-spec fn Batch.is_fork(
+// Whether these are the shares of the first `count` views.
+spec fn Batch.are_shared(
   self,
-  fork: Fork,
+  shares: BatchShares,
   part: Formula,
   left: Formula,
   right: Formula,
@@ -73,10 +73,10 @@ spec fn Batch.is_fork(
   moments: [Moments],
   count: Int,
 ) -> Bool {
-  fork.left.size == fork.right.size == count
+  shares.left.size == shares.right.size == count
     and count <= @views.size == moments.size
     and every i in 0..count {
-      are_shares(@views[i], part, left, right, is_met, moments[i], fork.left[i], fork.right[i])
+      are_shares(@views[i], part, left, right, is_met, moments[i], shares.left[i], shares.right[i])
     }
 }
 
@@ -124,11 +124,11 @@ spec fn shares_split(
 // A verdict on an `until` that has to be explained.
 spec data UntilVerdict { hold: Formula, window: Window, goal: Formula, is_met: Bool, view: View }
 
-spec fn UntilVerdict.whole(self) -> Formula { :until(@hold, @window, @goal) }
+spec fn UntilVerdict.part(self) -> Formula { :until(@hold, @window, @goal) }
 
 spec fn UntilVerdict.is_certain_at(self, moments: Moments) -> Bool {
-  formula.is_well_formed(@whole(), @view.tracks.size)
-    and is_certain_at(@view, @whole(), @is_met, moments)
+  formula.is_well_formed(@part(), @view.tracks.size)
+    and is_certain_at(@view, @part(), @is_met, moments)
 }
 
 spec fn UntilVerdict.accepts_shares(self, standard: Standard, shares: Shares) -> Bool {
@@ -145,7 +145,7 @@ spec fn UntilVerdict.is_explained(self, shares: Shares, moments: Moments, now: I
     and every standard: Standard {
       if standard.view.end == @view.end and @accepts_shares(standard, shares) {
         every earlier: Int {
-          if earlier < now and moments.has(earlier) { standard.accepts(@whole(), @is_met, earlier) }
+          if earlier < now and moments.has(earlier) { standard.accepts(@part(), @is_met, earlier) }
         }
       }
     }
@@ -167,7 +167,7 @@ spec fn UntilVerdict.is_served(
       if standard.view.end == @view.end
           and standard.accepts_span(@hold, @is_met, hold_first, hold_last)
           and standard.accepts_span(@goal, @is_met, goal_first, goal_last) {
-        standard.accepts_span(@whole(), @is_met, first, last)
+        standard.accepts_span(@part(), @is_met, first, last)
       }
     }
 }
@@ -184,7 +184,7 @@ proof fn goal_serves(
   spec (hold, window, goal) = (verdict.hold, verdict.window, verdict.goal)
   spec own = certain(verdict.view)
 
-  require verdict.is_met, first <= last, own.accepts_span(verdict.whole(), true, first, last)
+  require verdict.is_met, first <= last, own.accepts_span(verdict.part(), true, first, last)
   require first + window.from <= arrival, last_arrival == max(arrival, last + window.from)
   require held_until == if window.from == 0 { arrival } else { last_arrival }
   require every now in first + window.from..=last_arrival {
@@ -206,7 +206,7 @@ proof fn goal_serves(
       if standard.view.end == own.view.end
           and standard.accepts_span(hold, true, first, held_until - 1)
           and standard.accepts_span(goal, true, arrival, last_arrival) {
-        standard.accepts(verdict.whole(), true, now)
+        standard.accepts(verdict.part(), true, now)
       }
     }
   } by {
@@ -230,7 +230,7 @@ proof fn break_serves(
   spec own = certain(verdict.view)
   spec closes = window.closes(last, own.view.end)
 
-  require not verdict.is_met, first <= last, own.accepts_span(verdict.whole(), false, first, last)
+  require not verdict.is_met, first <= last, own.accepts_span(verdict.part(), false, first, last)
   require first <= broken, last_break == min(max(broken, last), closes - 1)
   require last_chance == min(if window.from == 0 { max(broken, last) } else { broken }, closes)
   require every now in first..=max(broken, last) {
@@ -241,7 +241,7 @@ proof fn break_serves(
 
   prove every now in first + window.from..=last_chance { own.accepts(goal, false, now) } by {
     spec start = min(now - window.from, last)
-    prove own.accepts(verdict.whole(), false, start)
+    prove own.accepts(verdict.part(), false, start)
     is_missed(own, hold, window, goal, start)
   }
 
@@ -250,7 +250,7 @@ proof fn break_serves(
       if standard.view.end == own.view.end
           and standard.accepts_span(hold, false, broken, last_break)
           and standard.accepts_span(goal, false, first + window.from, last_chance) {
-        standard.accepts(verdict.whole(), false, now)
+        standard.accepts(verdict.part(), false, now)
       }
     }
   } by {
@@ -264,14 +264,14 @@ proof fn window_is_empty(verdict: UntilVerdict, first: Int, last: Int) {
   spec own = certain(verdict.view)
   spec closes = window.closes(last, own.view.end)
 
-  require not verdict.is_met, first <= last, own.accepts_span(verdict.whole(), false, first, last)
+  require not verdict.is_met, first <= last, own.accepts_span(verdict.part(), false, first, last)
   require every now in first..closes { not own.accepts(hold, false, now) }
 
   claim verdict.is_served(first, last, 0, -1, first + window.from, closes)
 
   prove every now in first + window.from..=closes { own.accepts(goal, false, now) } by {
     spec start = min(now - window.from, last)
-    prove own.accepts(verdict.whole(), false, start)
+    prove own.accepts(verdict.part(), false, start)
     is_missed(own, hold, window, goal, start)
   }
 
@@ -279,7 +279,7 @@ proof fn window_is_empty(verdict: UntilVerdict, first: Int, last: Int) {
     every now in first..=last {
       if standard.view.end == own.view.end
           and standard.accepts_span(goal, false, first + window.from, closes) {
-        standard.accepts(verdict.whole(), false, now)
+        standard.accepts(verdict.part(), false, now)
       }
     }
   } by {

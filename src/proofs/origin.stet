@@ -17,35 +17,35 @@ spec fn Search.can_score(self, part: Formula) -> Bool {
 }
 
 // Whether the tracks are fine enough to tell this score from any other.
-spec fn Search.can_see(self, whole: Score) -> Bool {
-  @level is none or @level == score.toward(score.holds(whole), whole)
+spec fn Search.can_see(self, target: Score) -> Bool {
+  @level is none or @level == score.toward(score.holds(target), target)
 }
 
 // Whether a track is above, below or the same as this score wherever a part is.
-spec fn Search.shows(self, scores: Track, part: Formula, whole: Score) -> Bool {
+spec fn Search.shows(self, scores: Track, part: Formula, target: Score) -> Bool {
   every now: Instant {
-    actual = meaning(part, @view, Outlook.against(score.holds(whole)), now.ms)
-    (scores.at(now.ms) >= whole) == (actual >= whole)
-      and (scores.at(now.ms) <= whole) == (actual <= whole)
+    actual = meaning(part, @view, Outlook.against(score.holds(target)), now.ms)
+    (scores.at(now.ms) >= target) == (actual >= target)
+      and (scores.at(now.ms) <= target) == (actual <= target)
   }
 }
 
 // The same, for the opposite of a part's track.
-spec fn Search.shows_breaks(self, breaks: Track, part: Formula, whole: Score) -> Bool {
+spec fn Search.shows_breaks(self, breaks: Track, part: Formula, target: Score) -> Bool {
   every now: Instant {
-    actual = meaning(part, @view, Outlook.against(score.holds(whole)), now.ms)
-    (breaks.at(now.ms) >= -1 - whole) == (actual <= whole)
+    actual = meaning(part, @view, Outlook.against(score.holds(target)), now.ms)
+    (breaks.at(now.ms) >= -1 - target) == (actual <= target)
   }
 }
 
-spec fn Trail.outlook(self) -> Outlook { Outlook.against(score.holds(@whole)) }
+spec fn Trail.outlook(self) -> Outlook { Outlook.against(score.holds(@score)) }
 
 // Whether a trail has the score that a part has, and with this verdict.
 spec fn Search.is_on(self, part: Formula, is_met: Bool, trail: Trail) -> Bool {
   @can_score(part)
-    and @can_see(trail.whole)
-    and score.holds(trail.whole) == is_met
-    and trail.whole == meaning(part, @view, trail.outlook(), trail.now)
+    and @can_see(trail.score)
+    and score.holds(trail.score) == is_met
+    and trail.score == meaning(part, @view, trail.outlook(), trail.now)
 }
 
 spec fn Search.are_on(self, part: Formula, is_met: Bool, trails: [Trail?]) -> Bool {
@@ -57,7 +57,7 @@ spec fn Search.are_on(self, part: Formula, is_met: Bool, trails: [Trail?]) -> Bo
 spec fn Search.are_found(self, part: Formula, trails: [Trail?], origins: [Origin?]) -> Bool {
   origins.size == trails.size and every i in 0..trails.size {
     if trails[i] is some(trail) {
-      origins[i] is some(found) and found.explains(part, @view, trail.now, trail.whole)
+      origins[i] is some(found) and found.explains(part, @view, trail.now, trail.score)
     } else {
       origins[i] is none
     }
@@ -75,7 +75,7 @@ spec fn is_merged(origins: [Origin?], left: [Origin?], right: [Origin?]) -> Bool
 spec fn Search.leads_to(self, part: Formula, trail: Trail, side: Formula, moment: Millis) -> Bool {
   @can_score(side)
     and trail.now <= moment
-    and trail.whole == meaning(side, @view, trail.outlook(), moment)
+    and trail.score == meaning(side, @view, trail.outlook(), moment)
     and every found: Origin {
       if found.gives(side, @view, trail.outlook(), moment) {
         found.gives(part, @view, trail.outlook(), trail.now)
@@ -126,9 +126,9 @@ spec fn Search.is_fork(
   fork.left.size == trails.size and fork.right.size == trails.size and every i in 0..trails.size {
     match (trails[i], fork.left[i], fork.right[i]) {
       (some(trail), some(next), none) =>
-        next.whole == trail.whole and @leads_to(part, trail, left, next.now)
+        next.score == trail.score and @leads_to(part, trail, left, next.now)
       (some(trail), none, some(next)) =>
-        next.whole == trail.whole and @leads_to(part, trail, right, next.now)
+        next.score == trail.score and @leads_to(part, trail, right, next.now)
       (none, none, none) => true
       else => false
     }
@@ -144,31 +144,31 @@ proof fn is_best_arrival(
   outlook: Outlook,
   now: Int,
 ) {
-  spec whole = meaning(:until(hold, window, goal), view, outlook, now)
+  spec target = meaning(:until(hold, window, goal), view, outlook, now)
   spec (opens, closes) = (now + window.from, window.closes(now, view.end))
 
   claim any arrival in opens..=closes {
-    meaning(goal, view, outlook, arrival) >= whole
-      and every moment in now..arrival { meaning(hold, view, outlook, moment) >= whole }
+    meaning(goal, view, outlook, arrival) >= target
+      and every moment in now..arrival { meaning(hold, view, outlook, moment) >= target }
   }
 
   claim every arrival in opens..=closes {
-    meaning(goal, view, outlook, arrival) <= whole
-      or any moment in now..arrival { meaning(hold, view, outlook, moment) <= whole }
+    meaning(goal, view, outlook, arrival) <= target
+      or any moment in now..arrival { meaning(hold, view, outlook, moment) <= target }
   }
 
-  if whole > score.worst {
+  if target > score.worst {
     formula.until_means_arriving(
-      formula.Question { view, outlook, now, level: whole },
+      formula.Question { view, outlook, now, level: target },
       hold,
       window,
       goal,
     )
   }
 
-  if whole < score.best {
+  if target < score.best {
     formula.until_means_arriving(
-      formula.Question { view, outlook, now, level: whole + 1 },
+      formula.Question { view, outlook, now, level: target + 1 },
       hold,
       window,
       goal,

@@ -4,8 +4,8 @@ part of outcome
 
 spec fn Case.is_for(self, compiled: Compiled, run: Run) -> Bool {
   @first < run.samples.times.size
-    and formula.is_decided(compiled.formula, run.view, run.samples.moment(@first), @whole)
-    and @source.explains(compiled.formula, run.view, run.samples.moment(@first), @whole)
+    and formula.is_decided(compiled.formula, run.view, run.samples.moment(@first), @score)
+    and @source.explains(compiled.formula, run.view, run.samples.moment(@first), @score)
 }
 
 // Whether there's a case, in order, for each of the first `count` positions that has this verdict.
@@ -22,14 +22,14 @@ spec fn are_cases(
     and (every j in 0..cases.size {
       cases[j].position < count
         and cases[j].first == firsts[cases[j].position]
-        and scores[cases[j].position] == cases[j].whole
+        and scores[cases[j].position] == cases[j].score
         and origins[cases[j].position] == cases[j].source
-        and score.holds(cases[j].whole) == is_met
+        and score.holds(cases[j].score) == is_met
         and every i in 0..j { cases[i].position < cases[j].position }
     })
     and every position in 0..count {
-      if scores[position] is some(whole)
-          and score.holds(whole) == is_met
+      if scores[position] is some(certain)
+          and score.holds(certain) == is_met
           and origins[position] is not none {
         any j in 0..cases.size { cases[j].position == position }
       }

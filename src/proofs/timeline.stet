@@ -19,7 +19,7 @@ pub spec fn Timeline.covers(self, seen: View) -> Bool {
 
 // Whether the date at a moment says that this verdict was certain by a checkpoint.
 spec fn is_dated_by(dates: Track, is_met: Bool, now: Int, checkpoint: Millis) -> Bool {
-  (if is_met { dates.at(now) } else { -1 - dates.at(now) }) >= level(checkpoint)
+  (if is_met { dates.at(now) } else { -1 - dates.at(now) }) >= date_at(checkpoint)
 }
 
 // Whether dates say just where a verdict is certain in a view.
@@ -76,7 +76,7 @@ proof fn until_is_shown(
       Outlook.against(is_met),
       holds,
       goals,
-      if is_met { level(seen.known) } else { -level(seen.known) },
+      if is_met { date_at(seen.known) } else { -date_at(seen.known) },
       now.ms,
       now.ms + window.from,
       window.closes(now.ms, seen.end),
@@ -132,7 +132,7 @@ spec fn is_date(
 ) -> Bool {
   every each in checkpoints {
     if start <= each {
-      (date >= level(each)) == is_certain_by(root, view, is_met, start, each)
+      (date >= date_at(each)) == is_certain_by(root, view, is_met, start, each)
     }
   }
 }
