@@ -2,6 +2,7 @@
 
 part proofs/blips
 
+import ./order { is_rising }
 import ./recording { Samples }
 
 // Whether the trigger starts to hold at the sample `first`, and next stops at `stop`, less than the

@@ -1,5 +1,6 @@
 // Finds the events of a run, given whether its trigger holds at each sample.
 
+import ./order { is_rising }
 import ./recording { Samples }
 
 // An event begins where the trigger holds, unless it held at the sample before, or went off less
@@ -17,9 +18,7 @@ pub spec fn begins(times: [Int], trigger: [Bool], quiet_ms: Int, sample: Int) ->
 
 // Whether these are all the samples at which an event begins, once each and in order.
 pub spec fn are_beginnings(firsts: [Size], times: [Int], trigger: [Bool], quiet_ms: Int) -> Bool {
-  (every j in 0..firsts.size {
-    every i in 0..j { firsts[i] < firsts[j] }
-  })
+  is_rising(firsts)
     and (every first in firsts { begins(times, trigger, quiet_ms, first) })
     and every sample in 0..times.size {
       if begins(times, trigger, quiet_ms, sample) {
@@ -41,11 +40,8 @@ pub fn beginnings(samples: Samples, trigger: [Bool], quiet_ms: Int) -> List<Size
       if trigger[earlier] { last_on is some(last) and earlier <= last }
     }
 
-    invariant every j in 0..firsts.size {
-      firsts[j] < sample
-        and begins(times, trigger, quiet_ms, firsts[j])
-        and every i in 0..j { firsts[i] < firsts[j] }
-    }
+    invariant is_rising(firsts)
+    invariant every first in firsts { first < sample and begins(times, trigger, quiet_ms, first) }
 
     // No event has been missed so far.
     invariant every earlier in 0..sample {

@@ -5,6 +5,7 @@ part proofs/outcome
 
 import ./facts { Fact, Standard, force_verdict }
 import ./formula { Formula, Outlook, View }
+import ./order { never_falls }
 import ./origin { Origin }
 import ./parser { Compiled }
 import ./recording { Samples }
@@ -90,9 +91,7 @@ pub spec fn agree(one: Outcome, other: Outcome) -> Bool {
 pub fn judge(compiled: Compiled, samples: Samples, firsts: [Size]) -> List<Outcome> {
   proved require samples.columns.size == compiled.signals.size
   proved require every first in firsts { first < samples.times.size }
-  proved require every j in 0..firsts.size {
-    every i in 0..j { firsts[i] <= firsts[j] }
-  }
+  proved require never_falls(firsts)
 
   claim result.size == firsts.size and every each in result { has_sign(each) }
   claim if firsts.size > 0 { samples.tracks(compiled.conditions) returns _ }

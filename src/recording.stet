@@ -3,6 +3,7 @@
 part proofs/recording
 
 import ./condition { Condition, Operand }
+import ./order { is_rising }
 import ./score { Score }
 import ./track { Instant, Millis, Track }
 
@@ -41,8 +42,7 @@ pub spec fn Recording.is_readable(self, names: [Text]) -> Bool {
 }
 
 spec fn are_in_order(times: [Int]) -> Bool {
-  (every i in 1..times.size { times[i - 1] < times[i] })
-    and (times.size == 0 or times[times.size - 1] - times[0] < track.forever)
+  is_rising(times) and (times.size == 0 or times[times.size - 1] - times[0] < track.forever)
 }
 
 spec fn Recording.has_column(self, name: Str) -> Bool {
@@ -93,9 +93,6 @@ pub spec fn starts(values: [F64], longer: [F64]) -> Bool {
 // The part of a recording that a requirement reads, once it has been checked.
 pub type Samples { pub readonly times: [Int], pub readonly columns: List<[F64]> }
   claim are_in_order(@times)
-  claim every j in 0..@times.size {
-    every i in 0..j { @times[i] < @times[j] }
-  }
   claim every column in @columns { column.size == @times.size }
   claim every column in @columns {
     every value in column { not value.is_nan() }

@@ -7,6 +7,7 @@ import ./blips
 import ./cue { Cue }
 import ./events
 import ./formula { View }
+import ./order { is_rising }
 import ./outcome
 import ./parser { Compiled }
 import ./reaction { Reaction }
@@ -269,9 +270,7 @@ pub fn Plan.score(self, run: Recording) -> Scorecard fails BadRecording {
 
 fn Stopwatch.reactions(self, run: Recording, firsts: [Size], sure: Size) -> List<Reaction>
     fails BadRecording {
-  proved require every j in 0..firsts.size {
-    firsts[j] < run.times_ms.size and every i in 0..j { firsts[i] < firsts[j] }
-  }
+  proved require is_rising(firsts), every first in firsts { first < run.times_ms.size }
 
   claim succeeds == run.is_readable(@response.compiled.signals)
   claim if succeeds { result.size == firsts.size }

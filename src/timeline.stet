@@ -9,6 +9,7 @@ part proofs/timeline
 
 import ./formula { Formula, Outlook, View }
 import ./moments { Moments, Span }
+import ./order { never_falls }
 import ./peaks { Peaks }
 import ./score { Score }
 import ./sliding { Window }
@@ -275,9 +276,7 @@ fn first_certain(
 // Returns the part of a span, from one checkpoint to the next, that a date is in.
 fn narrowed(span: Span, checkpoints: [Millis], date: Score) -> Span {
   proved require every each in checkpoints { each < span.last or date >= date_at(each) }
-  proved require every j in 0..checkpoints.size {
-    every i in 0..j { checkpoints[i] <= checkpoints[j] }
-  }
+  proved require never_falls(checkpoints)
 
   claim span.first <= result.first and result.last <= span.last
   claim result.first == span.first
@@ -302,9 +301,7 @@ fn dividing(spans: [Span]) -> List<Millis> {
     any span in spans { span.first <= each < span.last }
   }
 
-  claim every j in 0..result.size {
-    every i in 0..j { result[i] <= result[j] }
-  }
+  claim never_falls(result)
 
   var checkpoints = List<Millis>()
   for span in spans {

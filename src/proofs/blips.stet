@@ -2,12 +2,6 @@
 
 part of blips
 
-pub spec fn is_increasing(times: [Int]) -> Bool {
-  every j in 0..times.size {
-    every i in 0..j { times[i] < times[j] }
-  }
-}
-
 // Where the trigger starts to hold once its blips are erased, it goes on for the shortest time.
 pub proof fn what_is_left_lasts(
   times: [Int],
@@ -16,7 +10,7 @@ pub proof fn what_is_left_lasts(
   first: Int,
   sample: Int,
 ) {
-  require is_increasing(times), trigger.size == times.size, 0 <= first <= sample < times.size
+  require is_rising(times), trigger.size == times.size, 0 <= first <= sample < times.size
   require erased(times, trigger, shortest_ms)[first]
   require first == 0 or not erased(times, trigger, shortest_ms)[first - 1]
   require times[sample] - times[first] < shortest_ms
@@ -40,7 +34,7 @@ pub proof fn erasing_stands(
 ) {
   require times.is_prefix_of(more_times), trigger.is_prefix_of(more_trigger)
   require trigger.size == times.size, more_trigger.size == more_times.size
-  require is_increasing(more_times), 0 <= sample < times.size
+  require is_rising(more_times), 0 <= sample < times.size
   require erased(more_times, more_trigger, shortest_ms)[sample]
     or not is_in_doubt(times, shortest_ms, sample)
   claim every each in 0..sample + 1 {

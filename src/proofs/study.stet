@@ -11,7 +11,7 @@ proof fn events_last(
   quiet_ms: Int,
   firsts: [Size],
 ) {
-  require blips.is_increasing(times), trigger.size == times.size
+  require is_rising(times), trigger.size == times.size
   require events.are_beginnings(firsts, times, blips.erased(times, trigger, shortest_ms), quiet_ms)
   claim every first in firsts {
     every sample in first..times.size {
@@ -37,12 +37,6 @@ proof fn events_last(
 // Whether `late` goes on from `early`, with only samples from `count` onward.
 spec fn goes_on(early: [Size], late: [Size], count: Int) -> Bool {
   early.is_prefix_of(late) and (early.size == late.size or late[early.size] >= count)
-}
-
-spec fn is_rising(firsts: [Size]) -> Bool {
-  every j in 0..firsts.size {
-    every i in 0..j { firsts[i] < firsts[j] }
-  }
 }
 
 // Two rising lists that have the same samples before `count` start in the same way.

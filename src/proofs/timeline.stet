@@ -3,10 +3,7 @@
 part of timeline
 
 pub spec fn Timeline.is_ready(self) -> Bool {
-  every j in 0..@checkpoints.size {
-    @start <= @checkpoints[j] < track.forever
-      and every i in 0..j { @checkpoints[i] <= @checkpoints[j] }
-  }
+  never_falls(@checkpoints) and every each in @checkpoints { @start <= each < track.forever }
 }
 
 // Whether this is a view of the same run, from the start or later, up to one of the checkpoints.
