@@ -3,12 +3,13 @@
 pub module
 
 import scan
-import ./src/formula { View }
+import ./src/evidence
+import ./src/formula
 import ./src/outcome
 import ./src/parser
 import ./src/reaction
 import ./src/recording { Samples }
-import ./src/evidence
+import ./src/run { Run }
 import ./src/score { Score }
 import ./src/scorecard
 import ./src/study
@@ -56,12 +57,7 @@ export fn Requirement.evaluate(self, run: Recording) -> Outcome fails BadRecordi
   claim if succeeds and not run.times_ms.is_empty() {
     if Samples.of(run, @compiled.signals) returns checked
         and checked.tracks(@compiled.conditions) returns tracks {
-      outcome.is_meant(
-        result,
-        @compiled.formula,
-        View { tracks, known: checked.end(), end: checked.end() },
-        run.times_ms[0],
-      )
+      outcome.is_meant(result, @compiled.formula, Run.whole(checked, tracks).view, run.times_ms[0])
     }
   }
 
@@ -82,10 +78,7 @@ export fn Requirement.evaluate(self, run: Recording) -> Outcome fails BadRecordi
       evidence.is_origin(
         decision.margin_sample,
         @compiled,
-        evidence.Run {
-          samples: checked,
-          view: View { tracks, known: checked.end(), end: checked.end() },
-        },
+        Run.whole(checked, tracks),
         0,
         result is :passed(_),
       )
@@ -153,8 +146,8 @@ pub proof fn a_verdict_stands(requirement: Requirement, run: Recording, longer: 
       and Samples.of(longer, compiled.signals) returns b
       and a.tracks(compiled.conditions) returns a_tracks
       and b.tracks(compiled.conditions) returns b_tracks {
-    part = View { tracks: a_tracks, known: a.end(), end: a.end() }
-    whole = View { tracks: b_tracks, known: b.end(), end: b.end() }
+    part = Run.whole(a, a_tracks).view
+    whole = Run.whole(b, b_tracks).view
     prove every i in 0..a_tracks.size {
       every now in 0..a.end() + 1 { a_tracks[i].at(now) == b_tracks[i].at(now) }
     } by {
@@ -202,7 +195,7 @@ pub proof fn other_samples_dont_matter(
   if run.times_ms.size > 0
       and Samples.of(changed, compiled.signals) returns samples
       and samples.tracks(compiled.conditions) returns tracks {
-    view = View { tracks, known: samples.end(), end: samples.end() }
+    view = Run.whole(samples, tracks).view
     formula.outlooks_are_in_order(compiled.formula, view, 0)
   }
 }
@@ -235,8 +228,8 @@ pub proof fn an_event_is_judged_as_if_cut(
       and b.tracks(compiled.conditions) returns b_tracks {
     outcome.cutting_changes_nothing(
       compiled,
-      evidence.Run { samples: a, view: View { tracks: a_tracks, known: a.end(), end: a.end() } },
-      evidence.Run { samples: b, view: View { tracks: b_tracks, known: b.end(), end: b.end() } },
+      Run.whole(a, a_tracks),
+      Run.whole(b, b_tracks),
       card.scored()[at].first_sample,
       card.scored()[at].outcome,
       alone,

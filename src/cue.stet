@@ -7,7 +7,7 @@ import scan
 import ./formula { Formula, Outlook }
 import ./parser { Compiled }
 import ./recording { Samples }
-import ./evidence { Run }
+import ./run { Run }
 import ./score
 
 pub type Cue { pub readonly compiled: Compiled }

@@ -7,6 +7,7 @@ import ./formula { Outlook, View }
 import ./origin { Origin }
 import ./parser { Compiled }
 import ./recording { Samples }
+import ./run { Run }
 import ./score { Score }
 import ./track { Instant, Millis, Track }
 
@@ -31,25 +32,6 @@ pub spec fn is_true(said: Evidence, compiled: Compiled, samples: Samples) -> Boo
         }
       }
     }
-}
-
-// A run's samples, and the tracks that were made from them.
-pub spec data Run { samples: Samples, view: View }
-
-pub spec fn Run.is_for(self, compiled: Compiled) -> Bool {
-  @samples.times.size > 0
-    and @samples.columns.size == compiled.signals.size
-    and @view.known <= @view.end
-    and @samples.times[0] + @view.end == @samples.times[@samples.times.size - 1]
-    and @view.tracks.size == compiled.conditions.size
-    and every i in 0..compiled.conditions.size {
-      @samples.is_track_of(compiled.conditions[i], @view.tracks[i])
-    }
-}
-
-// Whether the view is of all of the run, too.
-pub spec fn Run.is_whole_for(self, compiled: Compiled) -> Bool {
-  @is_for(compiled) and @view.start == 0 and @view.known == @view.end
 }
 
 // Whether each of these is true of a run, and was by the time `known_ms`.

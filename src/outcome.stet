@@ -3,13 +3,14 @@
 
 part proofs/outcome
 
+import ./evidence { Evidence }
 import ./facts { Fact, Standard, force_verdict }
 import ./formula { Formula, Outlook, View }
 import ./order { never_falls }
 import ./origin { Origin }
 import ./parser { Compiled }
 import ./recording { Samples }
-import ./evidence { Evidence, Run }
+import ./run { Run }
 import ./score { Score }
 import ./timeline
 import ./track { Millis, Track }
@@ -97,38 +98,30 @@ pub fn judge(compiled: Compiled, samples: Samples, firsts: [Size]) -> List<Outco
   claim if firsts.size > 0 { samples.tracks(compiled.conditions) returns _ }
   claim if firsts.size > 0 and samples.tracks(compiled.conditions) returns tracks {
     every i in 0..firsts.size {
-      is_from(
-        result[i],
-        compiled,
-        Run { samples, view: View { tracks, known: samples.end(), end: samples.end() } },
-        firsts[i],
-      )
+      is_from(result[i], compiled, Run.whole(samples, tracks), firsts[i])
     }
   }
 
   if firsts.is_empty() { return [] }
 
   tracks = samples.tracks(compiled.conditions)
-  view = View { tracks, known: samples.end(), end: samples.end() }
+  run = Run.whole(samples, tracks)
   starts = firsts.map(first => samples.moment(first))
-  scores = formula.decide(compiled.formula, view, starts)
+  scores = formula.decide(compiled.formula, run.view, starts)
   prove every i in 0..firsts.size {
-    if scores[i] is none {
-      is_from(:undecided, compiled, Run { samples, view }, firsts[i])
-    }
+    if scores[i] is none { is_from(:undecided, compiled, run, firsts[i]) }
   } by {
-    stays_undecided(compiled, Run { samples, view }, firsts[i])
+    stays_undecided(compiled, run, firsts[i])
   }
 
   var outcomes = List.filled(firsts.size, Outcome.undecided)
   if scores.all(each => each is none) { return outcomes }
 
-  origins = origin.find(compiled.formula, view, starts, scores)
-  verdicts = view.coarse_tracks(score.verdict_only)
-  passes = cases_of(firsts, scores, origins, true)
-  settle(compiled, samples, view, verdicts, passes, true, edit outcomes)
-  failures = cases_of(firsts, scores, origins, false)
-  settle(compiled, samples, view, verdicts, failures, false, edit outcomes)
+  origins = origin.find(compiled.formula, run.view, starts, scores)
+  verdicts = run.view.coarse_tracks(score.verdict_only)
+  judging = Judging { compiled, run, verdicts }
+  judging.settle(cases_of(firsts, scores, origins, true), true, edit outcomes)
+  judging.settle(cases_of(firsts, scores, origins, false), false, edit outcomes)
   outcomes
 }
 
@@ -152,38 +145,31 @@ fn cases_of(firsts: [Size], scores: [Score?], origins: [Origin?], is_met: Bool) 
   cases
 }
 
-// Dates and explains cases that all have the same verdict, and puts each outcome in its position.
-fn settle(
-  compiled: Compiled,
-  samples: Samples,
-  view: View,
-  verdicts: [Track],
-  cases: [Case],
-  is_met: Bool,
-  edit outcomes: [Outcome],
-) {
-  spec run = Run { samples, view }
+// A requirement, the whole of a run, and that run's tracks without their margins.
+data Judging { compiled: read Compiled, run: Run, verdicts: [Track] }
 
-  proved require run.is_whole_for(compiled), view.has_verdicts(verdicts)
+// Dates and explains cases that all have the same verdict, and puts each outcome in its position.
+fn Judging.settle(self, cases: [Case], is_met: Bool, edit outcomes: [Outcome]) {
+  proved require @is_ready()
   proved require every j in 0..cases.size {
     cases[j].position < outcomes.size
-      and cases[j].is_for(compiled, run)
+      and cases[j].is_for(@compiled, @run)
       and score.holds(cases[j].score) == is_met
       and every i in 0..j {
         cases[i].position < cases[j].position and cases[i].first <= cases[j].first
       }
   }
 
-  claim are_settled(cases, cases.size, compiled, run, old outcomes, outcomes)
+  claim are_settled(cases, cases.size, @compiled, @run, old outcomes, outcomes)
 
-  starts = cases.map(case => samples.moment(case.first))
+  starts = cases.map(case => @run.samples.moment(case.first))
   prove every i in 0..cases.size {
-    timeline.is_certain_by(compiled.formula, view, is_met, starts[i], view.known)
+    timeline.is_certain_by(@compiled.formula, @run.view, is_met, starts[i], @run.view.known)
   } by {
     formula.looks_only_ahead(
-      compiled.formula,
-      view.starting_at(starts[i]),
-      view,
+      @compiled.formula,
+      @run.view.starting_at(starts[i]),
+      @run.view,
       0,
       Outlook.against(is_met),
       starts[i],
@@ -194,14 +180,14 @@ fn settle(
   while done < cases.size {
     decreases cases.size - done
     invariant 0 <= done <= cases.size
-      and are_settled(cases, done, compiled, run, old outcomes, outcomes)
+      and are_settled(cases, done, @compiled, @run, old outcomes, outcomes)
 
-    views = timeline.next_batch(compiled.formula, view, verdicts, starts[done..], is_met)
-    for i, found in take facts.find(compiled.formula, is_met, views, verdicts) {
-      invariant are_settled(cases, done + i, compiled, run, old outcomes, outcomes)
+    views = timeline.next_batch(@compiled.formula, @run.view, @verdicts, starts[done..], is_met)
+    for i, found in take facts.find(@compiled.formula, is_met, views, @verdicts) {
+      invariant are_settled(cases, done + i, @compiled, @run, old outcomes, outcomes)
 
       case = cases[done + i]
-      outcomes[case.position] = decided(compiled, samples, view, case, views[i], found)
+      outcomes[case.position] = @outcome(case, views[i], found)
     }
 
     done += views.size
@@ -209,52 +195,43 @@ fn settle(
 }
 
 // Returns a case's outcome, from the run up to the moment that settled it and the facts that did.
-fn decided(
-  compiled: Compiled,
-  samples: Samples,
-  view: View,
-  case: Case,
-  seen: View,
-  take facts: List<Fact>,
-) -> Outcome {
-  spec run = Run { samples, view }
-
-  proved require run.is_whole_for(compiled), case.is_for(compiled, run)
+fn Judging.outcome(self, case: Case, seen: View, take facts: List<Fact>) -> Outcome {
+  proved require @is_ready(), case.is_for(@compiled, @run)
   proved require timeline.is_settled(
     seen,
-    compiled.formula,
-    view,
+    @compiled.formula,
+    @run.view,
     score.holds(case.score),
-    samples.moment(case.first),
+    @run.samples.moment(case.first),
   )
   proved require Standard { view: seen, level: 0 }.bears_out(facts)
   proved require force_verdict(
     facts,
-    compiled.formula,
+    @compiled.formula,
     score.holds(case.score),
     seen.start,
     seen.end,
   )
-  claim is_from(result, compiled, run, case.first) and has_sign(result)
+  claim is_from(result, @compiled, @run, case.first) and has_sign(result)
 
   is_met = score.holds(case.score)
   proof formula.looks_only_ahead(
-    compiled.formula,
-    view.starting_at(seen.start),
-    view,
+    @compiled.formula,
+    @run.view.starting_at(seen.start),
+    @run.view,
     0,
     Outlook.against(is_met),
     seen.start,
   )
   decision = Decision {
     margin: score.margin(case.score),
-    margin_sample: evidence.margin_sample(compiled, samples, case.source),
-    at_ms: samples.times[0] + seen.known,
-    samples: evidence.deciding_samples(compiled, samples, seen, facts, is_met),
+    margin_sample: evidence.margin_sample(@compiled, @run.samples, case.source),
+    at_ms: @run.samples.times[0] + seen.known,
+    samples: evidence.deciding_samples(@compiled, @run.samples, seen, facts, is_met),
   }
 
   proof evidence.origin_gives_margin(
-    compiled, run, seen.start, case.score, case.source, decision.margin_sample,
+    @compiled, @run, seen.start, case.score, case.source, decision.margin_sample,
   )
   if is_met { :passed(decision) } else { :failed(decision) }
 }

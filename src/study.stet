@@ -6,13 +6,12 @@ import scan { ParseError }
 import ./blips
 import ./cue { Cue }
 import ./events
-import ./formula { View }
 import ./order { is_rising }
 import ./outcome
 import ./parser { Compiled }
 import ./reaction { Reaction }
 import ./recording { BadRecording, Recording, Samples }
-import ./evidence { Run }
+import ./run { Run }
 import ./scorecard { Event, Scorecard }
 
 // What counts as reacting to an event, such as `brake > 0.5`, and how long to wait for it.
@@ -209,12 +208,7 @@ pub fn Plan.score(self, run: Recording) -> Scorecard fails BadRecording {
       and Samples.of(run, @requirement.signals) returns checked
       and checked.tracks(@requirement.conditions) returns tracks {
     every event in result.scored() {
-      outcome.is_from(
-        event.outcome,
-        @requirement,
-        Run { samples: checked, view: View { tracks, known: checked.end(), end: checked.end() } },
-        event.first_sample,
-      )
+      outcome.is_from(event.outcome, @requirement, Run.whole(checked, tracks), event.first_sample)
     }
   }
 

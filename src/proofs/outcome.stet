@@ -2,6 +2,10 @@
 
 part of outcome
 
+spec fn Judging.is_ready(self) -> Bool {
+  @run.is_whole_for(@compiled) and @run.view.has_verdicts(@verdicts)
+}
+
 spec fn Case.is_for(self, compiled: Compiled, run: Run) -> Bool {
   @first < run.samples.times.size
     and formula.is_decided(compiled.formula, run.view, run.samples.moment(@first), @score)
