@@ -3,7 +3,7 @@
 part proofs/evidence
 
 import ./facts { Fact, Standard, force_verdict }
-import ./formula { Outlook, View }
+import ./formula { Outlook, Ruling, View }
 import ./origin { Origin }
 import ./parser { Compiled }
 import ./recording { Samples }

@@ -18,8 +18,8 @@ fn why_from(start: Size, text: Str, a: Str, b: Str) -> Text {
   compiled = parser.parse(text)
   tracks = compiled.labels.map(label => drawn(if label == "a" { a } else { b }))
   view = View { tracks, start, known: a.size - 1, end: a.size - 1 }
-  verdict = formula.decide(compiled.formula, view, [view.start])[0] else return "undecided"
-  find(compiled.formula, score.holds(verdict), [view], view.coarse_tracks(score.verdict_only))[0]
+  ruling = formula.decide(compiled.formula, view, [view.start])[0] else return "undecided"
+  find(compiled.formula, ruling.is_met(), [view], view.coarse_tracks(score.verdict_only))[0]
     .map(fact => {
       sign = if fact.is_met { "" } else { "not " }
       "{sign}{compiled.labels[fact.condition]} {fact.span.first}-{fact.span.last}"

@@ -400,44 +400,57 @@ pub fn evaluate(formula: Formula, view: View, outlook: Outlook) -> Track {
   }
 }
 
-// Whether this is a formula's score at a moment, or none if the verdict depends on what isn't
-// known. If only the margin does, it's the smallest that any future could give.
-pub spec fn is_decided(formula: Formula, view: View, now: Int, decided: Score?) -> Bool {
-  (lowest, highest) = (meaning(formula, view, :gloomy, now), meaning(formula, view, :hopeful, now))
-  certain = decided else return lowest < 0 <= highest
-  certain == if score.holds(certain) { lowest } else { highest }
+// A moment at which a formula's verdict is certain, and its score there. If time that isn't known
+// could widen the margin, it's the narrowest that any future could give.
+pub data Ruling { now: Millis, score: Score }
+
+pub fn Ruling.is_met(self) -> Bool { score.holds(@score) }
+
+pub spec fn Ruling.outlook(self) -> Outlook { Outlook.against(@is_met()) }
+
+// Whether a formula has this score at this moment.
+pub spec fn Ruling.is_of(self, formula: Formula, view: View) -> Bool {
+  @score == meaning(formula, view, @outlook(), @now)
 }
 
-// Scores a formula at each of these moments.
-pub fn decide(formula: Formula, view: View, starts: [Millis]) -> List<Score?> {
+// Whether this is a formula's ruling at a moment, or none if the verdict depends on what isn't
+// known.
+pub spec fn is_decided(formula: Formula, view: View, now: Int, decided: Ruling?) -> Bool {
+  if decided is some(ruling) { return ruling.now == now and ruling.is_of(formula, view) }
+  meaning(formula, view, :gloomy, now) < 0 <= meaning(formula, view, :hopeful, now)
+}
+
+// Rules on a formula at each of these moments.
+pub fn decide(formula: Formula, view: View, starts: [Millis]) -> List<Ruling?> {
   proved require conditions_needed(formula) <= view.tracks.size
   claim result.size == starts.size
   claim every i in 0..starts.size { is_decided(formula, view, starts[i], result[i]) }
 
-  passes = certain_scores(formula, view, starts, true)
+  passes = rulings_for(formula, view, starts, true)
   if passes.all(each => each is not none) { return passes }
 
-  failures = certain_scores(formula, view, starts, false)
+  failures = rulings_for(formula, view, starts, false)
   List.filled_by(starts.size, i => passes[i] else failures[i])
 }
 
-// Returns the score at each moment at which this verdict is certain, and none at the others.
-fn certain_scores(formula: Formula, view: View, starts: [Millis], is_met: Bool) -> List<Score?> {
+// Returns a ruling at each moment at which this verdict is certain, and none at the others.
+fn rulings_for(formula: Formula, view: View, starts: [Millis], is_met: Bool) -> List<Ruling?> {
   proved require conditions_needed(formula) <= view.tracks.size
   claim result.size == starts.size
   claim every i in 0..starts.size {
     if support(formula, view, is_met, starts[i]) >= 0 {
-      result[i] is some(certain)
-        and certain == meaning(formula, view, Outlook.against(is_met), starts[i])
+      result[i] is some(ruling)
+        and ruling.now == starts[i]
+        and ruling.score == meaning(formula, view, Outlook.against(is_met), starts[i])
     } else {
       result[i] is none
     }
   }
 
   scores = evaluate(formula, view, Outlook.against(is_met))
-  starts.map(start => {
-    certain = scores.score_at(start)
-    if score.holds(certain) == is_met { certain } else { none }
+  starts.map(now => {
+    ruling = Ruling { now, score: scores.score_at(now) }
+    if ruling.is_met() == is_met { ruling } else { none }
   })
 }
 

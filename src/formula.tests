@@ -3,7 +3,7 @@ import ./operators
 
 // Decides a formula whose one condition has the falling track.
 fn decide_at(formula: Formula, end: Millis) -> Score? {
-  decide(formula, View { tracks: [falling_track()], known: end, end }, [0])[0]
+  decide(formula, View { tracks: [falling_track()], known: end, end }, [0])[0]?.score
 }
 
 fn first(millis: Millis) -> Window { Window { from: 0, to: millis } }

@@ -5,7 +5,7 @@ part proofs/outcome
 
 import ./evidence { Evidence }
 import ./facts { Fact, Standard, force_verdict }
-import ./formula { Formula, Outlook, View }
+import ./formula { Formula, Outlook, Ruling, View }
 import ./order { never_falls }
 import ./origin { Origin }
 import ./parser { Compiled }
@@ -106,39 +106,41 @@ pub fn judge(compiled: Compiled, samples: Samples, firsts: [Size]) -> List<Outco
 
   tracks = samples.tracks(compiled.conditions)
   run = Run.whole(samples, tracks)
-  starts = firsts.map(first => samples.moment(first))
-  scores = formula.decide(compiled.formula, run.view, starts)
+  cases = cases_of(compiled.formula, run.view, firsts.map(first => samples.moment(first)))
   prove every i in 0..firsts.size {
-    if scores[i] is none { is_from(:undecided, compiled, run, firsts[i]) }
+    if formula.is_decided(compiled.formula, run.view, samples.moment(firsts[i]), none) {
+      is_from(:undecided, compiled, run, firsts[i])
+    }
   } by {
     stays_undecided(compiled, run, firsts[i])
   }
 
   var outcomes = List.filled(firsts.size, Outcome.undecided)
-  if scores.all(each => each is none) { return outcomes }
+  if cases.is_empty() { return outcomes }
 
-  origins = origin.find(compiled.formula, run.view, starts, scores)
   verdicts = run.view.coarse_tracks(score.verdict_only)
   judging = Judging { compiled, run, verdicts }
-  judging.settle(cases_of(firsts, scores, origins, true), true, edit outcomes)
-  judging.settle(cases_of(firsts, scores, origins, false), false, edit outcomes)
+  judging.settle(cases.filter(case => case.ruling.is_met()), true, edit outcomes)
+  judging.settle(cases.filter(case => not case.ruling.is_met()), false, edit outcomes)
   outcomes
 }
 
-// A sample from which a run passes or fails, its position among those that are being judged, its
-// score and where that came from.
-data Case { position: Size, first: Size, score: Score, source: Origin }
+// All that's known of a start from which a run passes or fails: its position among those that are
+// being judged, its moment and its score, and where that score came from.
+data Case { position: Size, ruling: Ruling, origin: Origin }
 
-fn cases_of(firsts: [Size], scores: [Score?], origins: [Origin?], is_met: Bool) -> List<Case> {
-  proved require scores.size == firsts.size, origins.size == firsts.size
-  claim are_cases(result, firsts, scores, origins, is_met, firsts.size)
+// Returns a case for each start that isn't undecided.
+fn cases_of(root: Formula, view: View, starts: [Millis]) -> List<Case> {
+  proved require formula.is_well_formed(root, view.tracks.size), view.start == 0
+  claim are_cases(result, root, view, starts, starts.size)
 
+  rulings = formula.decide(root, view, starts)
   var cases = List<Case>()
-  for position, first in firsts {
-    if scores[position] is some(certain)
-        and score.holds(certain) == is_met
-        and origins[position] is some(source) {
-      cases.push(Case { position, first, score: certain, source })
+  for position, found in origin.find(root, view, rulings) {
+    invariant are_cases(cases, root, view, starts, position)
+
+    if rulings[position] is some(ruling) and found is some(source) {
+      cases.push(Case { position, ruling, origin: source })
     }
   }
 
@@ -153,16 +155,16 @@ fn Judging.settle(self, cases: [Case], is_met: Bool, edit outcomes: [Outcome]) {
   proved require @is_ready()
   proved require every j in 0..cases.size {
     cases[j].position < outcomes.size
-      and cases[j].is_for(@compiled, @run)
-      and score.holds(cases[j].score) == is_met
+      and cases[j].is_for(@compiled.formula, @run.view)
+      and cases[j].ruling.is_met() == is_met
       and every i in 0..j {
-        cases[i].position < cases[j].position and cases[i].first <= cases[j].first
+        cases[i].position < cases[j].position and cases[i].ruling.now <= cases[j].ruling.now
       }
   }
 
   claim are_settled(cases, cases.size, @compiled, @run, old outcomes, outcomes)
 
-  starts = cases.map(case => @run.samples.moment(case.first))
+  starts = cases.map(case => case.ruling.now)
   prove every i in 0..cases.size {
     timeline.is_certain_by(@compiled.formula, @run.view, is_met, starts[i], @run.view.known)
   } by {
@@ -196,25 +198,19 @@ fn Judging.settle(self, cases: [Case], is_met: Bool, edit outcomes: [Outcome]) {
 
 // Returns a case's outcome, from the run up to the moment that settled it and the facts that did.
 fn Judging.outcome(self, case: Case, seen: View, take facts: List<Fact>) -> Outcome {
-  proved require @is_ready(), case.is_for(@compiled, @run)
+  proved require @is_ready(), case.is_for(@compiled.formula, @run.view)
   proved require timeline.is_settled(
     seen,
     @compiled.formula,
     @run.view,
-    score.holds(case.score),
-    @run.samples.moment(case.first),
+    case.ruling.is_met(),
+    case.ruling.now,
   )
   proved require Standard { view: seen, level: 0 }.bears_out(facts)
-  proved require force_verdict(
-    facts,
-    @compiled.formula,
-    score.holds(case.score),
-    seen.start,
-    seen.end,
-  )
-  claim is_from(result, @compiled, @run, case.first) and has_sign(result)
+  proved require force_verdict(facts, @compiled.formula, case.ruling.is_met(), seen.start, seen.end)
+  claim case.is_settled_by(result, @compiled, @run)
 
-  is_met = score.holds(case.score)
+  is_met = case.ruling.is_met()
   proof formula.looks_only_ahead(
     @compiled.formula,
     @run.view.starting_at(seen.start),
@@ -224,14 +220,14 @@ fn Judging.outcome(self, case: Case, seen: View, take facts: List<Fact>) -> Outc
     seen.start,
   )
   decision = Decision {
-    margin: score.margin(case.score),
-    margin_sample: evidence.margin_sample(@compiled, @run.samples, case.source),
+    margin: score.margin(case.ruling.score),
+    margin_sample: evidence.margin_sample(@compiled, @run.samples, case.origin),
     at_ms: @run.samples.times[0] + seen.known,
     samples: evidence.deciding_samples(@compiled, @run.samples, seen, facts, is_met),
   }
 
   proof evidence.origin_gives_margin(
-    @compiled, @run, seen.start, case.score, case.source, decision.margin_sample,
+    @compiled, @run, case.ruling, case.origin, decision.margin_sample,
   )
   if is_met { :passed(decision) } else { :failed(decision) }
 }

@@ -122,13 +122,12 @@ proof fn covering_is_enough(
 pub proof fn origin_gives_margin(
   compiled: Compiled,
   run: Run,
-  start: Millis,
-  target: Score,
+  ruling: Ruling,
   found: Origin,
   said: Evidence,
 ) {
-  require run.is_for(compiled), found.explains(compiled.formula, run.view, start, target)
+  require run.is_for(compiled), found.explains(compiled.formula, run.view, ruling)
   require names(said, compiled, run.samples, found)
-  claim is_measured_at(said, compiled, run.samples, score.margin(target))
-  claim is_origin(said, compiled, run, start, score.holds(target))
+  claim is_measured_at(said, compiled, run.samples, score.margin(ruling.score))
+  claim is_origin(said, compiled, run, ruling.now, ruling.is_met())
 }

@@ -1,4 +1,4 @@
-// What a search keeps true of its trails, and why an `until`'s score is that of some link in one
+// What a search keeps true of its rulings, and why an `until`'s score is that of some link in one
 // way to arrive.
 
 part of origin
@@ -38,26 +38,24 @@ spec fn Search.shows_breaks(self, breaks: Track, part: Formula, target: Score) -
   }
 }
 
-spec fn Trail.outlook(self) -> Outlook { Outlook.against(score.holds(@score)) }
-
-// Whether a trail has the score that a part has, and with this verdict.
-spec fn Search.is_on(self, part: Formula, is_met: Bool, trail: Trail) -> Bool {
+// Whether a ruling has the score that a part has, and with this verdict.
+spec fn Search.is_on(self, part: Formula, is_met: Bool, ruling: Ruling) -> Bool {
   @can_score(part)
-    and @can_see(trail.score)
-    and score.holds(trail.score) == is_met
-    and trail.score == meaning(part, @view, trail.outlook(), trail.now)
+    and @can_see(ruling.score)
+    and ruling.is_met() == is_met
+    and ruling.is_of(part, @view)
 }
 
-spec fn Search.are_on(self, part: Formula, is_met: Bool, trails: [Trail?]) -> Bool {
-  every i in 0..trails.size {
-    if trails[i] is some(trail) { @is_on(part, is_met, trail) }
+spec fn Search.are_on(self, part: Formula, is_met: Bool, rulings: [Ruling?]) -> Bool {
+  every i in 0..rulings.size {
+    if rulings[i] is some(ruling) { @is_on(part, is_met, ruling) }
   }
 }
 
-spec fn Search.are_found(self, part: Formula, trails: [Trail?], origins: [Origin?]) -> Bool {
-  origins.size == trails.size and every i in 0..trails.size {
-    if trails[i] is some(trail) {
-      origins[i] is some(found) and found.explains(part, @view, trail.now, trail.score)
+spec fn Search.are_found(self, part: Formula, rulings: [Ruling?], origins: [Origin?]) -> Bool {
+  origins.size == rulings.size and every i in 0..rulings.size {
+    if rulings[i] is some(ruling) {
+      origins[i] is some(found) and found.explains(part, @view, ruling)
     } else {
       origins[i] is none
     }
@@ -72,13 +70,19 @@ spec fn is_merged(origins: [Origin?], left: [Origin?], right: [Origin?]) -> Bool
 
 // Whether a part's score is the one that this side of it has at `moment`, so that wherever the
 // side's came from, the part's did.
-spec fn Search.leads_to(self, part: Formula, trail: Trail, side: Formula, moment: Millis) -> Bool {
+spec fn Search.leads_to(
+  self,
+  part: Formula,
+  ruling: Ruling,
+  side: Formula,
+  moment: Millis,
+) -> Bool {
   @can_score(side)
-    and trail.now <= moment
-    and trail.score == meaning(side, @view, trail.outlook(), moment)
+    and ruling.now <= moment
+    and ruling.score == meaning(side, @view, ruling.outlook(), moment)
     and every found: Origin {
-      if found.gives(side, @view, trail.outlook(), moment) {
-        found.gives(part, @view, trail.outlook(), trail.now)
+      if found.gives(side, @view, ruling.outlook(), moment) {
+        found.gives(part, @view, ruling.outlook(), ruling.now)
       }
     }
 }
@@ -88,51 +92,53 @@ spec fn Search.is_link(
   part: Formula,
   left: Formula,
   right: Formula,
-  trail: Trail,
+  ruling: Ruling,
   link: Link,
 ) -> Bool {
   match link {
-    :left(moment) => @leads_to(part, trail, left, moment)
-    :right(moment) => @leads_to(part, trail, right, moment)
+    :left(moment) => @leads_to(part, ruling, left, moment)
+    :right(moment) => @leads_to(part, ruling, right, moment)
   }
 }
 
-// Whether these are links for the first `count` trails.
+// Whether these are links for the first `count` rulings.
 spec fn Search.are_links(
   self,
   part: Formula,
   left: Formula,
   right: Formula,
-  trails: [Trail?],
+  rulings: [Ruling?],
   links: [Link?],
   count: Int,
 ) -> Bool {
-  links.size == count <= trails.size and every i in 0..count {
-    if trails[i] is some(trail) {
-      links[i] is some(link) and @is_link(part, left, right, trail, link)
+  links.size == count <= rulings.size and every i in 0..count {
+    if rulings[i] is some(ruling) {
+      links[i] is some(link) and @is_link(part, left, right, ruling, link)
     }
   }
 }
 
-// Whether each trail goes on into one side of a part.
+// Whether each ruling goes on into one side of a part.
 spec fn Search.is_fork(
   self,
   part: Formula,
   left: Formula,
   right: Formula,
-  trails: [Trail?],
+  rulings: [Ruling?],
   fork: Fork,
 ) -> Bool {
-  fork.left.size == trails.size and fork.right.size == trails.size and every i in 0..trails.size {
-    match (trails[i], fork.left[i], fork.right[i]) {
-      (some(trail), some(next), none) =>
-        next.score == trail.score and @leads_to(part, trail, left, next.now)
-      (some(trail), none, some(next)) =>
-        next.score == trail.score and @leads_to(part, trail, right, next.now)
-      (none, none, none) => true
-      else => false
+  fork.left.size == rulings.size
+    and fork.right.size == rulings.size
+    and every i in 0..rulings.size {
+      match (rulings[i], fork.left[i], fork.right[i]) {
+        (some(ruling), some(next), none) =>
+          next.score == ruling.score and @leads_to(part, ruling, left, next.now)
+        (some(ruling), none, some(next)) =>
+          next.score == ruling.score and @leads_to(part, ruling, right, next.now)
+        (none, none, none) => true
+        else => false
+      }
     }
-  }
 }
 
 // Some way to arrive is as good as the `until`, and each has a link that's no better.

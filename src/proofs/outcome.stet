@@ -6,38 +6,30 @@ spec fn Judging.is_ready(self) -> Bool {
   @run.is_whole_for(@compiled) and @run.view.has_verdicts(@verdicts)
 }
 
-spec fn Case.is_for(self, compiled: Compiled, run: Run) -> Bool {
-  @first < run.samples.times.size
-    and formula.is_decided(compiled.formula, run.view, run.samples.moment(@first), @score)
-    and @source.explains(compiled.formula, run.view, run.samples.moment(@first), @score)
+spec fn Case.is_for(self, root: Formula, view: View) -> Bool {
+  @ruling.is_of(root, view) and @origin.explains(root, view, @ruling)
 }
 
-// Whether there's a case, in order, for each of the first `count` positions that has this verdict.
-spec fn are_cases(
-  cases: [Case],
-  firsts: [Size],
-  scores: [Score?],
-  origins: [Origin?],
-  is_met: Bool,
-  count: Int,
-) -> Bool {
-  firsts.size == scores.size == origins.size
-    and count <= firsts.size
+// Whether there's a case, in order, for each of the first `count` starts that isn't undecided.
+spec fn are_cases(cases: [Case], root: Formula, view: View, starts: [Millis], count: Int) -> Bool {
+  count <= starts.size
     and (every j in 0..cases.size {
       cases[j].position < count
-        and cases[j].first == firsts[cases[j].position]
-        and scores[cases[j].position] == cases[j].score
-        and origins[cases[j].position] == cases[j].source
-        and score.holds(cases[j].score) == is_met
+        and cases[j].ruling.now == starts[cases[j].position]
+        and cases[j].is_for(root, view)
         and every i in 0..j { cases[i].position < cases[j].position }
     })
     and every position in 0..count {
-      if scores[position] is some(certain)
-          and score.holds(certain) == is_met
-          and origins[position] is not none {
-        any j in 0..cases.size { cases[j].position == position }
-      }
+      formula.is_decided(root, view, starts[position], none)
+        or any j in 0..cases.size { cases[j].position == position }
     }
+}
+
+// Whether this is the run's outcome from the sample at which the case starts.
+spec fn Case.is_settled_by(self, outcome: Outcome, compiled: Compiled, run: Run) -> Bool {
+  has_sign(outcome) and every first in 0..run.samples.times.size {
+    if run.samples.moment(first) == @ruling.now { is_from(outcome, compiled, run, first) }
+  }
 }
 
 // Whether the first `count` cases have their outcomes, and no other position has changed.
@@ -53,8 +45,7 @@ spec fn are_settled(
     and after.size == before.size
     and (every j in 0..count {
       cases[j].position < after.size
-        and is_from(after[cases[j].position], compiled, run, cases[j].first)
-        and has_sign(after[cases[j].position])
+        and cases[j].is_settled_by(after[cases[j].position], compiled, run)
     })
     and every position in 0..after.size {
       identical(after[position], before[position])
@@ -64,8 +55,9 @@ spec fn are_settled(
 
 proof fn stays_undecided(compiled: Compiled, run: Run, first: Size) {
   require run.is_whole_for(compiled), first < run.samples.times.size
-  require formula.is_decided(compiled.formula, run.view, run.samples.moment(first), none)
-  claim is_from(:undecided, compiled, run, first)
+  claim if formula.is_decided(compiled.formula, run.view, run.samples.moment(first), none) {
+    is_from(:undecided, compiled, run, first)
+  }
 
   spec rest = run.view.starting_at(run.samples.moment(first))
   formula.looks_only_ahead(compiled.formula, rest, run.view, 0, :gloomy, rest.start)
