@@ -80,12 +80,11 @@ pub spec fn is_in_doubt(times: [Int], shortest_ms: Int, first: Int) -> Bool {
   0 <= first < times.size and times[times.size - 1] + 1 - times[first] < shortest_ms
 }
 
-// Returns how many of the events that begin at these samples are known not to be blips. Only the
-// last can be in doubt, since the others' stretches have stopped.
-pub fn count_sure(samples: Samples, firsts: [Size], shortest_ms: Int) -> Size {
-  proved require every first in firsts { first < samples.times.size }
+// Whether the recording ends too soon to tell the event that begins at this sample from a blip.
+pub fn may_be_blip(samples: Samples, first: Size, shortest_ms: Int) -> Bool {
+  proved require first < samples.times.size
+  claim result == is_in_doubt(samples.times, shortest_ms, first)
 
-  last = firsts.last() else return 0
-  recorded_ms = samples.end() - samples.moment(last)
-  if recorded_ms + 1 < shortest_ms { firsts.size - 1 } else { firsts.size }
+  recorded_ms = samples.end() - samples.moment(first)
+  recorded_ms + 1 < shortest_ms
 }

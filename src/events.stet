@@ -3,6 +3,10 @@
 import ./order { is_rising }
 import ./recording { Samples }
 
+// The sample at which an event begins. It's only a possible event if the recording ends too soon to
+// tell it from a blip.
+pub data Onset { sample: Size, may_be_blip: Bool }
+
 // An event begins where the trigger holds, unless it held at the sample before, or went off less
 // than the quiet time ago.
 pub spec fn begins(times: [Int], trigger: [Bool], quiet_ms: Int, sample: Int) -> Bool {

@@ -1,5 +1,6 @@
 // How long a driver took to respond to an event.
 
+import ./events { Onset }
 import ./recording { Samples }
 
 // How many milliseconds after an event began the response first held. There's no reaction if it
@@ -43,26 +44,33 @@ pub spec fn is_reaction(
   }
 }
 
-// Times one event, given whether the response holds at each sample.
+// Times one event, given whether the response holds at each sample, and the next event if there's
+// one. The wait goes on past a possible event, to see whether that makes any difference.
 pub fn measure(
   samples: Samples,
   response: [Bool],
   limit_ms: Int,
   first: Size,
-  next: Size,
-  is_next_sure: Bool,
+  next: Onset?,
 ) -> Reaction {
-  proved require first < next <= samples.times.size, response.size == samples.times.size
-  claim is_reaction(result, samples.times, response, limit_ms, first, next, is_next_sure)
+  spec next_sample = next?.sample else samples.times.size
+  spec is_next_sure = next is some(onset) and not onset.may_be_blip
+
+  proved require first < next_sample <= samples.times.size, response.size == samples.times.size
+  claim is_reaction(result, samples.times, response, limit_ms, first, next_sample, is_next_sure)
 
   if first == 0 { return :unknown }
 
   times = samples.times
-  stop = if is_next_sure { next } else { times.size }
+  stop = if next is some(onset) and not onset.may_be_blip { onset.sample } else { times.size }
   for sample in first..stop {
     delay = times[sample] - times[first]
     if response[sample] and delay <= limit_ms {
-      return if sample < next { :after_ms(delay) } else { :unknown }
+      return if next is some(onset) and onset.sample <= sample {
+        :unknown
+      } else {
+        :after_ms(delay)
+      }
     }
 
     if delay >= limit_ms { return :no_reaction }

@@ -5,9 +5,9 @@ part proofs/study
 import scan { ParseError }
 import ./blips
 import ./cue { Cue }
-import ./events
+import ./events { Onset }
 import ./order { is_rising }
-import ./outcome
+import ./outcome { Outcome }
 import ./parser { Compiled }
 import ./reaction { Reaction }
 import ./recording { BadRecording, Recording, Samples }
@@ -225,57 +225,119 @@ pub fn Plan.score(self, run: Recording) -> Scorecard fails BadRecording {
   // **The run.** Its counts, its verdict and its worst event follow from its events.
   claim if succeeds { scorecard.adds_up(result) }
 
-  var trigger = @trigger.states(Samples.of(run, @trigger.compiled.signals))
-  samples = Samples.of(run, @requirement.signals)
-
-  spec recorded = trigger
-  blip_count = blips.erase(samples, edit trigger, @shortest_ms)
-  firsts = events.beginnings(samples, trigger, @quiet_ms)
-  proof events_last(samples.times, recorded, @shortest_ms, @quiet_ms, firsts)
-  sure = blips.count_sure(samples, firsts, @shortest_ms)
-  reactions = @stopwatch.map(stopwatch => stopwatch.reactions(run, firsts, sure))
-  outcomes = outcome.judge(@requirement, samples, firsts)
-  spec all_outcomes = outcomes
-  var found = List<Event>()
-  for i, judged in take outcomes {
-    invariant found.size == i
-    invariant every j in 0..i {
-      found[j].first_sample == firsts[j]
-        and found[j].time_ms == samples.times[firsts[j]]
-        and found[j].is_under_way == (firsts[j] == 0)
-        and identical(found[j].outcome, all_outcomes[j])
-        and found[j].reaction == reactions.map(each => each[j])
-    }
-
-    first = firsts[i]
-    found.push(Event {
-      first_sample: first,
-      time_ms: samples.times[first],
-      is_under_way: first == 0,
-      outcome: judged,
-      reaction: reactions.map(each => each[i]),
-    })
+  checked = @check(run)
+  (onsets, blip_count) = @find_onsets(checked.trigger)
+  reactions = if @stopwatch is some(stopwatch) and checked.response is some(samples) {
+    stopwatch.reactions(samples, onsets)
+  } else {
+    none
   }
 
-  prove firsts_of(found) == firsts
-  possible_event = if sure < found.size { found.pop() } else { none }
-  scorecard.sum_up(found, blip_count, possible_event)
+  outcomes = outcome.judge(@requirement, checked.requirement, onsets.map(onset => onset.sample))
+  card = make_card(run.times_ms, onsets, outcomes, reactions, blip_count)
+  prove firsts_of(card.scored()) == samples_of(onsets)
+  card
 }
 
-fn Stopwatch.reactions(self, run: Recording, firsts: [Size], sure: Size) -> List<Reaction>
-    fails BadRecording {
-  proved require is_rising(firsts), every first in firsts { first < run.times_ms.size }
+// The samples that each of a study's texts reads.
+data Checked { trigger: Samples, requirement: Samples, response: Samples? }
 
-  claim succeeds == run.is_readable(@response.compiled.signals)
-  claim if succeeds { result.size == firsts.size }
-  claim if succeeds and Samples.of(run, @response.compiled.signals) returns checked {
-    every i in 0..firsts.size { @gives(result[i], checked, firsts, sure, i) }
+// Every refusal of a recording comes from here, in this order.
+fn Plan.check(self, run: Recording) -> Checked fails BadRecording {
+  Checked {
+    trigger: Samples.of(run, @trigger.compiled.signals),
+    requirement: Samples.of(run, @requirement.signals),
+    response: @stopwatch.map(stopwatch => Samples.of(run, stopwatch.response.compiled.signals)),
+  }
+}
+
+// Returns where each event begins, and how many blips there were.
+fn Plan.find_onsets(self, samples: Samples) -> (List<Onset>, Size) {
+  proved require samples.columns.size == @trigger.compiled.signals.size
+  claim @are_onsets(result.0, samples)
+  claim result.1
+    == blips.count_before(samples.times, @trigger.truths(samples), @shortest_ms, samples.times.size)
+
+  var trigger = @trigger.states(samples)
+  blip_count = blips.erase(samples, edit trigger, @shortest_ms)
+  firsts = events.beginnings(samples, trigger, @quiet_ms)
+  proof events_last(samples.times, @trigger.truths(samples), @shortest_ms, @quiet_ms, firsts)
+  onsets = firsts.map(sample => {
+    Onset { sample, may_be_blip: blips.may_be_blip(samples, sample, @shortest_ms) }
+  })
+
+  prove samples_of(onsets) == firsts
+  (onsets, blip_count)
+}
+
+// Times each event.
+fn Stopwatch.reactions(self, samples: Samples, onsets: [Onset]) -> List<Reaction> {
+  proved require samples.columns.size == @response.compiled.signals.size
+  proved require are_in_order(onsets, samples.times.size)
+  claim result.size == onsets.size
+  claim every i in 0..onsets.size {
+    @gives(result[i], samples, samples_of(onsets), count_sure(onsets), i)
   }
 
-  samples = Samples.of(run, @response.compiled.signals)
   states = @response.states(samples)
-  List.filled_by(firsts.size, i => {
-    next = firsts.get(i + 1) else samples.times.size
-    reaction.measure(samples, states, @limit_ms, firsts[i], next, i + 1 < sure)
+  List.filled_by(onsets.size, i => {
+    reaction.measure(samples, states, @limit_ms, onsets[i].sample, onsets.get(i + 1))
   })
+}
+
+// There's an outcome for each onset, and if the study has a response, a reaction.
+fn make_card(
+  times: [Int],
+  onsets: [Onset],
+  take outcomes: List<Outcome>,
+  reactions: List<Reaction>?,
+  blip_count: Size,
+) -> Scorecard {
+  proved require are_in_order(onsets, times.size), outcomes.size == onsets.size
+  proved require if reactions is some(each) { each.size == onsets.size }
+  proved require every each in outcomes { outcome.has_sign(each) }
+  claim result.scored().size == onsets.size and result.events.size == count_sure(onsets)
+  claim every i in 0..onsets.size {
+    is_event(
+      result.scored()[i],
+      times,
+      onsets[i],
+      (old outcomes)[i],
+      reactions.map(each => each[i]),
+    )
+  }
+
+  claim result.blips == blip_count and scorecard.adds_up(result)
+
+  var found = List<Event>(), possible_event: Event? = none
+  for i, judged in take outcomes {
+    invariant found.size == min(i, count_sure(onsets))
+    invariant (possible_event is none) == (i == found.size)
+    invariant every j in 0..found.size {
+      is_event(found[j], times, onsets[j], (old outcomes)[j], reactions.map(each => each[j]))
+    }
+
+    invariant if possible_event is some(event) {
+      is_event(
+        event,
+        times,
+        onsets[i - 1],
+        (old outcomes)[i - 1],
+        reactions.map(each => each[i - 1]),
+      )
+    }
+
+    onset = onsets[i]
+    event = Event {
+      first_sample: onset.sample,
+      time_ms: times[onset.sample],
+      is_under_way: onset.sample == 0,
+      outcome: judged,
+      reaction: reactions.map(each => each[i]),
+    }
+
+    if onset.may_be_blip { possible_event = event } else { found.push(event) }
+  }
+
+  scorecard.sum_up(found, blip_count, possible_event)
 }

@@ -3,6 +3,48 @@
 
 part of study
 
+spec fn samples_of(onsets: [Onset]) -> [Size] { onsets.map(onset => onset.sample) }
+
+// Whether onsets rise through a recording with this many samples, and only the last may be a blip.
+spec fn are_in_order(onsets: [Onset], count: Int) -> Bool {
+  is_rising(samples_of(onsets)) and every i in 0..onsets.size {
+    onsets[i].sample < count and (i + 1 == onsets.size or not onsets[i].may_be_blip)
+  }
+}
+
+// How many onsets are known not to be blips, if they're in order.
+spec fn count_sure(onsets: [Onset]) -> Int {
+  if onsets.last() is some(last) and last.may_be_blip { onsets.size - 1 } else { onsets.size }
+}
+
+// Whether a plan's events begin just here, and the trigger holds throughout each one's shortest
+// time.
+spec fn Plan.are_onsets(self, onsets: [Onset], samples: Samples) -> Bool {
+  are_in_order(onsets, samples.times.size)
+    and @finds(samples, samples_of(onsets), count_sure(onsets))
+    and every onset in onsets {
+      every sample in onset.sample..samples.times.size {
+        if samples.times[sample] - samples.times[onset.sample] < @shortest_ms {
+          @trigger.truths(samples)[sample]
+        }
+      }
+    }
+}
+
+spec fn is_event(
+  event: Event,
+  times: [Int],
+  onset: Onset,
+  judged: Outcome,
+  measured: Reaction?,
+) -> Bool {
+  event.first_sample == onset.sample < times.size
+    and event.time_ms == times[onset.sample]
+    and event.is_under_way == (onset.sample == 0)
+    and identical(event.outcome, judged)
+    and event.reaction == measured
+}
+
 // Each event's trigger holds throughout the shortest time, so only the last can be in doubt.
 proof fn events_last(
   times: [Int],
