@@ -1,6 +1,6 @@
 // Scores each event of a run separately.
 
-part proofs/study
+part study_rules, proofs/study
 
 import scan { ParseError }
 import ./blips
@@ -86,144 +86,28 @@ pub fn Plan.parse(
   }
 }
 
-pub spec fn Plan.can_read(self, run: Recording) -> Bool {
-  run.is_readable(@trigger.compiled.signals)
-    and run.is_readable(@requirement.signals)
-    and if @stopwatch is some(stopwatch) {
-      run.is_readable(stopwatch.response.compiled.signals)
-    } else {
-      true
-    }
-}
-
-pub spec fn firsts_of(found: [Event]) -> [Size] { found.map(event => event.first_sample) }
-
-// Whether this is the reaction to one of the events that begin at these samples. The first
-// `sure` of them are known not to be blips.
-pub spec fn Stopwatch.gives(
-  self,
-  measured: Reaction,
-  samples: Samples,
-  firsts: [Size],
-  sure: Int,
-  at: Int,
-) -> Bool {
-  0 <= at < firsts.size
-    and reaction.is_reaction(
-      measured,
-      samples.times,
-      @response.truths(samples),
-      @limit_ms,
-      firsts[at],
-      if at + 1 < firsts.size { firsts[at + 1] } else { samples.times.size },
-      at + 1 < sure,
-    )
-}
-
+// Scores each event of a run. src/study_rules.stet spells out what the claims say.
 pub fn Plan.score(self, run: Recording) -> Scorecard fails BadRecording {
-  // **Refusal.** A recording is refused if it can't be read for one of the texts, and for no other
-  // reason.
   claim succeeds == @can_read(run)
 
-  // **Events.** Every event is listed once, in order. One that may yet be a blip is kept apart.
+  claim if succeeds { scorecard.adds_up(result) }
   claim if succeeds and Samples.of(run, @trigger.compiled.signals) returns checked {
-    events.are_beginnings(
-      firsts_of(result.scored()),
-      run.times_ms,
-      blips.erased(run.times_ms, @trigger.truths(checked), @shortest_ms),
-      @quiet_ms,
-    )
-  }
-
-  claim if succeeds {
-    every i in 0..result.scored().size {
-      blips.is_in_doubt(run.times_ms, @shortest_ms, result.scored()[i].first_sample)
-        == (i >= result.events.size)
-    }
-  }
-
-  // **Real events.** From each one's first sample, the trigger holds throughout the shortest time.
-  claim if succeeds and Samples.of(run, @trigger.compiled.signals) returns checked {
-    every event in result.scored() {
-      every sample in event.first_sample..run.times_ms.size {
-        if run.times_ms[sample] - event.time_ms < @shortest_ms { @trigger.truths(checked)[sample] }
-      }
-    }
-  }
-
-  // **No shortest time.** There are then no blips, and events begin as the trigger was recorded.
-  claim if succeeds
-      and @shortest_ms == 0
-      and Samples.of(run, @trigger.compiled.signals) returns checked {
-    result.blips == 0
-      and result.possible_event is none
-      and events.are_beginnings(
-        firsts_of(result.events),
-        run.times_ms,
-        @trigger.truths(checked),
-        @quiet_ms,
-      )
-  }
-
-  // **Blips.** Each is counted, and none is listed as an event.
-  claim if succeeds and Samples.of(run, @trigger.compiled.signals) returns checked {
-    result.blips == blips.count_before(
-      run.times_ms,
-      @trigger.truths(checked),
-      @shortest_ms,
-      run.times_ms.size,
-    )
-      and every event in result.scored() {
-        not blips.is_in_blip(
-          run.times_ms,
-          @trigger.truths(checked),
-          @shortest_ms,
-          event.first_sample,
-        )
-      }
-  }
-
-  claim if succeeds {
-    every event in result.scored() {
-      event.first_sample < run.times_ms.size
-        and event.time_ms == run.times_ms[event.first_sample]
-        and event.is_under_way == (event.first_sample == 0)
-        and (event.reaction is none) == (@stopwatch is none)
-    }
-  }
-
-  // **Outcomes.** Each is the requirement's, judged from the event's first sample.
-  claim if succeeds {
-    every event in result.scored() { outcome.has_sign(event.outcome) }
+    @lists_events(result, checked)
+      and @has_real_events(result, checked)
+      and @counts_blips(result, checked)
+      and @does_without_blips(result, checked)
   }
 
   claim if succeeds
       and result.scored().size > 0
       and Samples.of(run, @requirement.signals) returns checked {
     checked.tracks(@requirement.conditions) returns _
+      and if checked.tracks(@requirement.conditions) returns tracks {
+        @judges_events(result, Run.whole(checked, tracks))
+      }
   }
 
-  claim if succeeds
-      and result.scored().size > 0
-      and Samples.of(run, @requirement.signals) returns checked
-      and checked.tracks(@requirement.conditions) returns tracks {
-    every event in result.scored() {
-      outcome.is_from(event.outcome, @requirement, Run.whole(checked, tracks), event.first_sample)
-    }
-  }
-
-  // **Reactions.** Each is timed from its own event, and stops at the next.
-  claim if succeeds
-      and @stopwatch is some(stopwatch)
-      and Samples.of(run, stopwatch.response.compiled.signals) returns checked {
-    every i in 0..result.scored().size {
-      result.scored()[i].reaction is some(measured)
-        and stopwatch.gives(measured, checked, firsts_of(result.scored()), result.events.size, i)
-    }
-  }
-
-  // **The run.** Its counts, its verdict and its worst event follow from its events.
-  claim if succeeds { scorecard.adds_up(result) }
+  claim if succeeds { @times_events(result, run) }
 
   checked = @check(run)
   (onsets, blip_count) = @find_onsets(checked.trigger)
