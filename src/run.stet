@@ -12,6 +12,12 @@ pub data Run { samples: read Samples, view: View }
 pub fn Run.whole(samples: Samples, tracks: [Track]) -> Run {
   require samples.times.size > 0
 
+  // Other claims are about this run, so a slip here mustn't be able to change what they mean.
+  claim identical(result.samples, samples) and identical(result.view.tracks, tracks)
+  claim result.view.start == 0
+    and result.view.known == result.view.end
+    and result.view.end == samples.times[samples.times.size - 1] - samples.times[0]
+
   Run { samples, view: View { tracks, known: samples.end(), end: samples.end() } }
 }
 
