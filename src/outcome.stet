@@ -135,7 +135,10 @@ fn cases_of(root: Formula, view: View, starts: [Millis]) -> List<Case> {
   claim are_cases(result, root, view, starts, starts.size)
 
   rulings = formula.decide(root, view, starts)
+  if rulings.all(each => each is none) { return [] }
+
   var cases = List<Case>()
+  cases.reserve(starts.size)
   for position, found in origin.find(root, view, rulings) {
     invariant are_cases(cases, root, view, starts, position)
 

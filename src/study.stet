@@ -194,6 +194,7 @@ fn make_card(
   claim result.blips == blip_count and scorecard.adds_up(result)
 
   var found = List<Event>(), possible_event: Event? = none
+  found.reserve(onsets.size)
   for i, judged in take outcomes {
     invariant found.size == min(i, count_sure(onsets))
     invariant (possible_event is none) == (i == found.size)
