@@ -116,12 +116,12 @@ pub fn judge(compiled: Compiled, samples: Samples, firsts: [Size]) -> List<Outco
   }
 
   var outcomes = List.filled(firsts.size, Outcome.undecided)
-  if cases.is_empty() { return outcomes }
+  if cases.passes.is_empty() and cases.failures.is_empty() { return outcomes }
 
   verdicts = run.view.coarse_tracks(score.verdict_only)
   judging = Judging { compiled, run, verdicts }
-  judging.settle(cases.filter(case => case.ruling.is_met()), true, edit outcomes)
-  judging.settle(cases.filter(case => not case.ruling.is_met()), false, edit outcomes)
+  judging.settle(cases.passes, true, edit outcomes)
+  judging.settle(cases.failures, false, edit outcomes)
   outcomes
 }
 
@@ -129,21 +129,23 @@ pub fn judge(compiled: Compiled, samples: Samples, firsts: [Size]) -> List<Outco
 // being judged, its moment and its score, and where that score came from.
 data Case { position: Size, ruling: Ruling, origin: Origin }
 
+data Cases { passes: List<Case> = [], failures: List<Case> = [] }
+
 // Returns a case for each start that isn't undecided.
-fn cases_of(root: Formula, view: View, starts: [Millis]) -> List<Case> {
+fn cases_of(root: Formula, view: View, starts: [Millis]) -> Cases {
   proved require formula.is_well_formed(root, view.tracks.size), view.start == 0
-  claim are_cases(result, root, view, starts, starts.size)
+  claim result.are_of(root, view, starts, starts.size)
 
+  var cases = Cases {}
   rulings = formula.decide(root, view, starts)
-  if rulings.all(each => each is none) { return [] }
+  if rulings.all(each => each is none) { return cases }
 
-  var cases = List<Case>()
-  cases.reserve(starts.size)
   for position, found in origin.find(root, view, rulings) {
-    invariant are_cases(cases, root, view, starts, position)
+    invariant cases.are_of(root, view, starts, position)
 
     if rulings[position] is some(ruling) and found is some(source) {
-      cases.push(Case { position, ruling, origin: source })
+      case = Case { position, ruling, origin: source }
+      if ruling.is_met() { cases.passes.push(case) } else { cases.failures.push(case) }
     }
   }
 

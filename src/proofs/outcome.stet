@@ -10,18 +10,32 @@ spec fn Case.is_for(self, root: Formula, view: View) -> Bool {
   @ruling.is_of(root, view) and @origin.explains(root, view, @ruling)
 }
 
-// Whether there's a case, in order, for each of the first `count` starts that isn't undecided.
-spec fn are_cases(cases: [Case], root: Formula, view: View, starts: [Millis], count: Int) -> Bool {
-  count <= starts.size
-    and (every j in 0..cases.size {
-      cases[j].position < count
-        and cases[j].ruling.now == starts[cases[j].position]
-        and cases[j].is_for(root, view)
-        and every i in 0..j { cases[i].position < cases[j].position }
-    })
+// Whether these are cases with this verdict, in order, for some of the first `count` starts.
+spec fn are_cases(
+  cases: [Case],
+  is_met: Bool,
+  root: Formula,
+  view: View,
+  starts: [Millis],
+  count: Int,
+) -> Bool {
+  count <= starts.size and every j in 0..cases.size {
+    cases[j].position < count
+      and cases[j].ruling.now == starts[cases[j].position]
+      and cases[j].ruling.is_met() == is_met
+      and cases[j].is_for(root, view)
+      and every i in 0..j { cases[i].position < cases[j].position }
+  }
+}
+
+// Whether there's a case for each of the first `count` starts that isn't undecided.
+spec fn Cases.are_of(self, root: Formula, view: View, starts: [Millis], count: Int) -> Bool {
+  are_cases(@passes, true, root, view, starts, count)
+    and are_cases(@failures, false, root, view, starts, count)
     and every position in 0..count {
       formula.is_decided(root, view, starts[position], none)
-        or any j in 0..cases.size { cases[j].position == position }
+        or (any j in 0..@passes.size { @passes[j].position == position })
+        or any j in 0..@failures.size { @failures[j].position == position }
     }
 }
 
