@@ -122,12 +122,7 @@ fn Batch.explain(self, part: Formula, is_met: Bool, moments: [Moments], edit fou
       @explain(right, is_met, shares.right, edit found)
     }
     :until(hold, window, goal) => {
-      shares = if is_met {
-        @share_reached(hold, window, goal, moments)
-      } else {
-        @share_missed(hold, window, goal, moments)
-      }
-
+      shares = @share_until(hold, window, goal, is_met, moments)
       @explain(hold, is_met, shares.left, edit found)
       @explain(goal, is_met, shares.right, edit found)
     }
@@ -170,51 +165,38 @@ fn Batch.share_either(self, left: Formula, right: Formula, moments: [Moments]) -
   shares
 }
 
-fn Batch.share_reached(
+// As a function for each verdict, this was inlined into `explain`, which recurses. The deepest
+// requirement then needed 200 KB more stack.
+fn Batch.share_until(
   self,
   hold: Formula,
   window: Window,
   goal: Formula,
+  is_met: Bool,
   moments: [Moments],
 ) -> BatchShares {
   spec part = Formula.until(hold, window, goal)
 
   proved require @is_ready(),
     formula.is_well_formed(part, @timeline.verdicts.size),
-    @are_certain(part, true, moments)
-  claim @are_shared(result, part, hold, goal, true, moments, @views.size)
+    @are_certain(part, is_met, moments)
+  claim @are_shared(result, part, hold, goal, is_met, moments, @views.size)
 
-  goals = @timeline.certainty(goal, true)
   var shares = BatchShares {}
-  for i, view in @views {
-    invariant @are_shared(shares, part, hold, goal, true, moments, i)
+  if is_met {
+    goals = @timeline.certainty(goal, true)
+    for i, view in @views {
+      invariant @are_shared(shares, part, hold, goal, is_met, moments, i)
 
-    shares.push(why_reached(moments[i], hold, window, goal, goals, view))
-  }
+      shares.push(why_reached(moments[i], hold, window, goal, goals, view))
+    }
+  } else {
+    breaks = @timeline.certainty(hold, false)
+    for i, view in @views {
+      invariant @are_shared(shares, part, hold, goal, is_met, moments, i)
 
-  shares
-}
-
-fn Batch.share_missed(
-  self,
-  hold: Formula,
-  window: Window,
-  goal: Formula,
-  moments: [Moments],
-) -> BatchShares {
-  spec part = Formula.until(hold, window, goal)
-
-  proved require @is_ready(),
-    formula.is_well_formed(part, @timeline.verdicts.size),
-    @are_certain(part, false, moments)
-  claim @are_shared(result, part, hold, goal, false, moments, @views.size)
-
-  breaks = @timeline.certainty(hold, false)
-  var shares = BatchShares {}
-  for i, view in @views {
-    invariant @are_shared(shares, part, hold, goal, false, moments, i)
-
-    shares.push(why_missed(moments[i], hold, window, goal, breaks, view))
+      shares.push(why_missed(moments[i], hold, window, goal, breaks, view))
+    }
   }
 
   shares
