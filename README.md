@@ -37,7 +37,7 @@ c++ -std=c++17 -O2 -I dist/c -I hosts/cpp example.cpp dist/c/libdrivescore.a -pt
 dist/example
 ```
 
-hosts/cpp/demo.cpp builds in the same way. It simulates three drives, and scores them on braking
+examples/demo.cpp builds in the same way. It simulates three drives, and scores them on braking
 within two seconds of a hazard and staying slow until it clears. Then it prints a table of
 the events in a longer drive. test/hosts.sh runs it, along with the tests in C++.
 
@@ -241,7 +241,7 @@ These are only tested:
 - That the deepest nesting fits in a stack of 512 KB, with a few terms at each level. Long chains of
   `and`, `or` and `implies` at every level need more, and the call throws if there isn't enough.
 - The C++ wrapper, including calls from several threads at once, and that it throws if memory or
-  stack runs out. hosts/cpp/memory.cpp checks that it frees every block after each kind of result
+  stack runs out. test/cpp/memory.cpp checks that it frees every block after each kind of result
   and refusal, and after each of their allocations fails in turn.
 - That the wrapper takes only integers as times and passes them on exactly, ignores signals whose
   names aren't ASCII, and leaves a requirement or a study working after it's moved from.

@@ -1,32 +1,19 @@
 #!/bin/sh
-# Builds the library for C++, and runs the programs in hosts/cpp. It runs in the package's folder.
+# Builds the library for C++, and runs its tests and examples. It runs in the package's folder.
 set -eu
 
 stet build --lib c drivescore.stet -o dist/c
 (cd dist/c && cc -O2 -c drivescore_rt.c drivescore_try.c && ar rs libdrivescore.a ./*.o)
 
-build() {
-  c++ -std=c++17 -O2 -Wall -Wextra -Werror -isystem dist/c "hosts/cpp/$1.cpp" \
-    dist/c/libdrivescore.a -pthread -o "dist/$1"
+# Builds a program from one file, and runs it.
+run() {
+  program="dist/$(basename "$1" .cpp)"
+  c++ -std=c++17 -O2 -Wall -Wextra -Werror -isystem dist/c -I hosts/cpp "$1" \
+    dist/c/libdrivescore.a -pthread -o "$program"
+  "$program"
 }
 
-build tests
-dist/tests
+for test in test/cpp/*.cpp; do run "$test"; done
 
-build any_bytes
-dist/any_bytes
-
-build memory
-dist/memory
-
-build demo
-dist/demo | diff hosts/cpp/demo.expected -
-
-build long_run
-dist/long_run
-
-build long_study
-dist/long_study
-
-build late_events
-dist/late_events
+run examples/demo.cpp > dist/demo.out
+diff examples/demo.expected dist/demo.out

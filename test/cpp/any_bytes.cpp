@@ -1,20 +1,11 @@
 // Whatever bytes a text holds, it's compiled or refused as bad text. Whatever bytes are in the name
 // of a signal that isn't named, the run is scored. Any other exception ends this program.
-#include <cstdio>
-#include <cstdlib>
 #include <random>
 
+#include "check.hpp"
 #include "drivescore.hpp"
 
 using namespace drivescore;
-
-static void require(bool holds, const char *problem, const std::string &text) {
-  if (holds) return;
-  std::fprintf(stderr, "any_bytes.cpp: %s, for the bytes", problem);
-  for (unsigned char byte : text) std::fprintf(stderr, " %02x", byte);
-  std::fputs("\n", stderr);
-  std::exit(1);
-}
 
 template <std::size_t count>
 static std::string pick(std::mt19937 &random, const char *const (&choices)[count]) {
@@ -74,7 +65,7 @@ static int refusals(const std::string &text, Check check) {
     try {
       Study(in(Part::trigger), in(Part::requirement), 0, Response(in(Part::response), 0));
     } catch (const BadStudy &error) {
-      require(error.part == part, "the wrong part was refused", text);
+      EXPECT_ABOUT(error.part == part, text);
       check(error.line, error.column, error.what());
       count++;
     }
@@ -93,21 +84,21 @@ int main() {
     std::string text = start.text + pick(random, mistakes);
     text += random_draft(random).text;
     int count = refusals(text, [&](std::int64_t line, std::int64_t column, std::string reason) {
-      require(line == start.line && column == start.column, "the position is wrong", text);
-      require(reason.find("UTF-8") != std::string::npos, "the reason is wrong", text);
+      EXPECT_ABOUT(line == start.line && column == start.column, text);
+      EXPECT_ABOUT(reason.find("UTF-8") != std::string::npos, text);
     });
-    require(count == 4, "it wasn't refused", text);
+    EXPECT_ABOUT(count == 4, text);
 
     std::string damaged = start.text;
     for (char &byte : damaged) {
       if (random() % 8 == 0) byte = char(random());
     }
     refusals(damaged, [&](std::int64_t line, std::int64_t column, std::string reason) {
-      require(line >= 1 && column >= 1 && !reason.empty(), "the refusal is incomplete", damaged);
+      EXPECT_ABOUT(line >= 1 && column >= 1 && !reason.empty(), damaged);
     });
 
     const Recording run{times, {{text, none}, {"flag", set}, {damaged, none}, {text, set}}};
-    require(requirement.evaluate(run).verdict == Verdict::passed, "it wasn't ignored", text);
-    require(study.evaluate(run).verdict == RunVerdict::passed, "it wasn't ignored", text);
+    EXPECT_ABOUT(requirement.evaluate(run).verdict == Verdict::passed, text);
+    EXPECT_ABOUT(study.evaluate(run).verdict == RunVerdict::passed, text);
   }
 }

@@ -1,10 +1,9 @@
 // Scores an hour of noisy driving at 1 kHz, and prints how long each requirement took. Some of the
 // windows hold over a million samples, so this would never finish if each were searched afresh.
-#include <chrono>
-#include <cstdio>
 #include <random>
 
 #include "drivescore.hpp"
+#include "timing.hpp"
 
 using namespace drivescore;
 
@@ -29,20 +28,13 @@ int main() {
   Recording run{times,
                 {{"hazard", hazard}, {"brake", brake}, {"speed", speed}, {"flicker", flicker}}};
   auto check = [&](const char *text, Verdict verdict, std::int64_t at_ms) {
-    auto began = std::chrono::steady_clock::now();
-    Outcome outcome = Requirement(text).evaluate(run);
-    std::chrono::duration<double> took = std::chrono::steady_clock::now() - began;
-    bool is_right = outcome.verdict == verdict && outcome.decision->at_ms == start + at_ms;
-    std::printf("%s in %.2f s: %s\n", is_right ? "ok" : "WRONG", took.count(), text);
-    return is_right;
+    Outcome outcome = in_good_time(text, [&] { return Requirement(text).evaluate(run); });
+    EXPECT_ABOUT(outcome.verdict == verdict && outcome.decision->at_ms == start + at_ms, text);
   };
 
-  bool is_right = check("always[0, 3600s] (speed < 22)", Verdict::passed, hour);
-  is_right &= check("always[0, 1800s] (eventually[0, 1800s] (speed < 8))", Verdict::passed,
-                    1'801'000);
-  is_right &= check(
-      "always (hazard implies eventually[0, 2s] (brake > 0.5 and speed < 8 until not hazard))",
-      Verdict::failed, lapse + 2000);
-  is_right &= check("always[0, 3600s] (flicker until not flicker)", Verdict::passed, hour);
-  return is_right ? 0 : 1;
+  check("always[0, 3600s] (speed < 22)", Verdict::passed, hour);
+  check("always[0, 1800s] (eventually[0, 1800s] (speed < 8))", Verdict::passed, 1'801'000);
+  check("always (hazard implies eventually[0, 2s] (brake > 0.5 and speed < 8 until not hazard))",
+        Verdict::failed, lapse + 2000);
+  check("always[0, 3600s] (flicker until not flicker)", Verdict::passed, hour);
 }

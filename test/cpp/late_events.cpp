@@ -1,20 +1,15 @@
 // Scores studies whose events are settled long after they begin.
-#include <unistd.h>
-
 #include <algorithm>
-#include <cstdio>
-#include <ctime>
 #include <random>
 #include <string>
 
 #include "drivescore.hpp"
+#include "timing.hpp"
 
 using namespace drivescore;
 
-static double cpu_seconds() { return double(std::clock()) / CLOCKS_PER_SEC; }
-
 // An hour at 1 kHz has 1,000 hazards, and a speed zone in its last six minutes.
-static bool a_late_zone_settles_each_event() {
+static void a_late_zone_settles_each_event() {
   const std::int64_t zone_ms = 3'240'000;
   std::vector<std::int64_t> times;
   std::vector<double> hazard, speed, zone;
@@ -25,26 +20,24 @@ static bool a_late_zone_settles_each_event() {
     zone.push_back(now >= zone_ms);
   }
 
+  const Recording run{times, {{"hazard", hazard}, {"speed", speed}, {"zone", zone}}};
+
   // Every event should get this verdict, this long after both it and the zone have begun.
   auto check = [&](const char *text, Verdict verdict, double margin, std::int64_t delay_ms) {
-    const double began = cpu_seconds();
-    Scorecard card = Study("hazard", text).evaluate(
-        {times, {{"hazard", hazard}, {"speed", speed}, {"zone", zone}}});
-    const double took = cpu_seconds() - began;
-    bool is_right = card.events.size() == 1000 && took < 30;
+    Scorecard card = in_good_time(text, [&] { return Study("hazard", text).evaluate(run); });
+    EXPECT_ABOUT(card.events.size() == 1000, text);
     for (std::size_t i = 0; i < card.events.size(); i++) {
       const Event &event = card.events[i];
-      is_right &= event.time_ms == 1000 + 3600 * std::int64_t(i) &&
-                  event.outcome.verdict == verdict && event.outcome.decision->margin == margin &&
-                  event.outcome.decision->at_ms == (i < 900 ? zone_ms : event.time_ms) + delay_ms;
+      const std::int64_t due_ms = (i < 900 ? zone_ms : event.time_ms) + delay_ms;
+      EXPECT_ABOUT(event.time_ms == 1000 + 3600 * std::int64_t(i), text);
+      EXPECT_ABOUT(event.outcome.verdict == verdict, text);
+      EXPECT_ABOUT(event.outcome.decision->margin == margin, text);
+      EXPECT_ABOUT(event.outcome.decision->at_ms == due_ms, text);
     }
-    std::printf("%s in %.2f s: %s\n", is_right ? "ok" : "WRONG", took, text);
-    return is_right;
   };
 
-  bool is_right = check("always[0, end] (zone implies speed <= 30)", Verdict::failed, -0.5, 1);
-  is_right &= check("eventually (zone and speed < 30)", Verdict::passed, 0.5, 0);
-  return is_right;
+  check("always[0, end] (zone implies speed <= 30)", Verdict::failed, -0.5, 1);
+  check("eventually (zone and speed < 30)", Verdict::passed, 0.5, 0);
 }
 
 // Draws a requirement about a run of 100 s. Most of its windows are long, and each of its
@@ -71,7 +64,7 @@ static std::string random_requirement(std::mt19937 &random, int depth) {
 
 // Whatever the requirement, and however late its events are settled, 250 of them cost about as much
 // as 5, apart from the ranges of samples that they list.
-static bool an_event_only_costs_what_it_lists() {
+static void an_event_only_costs_what_it_lists() {
   std::mt19937 random(1);
   std::vector<std::int64_t> times;
   std::vector<double> seldom, often, speed, zone;
@@ -88,9 +81,8 @@ static bool an_event_only_costs_what_it_lists() {
 
   // Returns the time, less an allowance for what's listed.
   auto cost = [&](const char *trigger, const std::string &text) {
-    const double began = cpu_seconds();
-    const Scorecard card = Study(trigger, text).evaluate(run);
-    double took = cpu_seconds() - began;
+    Scorecard card{};
+    double took = seconds_for([&] { card = Study(trigger, text).evaluate(run); });
     for (const Event &event : card.events) {
       if (event.outcome.decision) took -= 5e-6 * double(event.outcome.decision->samples.size());
     }
@@ -100,16 +92,12 @@ static bool an_event_only_costs_what_it_lists() {
   for (int i = 0; i < 150; i++) {
     const std::string text = random_requirement(random, 1 + i % 3);
     const double few = std::max(cost("seldom", text), 0.0), many = cost("often", text);
-    if (many > 10 * few + 0.1) {
-      std::printf("WRONG, with %.3f s for 250 events and %.3f s for 5: %s\n", many, few,
-                  text.c_str());
-      return false;
-    }
+    EXPECT_ABOUT(many <= 10 * few + 0.1,
+                 text + " took " + std::to_string(few) + " s, then " + std::to_string(many));
   }
-  return true;
 }
 
 int main() {
-  alarm(120);  // A study that hangs should fail this test, and not hang it too.
-  return an_event_only_costs_what_it_lists() && a_late_zone_settles_each_event() ? 0 : 1;
+  an_event_only_costs_what_it_lists();
+  a_late_zone_settles_each_event();
 }

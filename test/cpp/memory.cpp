@@ -4,6 +4,7 @@
 #include <cstdio>
 #include <cstdlib>
 
+#include "check.hpp"
 #include "drivescore.hpp"
 
 using namespace drivescore;
@@ -44,11 +45,14 @@ void *operator new(std::size_t size) {
 void operator delete(void *block) noexcept { release(block); }
 void operator delete(void *block, std::size_t) noexcept { release(block); }
 
-static void require(bool holds, const char *name, const char *problem) {
-  if (holds) return;
-  std::fprintf(stderr, "memory.cpp: %s: %s (failing allocation %ld)\n", name, problem,
-               failing_allocation);
-  std::exit(1);
+template <class Error, class Call>
+static bool throws(Call call) {
+  try {
+    call();
+  } catch (const Error &) {
+    return true;
+  }
+  return false;
 }
 
 // The call returns whether it ended as it should.
@@ -56,32 +60,23 @@ template <class Call>
 static void frees_everything(const char *name, Call call) {
   const long blocks_before = live_blocks;
   allocations = 0;
-  require(call(), name, "it ended in the wrong way");
-  require(live_blocks == blocks_before, name, "it leaked");
+  EXPECT_ABOUT(call(), name);
+  EXPECT_ABOUT(live_blocks == blocks_before, name);
 
   const long needed = allocations;
   for (failing_allocation = 0; failing_allocation < needed; failing_allocation++) {
+    char subject[128];
+    std::snprintf(subject, sizeof subject, "%s, failing allocation %ld", name, failing_allocation);
     allocations = 0;
-    try {
-      call();
-      require(false, name, "it didn't throw bad_alloc");
-    } catch (const std::bad_alloc &) {
-    }
-    require(live_blocks == blocks_before, name, "it leaked");
+    EXPECT_ABOUT(throws<std::bad_alloc>(call), subject);
+    EXPECT_ABOUT(live_blocks == blocks_before, subject);
   }
   failing_allocation = -1;
 }
 
 template <class Error, class Call>
 static void frees_a_refusal(const char *name, Call call) {
-  frees_everything(name, [&] {
-    try {
-      call();
-    } catch (const Error &) {
-      return true;
-    }
-    return false;
-  });
+  frees_everything(name, [&] { return throws<Error>(call); });
 }
 
 int main() {
@@ -103,7 +98,7 @@ int main() {
   // This one outlives every failure below, and has to go on working.
   const long blocks_before = live_blocks;
   const Requirement shared(text);
-  require(live_blocks > blocks_before + 2, "compiling", "the library's blocks aren't counted");
+  EXPECT(live_blocks > blocks_before + 2);  // The library's own blocks are counted too.
 
   auto gives = [&](const char *name, Verdict verdict, const Recording &run) {
     frees_everything(name, [&] { return shared.evaluate(run).verdict == verdict; });

@@ -1,12 +1,20 @@
 // Scores 1,000 events in an hour of noisy driving at 1 kHz. Most of these requirements can see to
 // the end of the run, so they would take many minutes if each event were scored afresh.
-#include <chrono>
-#include <cstdio>
 #include <random>
 
 #include "drivescore.hpp"
+#include "timing.hpp"
 
 using namespace drivescore;
+
+// A way to find the 1,000 hazards, and how many blips it has to ignore.
+struct Trigger {
+  const char *text;
+  std::int64_t shortest_ms;
+  std::size_t blips;
+};
+
+static const Trigger clean{"hazard", 0, 0}, noisy{"sensor", 2000, 700'000};
 
 int main() {
   const std::int64_t hour = 3'600'000, period = 3600, start = 1'800'000'000'000;
@@ -31,38 +39,27 @@ int main() {
                 {{"hazard", hazard}, {"sensor", sensor}, {"brake", brake}, {"speed", speed},
                  {"fatigue", fatigue}}};
 
-  const char *trigger = "hazard";
-  std::int64_t shortest_ms = 0;
-  std::size_t blips = 0;
-
   // Every event should get this verdict, this long after it began.
-  auto check = [&](const char *text, Verdict verdict, std::int64_t delay_ms) {
-    auto began = std::chrono::steady_clock::now();
-    Scorecard card =
-        Study(trigger, text, 0, Response("brake > 0.5", 5000), shortest_ms).evaluate(run);
-    std::chrono::duration<double> took = std::chrono::steady_clock::now() - began;
-    bool is_right = card.events.size() == 1000 && card.blips == blips && took.count() < 60;
+  auto check = [&](const Trigger &trigger, const char *text, Verdict verdict,
+                   std::int64_t delay_ms) {
+    Scorecard card = in_good_time(text, [&] {
+      return Study(trigger.text, text, 0, Response("brake > 0.5", 5000), trigger.shortest_ms)
+          .evaluate(run);
+    });
+    EXPECT_ABOUT(card.events.size() == 1000 && card.blips == trigger.blips, text);
     for (const Event &event : card.events) {
-      is_right &= event.outcome.verdict == verdict && event.reaction->ms == 700 &&
-                  event.outcome.decision->at_ms == event.time_ms + delay_ms;
+      EXPECT_ABOUT(event.outcome.verdict == verdict && event.reaction->ms == 700, text);
+      EXPECT_ABOUT(event.outcome.decision->at_ms == event.time_ms + delay_ms, text);
     }
-    std::printf("%s in %.2f s, with %zu blips: %s\n", is_right ? "ok" : "WRONG", took.count(),
-                card.blips, text);
-    return is_right;
   };
 
-  bool is_right = check("eventually[0, 2s] (brake > 0.5)", Verdict::passed, 700);
-  is_right &= check("speed <= 8 until not hazard", Verdict::passed, 2000);
-  is_right &= check("eventually[0, 2s] (brake > 0.5 and speed < 8 until not hazard)",
-                    Verdict::passed, 2000);
+  check(clean, "eventually[0, 2s] (brake > 0.5)", Verdict::passed, 700);
+  check(noisy, "eventually[0, 2s] (brake > 0.5)", Verdict::passed, 700);
+  check(clean, "speed <= 8 until not hazard", Verdict::passed, 2000);
+  check(clean, "eventually[0, 2s] (brake > 0.5 and speed < 8 until not hazard)", Verdict::passed,
+        2000);
 
   // Each of these is settled at once, but gets its margin from the run's very last sample.
-  is_right &= check("speed < 99 until fatigue > 0", Verdict::passed, 0);
-  is_right &= check("always (fatigue < 0)", Verdict::failed, 0);
-
-  trigger = "sensor";
-  shortest_ms = 2000;
-  blips = 700'000;
-  is_right &= check("eventually[0, 2s] (brake > 0.5)", Verdict::passed, 700);
-  return is_right ? 0 : 1;
+  check(clean, "speed < 99 until fatigue > 0", Verdict::passed, 0);
+  check(clean, "always (fatigue < 0)", Verdict::failed, 0);
 }

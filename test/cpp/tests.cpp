@@ -4,35 +4,14 @@
 #include <algorithm>
 #include <atomic>
 #include <cmath>
-#include <cstdio>
-#include <cstdlib>
 #include <limits>
 #include <random>
 #include <thread>
-#include <type_traits>
 
+#include "check.hpp"
 #include "drivescore.hpp"
 
 using namespace drivescore;
-
-#define EXPECT(condition) expect(condition, #condition, __LINE__)
-
-static void expect(bool holds, const char *text, int line) {
-  if (holds) return;
-  std::fprintf(stderr, "tests.cpp:%d: failed: %s\n", line, text);
-  std::exit(1);
-}
-
-template <class Error, class Call>
-static Error thrown_by(Call call) {
-  try {
-    call();
-  } catch (const Error &error) {
-    return error;
-  }
-  std::fputs("tests.cpp: a call that should have thrown didn't\n", stderr);
-  std::exit(1);
-}
 
 static bool is(const Evidence &evidence, const char *condition, bool is_met, std::size_t first,
                std::size_t last) {
@@ -95,11 +74,6 @@ static void bad_input_throws() {
 
 template <class T>
 void take_view(View<T>);
-
-template <class T, class Call>
-static bool compiles(Call) {
-  return std::is_invocable_v<Call, T>;
-}
 
 // Whether this can be written where a View of T is expected.
 #define IS_A_VIEW(T, ...) \
