@@ -3,9 +3,38 @@
 #include <random>
 
 #include "check.hpp"
-#include "drivescore.hpp"
+#include "drives.hpp"
 
-using namespace drivescore;
+static bool mentions(const std::exception &error, const char *words) {
+  return std::string(error.what()).find(words) != std::string::npos;
+}
+
+static void text_that_isnt_utf8_is_bad_text() {
+  auto error = thrown_by<ParseError>([] { Requirement("speed <= 30 # 20 \xb0" "C"); });
+  EXPECT(error.line == 1 && error.column == 18 && mentions(error, "UTF-8"));
+  Requirement("speed <= 30 # 20 °C");
+
+  const Response response("brake > 0.5\n# 5\xb0", 2500);
+  auto refusal = thrown_by<BadStudy>([&] { Study("hazard", braking_in_time, 500, response); });
+  EXPECT(refusal.part == BadStudy::Part::response && refusal.line == 2 && refusal.column == 4);
+  EXPECT(mentions(refusal, "bad response") && mentions(refusal, "UTF-8"));
+  refusal = thrown_by<BadStudy>([&] { Study("hazard", braking_in_time, -1, response); });
+  EXPECT(refusal.part == BadStudy::Part::quiet_time);
+}
+
+static void a_byte_order_mark_is_named() {
+  for (const char *text : {"\xef\xbb\xbfspeed <= 30", "\xff\xfes", "\xfe\xffs"}) {
+    auto error = thrown_by<ParseError>([&] { Requirement{text}; });
+    EXPECT(error.line == 1 && error.column == 1 && mentions(error, "byte-order mark"));
+  }
+}
+
+static void a_signal_whose_name_isnt_utf8_is_ignored() {
+  Recording run = short_drive();
+  run.signals.push_back({"steer_\xb0", run.signals[0].values});
+  EXPECT(passes_short_drive(braking_study(500, 2500, 200).evaluate(run)));
+  EXPECT(fails_short_drive(Requirement(braking_in_time).evaluate(run)));
+}
 
 template <std::size_t count>
 static std::string pick(std::mt19937 &random, const char *const (&choices)[count]) {
@@ -73,7 +102,7 @@ static int refusals(const std::string &text, Check check) {
   return count;
 }
 
-int main() {
+static void random_bytes_are_compiled_refused_or_ignored() {
   std::mt19937 random(1);
   const std::vector<std::int64_t> times{0};
   const std::vector<double> set{1}, none;
@@ -101,4 +130,11 @@ int main() {
     EXPECT_ABOUT(requirement.evaluate(run).verdict == Verdict::passed, text);
     EXPECT_ABOUT(study.evaluate(run).verdict == RunVerdict::passed, text);
   }
+}
+
+int main() {
+  text_that_isnt_utf8_is_bad_text();
+  a_byte_order_mark_is_named();
+  a_signal_whose_name_isnt_utf8_is_ignored();
+  random_bytes_are_compiled_refused_or_ignored();
 }
