@@ -1,5 +1,7 @@
 // The drivescore library for C++17. It wraps the generated C interface in values that free
 // themselves, and turns refusals into exceptions. drivescore.h documents each field.
+//
+// The interface comes first: `Requirement` scores a whole run, and `Study` each of its events.
 #pragma once
 
 #include <algorithm>
@@ -19,6 +21,8 @@
 #include "drivescore.h"
 
 namespace drivescore {
+
+// ---- Recordings ----
 
 // An array that the caller keeps. The library reads it in place, and only during a call.
 template <class T>
@@ -42,6 +46,12 @@ struct Recording {
   std::vector<Signal> signals;
 };
 
+struct BadRecording : std::runtime_error {
+  using std::runtime_error::runtime_error;
+};
+
+// ---- Requirements ----
+
 struct Evidence {
   std::string condition;
   bool is_met;
@@ -61,6 +71,43 @@ struct Outcome {
   Verdict verdict;
   std::optional<Decision> decision;  // An undecided run has none.
 };
+
+struct ParseError : std::runtime_error {
+  ParseError(const std::string &message, std::int64_t at_line, std::int64_t at_column)
+      : std::runtime_error(message), line(at_line), column(at_column) {}
+
+  std::int64_t line, column;
+};
+
+namespace detail {
+
+// Shares a compiled requirement or study among its copies. Declaring how it's copied makes a move a
+// copy too, so that what's moved from goes on working.
+struct Compiled {
+  explicit Compiled(std::shared_ptr<const void> owned) : value(std::move(owned)) {}
+  Compiled(const Compiled &) = default;
+  Compiled &operator=(const Compiled &) = default;
+
+  // The C types have hidden visibility, which GCC would warn about in the type of a field.
+  std::shared_ptr<const void> value;
+};
+
+}  // namespace detail
+
+// A compiled requirement. Copies share it, and any number of threads may use it at once.
+class Requirement {
+ public:
+  // Throws ParseError if the text isn't a requirement.
+  explicit Requirement(std::string_view text);
+
+  // Throws BadRecording if the run can't be scored.
+  Outcome evaluate(const Recording &run) const;
+
+ private:
+  detail::Compiled compiled_;
+};
+
+// ---- Studies ----
 
 // One of a study's times. It's made from any integer, but never from a floating-point number, which
 // would be cut to whole milliseconds and was probably in seconds.
@@ -88,7 +135,9 @@ class Milliseconds {
 
 // What counts as reacting to an event, such as "brake > 0.5", and how long to wait for it.
 struct Response {
-  // It's read and changed like an integer, but only by integers.
+  // It's read and changed like an integer, but only by integers. A Milliseconds can't serve here,
+  // since an integer converts to one. If it converted back as well, `is_set ? limit_ms : 0` would
+  // be ambiguous. So a Milliseconds only converts from an integer, and a Limit only to one.
   class Limit {
    public:
     explicit Limit(Milliseconds time) : ms_(time.count()) {}
@@ -141,17 +190,6 @@ struct Scorecard {
   std::optional<Event> possible_event;  // The recording ended too soon to tell it from a blip.
 };
 
-struct ParseError : std::runtime_error {
-  ParseError(const std::string &message, std::int64_t at_line, std::int64_t at_column)
-      : std::runtime_error(message), line(at_line), column(at_column) {}
-
-  std::int64_t line, column;
-};
-
-struct BadRecording : std::runtime_error {
-  using std::runtime_error::runtime_error;
-};
-
 struct BadStudy : std::runtime_error {
   enum class Part { trigger, requirement, response, quiet_time, limit, shortest_time };
 
@@ -162,6 +200,23 @@ struct BadStudy : std::runtime_error {
   Part part;
   std::int64_t line, column;  // Both are 0 if it's a time that was refused.
 };
+
+// A compiled study, which scores each event of a run. Copies share it, and any number of threads
+// may use it at once.
+class Study {
+ public:
+  // Throws BadStudy if a text can't be read, or a time is negative.
+  Study(std::string_view trigger, std::string_view requirement, Milliseconds quiet_ms = 0,
+        const std::optional<Response> &response = std::nullopt, Milliseconds shortest_ms = 0);
+
+  // Throws BadRecording if the run can't be scored.
+  Scorecard evaluate(const Recording &run) const;
+
+ private:
+  detail::Compiled compiled_;
+};
+
+// ---- How they call the library. A user needs nothing from here on. ----
 
 namespace detail {
 
@@ -177,14 +232,11 @@ struct Heap : drivescore_Heap {
   ~Heap() { drivescore_free_heap(this); }
 };
 
-struct Compiled {
+// What a call returned, and the heap that it points into.
+template <class Result>
+struct Owned {
   Heap heap;
-  drivescore_RequirementOrParseError result;
-};
-
-struct CompiledStudy {
-  Heap heap;
-  drivescore_StudyOrBadStudy result;
+  Result result;
 };
 
 #pragma GCC visibility pop
@@ -256,6 +308,10 @@ inline Scorecard copy(const drivescore_Scorecard &from) {
   return card;
 }
 
+inline ParseError refusal(Heap &, const drivescore_ParseError &problem) {
+  return ParseError(copy(problem.message), problem.line, problem.column);
+}
+
 inline BadStudy refusal(Heap &heap, const drivescore_BadStudy &problem) {
   using Part = BadStudy::Part;
   drivescore_Text text;
@@ -291,6 +347,21 @@ inline drivescore_Bytes bytes(std::string_view text) {
   return {reinterpret_cast<const std::uint8_t *>(text.data()), text.size()};
 }
 
+inline drivescore_ResponseOrNone lend(const std::optional<Response> &response) {
+  if (!response) return {};
+  return {true, {bytes(response->text), response->limit_ms}};
+}
+
+// Calls one of the library's `compile` functions, and keeps what it returns.
+template <class Result, class Call, class... Arguments>
+Compiled compile(Call call, int failed, Arguments... arguments) {
+  auto owned = std::make_shared<Owned<Result>>();
+  Result &result = owned->result;
+  check(call(&owned->heap, arguments..., &result));
+  if (result.kind == failed) throw refusal(owned->heap, result.failed);
+  return Compiled({owned, &result.ok});
+}
+
 // A text can only name a signal in ASCII. Any other name may not be UTF-8, which would stop a call.
 inline bool can_be_named(const Signal &signal) {
   return std::all_of(signal.name.begin(), signal.name.end(),
@@ -301,7 +372,7 @@ inline bool can_be_named(const Signal &signal) {
 template <class Self, class Result>
 auto evaluate(drivescore_TryStatus (*call)(drivescore_Heap *, const Self *,
                                            const drivescore_Recording *, Result *),
-              int failed, const void *compiled, const Recording &run) {
+              int failed, const Compiled &compiled, const Recording &run) {
   std::vector<drivescore_Signal> signals;
   for (const Signal &signal : run.signals) {
     if (!can_be_named(signal)) continue;
@@ -313,78 +384,33 @@ auto evaluate(drivescore_TryStatus (*call)(drivescore_Heap *, const Self *,
                             {signals.data(), signals.size(), 0}};
   Heap heap;
   Result result;
-  check(call(&heap, static_cast<const Self *>(compiled), &lent, &result));
+  check(call(&heap, static_cast<const Self *>(compiled.value.get()), &lent, &result));
   if (result.kind == failed) throw refusal(heap, result.failed);
   return copy(result.ok);
 }
 
 }  // namespace detail
 
-// A compiled requirement. Copies share it, and any number of threads may use it at once.
-class Requirement {
- public:
-  // Throws ParseError if the text isn't a requirement.
-  explicit Requirement(std::string_view text) {
-    auto compiled = std::make_shared<detail::Compiled>();
-    auto &result = compiled->result;
-    detail::check(drivescore_try_compile(&compiled->heap, detail::bytes(text), &result));
-    if (result.kind == drivescore_RequirementOrParseError_failed) {
-      throw ParseError(detail::copy(result.failed.message), result.failed.line,
-                       result.failed.column);
-    }
+inline Requirement::Requirement(std::string_view text)
+    : compiled_(detail::compile<drivescore_RequirementOrParseError>(
+          drivescore_try_compile, drivescore_RequirementOrParseError_failed,
+          detail::bytes(text))) {}
 
-    compiled_ = {compiled, &result.ok};
-  }
+inline Outcome Requirement::evaluate(const Recording &run) const {
+  return detail::evaluate(drivescore_try_Requirement_evaluate,
+                          drivescore_OutcomeOrBadRecording_failed, compiled_, run);
+}
 
-  // Declaring these makes a move a copy, so that what's moved from goes on working.
-  Requirement(const Requirement &) = default;
-  Requirement &operator=(const Requirement &) = default;
+inline Study::Study(std::string_view trigger, std::string_view requirement, Milliseconds quiet_ms,
+                    const std::optional<Response> &response, Milliseconds shortest_ms)
+    : compiled_(detail::compile<drivescore_StudyOrBadStudy>(
+          drivescore_try_compile_study, drivescore_StudyOrBadStudy_failed, detail::bytes(trigger),
+          detail::bytes(requirement), quiet_ms.count(), detail::lend(response),
+          shortest_ms.count())) {}
 
-  // Throws BadRecording if the run can't be scored.
-  Outcome evaluate(const Recording &run) const {
-    return detail::evaluate(drivescore_try_Requirement_evaluate,
-                            drivescore_OutcomeOrBadRecording_failed, compiled_.get(), run);
-  }
-
- private:
-  // The C types have hidden visibility, which GCC would warn about in the type of a field.
-  std::shared_ptr<const void> compiled_;
-};
-
-// A compiled study, which scores each event of a run. Copies share it, and any number of threads
-// may use it at once.
-class Study {
- public:
-  // Throws BadStudy if a text can't be read, or a time is negative.
-  Study(std::string_view trigger, std::string_view requirement, Milliseconds quiet_ms = 0,
-        const std::optional<Response> &response = std::nullopt, Milliseconds shortest_ms = 0) {
-    drivescore_ResponseOrNone lent{};
-    if (response) lent = {true, {detail::bytes(response->text), response->limit_ms}};
-
-    auto compiled = std::make_shared<detail::CompiledStudy>();
-    auto &result = compiled->result;
-    detail::check(drivescore_try_compile_study(&compiled->heap, detail::bytes(trigger),
-                                               detail::bytes(requirement), quiet_ms.count(), lent,
-                                               shortest_ms.count(), &result));
-    if (result.kind == drivescore_StudyOrBadStudy_failed) {
-      throw detail::refusal(compiled->heap, result.failed);
-    }
-
-    compiled_ = {compiled, &result.ok};
-  }
-
-  // Declaring these makes a move a copy, so that what's moved from goes on working.
-  Study(const Study &) = default;
-  Study &operator=(const Study &) = default;
-
-  // Throws BadRecording if the run can't be scored.
-  Scorecard evaluate(const Recording &run) const {
-    return detail::evaluate(drivescore_try_Study_evaluate,
-                            drivescore_ScorecardOrBadRecording_failed, compiled_.get(), run);
-  }
-
- private:
-  std::shared_ptr<const void> compiled_;
-};
+inline Scorecard Study::evaluate(const Recording &run) const {
+  return detail::evaluate(drivescore_try_Study_evaluate, drivescore_ScorecardOrBadRecording_failed,
+                          compiled_, run);
+}
 
 }  // namespace drivescore
