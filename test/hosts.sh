@@ -17,3 +17,19 @@ for test in test/cpp/*.cpp; do run "$test"; done
 
 run examples/demo.cpp > dist/demo.out
 diff examples/demo.expected dist/demo.out
+
+# Prints the code block in README.md that has this language and this number.
+block() {
+  awk -v fence="\`\`\`$1" -v wanted="$2" '
+    $0 == "```" { is_inside = 0 }
+    is_inside
+    $0 == fence && ++count == wanted { is_inside = 1 }
+  ' README.md
+}
+
+# Each program in README.md prints the text that comes after it.
+for number in $(seq "$(grep -c '^```cpp$' README.md)"); do
+  block cpp "$number" > dist/readme.cpp
+  run dist/readme.cpp > dist/readme.out
+  block text "$number" | diff - dist/readme.out
+done

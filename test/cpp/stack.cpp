@@ -29,6 +29,13 @@ static void run_with_stack(std::size_t bytes, void *(*task)(void *)) {
   pthread_attr_destroy(&attributes);
 }
 
+static void a_small_study_fits_the_least_stack() {
+  run_with_stack(96 << 10, [](void *) -> void * {
+    EXPECT(passes_short_drive(braking_study(500, 5000, 200).evaluate(short_drive())));
+    return nullptr;
+  });
+}
+
 static void the_deepest_requirement_fits_a_small_stack() {
   run_with_stack(512 << 10, score_the_deepest_requirement);
 }
@@ -42,6 +49,8 @@ static void running_out_of_stack_throws() {
 }
 
 int main() {
-  running_out_of_stack_throws();  // If it came later, glibc would reuse the next one's stack.
+  // The smallest stack comes first, or glibc would reuse a larger one.
+  a_small_study_fits_the_least_stack();
+  running_out_of_stack_throws();
   the_deepest_requirement_fits_a_small_stack();
 }
