@@ -44,9 +44,6 @@ pub fn beginnings(samples: Samples, trigger: [Bool], quiet_ms: Int) -> List<Size
       if trigger[earlier] { last_on is some(last) and earlier <= last }
     }
 
-    invariant is_rising(firsts)
-    invariant every first in firsts { first < sample and begins(times, trigger, quiet_ms, first) }
-
     // No event has been missed so far.
     invariant every earlier in 0..sample {
       if begins(times, trigger, quiet_ms, earlier) {

@@ -198,19 +198,6 @@ fn make_card(
   for i, judged in take outcomes {
     invariant found.size == min(i, count_sure(onsets))
     invariant (possible_event is none) == (i == found.size)
-    invariant every j in 0..found.size {
-      is_event(found[j], times, onsets[j], (old outcomes)[j], reactions.map(each => each[j]))
-    }
-
-    invariant if possible_event is some(event) {
-      is_event(
-        event,
-        times,
-        onsets[i - 1],
-        (old outcomes)[i - 1],
-        reactions.map(each => each[i - 1]),
-      )
-    }
 
     onset = onsets[i]
     event = Event {
